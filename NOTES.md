@@ -1,0 +1,15 @@
+# Notes
+
+## Open questions
+- **Who states the order for leftover cents?** Here the administrator does, by the order in which they list the heirs. Everyone is rounded down, and then the first heirs get one cent each. An heir who is excluded, or whose share is already a whole number of cents, is passed over, since the cent would put them a full cent above their share.
+- **How is an excluded heir's share passed on?** Here the others keep their proportions to each other. Where the law keeps that share within one branch of a family, this gives a different answer.
+- **Can a net estate be negative?** Here it's refused, since nobody may receive a negative amount. Zero is allowed.
+
+## Rules that must always hold
+1. The heirs are paid exactly the net estate, to the cent.
+2. No heir is asked to pay anything back.
+3. An heir is excluded only if their gifts exceed their share. They then get nothing more, and their gifts are no part of the total that the others share.
+4. Each remaining heir's payment and gifts come to within a cent of their share of that total.
+5. Leftover cents go out in the stated order, one to an heir.
+6. A recorded gift counts once, against the heir who got it, until an administrator removes it.
+7. Nobody but its administrator, and that administrator's tools, can see or change an estate.
