@@ -1,0 +1,51 @@
+// Scenes about the whole server: who may reach what, and what survives a failure.
+import tasks
+import server/access_test { Customer }
+import server/request_search
+import server/scenarios { Reply, TestClient, day, stored_rows, wait }
+import ./clients { dora, log_in, sign_up, with_server }
+
+fn add_estate(client: TestClient, i: Int) -> Reply {
+  client.with_header("idempotency-key", "key-{i}").post("/estates", dora)
+}
+
+test "whatever fails, a retry doesn't record an estate twice" with scenarios {
+  with_server(() => {
+    ann = sign_up("ann")
+    replies = simulate(() => tasks.map_index(3, i => add_estate(ann, i)))
+
+    // A client that got no reply can't tell if its estate was saved, so it tries again.
+    for i, reply in replies {
+      retry = add_estate(ann, i)
+      expect retry.status() == 201
+      if reply.end is :status(201) { expect retry.text_at("id") == reply.text_at("id") }
+    }
+
+    expect stored_rows("estates").size == 3
+  })
+}
+
+// The next two tests find each route by themselves. If one can't make a request work, send that
+// route one here.
+fn set_up_customer(name: Str) -> Customer {
+  (owner, spare) = (sign_up(name), log_in(name))
+  Customer { people: [owner], leavers: [(spare, spare.new_request("POST", "/logout", ""))] }
+}
+
+test "each route keeps administrators apart" with scenarios {
+  set_time_limit(5m)
+  access_test.run(with_server, set_up_customer)
+}
+
+test "no sequence of requests breaks a rule" (seed: request_search.Seed) with scenarios {
+  request_search.run(with_server, seed, set_up_customer)
+}
+
+test "an old session needs the password to delete the account" with scenarios {
+  with_server(() => {
+    ann = sign_up("ann")
+    wait(day)
+    expect ann.delete("/me").status() == 403
+    expect ann.call("DELETE", "/me", `{"password":"ann password"}`).status() == 204
+  })
+}

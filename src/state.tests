@@ -1,0 +1,42 @@
+// These tests break each rule in `State.rules` on purpose. The routes never do, so nothing else
+// would notice if a rule were weakened or removed.
+
+// Returns whether the rules let `user_id` make this edit, starting from a State in which Ann has
+// one estate.
+fn is_allowed(user_id: Str, make_edit: fn(edit State)) -> Bool {
+  var before = State {}
+  add_estate(edit before, "ann", 0)
+  var after = copy before, tx = saved_state.fake_tx(user_id, Moment.epoch())
+  make_edit(edit after)
+  saved_state.run_rules(before, after, edit tx)
+  tx.broken_rule is none  // It's an Error, whose text() is the rule's message, or else its name.
+}
+
+fn any_estate() -> Estate { Estate { decedent: "Dora", net_cents: 100 } }
+
+fn add_estate(edit state: State, owner: Str, number: Int) {
+  state.estates.put((owner, "{number}"), Private(owner, any_estate()))
+}
+
+test "an administrator can change only their own estates" {
+  expect is_allowed("ann", state => state.estates.remove(("ann", "0")))
+  expect not is_allowed("bo", state => state.estates.remove(("ann", "0")))
+  expect not is_allowed("bo", state => add_estate(edit state, "ann", 1))
+}
+
+test "an estate belongs to whoever recorded it" {
+  estate = Private("ann", any_estate())
+  expect not is_allowed("bo", state => state.estates.insert(("bo", "1"), estate))
+}
+
+test "an administrator has at most 10,000 estates" {
+  expect is_allowed("ann", state => for i in 1..10_000 { add_estate(edit state, "ann", i) })
+  expect not is_allowed("ann", state => for i in 1..10_001 { add_estate(edit state, "ann", i) })
+}
+
+test "a removed member's estates are deleted, and nobody else's are" {
+  var state = State {}, tx = saved_state.fake_tx("ann", Moment.epoch())
+  for owner in ["ann", "bo"] { add_estate(edit state, owner, 0) }
+  state.remove_member(edit tx, "ann")
+  expect state.estates.size() == 1 and state.estates.has(("bo", "0"))
+}
