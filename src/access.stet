@@ -1,11 +1,21 @@
 // Who may do what: an administrator may do anything with their own estates, and nothing with anyone
 // else's. Handlers look inside rows only through these functions.
 
-import server/private_rows { Reader }
+import error
+import server/http
+import server/private_rows { Private, Reader }
 import server/saved_state { Tx }
+import ./estate { Estate }
+import ./state { State }
 
 // Who is asking. The field is private, so that handlers can't read a row themselves.
 pub check Viewer { reader: Reader }
+
+pub fn viewer_for(caller: http.SignedIn<Text>) -> Viewer {
+  claim result.reader.owner == caller.id
+
+  Viewer { reader: private_rows.read_as(caller.id) }
+}
 
 // Who a change is for, which a handler can't set. Use this inside a change, so that a proof of the
 // rules knows it too.
@@ -20,3 +30,16 @@ pub fn Viewer.administrator(self) -> Str { @reader.owner }
 
 // The key of one of those estates.
 pub fn Viewer.key(self, id: Str) -> (Text, Text) { (@administrator(), id) }
+
+// Returns none if the viewer may not see this estate.
+pub fn read_estate(viewer: Viewer, stored: Private<Estate>) -> Estate? {
+  claim (result is not none) == (stored.owner == viewer.reader.owner)
+
+  stored.read(viewer.reader)
+}
+
+// Someone else's estate gets 404, as if it didn't exist.
+pub fn find_estate(state: State, viewer: Viewer, id: Str) -> Estate {
+  stored = error.found(state.estates.get(viewer.key(id)))
+  error.found(read_estate(viewer, stored))
+}

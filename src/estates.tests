@@ -1,4 +1,5 @@
-import server/scenarios { anonymous }
+import tasks
+import server/scenarios { anonymous, kill, start }
 import ./clients { dora, sign_up, with_server }
 
 with scenarios
@@ -23,5 +24,39 @@ test "a net value is a whole number of cents, from zero up to the limit" {
       reply = ann.post("/estates", dora.replace("9000", cents))
       expect reply.status() == 400 and reply.text_at("field") == "net_cents"
     }
+  })
+}
+
+test "an estate survives a crash, and only its administrator sees it" {
+  with_server(() => {
+    (ann, bo) = (sign_up("ann"), sign_up("bo"))
+    recorded = ann.post("/estates", dora)
+    path = "/estates/{recorded.text_at("id")}"
+    kill()
+    start([])
+    expect ann.get(path).body == recorded.body
+    expect bo.get(path).status() == 404 and bo.delete(path).status() == 404
+    expect bo.get("/estates").int_at("estates.size") == 0
+  })
+}
+
+test "estates are listed in pages, oldest first" {
+  with_server(() => {
+    ann = sign_up("ann")
+    for name in ["C", "A", "B"] { _ = ann.post("/estates", dora.replace("Dora", name)) }
+    first = ann.get("/estates?limit=2")
+    expect first.text_at("estates.0.decedent") == "C" and first.text_at("estates.1.decedent") == "A"
+    second = ann.get("/estates?limit=2&from={first.text_at("next")}")
+    expect second.text_at("estates.0.decedent") == "B" and second.json_at("next") == "null"
+  })
+}
+
+test "when two requests delete the same estate, only one succeeds" {
+  with_server(() => {
+    ann = sign_up("ann")
+    path = "/estates/{ann.post("/estates", dora).text_at("id")}"
+    statuses = simulate(only: [], () => tasks.map_index(2, _ => ann.delete(path).status()))
+    expect statuses.has(204) and statuses.has(404)
+    expect ann.get(path).status() == 404
   })
 }

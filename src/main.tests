@@ -2,7 +2,8 @@
 import tasks
 import server/access_test { Customer }
 import server/request_search
-import server/scenarios { Reply, TestClient, day, stored_rows, wait }
+import server/scenarios { Reply, TestClient, anonymous, day, stored_rows, wait }
+import server/two_worlds
 import ./clients { dora, log_in, sign_up, with_server }
 
 fn add_estate(client: TestClient, i: Int) -> Reply {
@@ -25,7 +26,7 @@ test "whatever fails, a retry doesn't record an estate twice" with scenarios {
   })
 }
 
-// The next two tests find each route by themselves. If one can't make a request work, send that
+// The next three tests find each route by themselves. If one can't make a request work, send that
 // route one here.
 fn set_up_customer(name: Str) -> Customer {
   (owner, spare) = (sign_up(name), log_in(name))
@@ -39,6 +40,13 @@ test "each route keeps administrators apart" with scenarios {
 
 test "no sequence of requests breaks a rule" (seed: request_search.Seed) with scenarios {
   request_search.run(with_server, seed, set_up_customer)
+}
+
+test "nobody else can tell that Ann has recorded an estate" with scenarios {
+  two_worlds.run(with_server, worlds => {
+    (ann, bo) = (set_up_customer("ann").people[0], set_up_customer("bo").people[0])
+    _ = worlds.secretly(owner: ann, outsiders: [bo, anonymous()], () => ann.post("/estates", dora))
+  })
 }
 
 test "an old session needs the password to delete the account" with scenarios {

@@ -26,7 +26,12 @@ fn main() {
   login = Login { name: "ann", password: "a long password" }
   token = api.post_json<Joined>("/join", json.encode(login)).token
   api.auth = web.bearer_from_secret(copy token, url)
-  _ = api.post_json<Recorded>("/estates", `{"decedent":"Dora","net_cents":9000}`)
+  recorded = api.post_json<Recorded>("/estates", `{"decedent":"Dora","net_cents":9000}`)
+
+  // The estate is really on the disk.
+  _ = exec.stop(server, :kill, 0s)
+  server = start()
+  if api.get_json<Recorded>("/estates/{recorded.id}") != recorded { panic("the estate is lost") }
 
   // On Windows, :term is a kill.
   stopped = exec.stop(server, :term, 10s)
