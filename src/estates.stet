@@ -4,7 +4,8 @@ import server/http { Created, Request, Response, SignedIn }
 import server/private_rows { Private }
 import server/verbs { Verbs }
 import ./access
-import ./estate { Cents, Estate, Name }
+import ./estate { Estate, Name }
+import ./hotchpot { Cents }
 import ./state { database }
 
 pub fn add_routes(edit router: http.Router<Text>) {
