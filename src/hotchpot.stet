@@ -1,5 +1,6 @@
-// The arithmetic of hotchpot: gifts are added back to the estate, and heirs who have already had
-// more than their share drop out. It's exact, and knows nothing of names or storage.
+// The arithmetic of hotchpot: gifts are added back to the estate, heirs who have already had
+// more than their share drop out, and the others are paid. It's exact, and knows nothing of names
+// or storage.
 
 // Every amount is below 2^53, even with an estate's gifts added, so any JSON reader gets it
 // exactly.
@@ -89,7 +90,7 @@ fn exclude_once(edit heirs: List<Standing>, net: Cents, pot: Pot, round: Size) -
 }
 
 // `rounds` has each round's pot. Nobody is excluded in the last, which is the one that's paid out.
-pub data Exclusions { heirs: List<Standing>, rounds: List<Pot> }
+data Exclusions { heirs: List<Standing>, rounds: List<Pot> }
 
 pub spec fn can_divide(stakes: [Stake]) -> Bool {
   stakes.size <= max_heirs
@@ -99,7 +100,7 @@ pub spec fn can_divide(stakes: [Stake]) -> Bool {
 
 // An exclusion lowers everyone else's share, which may exclude another heir, so this repeats until
 // nobody's gifts exceed their share.
-pub fn exclude(net: Cents, stakes: [Stake]) -> Exclusions {
+fn exclude(net: Cents, stakes: [Stake]) -> Exclusions {
   proved require can_divide(stakes)
   claim never panics
   claim terminates
@@ -149,7 +150,161 @@ pub fn exclude(net: Cents, stakes: [Stake]) -> Exclusions {
   Exclusions { heirs, rounds }
 }
 
+// A weight's share of the pot, rounded down to a cent.
+pub fn Pot.share_for(self, weight: Weight) -> Int {
+  require weight <= @weight
+  claim result == @cents * weight / @weight
+  claim 0 <= result <= @cents
+
+  Int(i128(@cents) * weight / @weight)
+}
+
+fn Pot.has_fraction_for(self, weight: Weight) -> Bool { i128(@cents) * weight % @weight != 0 }
+
+// What an heir is paid from the net estate. `cents` includes their leftover cent, if they get one.
+pub data Payment { cents: Int, has_leftover_cent: Bool = false }
+
+// How far a payment and the gifts are above the exact share, in units of 1 / pot.weight of a cent.
+spec fn excess(stake: Stake, paid: Int, pot: Pot) -> Int {
+  (paid + stake.gifts) * pot.weight - pot.cents * stake.weight
+}
+
+spec fn is_fair(heir: Standing, payment: Payment, pot: Pot) -> Bool {
+  if heir.excluded_in is none {
+    payment.cents >= 0
+      and -pot.weight < excess(heir.stake, payment.cents, pot) < pot.weight
+      and payment.has_leftover_cent == (excess(heir.stake, payment.cents, pot) > 0)
+  } else {
+    payment.cents == 0 and not payment.has_leftover_cent
+  }
+}
+
+spec fn is_short(heir: Standing, payment: Payment, pot: Pot) -> Bool {
+  heir.excluded_in is none and excess(heir.stake, payment.cents, pot) < 0
+}
+
+// The part of a cent that an heir loses by rounding down, in the same units as `excess`.
+spec fn fraction(heir: Standing, pot: Pot) -> Int {
+  if heir.excluded_in is none { pot.cents * heir.stake.weight % pot.weight } else { 0 }
+}
+
+spec fn rounded_down(heir: Standing, pot: Pot) -> Int {
+  if heir.excluded_in is none {
+    pot.cents * heir.stake.weight / pot.weight - heir.stake.gifts
+  } else {
+    0
+  }
+}
+
+// The heir's share, rounded down, less their gifts.
+fn Standing.due_from(self, pot: Pot) -> Int {
+  proved require if @remains() {
+    @stake.weight <= pot.weight and not is_over_share(@stake, pot)
+  }
+
+  claim result == rounded_down(self, pot)
+  claim 0 <= result <= pot.cents
+
+  if @remains() { pot.share_for(@stake.weight) - @stake.gifts } else { 0 }
+}
+
+// Rounds everyone down, and gives the cents that are left to the first heirs who lost by it.
+fn pay(net: Cents, heirs: [Standing], pot: Pot) -> List<Payment> {
+  proved require heirs.size <= max_heirs and is_pot_of(pot, net, heirs)
+  proved require every heir in heirs { heir.remains() != is_over_share(heir.stake, pot) }
+  claim result.size == heirs.size
+  claim result.sum(payment => payment.cents) == net
+  claim every i in 0..heirs.size { is_fair(heirs[i], result[i], pot) }
+  claim every j in 0..heirs.size {
+    every i in 0..j {
+      not (result[j].has_leftover_cent and is_short(heirs[i], result[i], pot))
+    }
+  }
+
+  prove every heir in heirs {
+    if heir.remains() { heir.stake.weight <= pot.weight }
+  }
+
+  var leftover: Int = net
+  for at, heir in heirs {
+    invariant leftover == net - heirs[..at].sum(each => rounded_down(each, pot))
+    invariant net - at * 2 * max_cents <= leftover <= net
+
+    leftover -= heir.due_from(pot)
+  }
+
+  proof fractions_add_up(heirs, pot)
+  var payments = List<Payment>()
+  for at, heir in heirs {
+    // There are always enough fractions of a cent to come to use up what's left.
+    invariant 0 <= leftover * pot.weight <= heirs[at..].sum(each => fraction(each, pot))
+    invariant payments.size == at
+    invariant payments.sum(payment => payment.cents)
+        + leftover
+        + heirs[at..].sum(each => rounded_down(each, pot))
+      == net
+    invariant every i in 0..at { is_fair(heirs[i], payments[i], pot) }
+    invariant every i in 0..at { leftover == 0 or not is_short(heirs[i], payments[i], pot) }
+    invariant every j in 0..at {
+      every i in 0..j {
+        not (payments[j].has_leftover_cent and is_short(heirs[i], payments[i], pot))
+      }
+    }
+
+    due = heir.due_from(pot)
+    if leftover > 0 and heir.remains() and pot.has_fraction_for(heir.stake.weight) {
+      payments.push(Payment { cents: due + 1, has_leftover_cent: true })
+      leftover -= 1
+    } else {
+      payments.push(Payment { cents: due })
+    }
+  }
+
+  payments
+}
+
+// `heirs` and `payments` are in the order of the stakes, and `pot` is the last of the rounds.
+pub data Division { rounds: List<Pot>, pot: Pot, heirs: List<Standing>, payments: List<Payment> }
+
+pub spec fn Division.is_right_for(self, net: Int, stakes: [Stake]) -> Bool {
+  @heirs.size == stakes.size
+    and @payments.size == stakes.size
+    and (every i in 0..stakes.size { @heirs[i].stake == stakes[i] })
+    // The payments add up to the net estate, and none is negative.
+    and @payments.sum(payment => payment.cents) == net
+    and (every payment in @payments { payment.cents >= 0 })
+    // Just those heirs are excluded whose gifts exceed their share, and the pot has none of those.
+    and (every heir in @heirs { heir.remains() != is_over_share(heir.stake, @pot) })
+    and is_pot_of(@pot, net, @heirs)
+    // An excluded heir gets nothing, and each of the others is less than a cent from their share.
+    and (every i in 0..stakes.size { is_fair(@heirs[i], @payments[i], @pot) })
+    // Nobody gets a leftover cent while an earlier heir is short of their share.
+    and every j in 0..stakes.size {
+      every i in 0..j {
+        not (@payments[j].has_leftover_cent and is_short(@heirs[i], @payments[i], @pot))
+      }
+    }
+}
+
+pub fn divide(net: Cents, stakes: [Stake]) -> Division {
+  proved require can_divide(stakes)
+  claim result.is_right_for(net, stakes)
+  claim never panics
+  claim terminates
+
+  Exclusions { heirs, rounds } = exclude(net, stakes)
+  pot = rounds[rounds.size - 1]
+  Division { rounds, pot, heirs, payments: pay(net, heirs, pot) }
+}
+
 proof fn stays_over_share(stake: Stake, pot: Pot, next: Pot) {
   require next.cents * pot.weight <= pot.cents * next.weight
   claim if is_over_share(stake, pot) { is_over_share(stake, next) }
+}
+
+// What the heirs lose by rounding down is what's left of the pot.
+proof fn fractions_add_up(heirs: [Standing], pot: Pot) {
+  claim heirs.sum(heir => fraction(heir, pot))
+    == pot.cents * remaining_weight(heirs)
+      - (heirs.sum(heir => rounded_down(heir, pot)) + remaining_gifts(heirs)) * pot.weight
 }
