@@ -1,0 +1,79 @@
+// Fractional shares, such as 1/3, and the whole-number weights that hotchpot.stet works with.
+import ./hotchpot { Weight, max_weight }
+
+pub data Share { numerator: Weight, denominator: Weight } where numerator <= denominator
+
+pub Share is Shown, FromText {
+  misfit = "must be a fraction above 0 and up to 1, such as \"1/3\""
+
+  fn text(self) -> Text { "{@numerator}/{@denominator}" }
+
+  // A sole heir's share may be written as "1".
+  fn read(text: Str) -> Share? {
+    (above, below) = text.cut('/')
+    (numerator, denominator) = (try read_weight(above), try read_weight(below else "1"))
+    if numerator <= denominator { Share { numerator, denominator } } else { none }
+  }
+}
+
+fn read_weight(digits: Str) -> Weight? { Weight.of(try Int.of(try digits.to_u64())) }
+
+pub spec fn Share.equals(self, part: Int, whole: Int) -> Bool {
+  part * @denominator == @numerator * whole
+}
+
+// Returns part / whole in its lowest terms.
+pub fn reduced(part: Weight, whole: Weight) -> Share {
+  require part <= whole
+  claim result.equals(part, whole)
+
+  divisor = part.gcd(whole)
+  Share { numerator: part / divisor, denominator: whole / divisor }
+}
+
+pub type Misfit = not_one | too_fine
+
+// Returns the least common denominator.
+fn common_denominator(shares: [Share]) -> Weight {
+  claim if succeeds {
+    every share in shares { result * share.numerator % share.denominator == 0 }
+  }
+
+  var common: Weight = 1
+  for at, share in shares {
+    invariant every i in 0..at { common * shares[i].numerator % shares[i].denominator == 0 }
+
+    needed = reduced(share.numerator, share.denominator).denominator
+    factor = needed / common.gcd(needed)
+    common =
+      Weight.of(common.checked_mul(factor) else fail Misfit.too_fine) else fail Misfit.too_fine
+  }
+
+  common
+}
+
+// Returns a weight for each share, or fails unless the shares add up to exactly 1.
+pub fn weights_for(shares: [Share]) -> List<Weight> {
+  claim if succeeds {
+    result.size == shares.size and 1 <= result.sum() <= max_weight
+  }
+
+  claim if succeeds {
+    every i in 0..shares.size { shares[i].equals(result[i], result.sum()) }
+  }
+
+  whole = common_denominator(shares)
+  var weights = List<Weight>(), left: Int = whole
+  for at, share in shares {
+    invariant weights.size == at and 0 <= left == whole - weights.sum()
+    invariant every i in 0..at { shares[i].equals(weights[i], whole) }
+
+    weight = Int(i128(whole) * share.numerator / share.denominator)
+    if weight > left { fail Misfit.not_one }
+    weights.push(weight)
+    left -= weight
+  }
+
+  if left != 0 { fail Misfit.not_one }
+  weights
+}
