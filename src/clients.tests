@@ -13,4 +13,10 @@ pub fn log_in(name: Str) -> TestClient {
     .with_login(anonymous().post("/login", "name={name}&password={name}+password", :form))
 }
 
-pub const dora: Str = `{"decedent":"Dora","net_cents":9000}`
+pub const dora: Str = """
+  \{"decedent": "Dora", "net_cents": 9000, "heirs": [
+    \{"name": "Eve", "share": "1/2"},
+    \{"name": "Finn", "share": "1/3"},
+    \{"name": "Gus", "share": "1/6"}
+  ]}
+  """

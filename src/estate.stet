@@ -1,7 +1,69 @@
 // What an administrator records about one estate.
-import ./hotchpot { Cents }
+import error
+import server/store
+import ./hotchpot { Cents, Weight, max_heirs, max_weight }
+import ./shares { Share }
 
 pub type Name = Text
   where not it.is_blank() and it.char_count() <= 200, "must have 1 to 200 characters"
 
-pub data Estate { decedent: Name, net_cents: Cents }
+pub data Heir { id: Text, name: Name, weight: Weight }
+
+// The heirs are in the order in which they get leftover cents.
+pub type Estate {
+  pub readonly decedent: Name,
+  pub readonly net_cents: Cents,
+  pub readonly heirs: List<Heir>,
+}
+  claim 1 <= @heirs.size <= max_heirs
+  claim 1 <= @heirs.sum(heir => heir.weight) <= max_weight
+  // allow(slow-guard): the list is bounded, and is only read from the store
+  claim every heir in @heirs { @heirs.count(other => other.id == heir.id) == 1 }
+
+pub Estate is store.Row
+
+// An heir as the administrator lists them.
+pub data Listed { id: Text, name: Name, share: Share }
+
+pub fn Estate.new(decedent: Name, net_cents: Cents, listed: [Listed]) -> Estate {
+  claim if succeeds { result.net_cents == net_cents and result.has_heirs(listed) }
+
+  if not (1 <= listed.size <= max_heirs) {
+    fail error.bad_request("An estate has 1 to {max_heirs} heirs.", code: "heir_count")
+  }
+
+  weights = shares.weights_for(listed.map(heir => heir.share)) catch misfit {
+    fail match misfit {
+      :not_one => error.bad_request("The shares have to add up to 1.", code: "shares_not_one")
+      :too_fine => error.bad_request(
+        "The shares need a common denominator of at most {max_weight}.",
+        code: "shares_too_fine",
+      )
+    }
+  }
+
+  heirs = List.filled_by(listed.size, i => Heir {
+    id: listed[i].id,
+    name: listed[i].name,
+    weight: weights[i],
+  })
+
+  if not heirs.all(heir => heirs.count(other => other.id == heir.id) == 1) {
+    fail error.bad_request("An heir is listed twice.", code: "repeated_heir")
+  }
+
+  Estate { decedent, net_cents, heirs }
+}
+
+// The estate has just these heirs, in this order, and their weights give exactly these shares.
+pub spec fn Estate.has_heirs(self, listed: [Listed]) -> Bool {
+  @heirs.size == listed.size and every i in 0..listed.size {
+    @heirs[i].id == listed[i].id
+      and @heirs[i].name == listed[i].name
+      and listed[i].share.equals(@heirs[i].weight, @heirs.sum(heir => heir.weight))
+  }
+}
+
+pub fn Estate.share_of(self, heir: Heir) -> Share {
+  shares.reduced(heir.weight, @heirs.sum(each => each.weight))
+}

@@ -4,30 +4,41 @@ import server/http { Created, Request, Response, SignedIn }
 import server/private_rows { Private }
 import server/verbs { Verbs }
 import ./access
-import ./estate { Estate, Name }
+import ./estate { Estate, Listed, Name }
 import ./hotchpot { Cents }
+import ./shares { Share }
 import ./state { database }
 
 pub fn add_routes(edit router: http.Router<Text>) {
-  router.write("POST /estates", create)
+  // A body may list a thousand heirs.
+  router.with(http.Options { max_body: 3_000_000 }, group => group.write("POST /estates", create))
   router.read("GET /estates", list)
   router.read("GET /estates/:id", show)
   router.write("DELETE /estates/:id", delete)
 }
 
-data EstateRequest is Json { decedent: Name, net_cents: Cents }
+data NewHeir { name: Name, share: Share }
+data NewEstate is Json { decedent: Name, net_cents: Cents, heirs: List<NewHeir> }
 
 // Responses have their own types, so that a field added to a stored row isn't sent by accident.
-data EstateResponse is Json { id: Text, decedent: Text, net_cents: Int }
+data HeirResponse { id: Text, name: Text, share: Share }
+data EstateResponse is Json { id: Text, decedent: Text, net_cents: Int, heirs: List<HeirResponse> }
 
 fn response_for(id: Str, estate: Estate) -> EstateResponse {
-  EstateResponse { id, decedent: estate.decedent, net_cents: estate.net_cents }
+  heirs = estate.heirs.map(heir => HeirResponse {
+    id: heir.id,
+    name: heir.name,
+    share: estate.share_of(heir),
+  })
+
+  EstateResponse { id, decedent: estate.decedent, net_cents: estate.net_cents, heirs }
 }
 
-fn create(caller: SignedIn<Text>, request: Request, sent: EstateRequest) -> Response {
+fn create(caller: SignedIn<Text>, request: Request, sent: NewEstate) -> Response {
   database.write(request, caller, (state, tx) => {
     id = tx.new_id()
-    estate = Estate { decedent: sent.decedent, net_cents: sent.net_cents }
+    listed = sent.heirs.map(heir => Listed { id: tx.new_id(), name: heir.name, share: heir.share })
+    estate = Estate(sent.decedent, sent.net_cents, listed)
     state.estates.insert(access.writer_for(tx).key(id), Private(tx.user_id, estate))
     Created(response_for(id, estate)).respond()
   })

@@ -60,3 +60,31 @@ test "when two requests delete the same estate, only one succeeds" {
     expect ann.get(path).status() == 404
   })
 }
+
+test "heirs keep their order, and their shares are shown in lowest terms" {
+  with_server(() => {
+    reply = sign_up("ann").post("/estates", dora.replace("1/2", "50/100"))
+    for i, (name, share) in [("Eve", "1/2"), ("Finn", "1/3"), ("Gus", "1/6")] {
+      expect reply.text_at("heirs.{i}.name") == name and reply.text_at("heirs.{i}.share") == share
+    }
+  })
+}
+
+test "an estate is refused unless it has heirs whose shares add up to 1" {
+  with_server(() => {
+    ann = sign_up("ann")
+    for (body, code) in [
+      (dora.replace("1/6", "1/7"), "shares_not_one"),
+      (dora.replace("1/6", "1/5"), "shares_not_one"),
+      (dora.replace("1/6", "1/999999999999999989"), "shares_too_fine"),
+      (`{"decedent":"Dora","net_cents":1,"heirs":[]}`, "heir_count"),
+    ] {
+      reply = ann.post("/estates", body)
+      expect reply.status() == 400 and reply.text_at("error") == code
+    }
+
+    expect ann.post("/estates", dora.replace("1/6", "1/0")).text_at("field") == "heirs[2].share"
+    expect ann.post("/estates", dora.replace("Eve", " ")).text_at("field") == "heirs[0].name"
+    expect ann.get("/estates").int_at("estates.size") == 0
+  })
+}

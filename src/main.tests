@@ -30,6 +30,7 @@ test "whatever fails, a retry doesn't record an estate twice" with scenarios {
 // route one here.
 fn set_up_customer(name: Str) -> Customer {
   (owner, spare) = (sign_up(name), log_in(name))
+  _ = owner.post("/estates", dora.replace("Dora", name))
   Customer { people: [owner], leavers: [(spare, spare.new_request("POST", "/logout", ""))] }
 }
 

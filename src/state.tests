@@ -1,5 +1,7 @@
 // These tests break each rule in `State.rules` on purpose. The routes never do, so nothing else
 // would notice if a rule were weakened or removed.
+import ./estate { Listed }
+import ./shares { Share }
 
 // Returns whether the rules let `user_id` make this edit, starting from a State in which Ann has
 // one estate.
@@ -12,7 +14,10 @@ fn is_allowed(user_id: Str, make_edit: fn(edit State)) -> Bool {
   tx.broken_rule is none  // It's an Error, whose text() is the rule's message, or else its name.
 }
 
-fn any_estate() -> Estate { Estate { decedent: "Dora", net_cents: 100 } }
+fn any_estate() -> Estate {
+  heir = Listed { id: "1", name: "Eve", share: Share { numerator: 1, denominator: 1 } }
+  Estate("Dora", 100, [heir]) catch _ { panic("that's a valid estate") }
+}
 
 fn add_estate(edit state: State, owner: Str, number: Int) {
   state.estates.put((owner, "{number}"), Private(owner, any_estate()))

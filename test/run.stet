@@ -26,7 +26,10 @@ fn main() {
   login = Login { name: "ann", password: "a long password" }
   token = api.post_json<Joined>("/join", json.encode(login)).token
   api.auth = web.bearer_from_secret(copy token, url)
-  recorded = api.post_json<Recorded>("/estates", `{"decedent":"Dora","net_cents":9000}`)
+  recorded = api.post_json<Recorded>(
+    "/estates",
+    `{"decedent":"Dora","net_cents":9000,"heirs":[{"name":"Eve","share":"1"}]}`,
+  )
 
   // The estate is really on the disk.
   _ = exec.stop(server, :kill, 0s)
