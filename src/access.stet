@@ -43,3 +43,8 @@ pub fn find_estate(state: State, viewer: Viewer, id: Str) -> Estate {
   stored = error.found(state.estates.get(viewer.key(id)))
   error.found(read_estate(viewer, stored))
 }
+
+// Saves an estate as the viewer's own.
+pub fn save_estate(edit state: State, viewer: Viewer, id: Str, take estate: Estate) {
+  state.estates.put(viewer.key(id), Private(viewer.administrator(), estate))
+}

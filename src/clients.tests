@@ -1,5 +1,6 @@
 // What the scenes share. A scene runs the real server on a simulated network, disk and clock.
-import server/scenarios { TestClient, anonymous, as_user }
+import json
+import server/scenarios { Reply, TestClient, anonymous, as_user }
 import ./main
 
 pub fn with_server(scene: fn()) { scenarios.run(main.main, scene) }
@@ -20,3 +21,27 @@ pub const dora: Str = """
     \{"name": "Gus", "share": "1/6"}
   ]}
   """
+
+// An estate that a client has recorded.
+pub data Recorded { path: Text, heir_ids: List<Text> }
+
+pub fn record(client: TestClient, body: Str = dora) -> Recorded {
+  reply = client.post("/estates", body)
+  heir_ids = List.filled_by(reply.int_at("heirs.size"), i => reply.text_at("heirs.{i}.id"))
+  Recorded { path: "/estates/{reply.text_at("id")}", heir_ids }
+}
+
+pub fn give(
+  client: TestClient,
+  estate: Recorded,
+  heir: Int,
+  cents: Int,
+  description: Str = "",
+) -> Reply {
+  body = json.object()
+    .put("heir_id", estate.heir_ids[heir])
+    .put("cents", cents)
+    .put("description", description)
+    .finish()
+  client.post("{estate.path}/gifts", body)
+}

@@ -1,24 +1,37 @@
 // What an administrator records about one estate.
 import error
 import server/store
-import ./hotchpot { Cents, Weight, max_heirs, max_weight }
+import ./hotchpot { Cents, Weight, max_cents, max_heirs, max_weight }
 import ./shares { Share }
 
 pub type Name = Text
   where not it.is_blank() and it.char_count() <= 200, "must have 1 to 200 characters"
 
-pub data Heir { id: Text, name: Name, weight: Weight }
+pub type Description = Text where it.char_count() <= 200, "must have at most 200 characters"
+pub type GiftCents = Cents where it > 0
 
-// The heirs are in the order in which they get leftover cents.
+pub const max_gifts = 2_000
+
+pub data Heir { id: Text, name: Name, weight: Weight }
+pub data Gift { id: Text, heir_id: Text, cents: GiftCents, description: Description }
+
+// The heirs are in the order in which they get leftover cents, and the gifts are in the order in
+// which they were recorded.
 pub type Estate {
   pub readonly decedent: Name,
   pub readonly net_cents: Cents,
   pub readonly heirs: List<Heir>,
+  pub readonly gifts: List<Gift> = [],
 }
   claim 1 <= @heirs.size <= max_heirs
   claim 1 <= @heirs.sum(heir => heir.weight) <= max_weight
   // allow(slow-guard): the list is bounded, and is only read from the store
   claim every heir in @heirs { @heirs.count(other => other.id == heir.id) == 1 }
+  claim @gifts.size <= max_gifts
+  claim @gifts.sum(gift => gift.cents) <= max_cents
+  // Each gift counts against exactly one heir.
+  // allow(slow-guard): the lists are bounded, and are only read from the store
+  claim every gift in @gifts { @heirs.count(heir => heir.id == gift.heir_id) == 1 }
 
 pub Estate is store.Row
 
@@ -27,6 +40,7 @@ pub data Listed { id: Text, name: Name, share: Share }
 
 pub fn Estate.new(decedent: Name, net_cents: Cents, listed: [Listed]) -> Estate {
   claim if succeeds { result.net_cents == net_cents and result.has_heirs(listed) }
+  claim if succeeds { result.gifts.is_empty() }
 
   if not (1 <= listed.size <= max_heirs) {
     fail error.bad_request("An estate has 1 to {max_heirs} heirs.", code: "heir_count")
@@ -66,4 +80,32 @@ pub spec fn Estate.has_heirs(self, listed: [Listed]) -> Bool {
 
 pub fn Estate.share_of(self, heir: Heir) -> Share {
   shares.reduced(heir.weight, @heirs.sum(each => each.weight))
+}
+
+pub fn Estate.add_gift(edit self, gift: Gift) {
+  claim @gifts == if succeeds { old @gifts + [gift] } else { old @gifts }
+  claim @heirs == old @heirs and @net_cents == old @net_cents
+
+  if not @heirs.any(heir => heir.id == gift.heir_id) {
+    fail error.bad_request("The estate has no such heir.", code: "unknown_heir")
+  }
+
+  if @gifts.size == max_gifts {
+    fail error.conflict("An estate has at most {max_gifts} gifts.", code: "too_many_gifts")
+  }
+
+  if @gifts.sum(each => each.cents) + gift.cents > max_cents {
+    fail error.conflict("The gifts may add up to {max_cents} cents.", code: "gifts_too_large")
+  }
+
+  @gifts.push(gift)
+}
+
+pub fn Estate.remove_gift(edit self, id: Str) {
+  claim fails == not (old @gifts).any(gift => gift.id == id)
+  claim @gifts == (old @gifts).filter(gift => gift.id != id)
+  claim @heirs == old @heirs and @net_cents == old @net_cents
+
+  if not @gifts.any(gift => gift.id == id) { fail error.not_found() }
+  @gifts.retain(gift => gift.id != id)
 }

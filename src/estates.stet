@@ -1,10 +1,10 @@
 // The routes that record and show estates.
 import json { Json }
 import server/http { Created, Request, Response, SignedIn }
-import server/private_rows { Private }
 import server/verbs { Verbs }
 import ./access
 import ./estate { Estate, Listed, Name }
+import ./gifts { GiftResponse }
 import ./hotchpot { Cents }
 import ./shares { Share }
 import ./state { database }
@@ -22,7 +22,14 @@ data NewEstate is Json { decedent: Name, net_cents: Cents, heirs: List<NewHeir> 
 
 // Responses have their own types, so that a field added to a stored row isn't sent by accident.
 data HeirResponse { id: Text, name: Text, share: Share }
-data EstateResponse is Json { id: Text, decedent: Text, net_cents: Int, heirs: List<HeirResponse> }
+
+data EstateResponse is Json {
+  id: Text,
+  decedent: Text,
+  net_cents: Int,
+  heirs: List<HeirResponse>,
+  gifts: List<GiftResponse>,
+}
 
 fn response_for(id: Str, estate: Estate) -> EstateResponse {
   heirs = estate.heirs.map(heir => HeirResponse {
@@ -31,7 +38,13 @@ fn response_for(id: Str, estate: Estate) -> EstateResponse {
     share: estate.share_of(heir),
   })
 
-  EstateResponse { id, decedent: estate.decedent, net_cents: estate.net_cents, heirs }
+  EstateResponse {
+    id,
+    decedent: estate.decedent,
+    net_cents: estate.net_cents,
+    heirs,
+    gifts: estate.gifts.map(gifts.response_for),
+  }
 }
 
 fn create(caller: SignedIn<Text>, request: Request, sent: NewEstate) -> Response {
@@ -39,7 +52,7 @@ fn create(caller: SignedIn<Text>, request: Request, sent: NewEstate) -> Response
     id = tx.new_id()
     listed = sent.heirs.map(heir => Listed { id: tx.new_id(), name: heir.name, share: heir.share })
     estate = Estate(sent.decedent, sent.net_cents, listed)
-    state.estates.insert(access.writer_for(tx).key(id), Private(tx.user_id, estate))
+    access.save_estate(edit state, access.writer_for(tx), id, estate)
     Created(response_for(id, estate)).respond()
   })
 }

@@ -13,6 +13,7 @@ import server/saved_state
 import ./access
 import ./accounts
 import ./estates
+import ./gifts
 import ./state { database }
 
 // A saved estate can only be read for its administrator. That takes this claim and those in
@@ -22,6 +23,7 @@ claim never uses private_rows.read_as except [access.viewer_for, access.writer_f
 fn add_routes(edit router: http.Router<Text>) {
   accounts.add_routes(edit router)
   estates.add_routes(edit router)
+  gifts.add_routes(edit router)
   router.health("/healthz", () => true)
 }
 

@@ -4,7 +4,7 @@ import server/access_test { Customer }
 import server/request_search
 import server/scenarios { Reply, TestClient, anonymous, day, stored_rows, wait }
 import server/two_worlds
-import ./clients { dora, log_in, sign_up, with_server }
+import ./clients { dora, give, log_in, record, sign_up, with_server }
 
 fn add_estate(client: TestClient, i: Int) -> Reply {
   client.with_header("idempotency-key", "key-{i}").post("/estates", dora)
@@ -30,7 +30,7 @@ test "whatever fails, a retry doesn't record an estate twice" with scenarios {
 // route one here.
 fn set_up_customer(name: Str) -> Customer {
   (owner, spare) = (sign_up(name), log_in(name))
-  _ = owner.post("/estates", dora.replace("Dora", name))
+  _ = give(owner, record(owner, dora.replace("Dora", name)), 0, 100, name)
   Customer { people: [owner], leavers: [(spare, spare.new_request("POST", "/logout", ""))] }
 }
 

@@ -1,0 +1,55 @@
+import tasks
+import server/scenarios { Reply, TestClient }
+import ./clients { Recorded, give, record, sign_up, with_server }
+import ./hotchpot { max_cents }
+
+with scenarios
+
+test "a gift is recorded, and removing it leaves the others" {
+  with_server(() => {
+    ann = sign_up("ann")
+    estate = record(ann)
+    (car, fees) = (give(ann, estate, 0, 500, "Car"), give(ann, estate, 0, 700, "Fees"))
+    expect car.status() == 201 and car.text_at("heir_id") == estate.heir_ids[0]
+    expect ann.get(estate.path).json_at("gifts") == "[{car.body},{fees.body}]"
+
+    path = "{estate.path}/gifts/{car.text_at("id")}"
+    expect ann.delete(path).status() == 204
+    expect ann.delete(path).status() == 404
+    expect ann.get(estate.path).json_at("gifts") == "[{fees.body}]"
+  })
+}
+
+test "a gift needs an heir of that estate, and an amount within the limits" {
+  with_server(() => {
+    ann = sign_up("ann")
+    (estate, other) = (record(ann), record(ann))
+    mixed = Recorded { path: estate.path, heir_ids: other.heir_ids }
+    expect give(ann, mixed, 0, 500).text_at("error") == "unknown_heir"
+    for cents in [0, -1, max_cents + 1] { expect give(ann, estate, 0, cents).status() == 400 }
+
+    expect give(ann, estate, 0, max_cents).status() == 201
+    expect give(ann, estate, 1, 1).text_at("error") == "gifts_too_large"
+    expect ann.get(estate.path).int_at("gifts.size") == 1
+  })
+}
+
+fn give_once(client: TestClient, estate: Recorded, heir: Int) -> Reply {
+  give(client.with_header("idempotency-key", "gift-{heir}"), estate, heir, 100)
+}
+
+test "whatever fails, gifts that are sent together are each kept once" {
+  with_server(() => {
+    ann = sign_up("ann")
+    estate = record(ann)
+    replies = simulate(() => tasks.map_index(3, heir => give_once(ann, estate, heir)))
+    saved = ann.get(estate.path)
+    for reply in replies {
+      if reply.end is :status(201) { expect saved.contains(reply.text_at("id")) }
+    }
+
+    // A client that got no reply can't tell if its gift was saved, so it tries again.
+    for heir in 0..3 { expect give_once(ann, estate, heir).status() == 201 }
+    expect ann.get(estate.path).int_at("gifts.size") == 3
+  })
+}
