@@ -3,6 +3,7 @@ import json { Json }
 import server/http { Created, Request, Response, SignedIn }
 import server/verbs { Verbs }
 import ./access
+import ./distribution { Distribution }
 import ./estate { Estate, Listed, Name }
 import ./gifts { GiftResponse }
 import ./hotchpot { Cents }
@@ -14,6 +15,7 @@ pub fn add_routes(edit router: http.Router<Text>) {
   router.with(http.Options { max_body: 3_000_000 }, group => group.write("POST /estates", create))
   router.read("GET /estates", list)
   router.read("GET /estates/:id", show)
+  router.read("GET /estates/:id/distribution", show_distribution)
   router.write("DELETE /estates/:id", delete)
 }
 
@@ -80,6 +82,12 @@ fn list(caller: SignedIn<Text>, request: Request, wanted: PageRequest) -> PageRe
 fn show(caller: SignedIn<Text>, request: Request, id: Str) -> EstateResponse {
   database.read(request, state => {
     response_for(id, access.find_estate(state, access.viewer_for(caller), id))
+  })
+}
+
+fn show_distribution(caller: SignedIn<Text>, request: Request, id: Str) -> Distribution {
+  database.read(request, state => {
+    distribution.for_estate(access.find_estate(state, access.viewer_for(caller), id))
   })
 }
 

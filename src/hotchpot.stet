@@ -29,6 +29,10 @@ spec fn is_over_share(stake: Stake, pot: Pot) -> Bool {
   stake.gifts * pot.weight > pot.cents * stake.weight
 }
 
+spec fn Standing.was_excluded_from(self, pot: Pot) -> Bool {
+  @stake.weight <= pot.weight and is_over_share(@stake, pot)
+}
+
 spec fn remaining_gifts(heirs: [Standing]) -> Int {
   heirs.sum(heir => if heir.excluded_in is none { heir.stake.gifts } else { 0 })
 }
@@ -106,6 +110,7 @@ fn exclude(net: Cents, stakes: [Stake]) -> Exclusions {
   claim terminates
   claim result.heirs.size == stakes.size and result.rounds.size > 0
   claim every i in 0..stakes.size { result.heirs[i].stake == stakes[i] }
+  claim every pot in result.rounds { pot.weight <= stakes.sum(stake => stake.weight) }
   claim is_pot_of(result.rounds[result.rounds.size - 1], net, result.heirs)
   claim every heir in result.heirs {
     heir.remains() != is_over_share(heir.stake, result.rounds[result.rounds.size - 1])
@@ -113,7 +118,7 @@ fn exclude(net: Cents, stakes: [Stake]) -> Exclusions {
 
   claim every heir in result.heirs {
     if heir.excluded_in is some(round) {
-      round < result.rounds.size and is_over_share(heir.stake, result.rounds[round])
+      round < result.rounds.size and heir.was_excluded_from(result.rounds[round])
     }
   }
 
@@ -129,13 +134,18 @@ fn exclude(net: Cents, stakes: [Stake]) -> Exclusions {
     invariant rounds.size + heirs.count(heir => heir.remains()) <= stakes.size + 1
     invariant heirs.size == stakes.size
       and every i in 0..stakes.size { heirs[i].stake == stakes[i] }
+    invariant every each in rounds { each.weight <= stakes.sum(stake => stake.weight) }
     invariant is_pot_of(pot, net, heirs)
     invariant rounds.size > 0 and rounds[rounds.size - 1] == pot
     invariant every heir in heirs { heir.remains() or is_over_share(heir.stake, pot) }
     invariant every heir in heirs {
       if heir.excluded_in is some(round) {
-        round < rounds.size and is_over_share(heir.stake, rounds[round])
+        round < rounds.size and heir.was_excluded_from(rounds[round])
       }
+    }
+
+    prove every heir in heirs {
+      if heir.remains() { heir.stake.weight <= pot.weight }
     }
 
     next = exclude_once(edit heirs, net, pot, rounds.size - 1)
@@ -289,6 +299,14 @@ pub spec fn Division.is_right_for(self, net: Int, stakes: [Stake]) -> Bool {
 pub fn divide(net: Cents, stakes: [Stake]) -> Division {
   proved require can_divide(stakes)
   claim result.is_right_for(net, stakes)
+  claim every pot in result.rounds { pot.weight <= stakes.sum(stake => stake.weight) }
+  claim every heir in result.heirs {
+    match heir.excluded_in {
+      some(round) => round < result.rounds.size and heir.was_excluded_from(result.rounds[round])
+      none => heir.stake.weight <= result.pot.weight
+    }
+  }
+
   claim never panics
   claim terminates
 
