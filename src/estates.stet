@@ -1,6 +1,7 @@
 // The routes that record and show estates.
 import json { Json }
 import server/http { Created, Request, Response, SignedIn }
+import server/sheets
 import server/verbs { Verbs }
 import ./access
 import ./distribution { Distribution }
@@ -9,6 +10,7 @@ import ./gifts { GiftResponse }
 import ./hotchpot { Cents }
 import ./shares { Share }
 import ./state { database }
+import ./statement
 
 pub fn add_routes(edit router: http.Router<Text>) {
   // A body may list a thousand heirs.
@@ -16,6 +18,7 @@ pub fn add_routes(edit router: http.Router<Text>) {
   router.read("GET /estates", list)
   router.read("GET /estates/:id", show)
   router.read("GET /estates/:id/distribution", show_distribution)
+  router.read("GET /estates/:id/statement.csv", download_statement)
   router.write("DELETE /estates/:id", delete)
 }
 
@@ -88,6 +91,13 @@ fn show(caller: SignedIn<Text>, request: Request, id: Str) -> EstateResponse {
 fn show_distribution(caller: SignedIn<Text>, request: Request, id: Str) -> Distribution {
   database.read(request, state => {
     distribution.for_estate(access.find_estate(state, access.viewer_for(caller), id))
+  })
+}
+
+fn download_statement(caller: SignedIn<Text>, request: Request, id: Str) -> Response {
+  database.read(request, state => {
+    estate = access.find_estate(state, access.viewer_for(caller), id)
+    sheets.download("statement-{id}.csv", statement.for_estate(estate))
   })
 }
 

@@ -1,0 +1,103 @@
+// The statement for the court, as a CSV sheet. It shows enough to check each payment by hand.
+import csv
+import ./distribution { Distribution }
+import ./estate { Estate }
+import ./shares { Share }
+
+type Amount = Decimal(2)
+
+const heir_columns: List<Text> = [
+  "Heir", "Share", "Gifts", "Status", "Recomputed share", "Value of share", "Leftover cent",
+  "Distribution",
+]
+
+const method: List<Text> = [
+  "Each round adds the remaining heirs' gifts to the net estate, and divides that total by their shares.",
+  "An heir whose gifts exceed their share keeps the gifts, takes nothing more, and is left out of later rounds.",
+  "The value of a share is rounded down to a cent. An excluded heir's is from the round that excluded them.",
+  "Leftover cents go one each to the remaining heirs in the order listed, passing over any whose share was exact.",
+]
+
+pub fn for_estate(estate: Estate) -> csv.Writer {
+  divided = distribution.for_estate(estate)
+
+  // Only the first column has cells that begin with what a user wrote.
+  var sheet = csv.Writer.for_people(',', [:words])
+  add_row(edit sheet, ["Statement of distribution for the estate of {estate.decedent}"])
+  add_totals(edit sheet, divided)
+  add_heirs(edit sheet, divided)
+  add_rounds(edit sheet, divided)
+  add_gifts(edit sheet, estate)
+  begin_section(edit sheet, ["Method"])
+  for sentence in method { add_row(edit sheet, [sentence]) }
+  sheet
+}
+
+fn add_totals(edit sheet: csv.Writer, divided: Distribution) {
+  gifts = divided.heirs.sum(line => line.gifts_cents)
+  excluded = divided.heirs.filter(line => line.excluded_in_round is not none)
+  begin_section(edit sheet, ["Net estate", amount(divided.net_cents)])
+  add_row(edit sheet, ["Plus all gifts", amount(gifts)])
+  add_row(edit sheet, [
+    "Less gifts to excluded heirs",
+    amount(excluded.sum(line => line.gifts_cents)),
+  ])
+  add_row(edit sheet, ["Total to be shared", amount(divided.total_cents)])
+}
+
+fn add_heirs(edit sheet: csv.Writer, divided: Distribution) {
+  begin_section(edit sheet, heir_columns)
+  for at, line in divided.heirs {
+    add_row(edit sheet, [
+      heir_label(at, line.name),
+      share_label(line.share),
+      amount(line.gifts_cents),
+      if line.excluded_in_round is some(round) { "Excluded in round {round}" } else { "Remains" },
+      if line.recomputed_share is some(share) { share_label(share) } else { "" },
+      amount(line.share_cents),
+      if line.has_leftover_cent { amount(1) } else { "" },
+      amount(line.distribution_cents),
+    ])
+  }
+
+  paid = divided.heirs.sum(line => line.distribution_cents)
+  add_row(edit sheet, ["Total distributed", "", "", "", "", "", "", amount(paid)])
+}
+
+fn add_rounds(edit sheet: csv.Writer, divided: Distribution) {
+  begin_section(edit sheet, ["Round", "Total", "Held by the remaining heirs"])
+  for at, round in divided.rounds {
+    add_row(edit sheet, ["Round {at + 1}", amount(round.total_cents), share_label(round.shares)])
+  }
+}
+
+fn add_gifts(edit sheet: csv.Writer, estate: Estate) {
+  begin_section(edit sheet, ["Gift", "Amount", "Heir"])
+  for at, heir in estate.heirs {
+    for gift in estate.gifts {
+      if gift.heir_id == heir.id {
+        add_row(edit sheet, [gift.description, amount(gift.cents), heir_label(at, heir.name)])
+      }
+    }
+  }
+}
+
+fn amount(cents: Int) -> Text { Amount.units(cents).text() }
+
+// The number is the heir's place in line for a leftover cent, and tells namesakes apart.
+fn heir_label(at: Size, name: Str) -> Text { "{at + 1}. {name}" }
+
+// A spreadsheet would turn a bare 1/3 into a date.
+fn share_label(share: Share) -> Text { "{share} share" }
+
+fn begin_section(edit sheet: csv.Writer, first_row: [Text]) {
+  add_row(edit sheet, [])
+  add_row(edit sheet, first_row)
+}
+
+// Strict readers want the same number of cells in every row.
+fn add_row(edit sheet: csv.Writer, cells: [Text]) {
+  for cell in cells { sheet.write_cell(cell) }
+  for _ in cells.size..heir_columns.size { sheet.write_cell("") }
+  sheet.end_row()
+}

@@ -1,0 +1,60 @@
+import server/scenarios { Reply }
+import ./clients { dora, give, record, sign_up, with_server }
+
+with scenarios
+
+// Each row's cells joined by bars, without the empty ones at its end.
+fn rows_of(reply: Reply) -> List<Text> {
+  rows = csv.rows(reply.body, ',')
+  expect rows.all(row => row.size == 8)
+  rows.map(row => row[..(row.find_last_where(cell => cell != "") else -1) + 1].join("|"))
+}
+
+test "the statement is a download that shows the working" {
+  with_server(() => {
+    ann = sign_up("ann")
+    estate = record(ann, dora.replace("9000", "9001"))
+    _ = give(ann, estate, 2, 995, "Tuition")
+    _ = give(ann, estate, 0, 20_000, "House")
+    _ = give(ann, estate, 2, 5)
+    reply = ann.get("{estate.path}/statement.csv")
+    expect reply.header("content-type") == "text/csv; charset=utf-8"
+    expect reply.header("content-disposition").starts_with("attachment")
+    expect rows_of(reply).join("\n") == """
+      Statement of distribution for the estate of Dora
+
+      Net estate|90.01
+      Plus all gifts|210.00
+      Less gifts to excluded heirs|200.00
+      Total to be shared|100.01
+
+      Heir|Share|Gifts|Status|Recomputed share|Value of share|Leftover cent|Distribution
+      1. Eve|1/2 share|200.00|Excluded in round 1||150.00||0.00
+      2. Finn|1/3 share|0.00|Remains|2/3 share|66.67|0.01|66.68
+      3. Gus|1/6 share|10.00|Remains|1/3 share|33.33||23.33
+      Total distributed|||||||90.01
+
+      Round|Total|Held by the remaining heirs
+      Round 1|300.01|1/1 share
+      Round 2|100.01|1/2 share
+
+      Gift|Amount|Heir
+      House|200.00|1. Eve
+      Tuition|9.95|3. Gus
+      |0.05|3. Gus
+
+      Method
+      {method.join("\n")}
+      """
+  })
+}
+
+test "what a user wrote stays in its cell, and can't run as a formula" {
+  with_server(() => {
+    ann = sign_up("ann")
+    estate = record(ann, dora.replace("Eve", `Zoë \"Z\", Jr.\nTotal`))
+    _ = give(ann, estate, 0, 100, "=1+1")
+    expect rows_of(ann.get("{estate.path}/statement.csv"))
+      .has("'=1+1|1.00|1. Zoë \"Z\", Jr.\nTotal")
+  })
+}
