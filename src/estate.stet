@@ -82,14 +82,31 @@ pub fn Estate.share_of(self, heir: Heir) -> Share {
   shares.reduced(heir.weight, @heirs.sum(each => each.weight))
 }
 
+// Fails unless the estate has an heir with this id.
+pub fn Estate.check_heir(self, id: Str) {
+  if not @heirs.any(heir => heir.id == id) {
+    fail error.bad_request("The estate has no such heir.", code: "unknown_heir")
+  }
+}
+
+// Returns the estate with new particulars and the same gifts.
+pub fn Estate.corrected(self, decedent: Name, net_cents: Cents, listed: [Listed]) -> Estate {
+  claim if succeeds { result.net_cents == net_cents and result.has_heirs(listed) }
+  claim if succeeds { result.gifts == @gifts }
+
+  fresh = Estate(decedent, net_cents, listed)
+  if not @gifts.all(gift => fresh.heirs.any(heir => heir.id == gift.heir_id)) {
+    fail error.conflict("Remove an heir's gifts before the heir.", code: "heir_has_gifts")
+  }
+
+  Estate { ..fresh, gifts: @gifts }
+}
+
 pub fn Estate.add_gift(edit self, gift: Gift) {
   claim @gifts == if succeeds { old @gifts + [gift] } else { old @gifts }
   claim @heirs == old @heirs and @net_cents == old @net_cents
 
-  if not @heirs.any(heir => heir.id == gift.heir_id) {
-    fail error.bad_request("The estate has no such heir.", code: "unknown_heir")
-  }
-
+  @check_heir(gift.heir_id)
   if @gifts.size == max_gifts {
     fail error.conflict("An estate has at most {max_gifts} gifts.", code: "too_many_gifts")
   }

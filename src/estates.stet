@@ -14,7 +14,11 @@ import ./statement
 
 pub fn add_routes(edit router: http.Router<Text>) {
   // A body may list a thousand heirs.
-  router.with(http.Options { max_body: 3_000_000 }, group => group.write("POST /estates", create))
+  router.with(http.Options { max_body: 3_000_000 }, group => {
+    group.write("POST /estates", create)
+    group.write("PUT /estates/:id", correct)
+  })
+
   router.read("GET /estates", list)
   router.read("GET /estates/:id", show)
   router.read("GET /estates/:id/distribution", show_distribution)
@@ -59,6 +63,25 @@ fn create(caller: SignedIn<Text>, request: Request, sent: NewEstate) -> Response
     estate = Estate(sent.decedent, sent.net_cents, listed)
     access.save_estate(edit state, access.writer_for(tx), id, estate)
     Created(response_for(id, estate)).respond()
+  })
+}
+
+// An heir who is sent with their id keeps their gifts. One without an id is new.
+data CorrectedHeir { id: Text?, name: Name, share: Share }
+data Correction is Json { decedent: Name, net_cents: Cents, heirs: List<CorrectedHeir> }
+
+fn correct(caller: SignedIn<Text>, request: Request, id: Str, sent: Correction) -> Response {
+  database.write(request, caller, (state, tx) => {
+    viewer = access.writer_for(tx)
+    current = access.find_estate(state, viewer, id)
+    listed = sent.heirs.map(heir => {
+      if heir.id is some(known) { current.check_heir(known) }
+      Listed { id: heir.id else tx.new_id(), name: heir.name, share: heir.share }
+    })
+
+    estate = current.corrected(sent.decedent, sent.net_cents, listed)
+    access.save_estate(edit state, viewer, id, estate)
+    http.json_of(200, response_for(id, estate))
   })
 }
 

@@ -1,6 +1,6 @@
 import tasks
 import server/scenarios { anonymous, kill, start }
-import ./clients { dora, sign_up, with_server }
+import ./clients { dora, give, record, sign_up, with_server }
 
 with scenarios
 
@@ -86,5 +86,65 @@ test "an estate is refused unless it has heirs whose shares add up to 1" {
     expect ann.post("/estates", dora.replace("1/6", "1/0")).text_at("field") == "heirs[2].share"
     expect ann.post("/estates", dora.replace("Eve", " ")).text_at("field") == "heirs[0].name"
     expect ann.get("/estates").int_at("estates.size") == 0
+  })
+}
+
+// Each heir is an id, a name and a share.
+fn correction(net_cents: Cents, heirs: [(Text?, Name, Str)]) -> Text {
+  listed = heirs.map(((id, name, share)) => CorrectedHeir {
+    id,
+    name,
+    share: Share.read(share) else panic("that isn't a share"),
+  })
+
+  json.encode(Correction { decedent: "Dora", net_cents, heirs: listed })
+}
+
+test "a correction can rename, reorder, add and drop heirs, and gifts stay with theirs" {
+  with_server(() => {
+    ann = sign_up("ann")
+    estate = record(ann)
+    _ = give(ann, estate, 0, 100)
+    body = correction(501, [(none, "Hal", "1/2"), (estate.heir_ids[0], "Eva", "1/2")])
+    expect ann.put(estate.path, body).status() == 200
+    reply = ann.get("{estate.path}/distribution")
+    expect reply.int_at("heirs.size") == 2 and reply.text_at("heirs.1.name") == "Eva"
+    expect reply.int_at("heirs.0.distribution_cents") == 301
+    expect reply.int_at("heirs.1.distribution_cents") == 200
+  })
+}
+
+test "a correction can't lose a gift, count it twice or make up an heir's id" {
+  with_server(() => {
+    ann = sign_up("ann")
+    estate = record(ann)
+    _ = give(ann, estate, 0, 100)
+    (eve, before) = (estate.heir_ids[0], ann.get(estate.path).body)
+    for (body, code) in [
+      (correction(1, [(none, "Eve", "1")]), "heir_has_gifts"),
+      (correction(1, [(eve, "Eve", "1/2"), (eve, "Eva", "1/2")]), "repeated_heir"),
+      (correction(1, [(eve, "Eve", "1/2"), ("made-up", "Hal", "1/2")]), "unknown_heir"),
+      (correction(1, [(eve, "Eve", "1/2")]), "shares_not_one"),
+    ] {
+      expect ann.put(estate.path, body).text_at("error") == code
+    }
+
+    expect ann.get(estate.path).body == before
+  })
+}
+
+test "when an heir is dropped just as they're given a gift, only one of those succeeds" {
+  with_server(() => {
+    ann = sign_up("ann")
+    estate = record(ann)
+    body = correction(9000, [(estate.heir_ids[1], "Finn", "1")])
+    statuses = simulate(only: [], () => tasks.map_index(2, i => {
+      if i == 0 { give(ann, estate, 0, 100).status() } else { ann.put(estate.path, body).status() }
+    }))
+
+    saved = ann.get(estate.path)
+    counts = (saved.int_at("heirs.size"), saved.int_at("gifts.size"))
+    expect (statuses == [201, 409] and counts == (3, 1))
+      or (statuses == [400, 200] and counts == (1, 0))
   })
 }

@@ -30,7 +30,11 @@ test "whatever fails, a retry doesn't record an estate twice" with scenarios {
 // route one here.
 fn set_up_customer(name: Str) -> Customer {
   (owner, spare) = (sign_up(name), log_in(name))
-  _ = give(owner, record(owner, dora.replace("Dora", name)), 0, 100, name)
+  body = dora.replace("Dora", name)
+  estate = record(owner, body)
+  _ = give(owner, estate, 0, 100, name)
+  _ = owner.put(estate.path, body.replace(`"Eve"`, "\"Eva\", \"id\": \"{estate.heir_ids[0]}\""))
+  _ = owner.put(record(owner, body).path, body)
   Customer { people: [owner], leavers: [(spare, spare.new_request("POST", "/logout", ""))] }
 }
 
