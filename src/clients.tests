@@ -14,6 +14,13 @@ pub fn log_in(name: Str) -> TestClient {
     .with_login(anonymous().post("/login", "name={name}&password={name}+password", :form))
 }
 
+// Returns a tool that has a new key of the administrator's, and the key's id.
+pub fn make_key(administrator: TestClient) -> (TestClient, Text) {
+  name = administrator.name
+  reply = administrator.post("/keys", "label={name}&password={name}+password", :form)
+  (as_user(name).with_header("authorization", "Bearer {reply.text_at("key")}"), reply.text_at("id"))
+}
+
 pub const dora: Str = """
   \{"decedent": "Dora", "net_cents": 9000, "heirs": [
     \{"name": "Eve", "share": "1/2"},

@@ -8,21 +8,26 @@ import ./distribution { Distribution }
 import ./estate { Estate, Listed, Name }
 import ./gifts { GiftResponse }
 import ./hotchpot { Cents }
+import ./keys
 import ./shares { Share }
 import ./state { database }
 import ./statement
 
 pub fn add_routes(edit router: http.Router<Text>) {
-  // A body may list a thousand heirs.
-  router.with(http.Options { max_body: 3_000_000 }, group => {
-    group.write("POST /estates", create)
-    group.write("PUT /estates/:id", correct)
+  router.with(keys.accepted, group => {
+    group.read("GET /estates", list)
+    group.read("GET /estates/:id", show)
+    group.read("GET /estates/:id/distribution", show_distribution)
+    group.read("GET /estates/:id/statement.csv", download_statement)
+
+    // A body may list a thousand heirs.
+    group.with(http.Options { max_body: 3_000_000 }, large => {
+      large.write("POST /estates", create)
+      large.write("PUT /estates/:id", correct)
+    })
   })
 
-  router.read("GET /estates", list)
-  router.read("GET /estates/:id", show)
-  router.read("GET /estates/:id/distribution", show_distribution)
-  router.read("GET /estates/:id/statement.csv", download_statement)
+  // Keys are for recording, so only the administrator in person can delete a whole estate.
   router.write("DELETE /estates/:id", delete)
 }
 

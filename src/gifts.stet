@@ -4,11 +4,14 @@ import server/http { Created, Request, Response, SignedIn }
 import server/verbs { Verbs }
 import ./access
 import ./estate { Description, Gift, GiftCents }
+import ./keys
 import ./state { database }
 
 pub fn add_routes(edit router: http.Router<Text>) {
-  router.write("POST /estates/:id/gifts", create)
-  router.write("DELETE /estates/:id/gifts/:gift_id", delete)
+  router.with(keys.accepted, group => {
+    group.write("POST /estates/:id/gifts", create)
+    group.write("DELETE /estates/:id/gifts/:gift_id", delete)
+  })
 }
 
 data NewGift is Json { heir_id: Text, cents: GiftCents, description: Description = "" }

@@ -14,6 +14,7 @@ import ./access
 import ./accounts
 import ./estates
 import ./gifts
+import ./keys
 import ./state { database }
 
 // A saved estate can only be read for its administrator. That takes this claim and those in
@@ -24,6 +25,7 @@ fn add_routes(edit router: http.Router<Text>) {
   accounts.add_routes(edit router)
   estates.add_routes(edit router)
   gifts.add_routes(edit router)
+  keys.add_routes(edit router)
   router.health("/healthz", () => true)
 }
 

@@ -4,7 +4,7 @@ import server/access_test { Customer }
 import server/request_search
 import server/scenarios { Reply, TestClient, anonymous, day, stored_rows, wait }
 import server/two_worlds
-import ./clients { dora, give, log_in, record, sign_up, with_server }
+import ./clients { dora, give, log_in, make_key, record, sign_up, with_server }
 
 fn add_estate(client: TestClient, i: Int) -> Reply {
   client.with_header("idempotency-key", "key-{i}").post("/estates", dora)
@@ -35,7 +35,14 @@ fn set_up_customer(name: Str) -> Customer {
   _ = give(owner, estate, 0, 100, name)
   _ = owner.put(estate.path, body.replace(`"Eve"`, "\"Eva\", \"id\": \"{estate.heir_ids[0]}\""))
   _ = owner.put(record(owner, body).path, body)
-  Customer { people: [owner], leavers: [(spare, spare.new_request("POST", "/logout", ""))] }
+  ((tool, _), (old_tool, old_key)) = (make_key(owner), make_key(owner))
+  Customer {
+    people: [owner, tool],
+    leavers: [
+      (spare, spare.new_request("POST", "/logout", "")),
+      (old_tool, owner.new_request("DELETE", "/keys/{old_key}", "")),
+    ],
+  }
 }
 
 test "each route keeps administrators apart" with scenarios {

@@ -1,0 +1,54 @@
+import server/scenarios { stored_rows }
+import ./clients { dora, give, make_key, record, sign_up, with_server }
+
+with scenarios
+
+test "a tool records an estate for its administrator, until its key is revoked" {
+  with_server(() => {
+    (ann, bo) = (sign_up("ann"), sign_up("bo"))
+    (tool, key_id) = make_key(ann)
+    estate = record(tool)
+    expect give(tool, estate, 0, 100).status() == 201
+    expect tool.get("{estate.path}/statement.csv").status() == 200
+    expect ann.get(estate.path).int_at("gifts.size") == 1
+    expect tool.get(record(bo).path).status() == 404
+
+    expect ann.get("/keys").text_at("keys.0.id") == key_id
+    expect bo.delete("/keys/{key_id}").status() == 404
+    expect ann.delete("/keys/{key_id}").status() == 204
+    expect tool.get(estate.path).status() == 401
+    expect ann.get(estate.path).status() == 200
+  })
+}
+
+test "a key can't delete an estate or the account, or manage keys" {
+  with_server(() => {
+    (tool, key_id) = make_key(sign_up("ann"))
+    body = `{"label":"more","password":"ann password"}`
+    expect tool.delete(record(tool).path).status() == 401
+    expect tool.call("DELETE", "/me", body).status() == 401
+    expect tool.post("/keys", body).status() == 401
+    expect tool.get("/keys").status() == 401
+    expect tool.delete("/keys/{key_id}").status() == 401
+  })
+}
+
+test "making a key needs the password" {
+  with_server(() => {
+    ann = sign_up("ann")
+    expect ann.post("/keys", `{"label":"tool"}`).status() == 403
+    expect ann.post("/keys", `{"label":"tool","password":"a wrong guess"}`).status() == 403
+    expect ann.get("/keys").int_at("keys.size") == 0
+  })
+}
+
+test "an administrator's keys and estates go with their account" {
+  with_server(() => {
+    ann = sign_up("ann")
+    (tool, _) = make_key(ann)
+    _ = record(tool)
+    expect ann.delete("/me").status() == 204
+    expect tool.post("/estates", dora).status() == 401
+    expect scenarios.becomes_true(1m, () => stored_rows("estates").is_empty())
+  })
+}
