@@ -148,3 +148,14 @@ test "when an heir is dropped just as they're given a gift, only one of those su
       or (statuses == [400, 200] and counts == (1, 0))
   })
 }
+
+test "an estate can have 1,000 heirs, and no more" {
+  with_server(() => {
+    ann = sign_up("ann")
+    for (count, status) in [(1000, 201), (1001, 400)] {
+      heirs = List.filled(count, NewHeir { name: "Eve", share: shares.reduced(1, count) })
+      body = json.encode(NewEstate { decedent: "Dora", net_cents: 1, heirs })
+      expect ann.post("/estates", body).status() == status
+    }
+  })
+}
