@@ -13,3 +13,15 @@
 5. Leftover cents go out in the stated order, one to an heir.
 6. A recorded gift counts once, against the heir who got it, until an administrator removes it.
 7. Nobody but its administrator, and that administrator's tools, can see or change an estate.
+
+## Other rules
+- Shares are fractions above 0 that add up to exactly 1. They're shown in lowest terms, and their least common denominator may be up to 10^18.
+- An heir's gifts are added together before they're compared with the share. Gifts that equal the share exactly don't exclude the heir, who is just paid nothing.
+- All heirs whose gifts exceed their share of one round's total are excluded in that round.
+- A gift counts at the amount recorded, with no interest. It's at least one cent.
+- An heir who has gifts can't be dropped until those are removed. Two heirs may have the same name.
+- If two corrections to an estate overlap, the one saved last wins.
+- A statement shows the estate as it is now. No history is kept, and an estate is never closed to changes.
+- Amounts have no currency. The statement writes them with two decimal places.
+- Anyone can sign up as an administrator. An estate belongs to one account, and others get 404 for it.
+- The net estate, and an estate's gifts together, may each be up to 10^15 cents. An estate has up to 1,000 heirs and 2,000 gifts, and a name or a description up to 200 characters. An administrator has up to 10,000 estates and 100 keys.
