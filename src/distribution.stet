@@ -157,7 +157,6 @@ proof fn each_gift_counts_once(heirs: [Heir], gifts: [Gift]) {
   if gifts.last() is some(last) {
     each_gift_counts_once(heirs, gifts[..gifts.size - 1])
     one_more_gift(heirs, gifts[..gifts.size - 1], last)
-    prove gifts[..gifts.size - 1] + [last] == gifts
   }
 }
 

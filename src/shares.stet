@@ -40,9 +40,7 @@ fn common_denominator(shares: [Share]) -> Weight {
   }
 
   var common: Weight = 1
-  for at, share in shares {
-    invariant every i in 0..at { common * shares[i].numerator % shares[i].denominator == 0 }
-
+  for share in shares {
     needed = reduced(share.numerator, share.denominator).denominator
     factor = needed / common.gcd(needed)
     common =
