@@ -39,7 +39,7 @@ pub Estate is store.Row
 pub data Listed { id: Text, name: Name, share: Share }
 
 pub fn Estate.new(decedent: Name, net_cents: Cents, listed: [Listed]) -> Estate {
-  claim if succeeds { result.net_cents == net_cents and result.has_heirs(listed) }
+  claim if succeeds { result.has_particulars(decedent, net_cents, listed) }
   claim if succeeds { result.gifts.is_empty() }
 
   if not (1 <= listed.size <= max_heirs) {
@@ -69,13 +69,24 @@ pub fn Estate.new(decedent: Name, net_cents: Cents, listed: [Listed]) -> Estate 
   Estate { decedent, net_cents, heirs }
 }
 
+// All that an administrator states about an estate, apart from its gifts.
+pub spec fn Estate.has_particulars(self, decedent: Str, net_cents: Int, listed: [Listed]) -> Bool {
+  @decedent == decedent and @net_cents == net_cents and @has_heirs(listed)
+}
+
 // The estate has just these heirs, in this order, and their weights give exactly these shares.
-pub spec fn Estate.has_heirs(self, listed: [Listed]) -> Bool {
+spec fn Estate.has_heirs(self, listed: [Listed]) -> Bool {
   @heirs.size == listed.size and every i in 0..listed.size {
     @heirs[i].id == listed[i].id
       and @heirs[i].name == listed[i].name
       and listed[i].share.equals(@heirs[i].weight, @heirs.sum(heir => heir.weight))
   }
+}
+
+// Whether two estates are the same, apart from their gifts.
+pub fn Estate.has_particulars_of(self, other: Estate) -> Bool {
+  Estate { decedent, net_cents, heirs, gifts: _ } = other  // A new field has to be listed here.
+  @decedent == decedent and @net_cents == net_cents and @heirs == heirs
 }
 
 pub fn Estate.share_of(self, heir: Heir) -> Share {
@@ -91,7 +102,7 @@ pub fn Estate.check_heir(self, id: Str) {
 
 // Returns the estate with new particulars and the same gifts.
 pub fn Estate.corrected(self, decedent: Name, net_cents: Cents, listed: [Listed]) -> Estate {
-  claim if succeeds { result.net_cents == net_cents and result.has_heirs(listed) }
+  claim if succeeds { result.has_particulars(decedent, net_cents, listed) }
   claim if succeeds { result.gifts == @gifts }
 
   fresh = Estate(decedent, net_cents, listed)
@@ -104,7 +115,7 @@ pub fn Estate.corrected(self, decedent: Name, net_cents: Cents, listed: [Listed]
 
 pub fn Estate.add_gift(edit self, gift: Gift) {
   claim @gifts == if succeeds { old @gifts + [gift] } else { old @gifts }
-  claim @heirs == old @heirs and @net_cents == old @net_cents
+  claim @has_particulars_of(old self)
 
   @check_heir(gift.heir_id)
   if @gifts.size == max_gifts {
@@ -121,7 +132,7 @@ pub fn Estate.add_gift(edit self, gift: Gift) {
 pub fn Estate.remove_gift(edit self, id: Str) {
   claim fails == not (old @gifts).any(gift => gift.id == id)
   claim @gifts == (old @gifts).filter(gift => gift.id != id)
-  claim @heirs == old @heirs and @net_cents == old @net_cents
+  claim @has_particulars_of(old self)
 
   if not @gifts.any(gift => gift.id == id) { fail error.not_found() }
   @gifts.retain(gift => gift.id != id)

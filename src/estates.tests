@@ -1,6 +1,6 @@
 import tasks
 import server/scenarios { anonymous, kill, start }
-import ./clients { dora, give, record, sign_up, with_server }
+import ./clients { Recorded, dora, give, record, sign_up, with_server }
 
 with scenarios
 
@@ -111,6 +111,25 @@ test "a correction can rename, reorder, add and drop heirs, and gifts stay with 
     expect reply.int_at("heirs.size") == 2 and reply.text_at("heirs.1.name") == "Eva"
     expect reply.int_at("heirs.0.distribution_cents") == 301
     expect reply.int_at("heirs.1.distribution_cents") == 200
+  })
+}
+
+test "a corrected name is shown everywhere, and stays as gifts come and go" {
+  with_server(() => {
+    ann = sign_up("ann")
+    (estate, other) = (record(ann), record(ann))
+    expect ann.put(estate.path, dora.replace("Dora", "Zoë Hale")).text_at("decedent") == "Zoë Hale"
+
+    heir_ids: List<Text> = [ann.get(estate.path).text_at("heirs.0.id")]
+    gift = give(ann, Recorded { ..estate, heir_ids }, 0, 100).text_at("id")
+    expect ann.delete("{estate.path}/gifts/{gift}").status() == 204
+    kill()
+    start([])
+
+    expect ann.get(estate.path).text_at("decedent") == "Zoë Hale"
+    expect ann.get("/estates").text_at("estates.0.decedent") == "Zoë Hale"
+    expect ann.get("{estate.path}/statement.csv").contains("for the estate of Zoë Hale")
+    expect ann.get(other.path).text_at("decedent") == "Dora"
   })
 }
 
