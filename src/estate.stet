@@ -32,8 +32,19 @@ pub type Estate {
   // Each gift counts against exactly one heir.
   // allow(slow-guard): the lists are bounded, and are only read from the store
   claim every gift in @gifts { @heirs.count(heir => heir.id == gift.heir_id) == 1 }
+  // An id names one gift, so removing it can't take another along.
+  claim have_different_ids(@gifts)
 
 pub Estate is store.Row
+
+// The store tests an estate's claims at every write, so this uses a Set and doesn't compare pairs.
+fn have_different_ids(gifts: [Gift]) -> Bool {
+  require gifts.size <= max_gifts
+  claim never panics
+  claim result == gifts.all_distinct(gift => gift.id)
+
+  Set.of(gifts.map(gift => gift.id)).size == gifts.size
+}
 
 // An heir as the administrator lists them.
 pub data Listed { id: Text, name: Name, share: Share }
@@ -113,7 +124,17 @@ pub fn Estate.corrected(self, decedent: Name, net_cents: Cents, listed: [Listed]
   Estate { ..fresh, gifts: @gifts }
 }
 
+// The gift is to one of the heirs, and keeps the estate within its limits.
+pub spec fn Estate.has_room_for(self, gift: Gift) -> Bool {
+  @heirs.any(heir => heir.id == gift.heir_id)
+    and @gifts.size < max_gifts
+    and @gifts.sum(each => each.cents) + gift.cents <= max_cents
+}
+
+// allow(slow-guard): this goes through the gifts anyway
 pub fn Estate.add_gift(edit self, gift: Gift) {
+  require @gifts.all(each => each.id != gift.id)
+  claim succeeds == (old self).has_room_for(gift)
   claim @gifts == if succeeds { old @gifts + [gift] } else { old @gifts }
   claim @has_particulars_of(old self)
 
@@ -132,8 +153,19 @@ pub fn Estate.add_gift(edit self, gift: Gift) {
 pub fn Estate.remove_gift(edit self, id: Str) {
   claim fails == not (old @gifts).any(gift => gift.id == id)
   claim @gifts == (old @gifts).filter(gift => gift.id != id)
+  claim if succeeds { @gifts.size == (old @gifts).size - 1 }
   claim @has_particulars_of(old self)
 
   if not @gifts.any(gift => gift.id == id) { fail error.not_found() }
+  proof filter_drops_one(@gifts, id)
   @gifts.retain(gift => gift.id != id)
+}
+
+proof fn filter_drops_one(gifts: [Gift], id: Str) {
+  require gifts.all_distinct(gift => gift.id)
+  claim gifts.filter(gift => gift.id != id).all_distinct(gift => gift.id)
+  claim gifts.filter(gift => gift.id != id).size
+    == gifts.size - if gifts.any(gift => gift.id == id) { 1 } else { 0 }
+
+  if not gifts.is_empty() { filter_drops_one(gifts[..gifts.size - 1], id) }
 }

@@ -20,6 +20,19 @@ test "a gift is recorded, and removing it leaves the others" {
   })
 }
 
+test "gifts that are alike each count, and are removed one at a time" {
+  with_server(() => {
+    ann = sign_up("ann")
+    estate = record(ann)
+    cars = List.filled_by(3, _ => give(ann, estate, 0, 500, "Car"))
+    expect ann.get("{estate.path}/distribution").int_at("heirs.0.gifts_cents") == 1500
+
+    expect ann.delete("{estate.path}/gifts/{cars[1].text_at("id")}").status() == 204
+    expect ann.get(estate.path).json_at("gifts") == "[{cars[0].body},{cars[2].body}]"
+    expect ann.get("{estate.path}/distribution").int_at("heirs.0.gifts_cents") == 1000
+  })
+}
+
 test "a gift needs an heir of that estate, and an amount within the limits" {
   with_server(() => {
     ann = sign_up("ann")
