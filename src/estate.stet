@@ -38,12 +38,12 @@ pub type Estate {
 pub Estate is store.Row
 
 // The store tests an estate's claims at every write, so this uses a Set and doesn't compare pairs.
+// The size is tested and not required, since the store's proofs need this to return for any list.
 fn have_different_ids(gifts: [Gift]) -> Bool {
-  require gifts.size <= max_gifts
   claim never panics
-  claim result == gifts.all_distinct(gift => gift.id)
+  claim result == (gifts.size <= max_gifts and gifts.all_distinct(gift => gift.id))
 
-  Set.of(gifts.map(gift => gift.id)).size == gifts.size
+  gifts.size <= max_gifts and Set.of(gifts.map(gift => gift.id)).size == gifts.size
 }
 
 // An heir as the administrator lists them.
