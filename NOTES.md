@@ -13,6 +13,7 @@
 5. Leftover cents go out in the stated order, one to an heir.
 6. A recorded gift counts once, against the heir who got it, until an administrator removes it.
 7. Nobody but its administrator, and that administrator's tools, can see or change an estate.
+8. The working that's shown is true: each round's total, the round that excluded an heir, and each share, its value and its mark for a leftover cent.
 
 ## Other rules
 - Shares are fractions above 0 that add up to exactly 1. They're shown in lowest terms, and their least common denominator may be up to 10^18.

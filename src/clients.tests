@@ -52,3 +52,18 @@ pub fn give(
     .finish()
   client.post("{estate.path}/gifts", body)
 }
+
+// Eve is excluded in the first round. That lowers Finn's share, so he's excluded in the second.
+pub fn record_three_rounds(client: TestClient) -> Recorded {
+  estate = record(client, """
+    \{"decedent": "Dora", "net_cents": 10002, "heirs": [
+      \{"name": "Finn", "share": "1/4"},
+      \{"name": "Gus", "share": "1/3"},
+      \{"name": "Eve", "share": "1/4"},
+      \{"name": "Hal", "share": "1/6"}
+    ]}
+    """)
+
+  for (heir, cents) in [(2, 20_000), (0, 6000), (3, 100)] { _ = give(client, estate, heir, cents) }
+  estate
+}

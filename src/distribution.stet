@@ -1,7 +1,9 @@
 // An estate's distribution, as it's shown to the administrator. It's worked out afresh each time.
+part proofs/distribution
+
 import json { Json }
 import ./estate { Estate, Gift, Heir }
-import ./hotchpot { Cents, Division, Stake, can_divide, max_cents }
+import ./hotchpot { Cents, Division, Pot, Stake, Standing, Weight, can_divide, max_cents }
 import ./shares { Share }
 
 // `shares` is the sum of the original shares of the heirs who are still in.
@@ -69,6 +71,19 @@ fn line_for(estate: Estate, division: Division, at: Size) -> Line {
   }
 }
 
+spec fn shows_pots(rounds: [Round], pots: [Pot], whole: Int) -> Bool {
+  rounds.size == pots.size and every at, pot in pots {
+    rounds[at].total_cents == pot.cents and rounds[at].shares.equals(pot.weight, whole)
+  }
+}
+
+fn rounds_for(pots: [Pot], whole: Weight) -> List<Round> {
+  proved require every pot in pots { pot.weight <= whole }
+  claim shows_pots(result, pots, whole)
+
+  pots.map(pot => Round { total_cents: pot.cents, shares: shares.reduced(pot.weight, whole) })
+}
+
 // The sum of the remaining heirs' weights. Each has heir.weight parts in that many.
 spec fn parts(estate: Estate, lines: [Line]) -> Int {
   range_list(0, lines.size)
@@ -84,7 +99,72 @@ spec fn Distribution.above_share(self, estate: Estate, heir: Heir, cents: Int) -
   cents * parts(estate, @heirs) - @total_cents * heir.weight
 }
 
-// These claims are rules 1 to 6 of NOTES.md, stated of the figures that are sent.
+// Whether the heir has a share in a round, counting from 1. They do in the one that excludes them.
+spec fn Line.is_in(self, round: Int) -> Bool {
+  if @excluded_in_round is some(last) { round <= last } else { true }
+}
+
+// The sum of the weights of the heirs who are in a round.
+spec fn parts_in(estate: Estate, lines: [Line], round: Int) -> Int {
+  range_list(0, lines.size).sum(i => if lines[i].is_in(round) and i < estate.heirs.size {
+    estate.heirs[i].weight
+  } else {
+    0
+  })
+}
+
+// The net estate, plus the gifts of the heirs who are in a round.
+spec fn total_in(estate: Estate, lines: [Line], round: Int) -> Int {
+  estate.net_cents + lines.sum(line => if line.is_in(round) { line.gifts_cents } else { 0 })
+}
+
+// Each round shows the total and the shares of the heirs who are in it, and the last one is paid.
+spec fn Distribution.shows_rounds_of(self, estate: Estate) -> Bool {
+  @rounds.last()?.total_cents == @total_cents and every at, round in @rounds {
+    round.total_cents == total_in(estate, @heirs, at + 1)
+      and round.shares.equals(parts_in(estate, @heirs, at + 1), estate.heirs.sum(h => h.weight))
+  }
+}
+
+// An heir is excluded in the first round in which their gifts exceed their share. Every round but
+// the last excludes someone.
+spec fn Distribution.shows_exclusions_of(self, estate: Estate) -> Bool {
+  @heirs.size == estate.heirs.size
+    and (every line in @heirs {
+      if line.excluded_in_round is some(round) { 1 <= round < @rounds.size }
+    })
+    and (every round in 1..@rounds.size {
+      parts_in(estate, @heirs, round + 1) < parts_in(estate, @heirs, round)
+    })
+    and every at, round in @rounds {
+      every i, line in @heirs {
+        if line.is_in(at + 1) {
+          (line.excluded_in_round == at + 1)
+            == (line.gifts_cents * parts_in(estate, @heirs, at + 1)
+              > round.total_cents * estate.heirs[i].weight)
+        }
+      }
+    }
+}
+
+// An heir's shares are exact. The value is of the last round that they're in, rounded down, and the
+// payment is that value less their gifts, plus the cent if it's marked.
+spec fn Distribution.shows_working_for(self, estate: Estate, heir: Heir, line: Line) -> Bool {
+  last = line.excluded_in_round else @rounds.size
+  (total, among) = (total_in(estate, @heirs, last), parts_in(estate, @heirs, last))
+  line.share.equals(heir.weight, estate.heirs.sum(each => each.weight))
+    and line.share_cents * among <= total * heir.weight < (line.share_cents + 1) * among
+    and if line.excluded_in_round is none {
+      line.recomputed_share is some(share)
+        and share.equals(heir.weight, among)
+        and line.distribution_cents
+          == line.share_cents - line.gifts_cents + if line.has_leftover_cent { 1 } else { 0 }
+    } else {
+      line.recomputed_share is none and not line.has_leftover_cent
+    }
+}
+
+// These claims are rules 1 to 6 and 8 of NOTES.md, stated of the figures that are sent.
 pub fn for_estate(estate: Estate) -> Distribution {
   claim never panics
   claim terminates
@@ -135,33 +215,22 @@ pub fn for_estate(estate: Estate) -> Distribution {
     }
   }
 
+  // The working is true as well.
+  claim result.shows_rounds_of(estate)
+  claim result.shows_exclusions_of(estate)
+  claim every i, heir in estate.heirs { result.shows_working_for(estate, heir, result.heirs[i]) }
+
   division = hotchpot.divide(estate.net_cents, stakes_of(estate))
-  whole = estate.heirs.sum(heir => heir.weight)
   heirs = List.filled_by(estate.heirs.size, at => line_for(estate, division, at))
-  prove parts(estate, heirs) == division.pot.weight
-  Distribution {
+  shown = Distribution {
     net_cents: estate.net_cents,
     total_cents: division.pot.cents,
-    rounds: division.rounds.map(pot => Round {
-      total_cents: pot.cents,
-      shares: shares.reduced(pot.weight, whole),
-    }),
+    rounds: rounds_for(division.rounds, estate.heirs.sum(heir => heir.weight)),
     heirs,
   }
-}
 
-proof fn each_gift_counts_once(heirs: [Heir], gifts: [Gift]) {
-  require every gift in gifts { heirs.count(heir => heir.id == gift.heir_id) == 1 }
-  claim heirs.sum(heir => given_to(heir, gifts)) == gifts.sum(gift => gift.cents)
-
-  if gifts.last() is some(last) {
-    each_gift_counts_once(heirs, gifts[..gifts.size - 1])
-    one_more_gift(heirs, gifts[..gifts.size - 1], last)
-  }
-}
-
-proof fn one_more_gift(heirs: [Heir], gifts: [Gift], gift: Gift) {
-  claim heirs.sum(heir => given_to(heir, gifts + [gift]))
-    == heirs.sum(heir => given_to(heir, gifts))
-      + gift.cents * heirs.count(heir => heir.id == gift.heir_id)
+  prove parts(estate, shown.heirs) == division.pot.weight
+  prove every i, line in shown.heirs { line.shows(estate, division, i) }
+  proof working_is_right(estate, division, shown)
+  shown
 }

@@ -46,6 +46,36 @@ spec fn is_pot_of(pot: Pot, net: Int, heirs: [Standing]) -> Bool {
   pot.cents == net + remaining_gifts(heirs) and pot.weight == remaining_weight(heirs)
 }
 
+// Whether the heir has a share in this round, which they do in the one that excludes them.
+pub spec fn Standing.is_in(self, round: Int) -> Bool {
+  if @excluded_in is some(last) { round <= last } else { true }
+}
+
+pub spec fn gifts_in(heirs: [Standing], round: Int) -> Int {
+  heirs.sum(heir => if heir.is_in(round) { heir.stake.gifts } else { 0 })
+}
+
+pub spec fn weight_in(heirs: [Standing], round: Int) -> Int {
+  heirs.sum(heir => if heir.is_in(round) { heir.stake.weight } else { 0 })
+}
+
+// The pot is that of the heirs who are in this round, and it excludes just those who are over their
+// share of it.
+spec fn is_round(round: Int, pot: Pot, net: Int, heirs: [Standing]) -> Bool {
+  pot.cents == net + gifts_in(heirs, round)
+    and pot.weight == weight_in(heirs, round)
+    and every heir in heirs {
+      if heir.is_in(round) { heir.is_in(round + 1) != is_over_share(heir.stake, pot) }
+    }
+}
+
+// Each round is right, and they go on until one excludes nobody.
+pub spec fn are_rounds(rounds: [Pot], net: Int, heirs: [Standing]) -> Bool {
+  (every round, pot in rounds { is_round(round, pot, net, heirs) })
+    and (every round in 1..rounds.size { rounds[round].weight < rounds[round - 1].weight })
+    and every heir in heirs { heir.is_in(rounds.size - 1) == heir.remains() }
+}
+
 fn Stake.exceeds_share_of(self, pot: Pot) -> Bool {
   claim result == is_over_share(self, pot)
 
@@ -112,6 +142,7 @@ fn exclude(net: Cents, stakes: [Stake]) -> Exclusions {
   claim every i in 0..stakes.size { result.heirs[i].stake == stakes[i] }
   claim every pot in result.rounds { pot.weight <= stakes.sum(stake => stake.weight) }
   claim is_pot_of(result.rounds[result.rounds.size - 1], net, result.heirs)
+  claim are_rounds(result.rounds, net, result.heirs)
   claim every heir in result.heirs {
     heir.remains() != is_over_share(heir.stake, result.rounds[result.rounds.size - 1])
   }
@@ -137,6 +168,9 @@ fn exclude(net: Cents, stakes: [Stake]) -> Exclusions {
     invariant every each in rounds { each.weight <= stakes.sum(stake => stake.weight) }
     invariant is_pot_of(pot, net, heirs)
     invariant rounds.size > 0 and rounds[rounds.size - 1] == pot
+    invariant every heir in heirs { heir.is_in(rounds.size - 1) == heir.remains() }
+    invariant every round in 0..rounds.size - 1 { is_round(round, rounds[round], net, heirs) }
+    invariant every round in 1..rounds.size { rounds[round].weight < rounds[round - 1].weight }
     invariant every heir in heirs { heir.remains() or is_over_share(heir.stake, pot) }
     invariant every heir in heirs {
       if heir.excluded_in is some(round) {
@@ -148,7 +182,13 @@ fn exclude(net: Cents, stakes: [Stake]) -> Exclusions {
       if heir.remains() { heir.stake.weight <= pot.weight }
     }
 
+    spec earlier = heirs
+    proof remaining_are_in(heirs, rounds.size - 1)
     next = exclude_once(edit heirs, net, pot, rounds.size - 1)
+    prove every round in 0..rounds.size { is_round(round, rounds[round], net, heirs) } by {
+      same_heirs_in(round, earlier, heirs)
+    }
+
     prove every heir in heirs { heir.remains() or is_over_share(heir.stake, next) } by {
       stays_over_share(heir.stake, pot, next)
     }
@@ -157,6 +197,7 @@ fn exclude(net: Cents, stakes: [Stake]) -> Exclusions {
     rounds.push(pot)
   }
 
+  proof remaining_are_in(heirs, rounds.size - 1)
   Exclusions { heirs, rounds }
 }
 
@@ -182,6 +223,7 @@ spec fn excess(stake: Stake, paid: Int, pot: Pot) -> Int {
 spec fn is_fair(heir: Standing, payment: Payment, pot: Pot) -> Bool {
   if heir.excluded_in is none {
     payment.cents >= 0
+      and payment.cents == rounded_down(heir, pot) + if payment.has_leftover_cent { 1 } else { 0 }
       and -pot.weight < excess(heir.stake, payment.cents, pot) < pot.weight
       and payment.has_leftover_cent == (excess(heir.stake, payment.cents, pot) > 0)
   } else {
@@ -299,6 +341,7 @@ pub spec fn Division.is_right_for(self, net: Int, stakes: [Stake]) -> Bool {
 pub fn divide(net: Cents, stakes: [Stake]) -> Division {
   proved require can_divide(stakes)
   claim result.is_right_for(net, stakes)
+  claim are_rounds(result.rounds, net, result.heirs) and result.rounds.last() == result.pot
   claim every pot in result.rounds { pot.weight <= stakes.sum(stake => stake.weight) }
   claim every heir in result.heirs {
     match heir.excluded_in {
@@ -318,6 +361,23 @@ pub fn divide(net: Cents, stakes: [Stake]) -> Division {
 proof fn stays_over_share(stake: Stake, pot: Pot, next: Pot) {
   require next.cents * pot.weight <= pot.cents * next.weight
   claim if is_over_share(stake, pot) { is_over_share(stake, next) }
+}
+
+proof fn remaining_are_in(heirs: [Standing], round: Int) {
+  require every heir in heirs { heir.is_in(round) == heir.remains() }
+  claim gifts_in(heirs, round) == remaining_gifts(heirs)
+  claim weight_in(heirs, round) == remaining_weight(heirs)
+}
+
+// A later exclusion doesn't change what an earlier round added up.
+proof fn same_heirs_in(round: Int, earlier: [Standing], later: [Standing]) {
+  require earlier.size == later.size
+  require every i, heir in later {
+    heir.stake == earlier[i].stake and heir.is_in(round) == earlier[i].is_in(round)
+  }
+
+  claim gifts_in(later, round) == gifts_in(earlier, round)
+  claim weight_in(later, round) == weight_in(earlier, round)
 }
 
 // What the heirs lose by rounding down is what's left of the pot.

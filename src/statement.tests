@@ -1,5 +1,5 @@
 import server/scenarios { Reply }
-import ./clients { dora, give, record, sign_up, with_server }
+import ./clients { dora, give, record, record_three_rounds, sign_up, with_server }
 
 with scenarios
 
@@ -45,6 +45,31 @@ test "the statement is a download that shows the working" {
 
       Method
       {method.join("\n")}
+      """
+  })
+}
+
+test "the statement says which round excluded each heir" {
+  with_server(() => {
+    ann = sign_up("ann")
+    rows = rows_of(ann.get("{record_three_rounds(ann).path}/statement.csv"))
+    expect rows[2..18].join("\n") == """
+      Net estate|100.02
+      Plus all gifts|261.00
+      Less gifts to excluded heirs|260.00
+      Total to be shared|101.02
+
+      Heir|Share|Gifts|Status|Recomputed share|Value of share|Leftover cent|Distribution
+      1. Finn|1/4 share|60.00|Excluded in round 2||53.67||0.00
+      2. Gus|1/3 share|0.00|Remains|2/3 share|67.34|0.01|67.35
+      3. Eve|1/4 share|200.00|Excluded in round 1||90.25||0.00
+      4. Hal|1/6 share|1.00|Remains|1/3 share|33.67||32.67
+      Total distributed|||||||100.02
+
+      Round|Total|Held by the remaining heirs
+      Round 1|361.02|1/1 share
+      Round 2|161.02|3/4 share
+      Round 3|101.02|1/2 share
       """
   })
 }
