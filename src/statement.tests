@@ -1,14 +1,8 @@
-import server/scenarios { Reply }
+import server/scenarios
 import ./clients { dora, give, record, record_three_rounds, sign_up, with_server }
+import ./model { rows_in }
 
 with scenarios
-
-// Each row's cells joined by bars, without the empty ones at its end.
-fn rows_of(reply: Reply) -> List<Text> {
-  rows = csv.rows(reply.body, ',')
-  expect rows.all(row => row.size == 8)
-  rows.map(row => row[..(row.find_last_where(cell => cell != "") else -1) + 1].join("|"))
-}
 
 test "the statement is a download that shows the working" {
   with_server(() => {
@@ -20,7 +14,7 @@ test "the statement is a download that shows the working" {
     reply = ann.get("{estate.path}/statement.csv")
     expect reply.header("content-type") == "text/csv; charset=utf-8"
     expect reply.header("content-disposition").starts_with("attachment")
-    expect rows_of(reply).join("\n") == """
+    expect rows_in(reply.body).join("\n") == """
       Statement of distribution for the estate of Dora
 
       Net estate|90.01
@@ -52,7 +46,7 @@ test "the statement is a download that shows the working" {
 test "the statement says which round excluded each heir" {
   with_server(() => {
     ann = sign_up("ann")
-    rows = rows_of(ann.get("{record_three_rounds(ann).path}/statement.csv"))
+    rows = rows_in(ann.get("{record_three_rounds(ann).path}/statement.csv").body)
     expect rows[2..18].join("\n") == """
       Net estate|100.02
       Plus all gifts|261.00
@@ -79,7 +73,7 @@ test "what a user wrote stays in its cell, and can't run as a formula" {
     ann = sign_up("ann")
     estate = record(ann, dora.replace("Eve", `Zoë \"Z\", Jr.\nTotal`))
     _ = give(ann, estate, 0, 100, "=1+1")
-    expect rows_of(ann.get("{estate.path}/statement.csv"))
+    expect rows_in(ann.get("{estate.path}/statement.csv").body)
       .has("'=1+1|1.00|1. Zoë \"Z\", Jr.\nTotal")
   })
 }

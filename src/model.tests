@@ -1,0 +1,132 @@
+// An estate as a clerk would keep it, and what the service should show for it. This is written from
+// SPEC.md and NOTES.md, and uses none of the service's code, so that one slip can't be in both.
+import csv
+
+// An heir's share is their parts out of everyone's.
+pub data Heir { id: Text, name: Text, parts: Int }
+pub data Gift { id: Text, heir_id: Text, cents: Int, description: Text }
+pub data Estate { decedent: Text, net_cents: Int, heirs: List<Heir>, gifts: List<Gift> = [] }
+
+pub fn Estate.share_of(self, heir: Heir) -> Text { fraction(heir.parts, @all_parts()) }
+
+fn Estate.all_parts(self) -> Int { @heirs.sum(heir => heir.parts) }
+fn Estate.gifts_to(self, heir: Heir) -> List<Gift> { @gifts.filter(it => it.heir_id == heir.id) }
+fn Estate.given_to(self, heir: Heir) -> Int { @gifts_to(heir).sum(gift => gift.cents) }
+
+fn fraction(part: Int, whole: Int) -> Text { "{part / part.gcd(whole)}/{whole / part.gcd(whole)}" }
+fn money(cents: Int) -> Text { "{cents / 100}.{(cents % 100).zero_pad(2)}" }
+
+data Round { heirs: List<Heir>, total: Int, parts: Int }
+
+fn Round.value_for(self, heir: Heir) -> Int { Int(i128(@total) * heir.parts / @parts) }
+fn Round.is_exact_for(self, heir: Heir) -> Bool { i128(@total) * heir.parts % @parts == 0 }
+
+fn Estate.rounds(self) -> List<Round> {
+  var rounds = List<Round>(), heirs = copy @heirs
+  loop {
+    total = @net_cents + heirs.sum(heir => @given_to(heir))
+    round = Round { heirs, total, parts: heirs.sum(heir => heir.parts) }
+    rounds.push(round)
+
+    // Whole cents exceed a share just when they exceed it rounded down.
+    heirs.retain(heir => @given_to(heir) <= round.value_for(heir))
+    if heirs == round.heirs { return rounds }
+  }
+}
+
+data Line {
+  heir: Heir,
+  gifts: Int,
+  value: Int,
+  excluded_in: Int? = none,
+  new_share: Text? = none,
+  has_cent: Bool = false,
+  paid: Int = 0,
+}
+
+fn Estate.lines(self) -> List<Line> {
+  rounds = @rounds()
+  last = rounds[rounds.size - 1]
+  leftover = last.total - last.heirs.sum(heir => last.value_for(heir))
+  lucky = last.heirs.filter(heir => not last.is_exact_for(heir))
+  @heirs.map(heir => {
+    count = rounds.count(round => round.heirs.has(heir))
+    line = Line { heir, gifts: @given_to(heir), value: rounds[count - 1].value_for(heir) }
+    if count < rounds.size { return Line { ..line, excluded_in: count } }
+
+    has_cent = lucky[..leftover].has(heir)
+    paid = line.value - line.gifts + if has_cent { 1 } else { 0 }
+    Line { ..line, new_share: fraction(heir.parts, last.parts), has_cent, paid }
+  })
+}
+
+pub fn Estate.distribution_json(self) -> Text {
+  rounds = @rounds().map(round => {
+    "\{\"total_cents\":{round.total},\"shares\":\"{fraction(round.parts, @all_parts())}\"}"
+  })
+
+  lines = @lines().map(line => {
+    excluded_in = line.excluded_in.map(round => "{round}") else "null"
+    new_share = line.new_share.map(share => "\"{share}\"") else "null"
+    "\{\"heir_id\":\"{line.heir.id}\",\"name\":\"{line.heir.name}\","
+      + "\"share\":\"{@share_of(line.heir)}\",\"gifts_cents\":{line.gifts},"
+      + "\"excluded_in_round\":{excluded_in},\"recomputed_share\":{new_share},"
+      + "\"share_cents\":{line.value},\"has_leftover_cent\":{line.has_cent},"
+      + "\"distribution_cents\":{line.paid}}"
+  })
+
+  total = @rounds().last()?.total else panic("there's always a round")
+  "\{\"net_cents\":{@net_cents},\"total_cents\":{total},"
+    + "\"rounds\":[{rounds.join(",")}],\"heirs\":[{lines.join(",")}]}"
+}
+
+// The statement up to its method, in the form that `figures_in` returns.
+pub fn Estate.statement(self) -> Text {
+  lines = @lines()
+  gifts = @gifts.sum(gift => gift.cents)
+  left_out = lines.filter(line => line.excluded_in is not none).sum(line => line.gifts)
+  var rows: List<Text> = [
+    "Statement of distribution for the estate of {@decedent}",
+    "",
+    "Net estate|{money(@net_cents)}",
+    "Plus all gifts|{money(gifts)}",
+    "Less gifts to excluded heirs|{money(left_out)}",
+    "Total to be shared|{money(@net_cents + gifts - left_out)}",
+    "",
+    "Heir|Share|Gifts|Status|Recomputed share|Value of share|Leftover cent|Distribution",
+  ]
+
+  for at, line in lines {
+    status = line.excluded_in.map(round => "Excluded in round {round}") else "Remains"
+    new_share = line.new_share.map(share => "{share} share") else ""
+    cent = if line.has_cent { "0.01" } else { "" }
+    rows.push(
+      "{at + 1}. {line.heir.name}|{@share_of(line.heir)} share|{money(line.gifts)}|{status}|"
+        + "{new_share}|{money(line.value)}|{cent}|{money(line.paid)}"
+    )
+  }
+
+  rows.push("Total distributed|||||||{money(@net_cents)}")
+  rows.push("\nRound|Total|Held by the remaining heirs")
+  for at, round in @rounds() {
+    rows.push("Round {at + 1}|{money(round.total)}|{fraction(round.parts, @all_parts())} share")
+  }
+
+  rows.push("\nGift|Amount|Heir")
+  for at, heir in @heirs {
+    for gift in @gifts_to(heir) {
+      rows.push("{gift.description}|{money(gift.cents)}|{at + 1}. {heir.name}")
+    }
+  }
+
+  rows.join("\n")
+}
+
+// Each row's cells joined by bars, without the empty ones at its end.
+pub fn rows_in(sheet: Str) -> List<Text> {
+  rows = csv.rows(sheet, ',')
+  expect rows.all(row => row.size == 8)
+  rows.map(row => row[..(row.find_last_where(cell => cell != "") else -1) + 1].join("|"))
+}
+
+pub fn figures_in(sheet: Str) -> Text { rows_in(sheet).join("\n").cut_text("\n\nMethod\n").0 }

@@ -1,0 +1,87 @@
+// Compares every figure in the JSON and the statement with the model's, for many estates.
+import json
+import ./distribution
+import ./estate { Estate, Gift, Listed }
+import ./hotchpot { max_cents, max_weight }
+import ./model
+import ./shares
+import ./statement
+
+// Each heir is their parts and their gifts. They share a name, so only their places tell them
+// apart, and the last heir's gifts are recorded first.
+fn model_of(net_cents: Int, heirs: [(Int, List<Int>)]) -> model.Estate {
+  var plain = model.Estate { decedent: "Dora", net_cents, heirs: [] }
+  for at, (parts, gifts) in heirs {
+    plain.heirs.push(model.Heir { id: "heir {at}", name: "Eve", parts })
+    for cents in gifts.filter(cents => cents > 0) {
+      id = "gift {plain.gifts.size}"
+      plain.gifts.insert(0, model.Gift { id, heir_id: "heir {at}", cents, description: id })
+    }
+  }
+
+  plain
+}
+
+fn recorded(plain: model.Estate) -> Estate {
+  whole = plain.heirs.sum(heir => heir.parts)
+  var estate = Estate(plain.decedent, plain.net_cents, plain.heirs.map(heir => Listed {
+    id: heir.id,
+    name: heir.name,
+    share: shares.reduced(heir.parts, whole),
+  }))
+
+  for model.Gift { id, heir_id, cents, description } in plain.gifts {
+    estate.add_gift(Gift { id, heir_id, cents, description })
+  }
+
+  estate
+}
+
+// Returns the number of rounds, so that a test can say what it reached.
+fn check_against_model(net_cents: Int, heirs: [(Int, List<Int>)]) -> Int {
+  plain = model_of(net_cents, heirs)
+  estate = recorded(plain)
+  divided = distribution.for_estate(estate)
+  expect json.encode(divided) == plain.distribution_json()
+
+  var sheet = statement.for_estate(estate)
+  expect model.figures_in(sheet.take_text()) == plain.statement()
+  divided.rounds.size
+}
+
+type Gifts = List<u16> where it.size <= 3
+
+test "the figures are the model's" (net: u16, first: (u8, Gifts), others: List<(u8, Gifts)>) {
+  heirs = ([first] + others).map(((parts, gifts)) => (Int(parts) + 1, gifts.map(it => Int(it))))
+  _ = check_against_model(net, heirs)
+}
+
+test "the figures are the model's for every small estate of three heirs" {
+  var kinds = List<(Int, List<Int>)>()
+  for parts in [1, 2] {
+    for cents in [0, 3, 4, 12] { kinds.push((parts, [cents])) }
+  }
+
+  var rounds = Set<Int>()
+  for net in [0, 1, 5] {
+    for a in kinds {
+      for b in kinds {
+        for c in kinds { rounds.add(check_against_model(net, [a, b, c])) }
+      }
+    }
+  }
+
+  expect rounds == Set.of([1, 2, 3])
+}
+
+test "the figures are the model's when each round excludes one more heir" {
+  // Each heir has most of the parts that are left, and has had a cent a part more than the next.
+  var heirs = List<(Int, List<Int>)>()
+  for i in reverse 0..11 { heirs.push((20.pow(i), [(i + 1) * 20.pow(i)])) }
+  expect check_against_model(0, heirs) == 11
+}
+
+test "the figures are the model's for the largest amounts and the finest shares" {
+  expect check_against_model(max_cents, [(max_weight - 1, [max_cents]), (1, [])]) == 1
+  expect check_against_model(max_cents, [(1, [max_cents]), (max_weight - 2, []), (1, [])]) == 2
+}
