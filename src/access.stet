@@ -38,13 +38,27 @@ pub fn read_estate(viewer: Viewer, stored: Private<Estate>) -> Estate? {
   stored.read(viewer.reader)
 }
 
+// The viewer's estate that has this id, for claims.
+pub spec fn Viewer.saved(self, state: State, id: Str) -> Estate? {
+  (try state.estates.row((@reader.owner, id))).read(@reader)
+}
+
+// No other estate has changed, whoever it belongs to.
+pub spec fn Viewer.changed_only(self, id: Str, before: State, after: State) -> Bool {
+  after.estates.differs_only_at(before.estates, (@reader.owner, id))
+}
+
 // Someone else's estate gets 404, as if it didn't exist.
 pub fn find_estate(state: State, viewer: Viewer, id: Str) -> Estate {
+  claim if succeeds { viewer.saved(state, id) == result } else { viewer.saved(state, id) is none }
+
   stored = error.found(state.estates.get(viewer.key(id)))
   error.found(read_estate(viewer, stored))
 }
 
 // Saves an estate as the viewer's own.
 pub fn save_estate(edit state: State, viewer: Viewer, id: Str, take estate: Estate) {
+  claim viewer.saved(state, id) == old estate and viewer.changed_only(id, old state, state)
+
   state.estates.put(viewer.key(id), Private(viewer.administrator(), estate))
 }

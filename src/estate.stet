@@ -124,17 +124,17 @@ pub fn Estate.corrected(self, decedent: Name, net_cents: Cents, listed: [Listed]
   Estate { ..fresh, gifts: @gifts }
 }
 
-// The gift is to one of the heirs, and keeps the estate within its limits.
-pub spec fn Estate.has_room_for(self, gift: Gift) -> Bool {
-  @heirs.any(heir => heir.id == gift.heir_id)
+// The estate has this heir, and a gift of this size would keep it within its limits.
+pub spec fn Estate.has_room_for(self, heir_id: Str, cents: Int) -> Bool {
+  @heirs.any(heir => heir.id == heir_id)
     and @gifts.size < max_gifts
-    and @gifts.sum(each => each.cents) + gift.cents <= max_cents
+    and @gifts.sum(gift => gift.cents) + cents <= max_cents
 }
 
 // allow(slow-guard): this goes through the gifts anyway
 pub fn Estate.add_gift(edit self, gift: Gift) {
   require @gifts.all(each => each.id != gift.id)
-  claim succeeds == (old self).has_room_for(gift)
+  claim succeeds == (old self).has_room_for(gift.heir_id, gift.cents)
   claim @gifts == if succeeds { old @gifts + [gift] } else { old @gifts }
   claim @has_particulars_of(old self)
 

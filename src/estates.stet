@@ -1,16 +1,17 @@
-// The routes that record and show estates.
+// The routes that record and show estates. A claim can't see through `database.write`, so each
+// change is made by a function whose claims say what it saves.
 import json { Json }
 import server/http { Created, Request, Response, SignedIn }
 import server/sheets
 import server/verbs { Verbs }
-import ./access
+import ./access { Viewer }
 import ./distribution { Distribution }
 import ./estate { Estate, Listed, Name }
 import ./gifts { GiftResponse }
 import ./hotchpot { Cents }
 import ./keys
 import ./shares { Share }
-import ./state { database }
+import ./state { database, State }
 import ./statement
 
 pub fn add_routes(edit router: http.Router<Text>) {
@@ -64,11 +65,47 @@ fn response_for(id: Str, estate: Estate) -> EstateResponse {
 fn create(caller: SignedIn<Text>, request: Request, sent: NewEstate) -> Response {
   database.write(request, caller, (state, tx) => {
     id = tx.new_id()
-    listed = sent.heirs.map(heir => Listed { id: tx.new_id(), name: heir.name, share: heir.share })
-    estate = Estate(sent.decedent, sent.net_cents, listed)
-    access.save_estate(edit state, access.writer_for(tx), id, estate)
+    new_ids = sent.heirs.map(_ => tx.new_id())
+    estate = save_new(edit state, access.writer_for(tx), id, new_ids, sent)
     Created(response_for(id, estate)).respond()
   })
+}
+
+// The estate has an heir at this place, with this name and exactly this share.
+spec fn has_heir_at(estate: Estate, at: Int, name: Str, share: Share) -> Bool {
+  estate.heirs.get(at) is some(heir)
+    and heir.name == name
+    and share.equals(heir.weight, estate.heirs.sum(each => each.weight))
+}
+
+// `new_ids` has an id for each heir.
+fn save_new(
+  edit state: State,
+  viewer: Viewer,
+  id: Str,
+  new_ids: [Text],
+  sent: NewEstate,
+) -> Estate {
+  require new_ids.size == sent.heirs.size
+  claim if succeeds {
+    viewer.saved(state, id) == result and viewer.changed_only(id, old state, state)
+  }
+
+  claim if succeeds {
+    result.decedent == sent.decedent
+      and result.net_cents == sent.net_cents
+      and result.gifts.is_empty()
+      and result.heirs.size == sent.heirs.size
+      and every at, heir in sent.heirs { has_heir_at(result, at, heir.name, heir.share) }
+  }
+
+  listed = List.filled_by(sent.heirs.size, at => {
+    Listed { id: new_ids[at], name: sent.heirs[at].name, share: sent.heirs[at].share }
+  })
+
+  estate = Estate(sent.decedent, sent.net_cents, listed)
+  access.save_estate(edit state, viewer, id, estate)
+  estate
 }
 
 // An heir who is sent with their id keeps their gifts. One without an id is new.
@@ -77,17 +114,50 @@ data Correction is Json { decedent: Name, net_cents: Cents, heirs: List<Correcte
 
 fn correct(caller: SignedIn<Text>, request: Request, id: Str, sent: Correction) -> Response {
   database.write(request, caller, (state, tx) => {
-    viewer = access.writer_for(tx)
-    current = access.find_estate(state, viewer, id)
-    listed = sent.heirs.map(heir => {
-      if heir.id is some(known) { current.check_heir(known) }
-      Listed { id: heir.id else tx.new_id(), name: heir.name, share: heir.share }
-    })
-
-    estate = current.corrected(sent.decedent, sent.net_cents, listed)
-    access.save_estate(edit state, viewer, id, estate)
+    new_ids = sent.heirs.map(_ => tx.new_id())
+    estate = save_correction(edit state, access.writer_for(tx), id, new_ids, sent)
     http.json_of(200, response_for(id, estate))
   })
+}
+
+// `new_ids` has an id for each heir, which is used if they weren't sent with one.
+fn save_correction(
+  edit state: State,
+  viewer: Viewer,
+  id: Str,
+  new_ids: [Text],
+  sent: Correction,
+) -> Estate {
+  require new_ids.size == sent.heirs.size
+  claim if succeeds {
+    viewer.saved(state, id) == result and viewer.changed_only(id, old state, state)
+  }
+
+  claim if succeeds {
+    viewer.saved(old state, id) is some(was)
+      and result.gifts == was.gifts
+      and result.decedent == sent.decedent
+      and result.net_cents == sent.net_cents
+      and result.heirs.size == sent.heirs.size
+      and every at, heir in sent.heirs {
+        has_heir_at(result, at, heir.name, heir.share)
+          and result.heirs[at].id == (heir.id else new_ids[at])
+      }
+  }
+
+  current = access.find_estate(state, viewer, id)
+  for heir in sent.heirs {
+    if heir.id is some(known) { current.check_heir(known) }
+  }
+
+  listed = List.filled_by(sent.heirs.size, at => {
+    heir = sent.heirs[at]
+    Listed { id: heir.id else new_ids[at], name: heir.name, share: heir.share }
+  })
+
+  estate = current.corrected(sent.decedent, sent.net_cents, listed)
+  access.save_estate(edit state, viewer, id, estate)
+  estate
 }
 
 type PageSize = Int where 1 <= it <= 200
@@ -131,9 +201,17 @@ fn download_statement(caller: SignedIn<Text>, request: Request, id: Str) -> Resp
 
 fn delete(caller: SignedIn<Text>, request: Request, id: Str) -> Response {
   database.write(request, caller, (state, tx) => {
-    viewer = access.writer_for(tx)
-    _ = access.find_estate(state, viewer, id)  // This fails unless the viewer has such an estate.
-    state.estates.remove(viewer.key(id))
+    remove(edit state, access.writer_for(tx), id)
     http.empty(204)
   })
+}
+
+fn remove(edit state: State, viewer: Viewer, id: Str) {
+  claim succeeds == (viewer.saved(old state, id) is not none)
+  claim if succeeds {
+    state.estates.row(viewer.key(id)) is none and viewer.changed_only(id, old state, state)
+  }
+
+  _ = access.find_estate(state, viewer, id)  // This fails unless the viewer has such an estate.
+  state.estates.remove(viewer.key(id))
 }

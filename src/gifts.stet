@@ -2,10 +2,10 @@
 import json { Json }
 import server/http { Created, Request, Response, SignedIn }
 import server/verbs { Verbs }
-import ./access
+import ./access { Viewer }
 import ./estate { Description, Gift, GiftCents }
 import ./keys
-import ./state { database }
+import ./state { database, State }
 
 pub fn add_routes(edit router: http.Router<Text>) {
   router.with(keys.accepted, group => {
@@ -28,27 +28,59 @@ pub fn response_for(gift: Gift) -> GiftResponse {
 
 fn create(caller: SignedIn<Text>, request: Request, id: Str, sent: NewGift) -> Response {
   database.write(request, caller, (state, tx) => {
-    viewer = access.writer_for(tx)
-    gift = Gift {
-      id: tx.new_id(),
-      heir_id: sent.heir_id,
-      cents: sent.cents,
-      description: sent.description,
-    }
-
-    var estate = access.find_estate(state, viewer, id)
-    estate.add_gift(gift)
-    access.save_estate(edit state, viewer, id, estate)
+    gift = save_new(edit state, access.writer_for(tx), id, tx.new_id(), sent)
     Created(response_for(gift)).respond()
   })
 }
 
+fn save_new(edit state: State, viewer: Viewer, id: Str, gift_id: Str, sent: NewGift) -> Gift {
+  claim succeeds
+    == (viewer.saved(old state, id) is some(was) and was.has_room_for(sent.heir_id, sent.cents))
+
+  claim if succeeds {
+    result.id == gift_id
+      and result.heir_id == sent.heir_id
+      and result.cents == sent.cents
+      and result.description == sent.description
+  }
+
+  claim if succeeds {
+    viewer.saved(old state, id) is some(was)
+      and viewer.saved(state, id) is some(now)
+      and now.gifts == was.gifts + [result]
+      and now.has_particulars_of(was)
+      and viewer.changed_only(id, old state, state)
+  }
+
+  NewGift { heir_id, cents, description } = sent
+  gift = Gift { id: gift_id, heir_id, cents, description }
+  var estate = access.find_estate(state, viewer, id)
+  estate.add_gift(gift)
+  access.save_estate(edit state, viewer, id, estate)
+  gift
+}
+
 fn delete(caller: SignedIn<Text>, request: Request, id: Str, gift_id: Str) -> Response {
   database.write(request, caller, (state, tx) => {
-    viewer = access.writer_for(tx)
-    var estate = access.find_estate(state, viewer, id)
-    estate.remove_gift(gift_id)
-    access.save_estate(edit state, viewer, id, estate)
+    remove(edit state, access.writer_for(tx), id, gift_id)
     http.empty(204)
   })
+}
+
+fn remove(edit state: State, viewer: Viewer, id: Str, gift_id: Str) {
+  claim succeeds
+    == (viewer.saved(old state, id) is some(was) and was.gifts.any(gift => gift.id == gift_id))
+
+  claim if succeeds {
+    viewer.saved(old state, id) is some(was)
+      and viewer.saved(state, id) is some(now)
+      and now.gifts == was.gifts.filter(gift => gift.id != gift_id)
+      and now.gifts.size == was.gifts.size - 1
+      and now.has_particulars_of(was)
+      and viewer.changed_only(id, old state, state)
+  }
+
+  var estate = access.find_estate(state, viewer, id)
+  estate.remove_gift(gift_id)
+  access.save_estate(edit state, viewer, id, estate)
 }
