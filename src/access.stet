@@ -56,7 +56,15 @@ pub fn find_estate(state: State, viewer: Viewer, id: Str) -> Estate {
   error.found(read_estate(viewer, stored))
 }
 
-// Saves an estate as the viewer's own.
+// Saves a new estate as the viewer's own, and panics if it would replace one.
+pub fn add_estate(edit state: State, viewer: Viewer, id: Str, take estate: Estate) {
+  claim viewer.saved(old state, id) is none
+  claim viewer.saved(state, id) == old estate and viewer.changed_only(id, old state, state)
+
+  state.estates.insert(viewer.key(id), Private(viewer.administrator(), estate))
+}
+
+// Saves a change to one of the viewer's estates.
 pub fn save_estate(edit state: State, viewer: Viewer, id: Str, take estate: Estate) {
   claim viewer.saved(state, id) == old estate and viewer.changed_only(id, old state, state)
 

@@ -153,19 +153,25 @@ pub fn Estate.add_gift(edit self, gift: Gift) {
 pub fn Estate.remove_gift(edit self, id: Str) {
   claim fails == not (old @gifts).any(gift => gift.id == id)
   claim @gifts == (old @gifts).filter(gift => gift.id != id)
-  claim if succeeds { @gifts.size == (old @gifts).size - 1 }
+  claim if succeeds {
+    any at in 0..(old @gifts).size { @gifts == (old @gifts).without(at) }
+  }
+
   claim @has_particulars_of(old self)
 
-  if not @gifts.any(gift => gift.id == id) { fail error.not_found() }
-  proof filter_drops_one(@gifts, id)
-  @gifts.retain(gift => gift.id != id)
+  at = error.found(@gifts.find_where(gift => gift.id == id))
+  proof filter_drops_one(@gifts, at)
+  _ = @gifts.remove(at)
 }
 
-proof fn filter_drops_one(gifts: [Gift], id: Str) {
-  require gifts.all_distinct(gift => gift.id)
-  claim gifts.filter(gift => gift.id != id).all_distinct(gift => gift.id)
-  claim gifts.filter(gift => gift.id != id).size
-    == gifts.size - if gifts.any(gift => gift.id == id) { 1 } else { 0 }
+proof fn filter_drops_one(gifts: [Gift], at: Int) {
+  require gifts.all_distinct(gift => gift.id), 0 <= at < gifts.size
+  claim gifts.filter(gift => gift.id != gifts[at].id) == gifts.without(at)
 
-  if not gifts.is_empty() { filter_drops_one(gifts[..gifts.size - 1], id) }
+  id = gifts[at].id
+  filter_all(gifts[..at], gift => gift.id != id)
+  filter_all(gifts[at + 1..], gift => gift.id != id)
+  filter_join(gifts[..at], [gifts[at]], gift => gift.id != id)
+  filter_join(gifts[..at] + [gifts[at]], gifts[at + 1..], gift => gift.id != id)
+  prove gifts == gifts[..at] + [gifts[at]] + gifts[at + 1..]
 }

@@ -92,7 +92,8 @@ fn save_new(
   }
 
   claim if succeeds {
-    result.decedent == sent.decedent
+    viewer.saved(old state, id) is none
+      and result.decedent == sent.decedent
       and result.net_cents == sent.net_cents
       and result.gifts.is_empty()
       and result.heirs.size == sent.heirs.size
@@ -104,7 +105,7 @@ fn save_new(
   })
 
   estate = Estate(sent.decedent, sent.net_cents, listed)
-  access.save_estate(edit state, viewer, id, estate)
+  access.add_estate(edit state, viewer, id, estate)
   estate
 }
 

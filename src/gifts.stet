@@ -75,7 +75,7 @@ fn remove(edit state: State, viewer: Viewer, id: Str, gift_id: Str) {
     viewer.saved(old state, id) is some(was)
       and viewer.saved(state, id) is some(now)
       and now.gifts == was.gifts.filter(gift => gift.id != gift_id)
-      and now.gifts.size == was.gifts.size - 1
+      and (any at in 0..was.gifts.size { now.gifts == was.gifts.without(at) })
       and now.has_particulars_of(was)
       and viewer.changed_only(id, old state, state)
   }

@@ -12,6 +12,7 @@ import server/private_rows
 import server/saved_state
 import ./access
 import ./accounts
+import ./estate
 import ./estates
 import ./gifts
 import ./keys
@@ -20,6 +21,9 @@ import ./state { database }
 // A saved estate can only be read for its administrator. That takes this claim and those in
 // access.stet. It trusts sign-in, and doesn't follow an estate once it has been read.
 claim never uses private_rows.read_as except [access.viewer_for, access.writer_for]
+
+// A gift is only removed by the route for that. `State.rules` rules out losing one any other way.
+claim never uses estate.Estate.remove_gift except [gifts.delete]
 
 fn add_routes(edit router: http.Router<Text>) {
   accounts.add_routes(edit router)

@@ -2,6 +2,7 @@
 import server/private_rows { Private }
 import server/saved_state { Tx }
 import server/store
+import ./access
 import ./estate { Estate }
 
 const max_estates = 10_000
@@ -33,6 +34,17 @@ pub State is saved_state.Stored {
     kept_true_owner = tx.keeps_rule("an estate belongs to whoever recorded it", true_owner)
     proved require kept_true_owner
 
+    // The rules above refuse a change to any estate that this viewer can't read.
+    viewer = access.writer_for(tx)
+    gifts_stay = estates.all_changes(before.estates, (_, old_row, new_row) => {
+      was = access.read_estate(viewer, old_row else return true) else return true
+      now = access.read_estate(viewer, new_row else return true) else return true
+      keeps_gifts(was, now)
+    })
+
+    kept_gifts_stay = tx.keeps_rule("a gift stays as recorded until it's removed", gifts_stay)
+    proved require kept_gifts_stay
+
     // A request may break this rule, and then gets 409 with the message.
     count = estates.count_under(tx.user_id)
     tx.guard_rule(
@@ -41,4 +53,24 @@ pub State is saved_state.Stored {
       message: "You have too many estates.",
     )
   }
+}
+
+// A change may add gifts. It may lose one only if that's all that it does to the estate.
+fn keeps_gifts(was: Estate, now: Estate) -> Bool {
+  claim result
+    == (was.gifts.is_prefix_of(now.gifts)
+      or (now.has_particulars_of(was)
+        and any at in 0..was.gifts.size { now.gifts == was.gifts.without(at) }))
+
+  var kept = 0
+  while kept < min(was.gifts.size, now.gifts.size) and was.gifts[kept] == now.gifts[kept] {
+    invariant 0 <= kept <= min(was.gifts.size, now.gifts.size)
+    invariant every i in 0..kept { was.gifts[i] == now.gifts[i] }
+
+    kept += 1
+  }
+
+  if kept == was.gifts.size { return true }
+  prove (now.gifts[kept..] == was.gifts[kept + 1..]) == (now.gifts == was.gifts.without(kept))
+  now.has_particulars_of(was) and now.gifts[kept..] == was.gifts[kept + 1..]
 }

@@ -1,6 +1,6 @@
 // These tests break each rule in `State.rules` on purpose. The routes never do, so nothing else
 // would notice if a rule were weakened or removed.
-import ./estate { Listed }
+import ./estate { Gift, Listed }
 import ./shares { Share }
 
 // Returns whether the rules let `user_id` make this edit, starting from a State in which Ann has
@@ -8,6 +8,10 @@ import ./shares { Share }
 fn is_allowed(user_id: Str, make_edit: fn(edit State)) -> Bool {
   var before = State {}
   add_estate(edit before, "ann", 0)
+  is_allowed_from(before, user_id, make_edit)
+}
+
+fn is_allowed_from(before: State, user_id: Str, make_edit: fn(edit State)) -> Bool {
   var after = copy before, tx = saved_state.fake_tx(user_id, Moment.epoch())
   make_edit(edit after)
   saved_state.run_rules(before, after, edit tx)
@@ -32,6 +36,44 @@ test "an administrator can change only their own estates" {
 test "an estate belongs to whoever recorded it" {
   estate = Private("ann", any_estate())
   expect not is_allowed("bo", state => state.estates.insert(("bo", "1"), estate))
+}
+
+// An estate with a gift for each pair of an id and cents.
+fn with_gifts(gifts: [(Str, Int)], net_cents: Int = 100, heir_id: Str = "1") -> Estate {
+  half = Share { numerator: 1, denominator: 2 }
+  heirs = ["1", "2"].map(id => Listed { id, name: "Eve", share: half })
+  var estate = Estate("Dora", net_cents, heirs)
+  for (id, cents) in gifts {
+    estate.add_gift(Gift { id, heir_id, cents, description: "" })
+  }
+
+  estate
+}
+
+fn may_replace(was: Estate, now: Estate) -> Bool {
+  var before = State {}
+  before.estates.put(("ann", "0"), Private("ann", was))
+  is_allowed_from(before, "ann", state => state.estates.put(("ann", "0"), Private("ann", now)))
+}
+
+test "a gift stays as recorded, unless removing it is the whole change" {
+  [a, b, c, d] = [("a", 5), ("b", 5), ("c", 7), ("d", 1)]
+  for (now, is_fair) in [
+    (with_gifts([a, b, c, d]), true),
+    (with_gifts([a, b, c], net_cents: 99), true),
+    (with_gifts([b, c]), true),
+    (with_gifts([a, c]), true),
+    (with_gifts([a, b]), true),
+    (with_gifts([a, b], net_cents: 99), false),
+    (with_gifts([a]), false),
+    (with_gifts([]), false),
+    (with_gifts([a, b, d]), false),
+    (with_gifts([b, a, c]), false),
+    (with_gifts([a, b, ("c", 8)]), false),
+    (with_gifts([a, b, c], heir_id: "2"), false),
+  ] {
+    expect may_replace(with_gifts([a, b, c]), now) == is_fair
+  }
 }
 
 test "an administrator has at most 10,000 estates" {
