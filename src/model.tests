@@ -1,10 +1,11 @@
 // An estate as a clerk would keep it, and what the service should show for it. This is written from
 // SPEC.md and NOTES.md, and uses none of the service's code, so that one slip can't be in both.
 import csv
+import json { Json }
 
 // An heir's share is their parts out of everyone's.
 pub data Heir { id: Text, name: Text, parts: Int }
-pub data Gift { id: Text, heir_id: Text, cents: Int, description: Text }
+pub data Gift is Json { id: Text, heir_id: Text, cents: Int, description: Text }
 pub data Estate { decedent: Text, net_cents: Int, heirs: List<Heir>, gifts: List<Gift> = [] }
 
 pub fn Estate.share_of(self, heir: Heir) -> Text { fraction(heir.parts, @all_parts()) }
