@@ -1,10 +1,12 @@
 // Scenes about the whole server: who may reach what, and what survives a failure.
+import json
 import tasks
 import server/access_test { Customer }
 import server/request_search
 import server/scenarios { Reply, TestClient, anonymous, day, stored_rows, wait }
 import server/two_worlds
 import ./clients { dora, give, log_in, make_key, record, sign_up, with_server }
+import ./hotchpot { max_cents }
 
 fn add_estate(client: TestClient, i: Int) -> Reply {
   client.with_header("idempotency-key", "key-{i}").post("/estates", dora)
@@ -58,6 +60,32 @@ test "nobody else can tell that Ann has recorded an estate" with scenarios {
   two_worlds.run(with_server, worlds => {
     (ann, bo) = (set_up_customer("ann").people[0], set_up_customer("bo").people[0])
     _ = worlds.secretly(owner: ann, outsiders: [bo, anonymous()], () => ann.post("/estates", dora))
+  })
+}
+
+type Secret = gift | removed_gift | correction | deletion
+
+test "nobody else can tell what Ann has done to an estate" with scenarios {
+  set_time_limit(5m)
+  secret = each(Secret.all)
+  two_worlds.run(with_server, worlds => {
+    (ann, others) = (sign_up("ann"), set_up_customer("bo").people + [anonymous()])
+    estate = record(ann)
+    gift = "{estate.path}/gifts/{give(ann, estate, 0, 100).text_at("id")}"
+    only_eve = json.object().put("id", estate.heir_ids[0]).put("name", "Eva").put("share", "1")
+    correction = "\{\"decedent\":\"Zoe\",\"net_cents\":1,\"heirs\":[{only_eve.finish()}]}"
+    _ = worlds.secretly(owner: ann, outsiders: others, () => match secret {
+      :gift => give(ann, estate, 1, max_cents - 100)  // This leaves no room for another.
+      :removed_gift => ann.delete(gift)
+      :correction => ann.put(estate.path, correction)
+      :deletion => ann.delete(estate.path)
+    })
+
+    // Ann herself would get a different answer to one of these in each world. They need several ids
+    // that agree, which the requests that are made up for the outsiders may not have.
+    for other in others {
+      _ = (give(other, estate, 2, 1), other.put(estate.path, correction), other.delete(gift))
+    }
   })
 }
 
