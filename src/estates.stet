@@ -32,13 +32,13 @@ pub fn add_routes(edit router: http.Router<Text>) {
   router.write("DELETE /estates/:id", delete)
 }
 
-data NewHeir { name: Name, share: Share }
-data NewEstate is Json { decedent: Name, net_cents: Cents, heirs: List<NewHeir> }
+pub data NewHeir { name: Name, share: Share }
+pub data NewEstate is Json { decedent: Name, net_cents: Cents, heirs: List<NewHeir> }
 
 // Responses have their own types, so that a field added to a stored row isn't sent by accident.
-data HeirResponse { id: Text, name: Text, share: Share }
+pub data HeirResponse { id: Text, name: Text, share: Share }
 
-data EstateResponse is Json {
+pub data EstateResponse is Json {
   id: Text,
   decedent: Text,
   net_cents: Int,
@@ -79,7 +79,7 @@ spec fn has_heir_at(estate: Estate, at: Int, name: Str, share: Share) -> Bool {
 }
 
 // `new_ids` has an id for each heir.
-fn save_new(
+pub fn save_new(
   edit state: State,
   viewer: Viewer,
   id: Str,
@@ -110,8 +110,8 @@ fn save_new(
 }
 
 // An heir who is sent with their id keeps their gifts. One without an id is new.
-data CorrectedHeir { id: Text?, name: Name, share: Share }
-data Correction is Json { decedent: Name, net_cents: Cents, heirs: List<CorrectedHeir> }
+pub data CorrectedHeir { id: Text?, name: Name, share: Share }
+pub data Correction is Json { decedent: Name, net_cents: Cents, heirs: List<CorrectedHeir> }
 
 fn correct(caller: SignedIn<Text>, request: Request, id: Str, sent: Correction) -> Response {
   database.write(request, caller, (state, tx) => {
@@ -122,7 +122,7 @@ fn correct(caller: SignedIn<Text>, request: Request, id: Str, sent: Correction) 
 }
 
 // `new_ids` has an id for each heir, which is used if they weren't sent with one.
-fn save_correction(
+pub fn save_correction(
   edit state: State,
   viewer: Viewer,
   id: Str,
@@ -147,10 +147,7 @@ fn save_correction(
   }
 
   current = access.find_estate(state, viewer, id)
-  for heir in sent.heirs {
-    if heir.id is some(known) { current.check_heir(known) }
-  }
-
+  check_heir_ids(current, sent.heirs)
   listed = List.filled_by(sent.heirs.size, at => {
     heir = sent.heirs[at]
     Listed { id: heir.id else new_ids[at], name: heir.name, share: heir.share }
@@ -159,6 +156,12 @@ fn save_correction(
   estate = current.corrected(sent.decedent, sent.net_cents, listed)
   access.save_estate(edit state, viewer, id, estate)
   estate
+}
+
+fn check_heir_ids(estate: Estate, heirs: [CorrectedHeir]) {
+  for heir in heirs {
+    if heir.id is some(known) { estate.check_heir(known) }
+  }
 }
 
 type PageSize = Int where 1 <= it <= 200
@@ -182,22 +185,34 @@ fn list(caller: SignedIn<Text>, request: Request, wanted: PageRequest) -> PageRe
 }
 
 fn show(caller: SignedIn<Text>, request: Request, id: Str) -> EstateResponse {
-  database.read(request, state => {
-    response_for(id, access.find_estate(state, access.viewer_for(caller), id))
-  })
+  database.read(request, state => estate_reply(state, access.viewer_for(caller), id))
 }
 
 fn show_distribution(caller: SignedIn<Text>, request: Request, id: Str) -> Distribution {
-  database.read(request, state => {
-    distribution.for_estate(access.find_estate(state, access.viewer_for(caller), id))
-  })
+  database.read(request, state => distribution_reply(state, access.viewer_for(caller), id))
 }
 
 fn download_statement(caller: SignedIn<Text>, request: Request, id: Str) -> Response {
-  database.read(request, state => {
-    estate = access.find_estate(state, access.viewer_for(caller), id)
-    sheets.download("statement-{id}.csv", statement.for_estate(estate))
-  })
+  database.read(request, state => statement_reply(state, access.viewer_for(caller), id))
+}
+
+// privacy.stet covers these three, so put new logic in them and not in their handlers.
+pub fn estate_reply(state: State, viewer: Viewer, id: Str) -> EstateResponse {
+  response_for(id, access.find_estate(state, viewer, id))
+}
+
+pub fn distribution_reply(state: State, viewer: Viewer, id: Str) -> Distribution {
+  claim if succeeds {
+    viewer.saved(state, id) is some(estate) and result == distribution.for_estate(estate)
+  } else {
+    viewer.saved(state, id) is none
+  }
+
+  distribution.for_estate(access.find_estate(state, viewer, id))
+}
+
+pub fn statement_reply(state: State, viewer: Viewer, id: Str) -> Response {
+  sheets.download("statement-{id}.csv", statement.for_estate(access.find_estate(state, viewer, id)))
 }
 
 fn delete(caller: SignedIn<Text>, request: Request, id: Str) -> Response {
@@ -207,7 +222,7 @@ fn delete(caller: SignedIn<Text>, request: Request, id: Str) -> Response {
   })
 }
 
-fn remove(edit state: State, viewer: Viewer, id: Str) {
+pub fn remove(edit state: State, viewer: Viewer, id: Str) {
   claim succeeds == (viewer.saved(old state, id) is not none)
   claim if succeeds {
     state.estates.row(viewer.key(id)) is none and viewer.changed_only(id, old state, state)

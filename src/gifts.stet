@@ -14,7 +14,7 @@ pub fn add_routes(edit router: http.Router<Text>) {
   })
 }
 
-data NewGift is Json { heir_id: Text, cents: GiftCents, description: Description = "" }
+pub data NewGift is Json { heir_id: Text, cents: GiftCents, description: Description = "" }
 pub data GiftResponse is Json { id: Text, heir_id: Text, cents: Int, description: Text }
 
 pub fn response_for(gift: Gift) -> GiftResponse {
@@ -33,7 +33,7 @@ fn create(caller: SignedIn<Text>, request: Request, id: Str, sent: NewGift) -> R
   })
 }
 
-fn save_new(edit state: State, viewer: Viewer, id: Str, gift_id: Str, sent: NewGift) -> Gift {
+pub fn save_new(edit state: State, viewer: Viewer, id: Str, gift_id: Str, sent: NewGift) -> Gift {
   claim succeeds
     == (viewer.saved(old state, id) is some(was) and was.has_room_for(sent.heir_id, sent.cents))
 
@@ -67,7 +67,7 @@ fn delete(caller: SignedIn<Text>, request: Request, id: Str, gift_id: Str) -> Re
   })
 }
 
-fn remove(edit state: State, viewer: Viewer, id: Str, gift_id: Str) {
+pub fn remove(edit state: State, viewer: Viewer, id: Str, gift_id: Str) {
   claim succeeds
     == (viewer.saved(old state, id) is some(was) and was.gifts.any(gift => gift.id == gift_id))
 

@@ -16,6 +16,7 @@ import ./estate
 import ./estates
 import ./gifts
 import ./keys
+import ./privacy
 import ./state { database }
 
 // A saved estate can only be read for its administrator. That takes this claim and those in
