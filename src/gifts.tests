@@ -47,6 +47,24 @@ test "a gift needs an heir of that estate, and an amount within the limits" {
   })
 }
 
+test "a gift, two removals of another and a correction at the same time don't undo each other" {
+  with_server(() => {
+    ann = sign_up("ann")
+    estate = record(ann)
+    car = "{estate.path}/gifts/{give(ann, estate, 0, 500, "Car").text_at("id")}"
+    eve = json.object().put("id", estate.heir_ids[0]).put("name", "Eve").put("share", "1").finish()
+    replies = simulate(only: [], () => tasks.map_index(4, i => match i {
+      0 => give(ann, estate, 0, 700, "Fees")
+      1 => ann.put(estate.path, "\{\"decedent\":\"Zoe\",\"net_cents\":1,\"heirs\":[{eve}]}")
+      else => ann.delete(car)
+    }))
+
+    expect replies.map(reply => reply.status()) is [201, 200, 204, 404] | [201, 200, 404, 204]
+    saved = ann.get(estate.path)
+    expect saved.text_at("decedent") == "Zoe" and saved.json_at("gifts") == "[{replies[0].body}]"
+  })
+}
+
 fn give_once(client: TestClient, estate: Recorded, heir: Int) -> Reply {
   give(client.with_header("idempotency-key", "gift-{heir}"), estate, heir, 100)
 }
