@@ -11,9 +11,10 @@
 3. An heir is excluded only if their gifts exceed their share. They then get nothing more, and their gifts are no part of the total that the others share.
 4. Each remaining heir's payment and gifts come to within a cent of their share of that total.
 5. Leftover cents go out in the stated order, one to an heir.
-6. A recorded gift counts once, against the heir who got it, until an administrator removes it.
+6. A recorded gift counts once, against the heir who got it, until an administrator removes it or deletes the estate. Removing one gift removes no other.
 7. Nobody but its administrator, and that administrator's tools, can see or change an estate.
 8. The working that's shown is true: each round's total, the round that excluded an heir, and each share, its value and its mark for a leftover cent.
+9. An estate's particulars, including the decedent's name, stay as they were last recorded or corrected.
 
 ## Other rules
 - Shares are fractions above 0 that add up to exactly 1. They're shown in lowest terms, and their least common denominator may be up to 10^18.

@@ -59,12 +59,36 @@ For every estate that can be stored, the distribution is worked out without over
 - Each remaining heir's payment plus gifts is less than a cent from their share of that total.
 - No heir is rounded up while one who is listed earlier is rounded down.
 
-It's also proved that accepted shares are kept exactly, that every stored gift belongs to exactly one heir, and that the step that corrects an estate keeps its gifts. A stored estate can be opened or changed only for its own administrator, trusting the library's sign-in and store.
+The working is proved of the same figures:
+- Each round's total is the net estate plus the gifts of the heirs who are still in, and its shares are the sum of theirs.
+- An heir is shown as excluded in the first round in which their gifts exceed their share. Every round but the last excludes someone.
+- Each share and recomputed share is exact. Its value is the heir's part of the last round that they were in, rounded down.
+- A remaining heir is paid that value less their gifts, and one cent more just when that's marked.
+
+These proofs stop at the figures, before they're written as JSON or CSV.
+
+Of what's saved (src/estates.stet, src/gifts.stet and src/state.stet):
+- Recording or correcting an estate saves the decedent's name, the net estate, and the heirs' names, order and exact shares as they were sent. A correction keeps every gift.
+- A gift is accepted just when the estate has that heir and is left within its limits. It's saved as it was sent, after the others.
+- Every gift belongs to exactly one heir, and no two of an estate's gifts have the same id. Removing a gift that exists always succeeds, and removes only that one.
+- Adding or removing a gift changes nothing else in the estate. None of these changes, nor deleting an estate, touches another estate.
+- While an estate exists, no route alters one of its gifts, and none loses one unless that's all it does to the estate. Only the route for removing a gift calls the function that does so.
+
+All but the last start from a request that has been read, and end at the store. The last covers routes that are added later too, but doesn't say which of them may delete a whole estate.
+
+Of who may see what (src/access.stet, src/state.stet and src/privacy.stet):
+- A stored estate can be opened or changed only for its own administrator, by any route.
+- Another administrator's estates make no difference to the answer or the refusal that today's routes give about one estate. That leaves out the list of estates, the ids that the store makes, the quota, and how long a reply takes.
+
+All of this trusts the library's sign-in and store.
+
+## What's checked as it runs
+- The limits in NOTES.md, on every write.
+- That the id which the store makes for a new estate or gift isn't in use. If it were, the request would fail and save nothing.
 
 ## What's only tested
-- Reading requests, accepting every valid one, and saving what they asked for.
-- Writing the proved figures as JSON and CSV, and the working beside them: the rounds, the shares as shown, their values and the marks for leftover cents.
-- What keys may do, and that replies don't leak one administrator's data to another.
+- Reading requests, passing them and their caller to the proved functions, and accepting every valid estate and correction. Generated requests are run on the server and on a plain model (src/ledger.tests).
+- Writing the figures as JSON and CSV, showing shares in lowest terms, and the statement's own sums and list of gifts. Every figure is compared with the model's, for generated estates and for a range of small and extreme ones (src/working.tests).
+- What keys may do.
+- That no reply, including the list of estates, tells an outsider that an estate was recorded, corrected or deleted, or that a gift was added or removed.
 - That acknowledged writes survive restarts, crashes and disk faults, and that retried or simultaneous ones count once each.
-
-The limits in NOTES.md are checked on every write.
