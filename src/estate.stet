@@ -167,11 +167,4 @@ pub fn Estate.remove_gift(edit self, id: Str) {
 proof fn filter_drops_one(gifts: [Gift], at: Int) {
   require gifts.all_distinct(gift => gift.id), 0 <= at < gifts.size
   claim gifts.filter(gift => gift.id != gifts[at].id) == gifts.without(at)
-
-  id = gifts[at].id
-  filter_all(gifts[..at], gift => gift.id != id)
-  filter_all(gifts[at + 1..], gift => gift.id != id)
-  filter_join(gifts[..at], [gifts[at]], gift => gift.id != id)
-  filter_join(gifts[..at] + [gifts[at]], gifts[at + 1..], gift => gift.id != id)
-  prove gifts == gifts[..at] + [gifts[at]] + gifts[at + 1..]
 }

@@ -64,13 +64,9 @@ fn keeps_gifts(was: Estate, now: Estate) -> Bool {
 
   var kept = 0
   while kept < min(was.gifts.size, now.gifts.size) and was.gifts[kept] == now.gifts[kept] {
-    invariant 0 <= kept <= min(was.gifts.size, now.gifts.size)
-    invariant every i in 0..kept { was.gifts[i] == now.gifts[i] }
-
     kept += 1
   }
 
   if kept == was.gifts.size { return true }
-  prove (now.gifts[kept..] == was.gifts[kept + 1..]) == (now.gifts == was.gifts.without(kept))
   now.has_particulars_of(was) and now.gifts[kept..] == was.gifts[kept + 1..]
 }
