@@ -1,7 +1,7 @@
 // What the server keeps for a day, so that it can answer a write that's sent again.
 import json
-import server/scenarios { TestClient, stored_rows }
-import ./clients { Recorded, give, record, sign_up, with_server }
+import server/scenarios { TestClient, served_routes, stored_rows }
+import ./clients { Recorded, dora, give, record, sign_up, with_server }
 
 with scenarios
 
@@ -33,5 +33,26 @@ test "short corrections don't each leave a copy of the estate's gifts" {
     }
 
     expect kept_bytes() - before < 5 * 1000
+  })
+}
+
+// This finds each route by itself. If a new one accepts none of these bodies, add one for it.
+test "no short write keeps much for its retry, however large the estate is" {
+  with_server(() => {
+    ann = sign_up("ann")
+    for (method, pattern) in served_routes() {
+      if method == "GET" or not pattern.starts_with("/estates") { continue }
+
+      estate = record_with_gifts(ann)
+      gift_id = ann.get(estate.path).text_at("gifts.0.id")
+      path = pattern.replace("/estates/:id", estate.path).replace(":gift_id", gift_id)
+      gift = json.object().put("heir_id", estate.heir_ids[0]).put("cents", 1).finish()
+      bodies: List<Text> = ["", dora, gift, all_to_eve(estate, 1)]
+
+      before = kept_bytes()
+      retrying = ann.with_header("idempotency-key", gift_id)
+      expect bodies.any(body => retrying.call(method, path, body).status() < 300)
+      expect kept_bytes() - before < 1000
+    }
   })
 }
