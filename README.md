@@ -31,7 +31,7 @@ curl -s $url/estates/$id/statement.csv --oauth2-bearer $key
 With Eve's 60,000.00 the total is 150,000.01, and her gift is more than a third of that. So she's excluded, Finn gets 45,000.01 and Gus gets 45,000.00. **Leftover cents go to heirs in the order in which they're listed,** passing over any whose share was exact.
 
 ## Routes
-Send a session's token or an API key as a bearer token. An error is `{"error": code, "message": …}`. To retry a write to an estate safely, send the same `Idempotency-Key` header each time.
+Send a session's token or an API key as a bearer token. An error is `{"error": code, "message": …}`. To retry a write to an estate safely, send the same `Idempotency-Key` header each time. A retried `PUT` replies with the estate as it is now.
 
 | Route | What it does | Takes a key |
 |-|-|-|

@@ -1,5 +1,6 @@
 // The routes that record and show estates. A claim can't see through `database.write`, so each
 // change is made by a function whose claims say what it saves.
+import error
 import json { Json }
 import server/http { Created, Request, Response, SignedIn }
 import server/sheets
@@ -113,12 +114,17 @@ pub fn save_new(
 pub data CorrectedHeir { id: Text?, name: Name, share: Share }
 pub data Correction is Json { decedent: Name, net_cents: Cents, heirs: List<CorrectedHeir> }
 
+// The reply lists every gift, so keeping it for retries would let short requests fill memory. A
+// retry is shown the estate as it is now instead.
 fn correct(caller: SignedIn<Text>, request: Request, id: Str, sent: Correction) -> Response {
   database.write(request, caller, (state, tx) => {
+    tx.mark_response_secret()
     new_ids = sent.heirs.map(_ => tx.new_id())
     estate = save_correction(edit state, access.writer_for(tx), id, new_ids, sent)
     http.json_of(200, response_for(id, estate))
-  })
+  }) catch error.Error { code: "already_done", .. } {
+    http.json_of(200, show(caller, request, id))
+  }
 }
 
 // `new_ids` has an id for each heir, which is used if they weren't sent with one.

@@ -1,5 +1,6 @@
 // What the server keeps for a day, so that it can answer a write that's sent again.
 import json
+import tasks
 import server/scenarios { TestClient, served_routes, stored_rows }
 import ./clients { Recorded, dora, give, record, sign_up, with_server }
 
@@ -53,6 +54,41 @@ test "no short write keeps much for its retry, however large the estate is" {
       retrying = ann.with_header("idempotency-key", gift_id)
       expect bodies.any(body => retrying.call(method, path, body).status() < 300)
       expect kept_bytes() - before < 1000
+    }
+  })
+}
+
+test "a retried correction isn't made again, and shows the estate as it is now" {
+  with_server(() => {
+    ann = sign_up("ann")
+    estate = record(ann)
+    retrying = ann.with_header("idempotency-key", "first")
+    first = retrying.put(estate.path, all_to_eve(estate, 1))
+    expect first.status() == 200
+    expect retrying.put(estate.path, all_to_eve(estate, 1)).body == first.body
+    expect retrying.put(estate.path, all_to_eve(estate, 2)).text_at("error") == "key_reused"
+
+    later = ann.put(estate.path, all_to_eve(estate, 3))
+    retry = retrying.put(estate.path, all_to_eve(estate, 1))
+    expect retry.status() == 200 and retry.body == later.body
+
+    expect ann.delete(estate.path).status() == 204
+    expect retrying.put(estate.path, all_to_eve(estate, 1)).status() == 404
+  })
+}
+
+test "whatever fails, copies of a correction that are sent together make it once" {
+  with_server(() => {
+    ann = sign_up("ann")
+    estate = record(ann)
+    (retrying, body) = (ann.with_header("idempotency-key", "only"), dora.replace("Dora", "Zoe"))
+    replies = simulate(() => tasks.map_index(3, _ => retrying.put(estate.path, body)))
+
+    // The heirs are sent without ids, so making the correction again would give them new ones.
+    retry = retrying.put(estate.path, body)
+    expect retry.status() == 200 and retry.text_at("decedent") == "Zoe"
+    for reply in replies {
+      if reply.end is :status(200) { expect reply.body == retry.body }
     }
   })
 }
