@@ -25,12 +25,10 @@ pub type Estate {
 }
   claim 1 <= @heirs.size <= max_heirs
   claim 1 <= @heirs.sum(heir => heir.weight) <= max_weight
-  // allow(slow-guard): the list is bounded, and is only read from the store
   claim every heir in @heirs { @heirs.count(other => other.id == heir.id) == 1 }
   claim @gifts.size <= max_gifts
   claim @gifts.sum(gift => gift.cents) <= max_cents
   // Each gift counts against exactly one heir.
-  // allow(slow-guard): the lists are bounded, and are only read from the store
   claim every gift in @gifts { @heirs.count(heir => heir.id == gift.heir_id) == 1 }
   // An id names one gift, so removing it can't take another along.
   claim have_different_ids(@gifts)
