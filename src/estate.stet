@@ -25,18 +25,36 @@ pub type Estate {
 }
   claim 1 <= @heirs.size <= max_heirs
   claim 1 <= @heirs.sum(heir => heir.weight) <= max_weight
-  claim every heir in @heirs { @heirs.count(other => other.id == heir.id) == 1 }
+  claim are_listed_once(@heirs)
   claim @gifts.size <= max_gifts
   claim @gifts.sum(gift => gift.cents) <= max_cents
-  // Each gift counts against exactly one heir.
-  claim every gift in @gifts { @heirs.count(heir => heir.id == gift.heir_id) == 1 }
+  claim all_went_to(@gifts, @heirs)
   // An id names one gift, so removing it can't take another along.
   claim have_different_ids(@gifts)
 
 pub Estate is store.Row
 
-// The store tests an estate's claims at every write, so this uses a Set and doesn't compare pairs.
-// The size is tested and not required, since the store's proofs need this to return for any list.
+// The store tests an estate's claims at every write and every start, so these three use a Set and
+// don't compare pairs. Sizes are tested and not required, since the store's proofs need them to
+// return for any list.
+fn are_listed_once(heirs: [Heir]) -> Bool {
+  claim never panics
+  claim result == (heirs.size <= max_heirs and heirs.all_distinct(heir => heir.id))
+
+  heirs.size <= max_heirs and Set.of(heirs.map(heir => heir.id)).size == heirs.size
+}
+
+fn all_went_to(gifts: [Gift], heirs: [Heir]) -> Bool {
+  claim never panics
+  claim result
+    == (heirs.size <= max_heirs
+      and every gift in gifts { heirs.any(heir => heir.id == gift.heir_id) })
+
+  if heirs.size > max_heirs { return false }
+  ids = Set.of(heirs.map(heir => heir.id))
+  gifts.all(gift => ids.has(gift.heir_id))
+}
+
 fn have_different_ids(gifts: [Gift]) -> Bool {
   claim never panics
   claim result == (gifts.size <= max_gifts and gifts.all_distinct(gift => gift.id))
@@ -71,7 +89,7 @@ pub fn Estate.new(decedent: Name, net_cents: Cents, listed: [Listed]) -> Estate 
     weight: weights[i],
   })
 
-  if not heirs.all(heir => heirs.count(other => other.id == heir.id) == 1) {
+  if not are_listed_once(heirs) {
     fail error.bad_request("An heir is listed twice.", code: "repeated_heir")
   }
 
@@ -102,9 +120,10 @@ pub fn Estate.share_of(self, heir: Heir) -> Share {
   shares.reduced(heir.weight, @heirs.sum(each => each.weight))
 }
 
-// Fails unless the estate has an heir with this id.
-pub fn Estate.check_heir(self, id: Str) {
-  if not @heirs.any(heir => heir.id == id) {
+// Fails unless each of these ids is an heir's.
+pub fn Estate.check_heirs(self, ids: [Text]) {
+  known = Set.of(@heirs.map(heir => heir.id))
+  if not ids.all(id => known.has(id)) {
     fail error.bad_request("The estate has no such heir.", code: "unknown_heir")
   }
 }
@@ -115,7 +134,7 @@ pub fn Estate.corrected(self, decedent: Name, net_cents: Cents, listed: [Listed]
   claim if succeeds { result.gifts == @gifts }
 
   fresh = Estate(decedent, net_cents, listed)
-  if not @gifts.all(gift => fresh.heirs.any(heir => heir.id == gift.heir_id)) {
+  if not all_went_to(@gifts, fresh.heirs) {
     fail error.conflict("Remove an heir's gifts before the heir.", code: "heir_has_gifts")
   }
 
@@ -136,7 +155,7 @@ pub fn Estate.add_gift(edit self, gift: Gift) {
   claim @gifts == if succeeds { old @gifts + [gift] } else { old @gifts }
   claim @has_particulars_of(old self)
 
-  @check_heir(gift.heir_id)
+  @check_heirs([gift.heir_id])
   if @gifts.size == max_gifts {
     fail error.conflict("An estate has at most {max_gifts} gifts.", code: "too_many_gifts")
   }

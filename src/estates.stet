@@ -153,7 +153,7 @@ pub fn save_correction(
   }
 
   current = access.find_estate(state, viewer, id)
-  check_heir_ids(current, sent.heirs)
+  current.check_heirs(sent.heirs.filter_map(heir => heir.id))
   listed = List.filled_by(sent.heirs.size, at => {
     heir = sent.heirs[at]
     Listed { id: heir.id else new_ids[at], name: heir.name, share: heir.share }
@@ -162,12 +162,6 @@ pub fn save_correction(
   estate = current.corrected(sent.decedent, sent.net_cents, listed)
   access.save_estate(edit state, viewer, id, estate)
   estate
-}
-
-fn check_heir_ids(estate: Estate, heirs: [CorrectedHeir]) {
-  for heir in heirs {
-    if heir.id is some(known) { estate.check_heir(known) }
-  }
 }
 
 type PageSize = Int where 1 <= it <= 200
