@@ -74,7 +74,7 @@ Of what's saved (src/estates.stet, src/gifts.stet and src/state.stet):
 - Adding or removing a gift changes nothing else in the estate. None of these changes, nor deleting an estate, touches another estate.
 - While an estate exists, no route alters one of its gifts, and none loses one unless that's all it does to the estate. Only the route for removing a gift calls the function that does so.
 
-All but the last start from a request that has been read, and end at the store. The last covers routes that are added later too, but doesn't say which of them may delete a whole estate.
+All but the last start from a request that has been read, and end at the store. The last covers routes that are added later too. Only the route for deleting an estate calls the function that deletes one, but a new route could still remove the row itself.
 
 Of who may see what (src/access.stet, src/state.stet and src/privacy.stet):
 - A stored estate can be opened or changed only for its own administrator, by any route.
@@ -89,6 +89,6 @@ All of this trusts the library's sign-in and store.
 ## What's only tested
 - Reading requests, passing them and their caller to the proved functions, and accepting every valid estate and correction. Generated requests are run on the server and on a plain model (src/ledger.tests).
 - Writing the figures as JSON and CSV, showing shares in lowest terms, and the statement's own sums and list of gifts. Every figure is compared with the model's, for generated estates and for a range of small and extreme ones (src/working.tests).
-- What keys may do.
+- What keys may do. Every route is tried, to see that none lets a key delete an estate.
 - That no reply, including the list of estates, tells an outsider that an estate was recorded, corrected or deleted, or that a gift was added or removed.
 - That acknowledged writes survive restarts, crashes and disk faults, and that retried or simultaneous ones count once each.

@@ -1,4 +1,4 @@
-import server/scenarios { stored_rows }
+import server/scenarios { served_routes, stored_rows }
 import ./clients { dora, give, make_key, record, sign_up, with_server }
 
 with scenarios
@@ -30,6 +30,20 @@ test "a key can't delete an estate or the account, or manage keys" {
     expect tool.post("/keys", body).status() == 401
     expect tool.get("/keys").status() == 401
     expect tool.delete("/keys/{key_id}").status() == 401
+  })
+}
+
+test "no route lets a key delete an estate" {
+  with_server(() => {
+    ann = sign_up("ann")
+    (tool, _) = make_key(ann)
+    for (method, pattern) in served_routes() {
+      estate = record(ann)
+      gift_id = give(ann, estate, 0, 100).text_at("id")
+      path = pattern.replace("/estates/:id", estate.path).replace(":gift_id", gift_id)
+      for body in ["", dora] { _ = tool.call(method, path, body) }
+      expect ann.get(estate.path).status() == 200
+    }
   })
 }
 

@@ -26,6 +26,9 @@ claim never uses private_rows.read_as except [access.viewer_for, access.writer_f
 // A gift is only removed by the route for that. `State.rules` rules out losing one any other way.
 claim never uses estate.Estate.remove_gift except [gifts.delete]
 
+// A route could still remove the row itself, so keys.tests tries each one with a key.
+claim never uses estates.remove except [estates.delete]
+
 fn add_routes(edit router: http.Router<Text>) {
   accounts.add_routes(edit router)
   estates.add_routes(edit router)
