@@ -31,7 +31,7 @@ curl -s $url/estates/$id/statement.csv --oauth2-bearer $key
 With Eve's 60,000.00 the total is 150,000.01, and her gift is more than a third of that. So she's excluded, Finn gets 45,000.01 and Gus gets 45,000.00. **Leftover cents go to heirs in the order in which they're listed,** passing over any whose share was exact.
 
 ## Routes
-Send a session's token or an API key as a bearer token. An error is `{"error": code, "message": …}`. To retry a write to an estate safely, send the same `Idempotency-Key` header each time. A retried `PUT` replies with the estate as it is now.
+Send a session's token or an API key as a bearer token. An error is `{"error": code, "message": …}`. To retry a write to an estate safely, send the same `Idempotency-Key` header each time, within a day of the first try. After that it counts as a new write. A retried `PUT` replies with the estate as it is now.
 
 | Route | What it does | Takes a key |
 |-|-|-|
@@ -91,4 +91,5 @@ All of this trusts the library's sign-in and store.
 - Writing the figures as JSON and CSV, showing shares in lowest terms, and the statement's own sums and list of gifts. Every figure is compared with the model's, for generated estates and for a range of small and extreme ones (src/working.tests).
 - What keys may do. Every route is tried, to see that none lets a key delete an estate.
 - That no reply, including the list of estates, tells an outsider that an estate was recorded, corrected or deleted, or that a gift was added or removed.
-- That acknowledged writes survive restarts, crashes and disk faults, and that retried or simultaneous ones count once each.
+- That acknowledged writes survive restarts, crashes and disk faults, and that simultaneous ones, and those retried within a day, count once each.
+- That a short write keeps little for its retry, and that large estates don't slow a start out of proportion.

@@ -1,7 +1,7 @@
 // What the server keeps for a day, so that it can answer a write that's sent again.
 import json
 import tasks
-import server/scenarios { TestClient, served_routes, stored_rows }
+import server/scenarios { TestClient, served_routes, stored_rows, wait }
 import ./clients { Recorded, dora, give, record, sign_up, with_server }
 
 with scenarios
@@ -90,5 +90,21 @@ test "whatever fails, copies of a correction that are sent together make it once
     for reply in replies {
       if reply.end is :status(200) { expect reply.body == retry.body }
     }
+  })
+}
+
+test "a gift that's retried within a day counts once, and after that it's a new gift" {
+  with_server(() => {
+    ann = sign_up("ann")
+    estate = record(ann)
+    retrying = ann.with_header("idempotency-key", "only")
+    first = give(retrying, estate, 0, 100)
+    wait(23h)
+    expect give(retrying, estate, 0, 100).body == first.body
+    expect ann.get(estate.path).int_at("gifts.size") == 1
+
+    wait(2h)
+    expect give(retrying, estate, 0, 100).status() == 201
+    expect ann.get(estate.path).int_at("gifts.size") == 2
   })
 }
