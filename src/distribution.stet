@@ -229,8 +229,11 @@ pub fn for_estate(estate: Estate) -> Distribution {
     heirs,
   }
 
-  prove parts(estate, shown.heirs) == division.pot.weight
   prove every i, line in shown.heirs { line.shows(estate, division, i) }
+  prove parts(estate, shown.heirs) == division.pot.weight by {
+    parts_add_up(estate, shown.heirs, division.heirs)
+  }
+
   proof working_is_right(estate, division, shown)
   shown
 }

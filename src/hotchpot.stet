@@ -37,7 +37,7 @@ spec fn remaining_gifts(heirs: [Standing]) -> Int {
   heirs.sum(heir => if heir.excluded_in is none { heir.stake.gifts } else { 0 })
 }
 
-spec fn remaining_weight(heirs: [Standing]) -> Int {
+pub spec fn remaining_weight(heirs: [Standing]) -> Int {
   heirs.sum(heir => if heir.excluded_in is none { heir.stake.weight } else { 0 })
 }
 

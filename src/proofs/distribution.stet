@@ -59,6 +59,16 @@ proof fn lines_add_up(estate: Estate, lines: [Line], standings: [Standing], at: 
   claim parts_in(estate, lines, at + 1) == hotchpot.weight_in(standings, at)
 }
 
+proof fn parts_add_up(estate: Estate, lines: [Line], standings: [Standing]) {
+  require lines.size == standings.size == estate.heirs.size
+  require every i, standing in standings {
+    (lines[i].excluded_in_round is none) == standing.remains()
+      and estate.heirs[i].weight == standing.stake.weight
+  }
+
+  claim parts(estate, lines) == hotchpot.remaining_weight(standings)
+}
+
 proof fn each_gift_counts_once(heirs: [Heir], gifts: [Gift]) {
   require every gift in gifts { heirs.count(heir => heir.id == gift.heir_id) == 1 }
   claim heirs.sum(heir => given_to(heir, gifts)) == gifts.sum(gift => gift.cents)
