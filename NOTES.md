@@ -1,13 +1,7 @@
 # Notes
 
 ## Open questions
-- **Who states the order for leftover cents?** Here the administrator does, by the order in which they list the heirs. Everyone is rounded down, and then the first heirs get one cent each. An heir who is excluded, or whose share is already a whole number of cents, is passed over, since the cent would put them a full cent above their share.
-- **How is an excluded heir's share passed on?** Here the others keep their proportions to each other. Where the law keeps that share within one branch of a family, this gives a different answer.
-- **Can a net estate be negative?** Here it's refused, since nobody may receive a negative amount. Zero is allowed.
-- **Who may sign up, and how much may they store?** Here anyone may, and an account's limits allow over 25 GB, all held in memory. One account can fill the server, and then others' writes get 503 or 507. A quota in bytes would only help if sign-up were by invitation too.
 - **Should a correction that's based on old figures be refused?** Here the one saved last wins. So a tool that read the estate earlier, and corrects only a name, puts back the old net value with no warning. The alternative is a version that each correction has to send.
-- **Should a key be able to undo what's recorded?** Here it can't delete an estate, but it can remove every gift and replace the particulars, and no history is kept. The alternative is keys that only add.
-- **Is a day long enough to retry a write?** Here a gift that's sent again under the same key after that is recorded twice. Keeping keys longer takes more memory.
 
 ## Rules that must always hold
 1. The heirs are paid exactly the net estate, to the cent.
@@ -22,6 +16,9 @@
 
 ## Other rules
 - Shares are fractions above 0 that add up to exactly 1. They're shown in lowest terms, and their least common denominator may be up to 10^18, as may each number in a share as it's sent.
+- Leftover cents go in the order in which the heirs are listed. Everyone is rounded down, and then the first heirs get one cent each. An heir who is excluded, or whose share is already a whole number of cents, is passed over.
+- The heirs are a plain list, with no branches of a family. An excluded heir's share goes to all the others in proportion.
+- A negative net estate is refused. Zero is allowed.
 - An heir's gifts are added together before they're compared with the share. Gifts that equal the share exactly don't exclude the heir, who is just paid nothing.
 - All heirs whose gifts exceed their share of one round's total are excluded in that round.
 - A gift counts at the amount recorded, with no interest. It's at least one cent.
@@ -29,6 +26,9 @@
 - A statement shows the estate as it is now. No history is kept, and an estate is never closed to changes.
 - Amounts have no currency. The statement writes them with two decimal places. Excel's default format shows only 11 characters of one, so from 100,000,000.00 up it rounds the cents.
 - A name or a description may have any characters, even control characters, and the statement keeps them.
+- A key may correct an estate and remove gifts, since office tools have to mend their own mistakes. It can't delete an estate.
+- A write can be retried for a day. A gift that's sent again under the same `Idempotency-Key` after that is recorded twice.
 - The reply to recording an estate or a gift is kept for a day to answer a retry, even if that estate or gift has been deleted.
+- Anyone who can reach the service may sign up. An account's limits allow over 25 GB, all held in memory, so one account can fill the server, and then others' writes get 503 or 507.
 - An estate belongs to one account, and others get 404 for it.
 - The net estate, and an estate's gifts together, may each be up to 10^15 cents. An estate has up to 1,000 heirs and 2,000 gifts, and a name or a description up to 200 characters. An administrator has up to 10,000 estates and 100 keys.

@@ -2,6 +2,8 @@
 
 An HTTP service for dividing an estate when gifts made in life count as advances on an inheritance. An administrator records the net estate, each heir's share and the gifts. The service adds the gifts back, excludes any heir whose gifts exceed their share, recomputes the other shares until nobody else drops out, and gives a CSV statement for the court.
 
+**It's for one office's private network,** since anyone who can reach it can join and fill it.
+
 ## Running it
     stet build
     tmp/main
