@@ -53,6 +53,12 @@ pub fn give(
   client.post("{estate.path}/gifts", body)
 }
 
+// What each heir is paid, in the order in which they're listed.
+pub fn payments(client: TestClient, estate: Recorded) -> List<Int> {
+  reply = client.get("{estate.path}/distribution")
+  List.filled_by(reply.int_at("heirs.size"), i => reply.int_at("heirs.{i}.distribution_cents"))
+}
+
 // Eve is excluded in the first round. That lowers Finn's share, so he's excluded in the second.
 pub fn record_three_rounds(client: TestClient) -> Recorded {
   estate = record(client, """
