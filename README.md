@@ -43,8 +43,8 @@ Send a session's token or an API key as a bearer token. An error is `{"error": c
 | `GET /keys`, `DELETE /keys/:id` | Lists or revokes keys | no |
 | `POST /estates` | Records `decedent`, `net_cents` and `heirs`, each with a `name` and a `share` | yes |
 | `GET /estates` | Lists estates, `limit` at a time. Pass a page's `next` as `from` | yes |
-| `GET /estates/:id` | Shows an estate with its heirs and gifts | yes |
-| `PUT /estates/:id` | Replaces what `POST` recorded. Send each existing heir's `id`, and they keep their gifts | yes |
+| `GET /estates/:id` | Shows an estate with its `version`, heirs and gifts | yes |
+| `PUT /estates/:id` | Replaces what `POST` recorded. Send the `version` that you read. Send each existing heir's `id`, and they keep their gifts | yes |
 | `DELETE /estates/:id` | Deletes an estate | no |
 | `POST /estates/:id/gifts` | Records `heir_id`, `cents` and an optional `description` | yes |
 | `DELETE /estates/:id/gifts/:gift_id` | Removes a gift | yes |

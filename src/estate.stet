@@ -9,6 +9,7 @@ pub type Name = Text
 
 pub type Description = Text where it.char_count() <= 200, "must have at most 200 characters"
 pub type GiftCents = Cents where it > 0
+pub type Version = Int where it >= 1
 
 pub const max_gifts = 2_000
 
@@ -16,12 +17,13 @@ pub data Heir { id: Text, name: Name, weight: Weight }
 pub data Gift { id: Text, heir_id: Text, cents: GiftCents, description: Description }
 
 // The heirs are in the order in which they get leftover cents, and the gifts are in the order in
-// which they were recorded.
+// which they were recorded. The version goes up with each correction, and gifts leave it alone.
 pub type Estate {
   pub readonly decedent: Name,
   pub readonly net_cents: Cents,
   pub readonly heirs: List<Heir>,
   pub readonly gifts: List<Gift> = [],
+  pub readonly version: Version = 1,
 }
   claim 1 <= @heirs.size <= max_heirs
   claim 1 <= @heirs.sum(heir => heir.weight) <= max_weight
@@ -67,7 +69,7 @@ pub data Listed { id: Text, name: Name, share: Share }
 
 pub fn Estate.new(decedent: Name, net_cents: Cents, listed: [Listed]) -> Estate {
   claim if succeeds { result.has_particulars(decedent, net_cents, listed) }
-  claim if succeeds { result.gifts.is_empty() }
+  claim if succeeds { result.gifts.is_empty() and result.version == 1 }
 
   if not (1 <= listed.size <= max_heirs) {
     fail error.bad_request("An estate has 1 to {max_heirs} heirs.", code: "heir_count")
@@ -112,8 +114,8 @@ spec fn Estate.has_heirs(self, listed: [Listed]) -> Bool {
 
 // Whether two estates are the same, apart from their gifts.
 pub fn Estate.has_particulars_of(self, other: Estate) -> Bool {
-  Estate { decedent, net_cents, heirs, gifts: _ } = other  // A new field has to be listed here.
-  @decedent == decedent and @net_cents == net_cents and @heirs == heirs
+  Estate { decedent, net_cents, heirs, gifts: _, version } = other  // List a new field here.
+  @version == version and @decedent == decedent and @net_cents == net_cents and @heirs == heirs
 }
 
 pub fn Estate.share_of(self, heir: Heir) -> Share {
@@ -128,17 +130,17 @@ pub fn Estate.check_heirs(self, ids: [Text]) {
   }
 }
 
-// Returns the estate with new particulars and the same gifts.
+// Returns the estate's next version, with new particulars and the same gifts.
 pub fn Estate.corrected(self, decedent: Name, net_cents: Cents, listed: [Listed]) -> Estate {
   claim if succeeds { result.has_particulars(decedent, net_cents, listed) }
-  claim if succeeds { result.gifts == @gifts }
+  claim if succeeds { result.gifts == @gifts and result.version == @version + 1 }
 
   fresh = Estate(decedent, net_cents, listed)
   if not all_went_to(@gifts, fresh.heirs) {
     fail error.conflict("Remove an heir's gifts before the heir.", code: "heir_has_gifts")
   }
 
-  Estate { ..fresh, gifts: @gifts }
+  Estate { ..fresh, gifts: @gifts, version: @version + 1 }
 }
 
 // The estate has this heir, and a gift of this size would keep it within its limits.

@@ -7,7 +7,7 @@ import server/sheets
 import server/verbs { Verbs }
 import ./access { Viewer }
 import ./distribution { Distribution }
-import ./estate { Estate, Listed, Name }
+import ./estate { Estate, Listed, Name, Version }
 import ./gifts { GiftResponse }
 import ./hotchpot { Cents }
 import ./keys
@@ -41,6 +41,7 @@ pub data HeirResponse { id: Text, name: Text, share: Share }
 
 pub data EstateResponse is Json {
   id: Text,
+  version: Int,
   decedent: Text,
   net_cents: Int,
   heirs: List<HeirResponse>,
@@ -56,6 +57,7 @@ fn response_for(id: Str, estate: Estate) -> EstateResponse {
 
   EstateResponse {
     id,
+    version: estate.version,
     decedent: estate.decedent,
     net_cents: estate.net_cents,
     heirs,
@@ -97,6 +99,7 @@ pub fn save_new(
       and result.decedent == sent.decedent
       and result.net_cents == sent.net_cents
       and result.gifts.is_empty()
+      and result.version == 1
       and result.heirs.size == sent.heirs.size
       and every at, heir in sent.heirs { has_heir_at(result, at, heir.name, heir.share) }
   }
@@ -112,7 +115,13 @@ pub fn save_new(
 
 // An heir who is sent with their id keeps their gifts. One without an id is new.
 pub data CorrectedHeir { id: Text?, name: Name, share: Share }
-pub data Correction is Json { decedent: Name, net_cents: Cents, heirs: List<CorrectedHeir> }
+
+pub data Correction is Json {
+  version: Version,  // The one that it's based on.
+  decedent: Name,
+  net_cents: Cents,
+  heirs: List<CorrectedHeir>,
+}
 
 // The reply lists every gift, so keeping it for retries would let short requests fill memory. A
 // retry is shown the estate as it is now instead.
@@ -143,6 +152,7 @@ pub fn save_correction(
   claim if succeeds {
     viewer.saved(old state, id) is some(was)
       and result.gifts == was.gifts
+      and result.version == was.version + 1
       and result.decedent == sent.decedent
       and result.net_cents == sent.net_cents
       and result.heirs.size == sent.heirs.size

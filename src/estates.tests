@@ -1,6 +1,6 @@
 import tasks
 import server/scenarios { anonymous, kill, start }
-import ./clients { Recorded, dora, give, record, sign_up, with_server }
+import ./clients { Recorded, based_on, dora, give, record, sign_up, with_server }
 
 with scenarios
 
@@ -89,7 +89,7 @@ test "an estate is refused unless it has heirs whose shares add up to 1" {
   })
 }
 
-// Each heir is an id, a name and a share.
+// A first correction. Each heir is an id, a name and a share.
 fn correction(net_cents: Cents, heirs: [(Text?, Name, Str)]) -> Text {
   listed = heirs.map(((id, name, share)) => CorrectedHeir {
     id,
@@ -97,7 +97,7 @@ fn correction(net_cents: Cents, heirs: [(Text?, Name, Str)]) -> Text {
     share: Share.read(share) else panic("that isn't a share"),
   })
 
-  json.encode(Correction { decedent: "Dora", net_cents, heirs: listed })
+  json.encode(Correction { version: 1, decedent: "Dora", net_cents, heirs: listed })
 }
 
 test "a correction can rename, reorder, add and drop heirs, and gifts stay with theirs" {
@@ -118,7 +118,8 @@ test "a corrected name is shown everywhere, and stays as gifts come and go" {
   with_server(() => {
     ann = sign_up("ann")
     (estate, other) = (record(ann), record(ann))
-    expect ann.put(estate.path, dora.replace("Dora", "Zoë Hale")).text_at("decedent") == "Zoë Hale"
+    body = based_on(1, dora.replace("Dora", "Zoë Hale"))
+    expect ann.put(estate.path, body).text_at("decedent") == "Zoë Hale"
 
     heir_ids: List<Text> = [ann.get(estate.path).text_at("heirs.0.id")]
     gift = give(ann, Recorded { ..estate, heir_ids }, 0, 100).text_at("id")

@@ -1,5 +1,5 @@
 import server/scenarios { served_routes, stored_rows }
-import ./clients { dora, give, make_key, record, sign_up, with_server }
+import ./clients { based_on, dora, give, make_key, record, sign_up, with_server }
 
 with scenarios
 
@@ -41,7 +41,8 @@ test "no route lets a key delete an estate" {
       estate = record(ann)
       gift_id = give(ann, estate, 0, 100).text_at("id")
       path = pattern.replace("/estates/:id", estate.path).replace(":gift_id", gift_id)
-      for body in ["", dora] { _ = tool.call(method, path, body) }
+      bodies: List<Text> = ["", dora, based_on(1, dora)]
+      for body in bodies { _ = tool.call(method, path, body) }
       expect ann.get(estate.path).status() == 200
     }
   })

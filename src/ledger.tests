@@ -3,7 +3,7 @@
 // passing them to the proved functions, and writing the replies.
 import json
 import server/scenarios { Reply, TestClient, power_loss, start }
-import ./clients { make_key, sign_up, with_server }
+import ./clients { based_on, make_key, sign_up, with_server }
 import ./model { Estate, Gift, Heir }
 
 with scenarios
@@ -27,7 +27,7 @@ type Action =
 data Step { estate: Pick, by_key: Bool, action: Action }
 type Steps = List<Step> where it.size <= 12
 
-data Entry { id: Text, estate: Estate }
+data Entry { id: Text, version: Int, estate: Estate }
 
 fn Entry.path(self) -> Text { "/estates/{@id}" }
 
@@ -61,17 +61,17 @@ fn request_json(estate: Estate) -> Text {
 }
 
 fn Entry.json(self) -> Text {
-  "\{\"id\":\"{@id}\",{head_json(@estate)},\"heirs\":[{heirs_json(@estate)}],"
-    + "\"gifts\":{json.encode(@estate.gifts)}}"
+  "\{\"id\":\"{@id}\",\"version\":{@version},{head_json(@estate)},"
+    + "\"heirs\":[{heirs_json(@estate)}],\"gifts\":{json.encode(@estate.gifts)}}"
 }
 
 // Takes the ids that the server chose from its reply, and expects the rest to be what was sent.
-fn accepted(take estate: Estate, reply: Reply) -> Entry {
+fn accepted(take estate: Estate, version: Int, reply: Reply) -> Entry {
   for at, edit heir in estate.heirs {
     if heir.id == "" { heir.id = reply.text_at("heirs.{at}.id") }
   }
 
-  entry = Entry { id: reply.text_at("id"), estate }
+  entry = Entry { id: reply.text_at("id"), version, estate }
   expect reply.body == entry.json()
   entry
 }
@@ -80,7 +80,7 @@ fn record(client: TestClient, label: Str, net_cents: Int, listings: [Listing]) -
   estate = particulars(label, net_cents, listings, [])
   reply = client.post("/estates", request_json(estate))
   expect reply.status() == 201
-  accepted(estate, reply)
+  accepted(estate, 1, reply)
 }
 
 fn Entry.give(edit self, client: TestClient, label: Str, heir: Pick, cents: Int) {
@@ -102,11 +102,12 @@ fn Entry.remove_gift(edit self, client: TestClient, at: Pick) {
 
 fn Entry.correct(edit self, client: TestClient, label: Str, net_cents: Int, listings: [Listing]) {
   sent = particulars(label, net_cents, listings, @estate.heirs)
-  reply = client.put(@path(), request_json(sent))
+  reply = client.put(@path(), based_on(@version, request_json(sent)))
   is_valid = @estate.gifts.all(gift => sent.heirs.any(heir => heir.id == gift.heir_id))
   expect reply.status() == if is_valid { 200 } else { 409 }
   if is_valid {
-    @estate = accepted(Estate { ..sent, gifts: @estate.gifts }, reply).estate
+    @version += 1
+    @estate = accepted(Estate { ..sent, gifts: @estate.gifts }, @version, reply).estate
   }
 }
 

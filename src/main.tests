@@ -5,7 +5,7 @@ import server/access_test { Customer }
 import server/request_search
 import server/scenarios { Reply, TestClient, anonymous, day, stored_rows, wait }
 import server/two_worlds
-import ./clients { dora, give, log_in, make_key, record, sign_up, with_server }
+import ./clients { based_on, dora, give, log_in, make_key, record, sign_up, with_server }
 import ./hotchpot { max_cents }
 
 fn add_estate(client: TestClient, i: Int) -> Reply {
@@ -35,8 +35,9 @@ fn set_up_customer(name: Str) -> Customer {
   body = dora.replace("Dora", name)
   estate = record(owner, body)
   _ = give(owner, estate, 0, 100, name)
-  _ = owner.put(estate.path, body.replace(`"Eve"`, "\"Eva\", \"id\": \"{estate.heir_ids[0]}\""))
-  _ = owner.put(record(owner, body).path, body)
+  renamed = body.replace(`"Eve"`, "\"Eva\", \"id\": \"{estate.heir_ids[0]}\"")
+  expect owner.put(estate.path, based_on(1, renamed)).status() == 200
+  expect owner.put(record(owner, body).path, based_on(1, body)).status() == 200
   ((tool, _), (old_tool, old_key)) = (make_key(owner), make_key(owner))
   Customer {
     people: [owner, tool],
@@ -73,7 +74,8 @@ test "nobody else can tell what Ann has done to an estate" with scenarios {
     estate = record(ann)
     gift = "{estate.path}/gifts/{give(ann, estate, 0, 100).text_at("id")}"
     only_eve = json.object().put("id", estate.heir_ids[0]).put("name", "Eva").put("share", "1")
-    correction = "\{\"decedent\":\"Zoe\",\"net_cents\":1,\"heirs\":[{only_eve.finish()}]}"
+    correction =
+      based_on(1, "\{\"decedent\":\"Zoe\",\"net_cents\":1,\"heirs\":[{only_eve.finish()}]}")
     _ = worlds.secretly(owner: ann, outsiders: others, () => match secret {
       :gift => give(ann, estate, 1, max_cents - 100)  // This leaves no room for another.
       :removed_gift => ann.delete(gift)

@@ -2,7 +2,7 @@
 import json
 import tasks
 import server/scenarios { TestClient, served_routes, stored_rows, wait }
-import ./clients { Recorded, dora, give, record, sign_up, with_server }
+import ./clients { Recorded, based_on, dora, give, record, sign_up, with_server }
 
 with scenarios
 
@@ -18,9 +18,9 @@ fn record_with_gifts(client: TestClient) -> Recorded {
   estate
 }
 
-fn all_to_eve(estate: Recorded, net_cents: Int) -> Text {
+fn all_to_eve(estate: Recorded, net_cents: Int, version: Int = 1) -> Text {
   eve = json.object().put("id", estate.heir_ids[0]).put("name", "Eve").put("share", "1").finish()
-  "\{\"decedent\":\"Dora\",\"net_cents\":{net_cents},\"heirs\":[{eve}]}"
+  based_on(version, "\{\"decedent\":\"Dora\",\"net_cents\":{net_cents},\"heirs\":[{eve}]}")
 }
 
 test "short corrections don't each leave a copy of the estate's gifts" {
@@ -30,7 +30,7 @@ test "short corrections don't each leave a copy of the estate's gifts" {
     before = kept_bytes()
     for i in 0..5 {
       retrying = ann.with_header("idempotency-key", "key-{i}")
-      expect retrying.put(estate.path, all_to_eve(estate, 1)).status() == 200
+      expect retrying.put(estate.path, all_to_eve(estate, 1, version: i + 1)).status() == 200
     }
 
     expect kept_bytes() - before < 5 * 1000
@@ -68,7 +68,7 @@ test "a retried correction isn't made again, and shows the estate as it is now" 
     expect retrying.put(estate.path, all_to_eve(estate, 1)).body == first.body
     expect retrying.put(estate.path, all_to_eve(estate, 2)).text_at("error") == "key_reused"
 
-    later = ann.put(estate.path, all_to_eve(estate, 3))
+    later = ann.put(estate.path, all_to_eve(estate, 3, version: 2))
     retry = retrying.put(estate.path, all_to_eve(estate, 1))
     expect retry.status() == 200 and retry.body == later.body
 
@@ -81,12 +81,14 @@ test "whatever fails, copies of a correction that are sent together make it once
   with_server(() => {
     ann = sign_up("ann")
     estate = record(ann)
-    (retrying, body) = (ann.with_header("idempotency-key", "only"), dora.replace("Dora", "Zoe"))
+    retrying = ann.with_header("idempotency-key", "only")
+    body = based_on(1, dora.replace("Dora", "Zoe"))
     replies = simulate(() => tasks.map_index(3, _ => retrying.put(estate.path, body)))
 
     // The heirs are sent without ids, so making the correction again would give them new ones.
     retry = retrying.put(estate.path, body)
     expect retry.status() == 200 and retry.text_at("decedent") == "Zoe"
+    expect retry.int_at("version") == 2
     for reply in replies {
       if reply.end is :status(200) { expect reply.body == retry.body }
     }

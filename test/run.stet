@@ -12,6 +12,7 @@ data Login is Json { name: Text, password: Text }
 data Joined is Json { token: Text }
 data NewHeir { id: Text?, name: Text, share: Text }
 data NewEstate is Json { decedent: Text, net_cents: Int, heirs: List<NewHeir> }
+data Correction is Json { version: Int, decedent: Text, net_cents: Int, heirs: List<NewHeir> }
 data NewGift is Json { heir_id: Text, cents: Int, description: Text }
 data Saved is Json { id: Text }
 data Estate is Json { id: Text, heirs: List<Saved> }
@@ -32,10 +33,6 @@ fn start() -> exec.Child {
   server
 }
 
-fn estate_body(heirs: [NewHeir]) -> Text {
-  json.encode(NewEstate { decedent: longest_text, net_cents, heirs })
-}
-
 fn equal_heirs(count: Size) -> List<NewHeir> {
   List.filled(count, NewHeir { id: none, name: longest_text, share: "1/{count}" })
 }
@@ -47,7 +44,8 @@ fn json_request(method: Literal, body: Str) -> web.Request {
 // Records an estate with the most heirs and gifts, and the longest texts, that are allowed. Most of
 // the heirs come last, by a correction, since that makes each gift quicker to save.
 fn record_largest(api: web.Client) -> Url {
-  estate = api.post_json<Estate>("/estates", estate_body(equal_heirs(20)))
+  first = NewEstate { decedent: longest_text, net_cents, heirs: equal_heirs(20) }
+  estate = api.post_json<Estate>("/estates", json.encode(first))
   for i in 0..=most_gifts {
     at = i % estate.heirs.size
     gift = NewGift {
@@ -63,7 +61,8 @@ fn record_largest(api: web.Client) -> Url {
 
   var heirs = equal_heirs(most_heirs)
   for at, heir in estate.heirs { heirs[at].id = heir.id }
-  _ = api.request("/estates/{estate.id}", json_request("PUT", estate_body(heirs)))
+  correction = Correction { version: 1, decedent: longest_text, net_cents, heirs }
+  _ = api.request("/estates/{estate.id}", json_request("PUT", json.encode(correction)))
   "/estates/{estate.id}"
 }
 
