@@ -32,7 +32,7 @@ pub fn Viewer.administrator(self) -> Str { @reader.owner }
 pub fn Viewer.key(self, id: Str) -> (Text, Text) { (@administrator(), id) }
 
 // Returns none if the viewer may not see this estate.
-pub fn read_estate(viewer: Viewer, stored: Private<Estate>) -> Estate? {
+pub fn read_estate(viewer: Viewer, stored: Private<Estate>) -> read Estate? {
   claim (result is not none) == (stored.owner == viewer.reader.owner)
 
   stored.read(viewer.reader)

@@ -149,10 +149,16 @@ pub fn save_correction(
     viewer.saved(state, id) == result and viewer.changed_only(id, old state, state)
   }
 
+  // Old figures are refused as such, whatever else is wrong with them.
+  claim (fails error.Error { status: 409, code: "stale_version", .. })
+    == (viewer.saved(old state, id) is some(was) and was.version != sent.version)
+
+  claim if fails { identical(state, old state) }
   claim if succeeds {
     viewer.saved(old state, id) is some(was)
-      and result.gifts == was.gifts
+      and was.version == sent.version
       and result.version == was.version + 1
+      and result.gifts == was.gifts
       and result.decedent == sent.decedent
       and result.net_cents == sent.net_cents
       and result.heirs.size == sent.heirs.size

@@ -21,6 +21,7 @@ type Action =
   | give(heir: Pick, cents: u16)
   | remove_gift(Pick)
   | correct(net_cents: u16, heirs: Listings)
+  | correct_other_version(version: Pick, net_cents: u16, heirs: Listings)
   | delete_and_record(net_cents: u16, heirs: Listings)
   | lose_power
 
@@ -111,6 +112,13 @@ fn Entry.correct(edit self, client: TestClient, label: Str, net_cents: Int, list
   }
 }
 
+// `pick` chooses among all the versions but the present one, so it may be older or yet to come.
+fn Entry.expect_stale(self, client: TestClient, pick: Pick, sent: Estate) {
+  version = if pick + 1 < @version { pick + 1 } else { pick + 2 }
+  reply = client.put(@path(), based_on(version, request_json(sent)))
+  expect reply.status() == 409 and reply.text_at("error") == "stale_version"
+}
+
 fn expect_shown(client: TestClient, ledger: [Entry]) {
   summaries = ledger.map(entry => "\{\"id\":\"{entry.id}\",{head_json(entry.estate)}}")
   expect client.get("/estates").json_at("estates") == "[{summaries.join(",")}]"
@@ -139,6 +147,10 @@ test "the server keeps the ledger that the model does" (steps: Steps) {
         :give(heir, cents) => ledger[at].give(client, label, heir, cents)
         :remove_gift(gift) => ledger[at].remove_gift(client, gift)
         :correct(net_cents, heirs) => ledger[at].correct(client, label, net_cents, heirs)
+        :correct_other_version(version, net_cents, heirs) => {
+          sent = particulars(label, net_cents, heirs, ledger[at].estate.heirs)
+          ledger[at].expect_stale(client, version, sent)
+        }
         :delete_and_record(net_cents, heirs) => {
           expect ann.delete(ledger.remove(at).path()).status() == 204
           ledger.push(record(client, label, net_cents, heirs))

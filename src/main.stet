@@ -26,6 +26,10 @@ claim never uses private_rows.read_as except [access.viewer_for, access.writer_f
 // A gift is only removed by the route for that. `State.rules` rules out losing one any other way.
 claim never uses estate.Estate.remove_gift except [gifts.delete]
 
+// Only a correction makes an estate's next version, and `State.rules` keeps the particulars as they
+// are until one does. So no route can change them from old figures.
+claim never uses estate.Estate.corrected except [estates.save_correction]
+
 // A route could still remove the row itself, so keys.tests tries each one with a key.
 claim never uses estates.remove except [estates.delete]
 

@@ -45,6 +45,16 @@ pub State is saved_state.Stored {
     kept_gifts_stay = tx.keeps_rule("a gift stays as recorded until it's removed", gifts_stay)
     proved require kept_gifts_stay
 
+    // So whoever sends the present version has seen the present particulars.
+    versioned = estates.all_changes(before.estates, (_, old_row, new_row) => {
+      was = access.read_estate(viewer, old_row else return true) else return true
+      now = access.read_estate(viewer, new_row else return true) else return true
+      now.has_particulars_of(was) or now.version - 1 == was.version
+    })
+
+    kept_versioned = tx.keeps_rule("particulars change only with the next version", versioned)
+    proved require kept_versioned
+
     // A request may break this rule, and then gets 409 with the message.
     count = estates.count_under(tx.user_id)
     tx.guard_rule(

@@ -38,11 +38,14 @@ test "an estate belongs to whoever recorded it" {
   expect not is_allowed("bo", state => state.estates.insert(("bo", "1"), estate))
 }
 
-// An estate with a gift for each pair of an id and cents.
+fn two_heirs(name: Str = "Eve") -> List<Listed> {
+  ["1", "2"].map(id => Listed { id, name, share: Share { numerator: 1, denominator: 2 } })
+}
+
+// An estate with a gift for each pair of an id and cents. Any other net value is a correction.
 fn with_gifts(gifts: [(Str, Int)], net_cents: Int = 100, heir_id: Str = "1") -> Estate {
-  half = Share { numerator: 1, denominator: 2 }
-  heirs = ["1", "2"].map(id => Listed { id, name: "Eve", share: half })
-  var estate = Estate("Dora", net_cents, heirs)
+  var estate = Estate("Dora", 100, two_heirs())
+  if net_cents != 100 { estate = estate.corrected("Dora", net_cents, two_heirs()) }
   for (id, cents) in gifts {
     estate.add_gift(Gift { id, heir_id, cents, description: "" })
   }
@@ -73,6 +76,23 @@ test "a gift stays as recorded, unless removing it is the whole change" {
     (with_gifts([a, b, c], heir_id: "2"), false),
   ] {
     expect may_replace(with_gifts([a, b, c]), now) == is_fair
+  }
+}
+
+test "particulars change only with the next version, and a version never comes back" {
+  first = Estate("Dora", 100, two_heirs())
+  second = first.corrected("Dora", 100, two_heirs())
+  third = second.corrected("Zoe", 99, two_heirs())
+  for (was, now, is_fair) in [
+    (first, second, true),
+    (second, third, true),
+    (first, third, false),
+    (second, first, false),
+    (first, Estate("Zoe", 100, two_heirs()), false),
+    (first, Estate("Dora", 99, two_heirs()), false),
+    (first, Estate("Dora", 100, two_heirs("Eva")), false),
+  ] {
+    expect may_replace(was, now) == is_fair
   }
 }
 
