@@ -1,7 +1,7 @@
 # Notes
 
 ## Open questions
-- **Should a correction that's based on old figures be refused?** Here the one saved last wins. So a tool that read the estate earlier, and corrects only a name, puts back the old net value with no warning. The alternative is a version that each correction has to send.
+None.
 
 ## Rules that must always hold
 1. The heirs are paid exactly the net estate, to the cent.
@@ -13,6 +13,7 @@
 7. Nobody but its administrator, and that administrator's tools, can see or change an estate.
 8. The working that's shown is true: each round's total, the round that excluded an heir, and each share, its value and its mark for a leftover cent.
 9. An estate's particulars, including the decedent's name, stay as they were last recorded or corrected.
+10. A correction is saved only if it's based on the estate's latest version. So of several that are based on one version, at most one is saved, even across a restart.
 
 ## Other rules
 - Shares are fractions above 0 that add up to exactly 1. They're shown in lowest terms, and their least common denominator may be up to 10^18, as may each number in a share as it's sent.
@@ -22,6 +23,8 @@
 - An heir's gifts are added together before they're compared with the share. Gifts that equal the share exactly don't exclude the heir, who is just paid nothing.
 - All heirs whose gifts exceed their share of one round's total are excluded in that round.
 - A gift counts at the amount recorded, with no interest. It's at least one cent.
+- A correction's `version` is a whole number from 1 up to 2^63 - 1, and anything else gets 400. `stale_version` comes after the 400 for any one field and the 404, and before the refusals about the heirs and their shares. A refused correction changes nothing.
+- An estate that was stored without a version is at version 1.
 - An heir who has gifts can't be dropped until those are removed. Two heirs may have the same name.
 - A statement shows the estate as it is now. No history is kept, and an estate is never closed to changes.
 - Amounts have no currency. The statement writes them with two decimal places. Excel's default format shows only 11 characters of one, so from 100,000,000.00 up it rounds the cents.

@@ -35,6 +35,8 @@ With Eve's 60,000.00 the total is 150,000.01, and her gift is more than a third 
 ## Routes
 Send a session's token or an API key as a bearer token. An error is `{"error": code, "message": …}`. To retry a write to an estate safely, send the same `Idempotency-Key` header each time, within a day of the first try. After that it counts as a new write. A retried `PUT` replies with the estate as it is now.
 
+An estate's `version` is 1 when it's recorded, and each accepted correction adds 1, even one that changes nothing. Gifts leave it alone. A `PUT` has to send the version that it's based on. If that isn't the present one, it gets 409 `stale_version`, so read the estate again and correct what it says now.
+
 | Route | What it does | Takes a key |
 |-|-|-|
 | `POST /join`, `POST /login` | Starts a session, given `name` and `password` | |
@@ -71,12 +73,14 @@ These proofs stop at the figures, before they're written as JSON or CSV.
 
 Of what's saved (src/estates.stet, src/gifts.stet and src/state.stet):
 - Recording or correcting an estate saves the decedent's name, the net estate, and the heirs' names, order and exact shares as they were sent. A correction keeps every gift.
+- A correction is saved only if it sends the estate's present version, and it adds 1 to that. It's refused as stale exactly when it sends another. A refused correction changes nothing.
 - A gift is accepted just when the estate has that heir and is left within its limits. It's saved as it was sent, after the others.
 - Every gift belongs to exactly one heir, and no two of an estate's gifts have the same id. Removing a gift that exists always succeeds, and removes only that one.
-- Adding or removing a gift changes nothing else in the estate. None of these changes, nor deleting an estate, touches another estate.
+- Adding or removing a gift changes nothing else in the estate, not even its version. None of these changes, nor deleting an estate, touches another estate.
 - While an estate exists, no route alters one of its gifts, and none loses one unless that's all it does to the estate. Only the route for removing a gift calls the function that does so.
+- While an estate exists, no route changes its particulars without adding 1 to its version, or moves its version in any other way. Only a correction calls the function that makes the next version.
 
-All but the last start from a request that has been read, and end at the store. The last covers routes that are added later too. Only the route for deleting an estate calls the function that deletes one, but a new route could still remove the row itself.
+All but the last two start from a request that has been read, and end at the store. Those two cover routes that are added later too. Only the route for deleting an estate calls the function that deletes one, but a new route could still remove the row itself.
 
 Of who may see what (src/access.stet, src/state.stet and src/privacy.stet):
 - A stored estate can be opened or changed only for its own administrator, by any route.
@@ -94,4 +98,5 @@ All of this trusts the library's sign-in and store.
 - What keys may do. Every route is tried, to see that none lets a key delete an estate.
 - That no reply, including the list of estates, tells an outsider that an estate was recorded, corrected or deleted, or that a gift was added or removed.
 - That acknowledged writes survive restarts, crashes and disk faults, and that simultaneous ones, and those retried within a day, count once each.
+- That only one of several corrections of a version is saved when they're sent together or across a restart, since the proofs take one change at a time.
 - That a short write keeps little for its retry, and that large estates don't slow a start out of proportion.

@@ -169,6 +169,13 @@ pub fn save_correction(
   }
 
   current = access.find_estate(state, viewer, id)
+  if sent.version != current.version {
+    fail error.conflict(
+      "That isn't the estate's present version. Read the estate again.",
+      code: "stale_version",
+    )
+  }
+
   current.check_heirs(sent.heirs.filter_map(heir => heir.id))
   listed = List.filled_by(sent.heirs.size, at => {
     heir = sent.heirs[at]

@@ -50,7 +50,10 @@ fn set_up_customer(name: Str) -> Customer {
 
 test "each route keeps administrators apart" with scenarios {
   set_time_limit(5m)
-  access_test.run(with_server, set_up_customer)
+
+  // Anyone may write any name. The test would find that out by repeating a correction with a
+  // made-up one, but the repeat is stale.
+  access_test.run(with_server, set_up_customer, [:shared_input("PUT /estates/:id", "decedent")])
 }
 
 test "no sequence of requests breaks a rule" (seed: request_search.Seed) with scenarios {

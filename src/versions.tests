@@ -1,6 +1,7 @@
 // A correction has to be based on the estate as it is now.
 import json
-import server/scenarios { Reply }
+import tasks
+import server/scenarios { Reply, kill, start }
 import ./clients { based_on, dora, give, make_key, payments, record, sign_up, with_server }
 
 with scenarios
@@ -27,6 +28,10 @@ fn with_net(particulars: Str, was: Int, now: Int) -> Text {
   particulars.replace("\"net_cents\":{was}", "\"net_cents\":{now}")
 }
 
+fn is_stale(reply: Reply) -> Bool {
+  reply.status() == 409 and reply.text_at("error") == "stale_version"
+}
+
 test "a tool that fixes a name from old figures doesn't undo a correction" {
   with_server(() => {
     ann = sign_up("ann")
@@ -38,7 +43,8 @@ test "a tool that fixes a name from old figures doesn't undo a correction" {
 
     late = tool.put(estate.path, first.replace("Hail", "Hale"))
     expect payments(ann, estate) == [4_000_000, 4_000_000, 4_000_000]
-    expect late.status() == 409 and late.text_at("error") == "stale_version"
+    expect is_stale(late)
+    expect late.text_at("message").contains("Read the estate again")
     expect ann.get(estate.path).body == corrected.body
   })
 }
@@ -73,5 +79,90 @@ test "a correction has to send a version, which is a whole number from 1 up" {
     }
 
     expect ann.get(estate.path).body == before
+  })
+}
+
+test "a correction keeps a gift that came after its figures, and its retry isn't stale" {
+  with_server(() => {
+    ann = sign_up("ann")
+    estate = record(ann, hail)
+    first = particulars_in(ann.get(estate.path))
+    second = particulars_in(ann.put(estate.path, with_gus(with_net(first, 9_000_000, 12_000_000))))
+    third = particulars_in(ann.put(estate.path, second.replace("Hail", "Hale")))
+    gift = give(ann, estate, 0, 3_000_000)
+
+    (k1, k2) = (ann.with_header("idempotency-key", "k1"), ann.with_header("idempotency-key", "k2"))
+    raised = with_net(third, 12_000_000, 15_000_000)
+    fourth = k1.put(estate.path, raised)
+    expect fourth.int_at("version") == 4 and fourth.json_at("gifts") == "[{gift.body}]"
+    expect payments(ann, estate) == [3_000_000, 6_000_000, 6_000_000]
+
+    fifth = ann.put(estate.path, particulars_in(fourth))
+    expect fifth.int_at("version") == 5 and fifth.text_at("decedent") == "Dora Hale"
+    kill()
+    start([])
+
+    retry = k1.put(estate.path, raised)
+    expect retry.status() == 200 and retry.body == fifth.body
+    expect is_stale(k2.put(estate.path, raised))
+    expect ann.get(estate.path).body == fifth.body
+  })
+}
+
+test "another version is refused before the heirs are looked at, and others still get 404" {
+  with_server(() => {
+    (ann, bo) = (sign_up("ann"), sign_up("bo"))
+    estate = record(ann)
+    _ = give(ann, estate, 0, 100)
+    before = ann.put(estate.path, particulars_in(ann.get(estate.path))).body
+
+    // The heirs in `dora` have no ids, so it drops Eve.
+    made_up = dora.replace(`"Eve"`, `"Eve", "id": "made-up"`)
+    for (body, code) in [(dora, "heir_has_gifts"), (made_up, "unknown_heir")] {
+      for version in [1, 3, Int.max_value()] {
+        expect is_stale(ann.put(estate.path, based_on(version, body)))
+      }
+
+      expect ann.put(estate.path, based_on(2, body)).text_at("error") == code
+      for version in 1..=3 {
+        expect bo.put(estate.path, based_on(version, body)).status() == 404
+      }
+    }
+
+    expect ann.get(estate.path).body == before
+  })
+}
+
+fn with_more_cents(count: Int) -> Text { based_on(1, dora.replace("9000", "{9000 + count}")) }
+
+test "of ten corrections that are sent together, just one is saved" {
+  with_server(() => {
+    ann = sign_up("ann")
+    estate = record(ann)
+    replies = simulate(only: [], () => tasks.map_index(10, i => {
+      ann.put(estate.path, with_more_cents(i + 1))
+    }))
+
+    winner = replies.find_where(reply => reply.status() == 200) else panic("none was saved")
+    expect replies.count(is_stale) == 9
+    saved = ann.get(estate.path)
+    expect saved.int_at("version") == 2 and saved.int_at("net_cents") == 9001 + winner
+  })
+}
+
+test "whatever fails, one correction of a version is saved, and no later one replaces it" {
+  with_server(() => {
+    ann = sign_up("ann")
+    estate = record(ann)
+    var replies = simulate(() => tasks.map_index(3, i => ann.put(estate.path, with_more_cents(i))))
+    kill()
+    start([])
+    replies.push(ann.put(estate.path, with_more_cents(3)))
+
+    saved = ann.get(estate.path)
+    expect saved.int_at("version") == 2
+    for i, reply in replies {
+      if reply.end is :status(200) { expect saved.int_at("net_cents") == 9000 + i }
+    }
   })
 }
