@@ -1,6 +1,7 @@
 // Which characters a name or a description may have.
-import server/scenarios
-import ./clients { dora, sign_up, with_server }
+import json
+import server/scenarios { Reply, TestClient }
+import ./clients { Recorded, based_on, dora, give, record, sign_up, with_server }
 
 with scenarios
 
@@ -10,5 +11,57 @@ test "an heir whose name nobody can read is refused" {
     reply = ann.post("/estates", dora.replace("Finn", `\u0000`))
     expect reply.status() == 400 and reply.text_at("field") == "heirs[1].name"
     expect ann.get("/estates").int_at("estates.size") == 0
+  })
+}
+
+table Place          | field: Str {
+  decedent           | "decedent"
+  heir               | "heirs[1].name"
+  corrected_decedent | "decedent"
+  corrected_heir     | "heirs[1].name"
+  description        | "description"
+}
+
+fn send_in(place: Place, text: Str, client: TestClient, estate: Recorded) -> Reply {
+  decedent = dora.replace(`"Dora"`, json.quote(text))
+  heir = dora.replace(`"Finn"`, json.quote(text))
+  version = client.get(estate.path).int_at("version")
+  match place {
+    :decedent => client.post("/estates", decedent)
+    :heir => client.post("/estates", heir)
+    :corrected_decedent => client.put(estate.path, based_on(version, decedent))
+    :corrected_heir => client.put(estate.path, based_on(version, heir))
+    :description => give(client, estate, 0, 1, text)
+  }
+}
+
+// This goes by numbers, and shares nothing with the code that the store's rule calls.
+fn is_refused(code: u32, place: Place) -> Bool {
+  if place is :description and [9, 10, 13].has(code) { return false }
+  code < 32 or 127 <= code < 160
+}
+
+test "just the control characters are refused, wherever text comes in" {
+  set_time_limit(120s)
+  place = each(Place.all)
+  with_server(() => {
+    ann = sign_up("ann")
+    estate = record(ann)
+
+    // The last few have bytes or low bits that look like a control character's.
+    codes: List<u32> = List.filled_by(0xA2, code => u32(code)) + [0x100, 0x200D, 0x2028, 0x1_0000]
+    for code in codes {
+      char = Char.of(code) else panic("that isn't a character")
+      text = ["{char}Zoë", "Zo{char}ë", "Zoë{char}"][code % 3]
+      before = scenarios.stored_rows("estates")
+      reply = send_in(place, text, ann, estate)
+      if is_refused(code, place) {
+        expect reply.status() == 400 and reply.text_at("field") == place.field
+        expect scenarios.stored_rows("estates") == before
+      } else {
+        expect reply.status() is 200 | 201
+        expect reply.text_at(place.field.replace("[1]", ".1")) == text
+      }
+    }
   })
 }

@@ -8,6 +8,15 @@ pub type Name = Text
   where not it.is_blank() and it.char_count() <= 200, "must have 1 to 200 characters"
 
 pub type Description = Text where it.char_count() <= 200, "must have at most 200 characters"
+
+fn is_control(c: Char) -> Bool { Int(c) is 0..=0x1F | 0x7F..=0x9F }
+
+pub fn is_clean_name(text: Str) -> Bool { not text.chars.any(is_control) }
+
+pub fn is_clean_description(text: Str) -> Bool {
+  text.chars.all(c => not is_control(c) or c is '\t' | '\n' | '\r')
+}
+
 pub type GiftCents = Cents where it > 0
 pub type Version = Int where it >= 1
 

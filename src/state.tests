@@ -96,6 +96,34 @@ test "particulars change only with the next version, and a version never comes b
   }
 }
 
+fn with_gift(take estate: Estate, id: Str, description: Str) -> Estate {
+  estate.add_gift(Gift { id, heir_id: "1", cents: 1, description })
+  estate
+}
+
+test "control characters may stay in an estate, but no change may bring one in" {
+  clean = Estate("Dora", 100, two_heirs())
+  older = with_gift(Estate("Dora", 100, two_heirs("Eve\0")), "a", "Car\0")
+  for (was, now, is_fair) in [
+    (older, with_gift(older, "b", "Fees\n"), true),
+    (with_gift(older, "b", "Fees\0"), older, true),
+    (older, older.corrected("Dora", 100, two_heirs()), true),
+    (older, older.corrected("Dora", 100, two_heirs("Eve\0")), false),
+    (older, with_gift(older, "b", "Car\0"), false),
+    (clean, clean.corrected("Do\nra", 100, two_heirs()), false),
+  ] {
+    expect may_replace(was, now) == is_fair
+  }
+
+  for new in [
+    Estate("Do\nra", 100, two_heirs()),
+    Estate("Dora", 100, two_heirs("Eve\0")),
+    with_gift(clean, "a", "Car\0"),
+  ] {
+    expect not is_allowed("ann", state => state.estates.put(("ann", "1"), Private("ann", new)))
+  }
+}
+
 test "an administrator has at most 10,000 estates" {
   expect is_allowed("ann", state => for i in 1..10_000 { add_estate(edit state, "ann", i) })
   expect not is_allowed("ann", state => for i in 1..10_001 { add_estate(edit state, "ann", i) })
