@@ -14,6 +14,7 @@ None.
 8. The working that's shown is true: each round's total, the round that excluded an heir, and each share, its value and its mark for a leftover cent.
 9. An estate's particulars, including the decedent's name, stay as they were last recorded or corrected.
 10. A correction is saved only if it's based on the estate's latest version. So of several that are based on one version, at most one is saved, even across a restart.
+11. No new name or description brings a refused control character into an estate.
 
 ## Other rules
 - Shares are fractions above 0 that add up to exactly 1. They're shown in lowest terms, and their least common denominator may be up to 10^18, as may each number in a share as it's sent.
@@ -28,7 +29,8 @@ None.
 - An heir who has gifts can't be dropped until those are removed. Two heirs may have the same name.
 - A statement shows the estate as it is now. No history is kept, and an estate is never closed to changes.
 - Amounts have no currency. The statement writes them with two decimal places. Excel's default format shows only 11 characters of one, so from 100,000,000.00 up it rounds the cents.
-- A name or a description may have any characters, even control characters, and the statement keeps them.
+- The control characters are U+0000 to U+001F and U+007F to U+009F. A name may have none, and a description only tabs, line feeds and carriage returns. Any other character is allowed, even one that can't be seen, such as U+200B.
+- Text that was stored with control characters stays as it is, and the statement shows it. That estate's gifts can still be added and removed. A correction to it has to send clean names, and keeps its gifts as they are.
 - A key may correct an estate and remove gifts, since office tools have to mend their own mistakes. It can't delete an estate.
 - A write can be retried for a day. A gift that's sent again under the same `Idempotency-Key` after that is recorded twice.
 - The reply to recording an estate or a gift is kept for a day to answer a retry, even if that estate or gift has been deleted.

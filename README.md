@@ -37,6 +37,8 @@ Send a session's token or an API key as a bearer token. An error is `{"error": c
 
 An estate's `version` is 1 when it's recorded, and each accepted correction adds 1, even one that changes nothing. Gifts leave it alone. A `PUT` has to send the version that it's based on. If that isn't the present one, it gets 409 `stale_version`, so read the estate again and correct what it says now.
 
+A name can't have control characters, and a gift's description can have only tabs and line breaks among them. The reply is 400, and its `field` says where. Text that's already stored stays as it is.
+
 | Route | What it does | Takes a key |
 |-|-|-|
 | `POST /join`, `POST /login` | Starts a session, given `name` and `password` | |
@@ -79,8 +81,9 @@ Of what's saved (src/estates.stet, src/gifts.stet and src/state.stet):
 - Adding or removing a gift changes nothing else in the estate, not even its version. None of these changes, nor deleting an estate, touches another estate.
 - While an estate exists, no route alters one of its gifts, and none loses one unless that's all it does to the estate. Only the route for removing a gift calls the function that does so.
 - While an estate exists, no route changes its particulars without adding 1 to its version, or moves its version in any other way. Only a correction calls the function that makes the next version.
+- No route records or corrects an estate with a name, or adds a gift with a description, that fails the test for control characters. That this test picks out the right characters is only tested.
 
-All but the last two start from a request that has been read, and end at the store. Those two cover routes that are added later too. Only the route for deleting an estate calls the function that deletes one, but a new route could still remove the row itself.
+All but the last three start from a request that has been read, and end at the store. Those three cover routes that are added later too. Only the route for deleting an estate calls the function that deletes one, but a new route could still remove the row itself.
 
 Of who may see what (src/access.stet, src/state.stet and src/privacy.stet):
 - A stored estate can be opened or changed only for its own administrator, by any route.

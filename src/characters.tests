@@ -14,6 +14,19 @@ test "an heir whose name nobody can read is refused" {
   })
 }
 
+test "a name may be in any script, and a description may have several lines" {
+  with_server(() => {
+    ann = sign_up("ann")
+    estate = record(ann, dora.replace("Finn", "Zoë O'Neil-李"))
+    expect give(ann, estate, 1, 10, "Car\x1b").text_at("field") == "description"
+    expect give(ann, estate, 1, 10, "Car\r\n\tpaid in May").status() == 201
+
+    saved = ann.get(estate.path)
+    expect saved.text_at("heirs.1.name") == "Zoë O'Neil-李" and saved.int_at("gifts.size") == 1
+    expect saved.text_at("gifts.0.description") == "Car\r\n\tpaid in May"
+  })
+}
+
 table Place          | field: Str {
   decedent           | "decedent"
   heir               | "heirs[1].name"

@@ -8,17 +8,22 @@ pub type Name = Text
   where not it.is_blank() and it.char_count() <= 200, "must have 1 to 200 characters"
 
 pub type Description = Text where it.char_count() <= 200, "must have at most 200 characters"
+pub type GiftCents = Cents where it > 0
+pub type Version = Int where it >= 1
+
+// Requests use these two. What's stored keeps the wider types, so that older estates still open.
+pub type CleanName = Name where is_clean_name(it), "can't have control characters"
+
+pub type CleanDescription = Description
+  where is_clean_description(it), "can't have control characters other than tabs and line breaks"
 
 fn is_control(c: Char) -> Bool { Int(c) is 0..=0x1F | 0x7F..=0x9F }
 
-pub fn is_clean_name(text: Str) -> Bool { not text.chars.any(is_control) }
+fn is_clean_name(text: Str) -> Bool { not text.chars.any(is_control) }
 
 pub fn is_clean_description(text: Str) -> Bool {
   text.chars.all(c => not is_control(c) or c is '\t' | '\n' | '\r')
 }
-
-pub type GiftCents = Cents where it > 0
-pub type Version = Int where it >= 1
 
 pub const max_gifts = 2_000
 
@@ -125,6 +130,10 @@ spec fn Estate.has_heirs(self, listed: [Listed]) -> Bool {
 pub fn Estate.has_particulars_of(self, other: Estate) -> Bool {
   Estate { decedent, net_cents, heirs, gifts: _, version } = other  // List a new field here.
   @version == version and @decedent == decedent and @net_cents == net_cents and @heirs == heirs
+}
+
+pub fn Estate.has_clean_names(self) -> Bool {
+  is_clean_name(@decedent) and @heirs.all(heir => is_clean_name(heir.name))
 }
 
 pub fn Estate.share_of(self, heir: Heir) -> Share {

@@ -7,7 +7,7 @@ import server/sheets
 import server/verbs { Verbs }
 import ./access { Viewer }
 import ./distribution { Distribution }
-import ./estate { Estate, Listed, Name, Version }
+import ./estate { CleanName, Estate, Listed, Version }
 import ./gifts { GiftResponse }
 import ./hotchpot { Cents }
 import ./keys
@@ -33,8 +33,8 @@ pub fn add_routes(edit router: http.Router<Text>) {
   router.write("DELETE /estates/:id", delete)
 }
 
-pub data NewHeir { name: Name, share: Share }
-pub data NewEstate is Json { decedent: Name, net_cents: Cents, heirs: List<NewHeir> }
+pub data NewHeir { name: CleanName, share: Share }
+pub data NewEstate is Json { decedent: CleanName, net_cents: Cents, heirs: List<NewHeir> }
 
 // Responses have their own types, so that a field added to a stored row isn't sent by accident.
 pub data HeirResponse { id: Text, name: Text, share: Share }
@@ -94,6 +94,7 @@ pub fn save_new(
     viewer.saved(state, id) == result and viewer.changed_only(id, old state, state)
   }
 
+  claim if succeeds { result.has_clean_names() }
   claim if succeeds {
     viewer.saved(old state, id) is none
       and result.decedent == sent.decedent
@@ -114,11 +115,11 @@ pub fn save_new(
 }
 
 // An heir who is sent with their id keeps their gifts. One without an id is new.
-pub data CorrectedHeir { id: Text?, name: Name, share: Share }
+pub data CorrectedHeir { id: Text?, name: CleanName, share: Share }
 
 pub data Correction is Json {
   version: Version,  // The one that it's based on.
-  decedent: Name,
+  decedent: CleanName,
   net_cents: Cents,
   heirs: List<CorrectedHeir>,
 }
@@ -154,6 +155,7 @@ pub fn save_correction(
     == (viewer.saved(old state, id) is some(was) and was.version != sent.version)
 
   claim if fails { identical(state, old state) }
+  claim if succeeds { result.has_clean_names() }
   claim if succeeds {
     viewer.saved(old state, id) is some(was)
       and was.version == sent.version

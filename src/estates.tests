@@ -90,7 +90,7 @@ test "an estate is refused unless it has heirs whose shares add up to 1" {
 }
 
 // A first correction. Each heir is an id, a name and a share.
-fn correction(net_cents: Cents, heirs: [(Text?, Name, Str)]) -> Text {
+fn correction(net_cents: Cents, heirs: [(Text?, CleanName, Str)]) -> Text {
   listed = heirs.map(((id, name, share)) => CorrectedHeir {
     id,
     name,

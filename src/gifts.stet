@@ -3,7 +3,7 @@ import json { Json }
 import server/http { Created, Request, Response, SignedIn }
 import server/verbs { Verbs }
 import ./access { Viewer }
-import ./estate { Description, Gift, GiftCents }
+import ./estate { CleanDescription, Gift, GiftCents }
 import ./keys
 import ./state { database, State }
 
@@ -14,7 +14,7 @@ pub fn add_routes(edit router: http.Router<Text>) {
   })
 }
 
-pub data NewGift is Json { heir_id: Text, cents: GiftCents, description: Description = "" }
+pub data NewGift is Json { heir_id: Text, cents: GiftCents, description: CleanDescription = "" }
 pub data GiftResponse is Json { id: Text, heir_id: Text, cents: Int, description: Text }
 
 pub fn response_for(gift: Gift) -> GiftResponse {

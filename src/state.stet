@@ -3,7 +3,7 @@ import server/private_rows { Private }
 import server/saved_state { Tx }
 import server/store
 import ./access
-import ./estate { Estate, is_clean_description, is_clean_name }
+import ./estate { Estate, is_clean_description }
 
 const max_estates = 10_000
 
@@ -58,9 +58,9 @@ pub State is saved_state.Stored {
     // An estate's type can't say this, since older ones may have any text and still have to open.
     clean = estates.all_changes(before.estates, (_, old_row, new_row) => {
       now = access.read_estate(viewer, new_row else return true) else return true
-      row = old_row else return has_clean_names(now) and has_clean_gifts(now, from: 0)
+      row = old_row else return now.has_clean_names() and has_clean_gifts(now, from: 0)
       was = access.read_estate(viewer, row) else return true
-      (now.has_particulars_of(was) or has_clean_names(now))
+      (now.has_particulars_of(was) or now.has_clean_names())
         and has_clean_gifts(now, from: was.gifts.size)
     })
 
@@ -91,10 +91,6 @@ fn keeps_gifts(was: Estate, now: Estate) -> Bool {
 
   if kept == was.gifts.size { return true }
   now.has_particulars_of(was) and now.gifts[kept..] == was.gifts[kept + 1..]
-}
-
-fn has_clean_names(estate: Estate) -> Bool {
-  is_clean_name(estate.decedent) and estate.heirs.all(heir => is_clean_name(heir.name))
 }
 
 // `keeps_gifts` only lets a change add gifts at the end, so the earlier ones aren't new.

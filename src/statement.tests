@@ -71,9 +71,9 @@ test "the statement says which round excluded each heir" {
 test "what a user wrote stays in its cell, and can't run as a formula" {
   with_server(() => {
     ann = sign_up("ann")
-    estate = record(ann, dora.replace("Eve", `Zoë \"Z\", Jr.\nTotal`))
-    _ = give(ann, estate, 0, 100, "=1+1")
+    estate = record(ann, dora.replace("Eve", `Zoë \"Z\", Jr.`))
+    _ = give(ann, estate, 0, 100, "=1+1\nTotal")
     expect rows_in(ann.get("{estate.path}/statement.csv").body)
-      .has("'=1+1|1.00|1. Zoë \"Z\", Jr.\nTotal")
+      .has("'=1+1\nTotal|1.00|1. Zoë \"Z\", Jr.")
   })
 }
