@@ -102,4 +102,5 @@ All of this trusts the library's sign-in and store.
 - That no reply, including the list of estates, tells an outsider that an estate was recorded, corrected or deleted, or that a gift was added or removed.
 - That acknowledged writes survive restarts, crashes and disk faults, and that simultaneous ones, and those retried within a day, count once each.
 - That only one of several corrections of a version is saved when they're sent together or across a restart, since the proofs take one change at a time.
+- That estates which were stored before versions open at version 1, with their text as it was (src/upgrade.tests).
 - That a short write keeps little for its retry, and that large estates don't slow a start out of proportion.
