@@ -34,38 +34,19 @@ pub State is saved_state.Stored {
     kept_true_owner = tx.keeps_rule("an estate belongs to whoever recorded it", true_owner)
     proved require kept_true_owner
 
-    // The rules above refuse a change to any estate that this viewer can't read.
+    // The rules above refuse a change to any estate that this viewer can't read. Each pass over the
+    // changes copies their estates, so the three rules about what's inside one share a pass.
     viewer = access.writer_for(tx)
-    gifts_stay = estates.all_changes(before.estates, (_, old_row, new_row) => {
-      was = access.read_estate(viewer, old_row else return true) else return true
-      now = access.read_estate(viewer, new_row else return true) else return true
-      keeps_gifts(was, now)
-    })
-
-    kept_gifts_stay = tx.keeps_rule("a gift stays as recorded until it's removed", gifts_stay)
-    proved require kept_gifts_stay
-
-    // So whoever sends the present version has seen the present particulars.
-    versioned = estates.all_changes(before.estates, (_, old_row, new_row) => {
-      was = access.read_estate(viewer, old_row else return true) else return true
-      now = access.read_estate(viewer, new_row else return true) else return true
-      now.has_particulars_of(was) or now.version - 1 == was.version
-    })
-
-    kept_versioned = tx.keeps_rule("particulars change only with the next version", versioned)
-    proved require kept_versioned
-
-    // An estate's type can't say this, since older ones may have any text and still have to open.
-    clean = estates.all_changes(before.estates, (_, old_row, new_row) => {
+    sound = estates.all_changes(before.estates, (_, old_row, new_row) => {
       now = access.read_estate(viewer, new_row else return true) else return true
       row = old_row else return now.has_clean_names() and has_clean_gifts(now, from: 0)
       was = access.read_estate(viewer, row) else return true
-      (now.has_particulars_of(was) or now.has_clean_names())
-        and has_clean_gifts(now, from: was.gifts.size)
+      keeps_gifts(was, now) and keeps_version(was, now) and adds_clean_text(was, now)
     })
 
-    kept_clean = tx.keeps_rule("new text has no control characters", clean)
-    proved require kept_clean
+    kept_sound =
+      tx.keeps_rule("gifts stay, versions count corrections, and new text is clean", sound)
+    proved require kept_sound
 
     // A request may break this rule, and then gets 409 with the message.
     count = estates.count_under(tx.user_id)
@@ -93,7 +74,18 @@ fn keeps_gifts(was: Estate, now: Estate) -> Bool {
   now.has_particulars_of(was) and now.gifts[kept..] == was.gifts[kept + 1..]
 }
 
-// `keeps_gifts` only lets a change add gifts at the end, so the earlier ones aren't new.
+// Particulars change only with the next version, so whoever sends the present one has seen them.
+fn keeps_version(was: Estate, now: Estate) -> Bool {
+  now.version - 1 == was.version or now.has_particulars_of(was)
+}
+
+// An estate's type can't say this, since older ones may have any text and still have to open. New
+// names come with a new version, and new gifts go at the end, by the two rules above.
+fn adds_clean_text(was: Estate, now: Estate) -> Bool {
+  (now.version == was.version or now.has_clean_names())
+    and has_clean_gifts(now, from: was.gifts.size)
+}
+
 fn has_clean_gifts(estate: Estate, from: Size) -> Bool {
   from >= estate.gifts.size
     or estate.gifts[from..].all(gift => is_clean_description(gift.description))
