@@ -25,7 +25,7 @@ None.
 - All heirs whose gifts exceed their share of one round's total are excluded in that round.
 - A gift counts at the amount recorded, with no interest. It's at least one cent.
 - A correction's `version` is a whole number from 1 up to 2^63 - 1, and anything else gets 400. `stale_version` comes after the 400 for any one field and the 404, and before the refusals about the heirs and their shares. A refused correction changes nothing.
-- An estate that was stored without a version is at version 1.
+- An estate that was stored without a version is at version 1. A build from before versions refuses data that has them, so going back takes a backup.
 - An heir who has gifts can't be dropped until those are removed. Two heirs may have the same name.
 - A statement shows the estate as it is now. No history is kept, and an estate is never closed to changes.
 - Amounts have no currency. The statement writes them with two decimal places. Excel's default format shows only 11 characters of one, so from 100,000,000.00 up it rounds the cents.
@@ -33,6 +33,7 @@ None.
 - Text that was stored with control characters stays as it is, and the statement shows it. That estate's gifts can still be added and removed. A correction to it has to send clean names, and keeps its gifts as they are.
 - A key may correct an estate and remove gifts, since office tools have to mend their own mistakes. It can't delete an estate.
 - A write can be retried for a day. A gift that's sent again under the same `Idempotency-Key` after that is recorded twice.
+- A retry's body is checked like a new request's. So a write that an older build accepted, with no version or with a control character, gets 400 if it's retried on this one, though it was saved.
 - The reply to recording an estate or a gift is kept for a day to answer a retry, even if that estate or gift has been deleted.
 - Anyone who can reach the service may sign up. An account's limits allow over 25 GB, all held in memory, so one account can fill the server, and then others' writes get 503 or 507.
 - An estate belongs to one account, and others get 404 for it.
