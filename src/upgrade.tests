@@ -1,6 +1,7 @@
-// Starts on data from before estates had versions and control characters were refused. That build
-// wrote old_data/, for a made-up administrator who has two estates and one key. Don't remake it
-// with a later build.
+// Starts on data that older builds wrote, for a made-up administrator who has one key. Don't remake
+// it with a later build. In old_data/:
+// - store/ has two estates from before there were versions, or control characters were refused.
+// - before_families/ has one from before spouses and issue, and replies/ is what that build showed.
 import json
 import server/scenarios { TestClient, as_user, kill, start }
 import ./clients { Recorded, based_on, give, payments }
@@ -10,12 +11,19 @@ import ./model { rows_in }
 with scenarios
 
 const old_files = embed "old_data/"
-const old_key = "key_8c498b8ce6942b88af9ec680098477fd"
+
+fn with_data(folder: Str, key: Str, scene: fn(TestClient)) {
+  scenarios.run(main.main, settings: ["DATA={folder}"], files: old_files, () => {
+    scene(as_user("ann").with_header("authorization", "Bearer {key}"))
+  })
+}
 
 fn with_old_data(scene: fn(TestClient)) {
-  scenarios.run(main.main, settings: ["DATA=store"], files: old_files, () => {
-    scene(as_user("ann").with_header("authorization", "Bearer {old_key}"))
-  })
+  with_data("store", "key_8c498b8ce6942b88af9ec680098477fd", scene)
+}
+
+fn with_data_before_families(scene: fn(TestClient)) {
+  with_data("before_families", "key_cfd95b34b20b3bb9ea2fba04ba1537cf", scene)
 }
 
 fn old_estate(client: TestClient, at: Int) -> Recorded {
@@ -74,5 +82,18 @@ test "the statement shows old text as it was, each in its own cell" {
     expect first.has("Car\x1b|0.10|1. Eve\0")
     expect second[0] == "Statement of distribution for the estate of Do\nra"
     expect second.has("1. Zoë \"Z\", Jr.\nTotal|1/1 share|0.00|Remains|1/1 share|1.00||1.00")
+  })
+}
+
+const shown_estate: [u8] = embed "old_data/replies/estate.json"
+const shown_distribution: [u8] = embed "old_data/replies/distribution.json"
+const shown_statement: [u8] = embed "old_data/replies/statement.csv"
+
+test "an estate from before spouses and issue is shown as it was, byte for byte" {
+  with_data_before_families(tool => {
+    path = old_estate(tool, 0).path
+    expect tool.get(path).bytes() == shown_estate
+    expect tool.get("{path}/distribution").bytes() == shown_distribution
+    expect tool.get("{path}/statement.csv").bytes() == shown_statement
   })
 }
