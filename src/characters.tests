@@ -1,7 +1,7 @@
 // Which characters a name or a description may have.
 import json
 import server/scenarios { Reply, TestClient }
-import ./clients { Recorded, based_on, dora, give, record, sign_up, with_server }
+import ./clients { Recorded, based_on, dora, give, record, sign_up, with_server, with_spouse }
 
 with scenarios
 
@@ -32,18 +32,23 @@ table Place          | field: Str {
   heir               | "heirs[1].name"
   corrected_decedent | "decedent"
   corrected_heir     | "heirs[1].name"
+  spouse             | "spouse.name"
+  corrected_spouse   | "spouse.name"
   description        | "description"
 }
 
 fn send_in(place: Place, text: Str, client: TestClient, estate: Recorded) -> Reply {
   decedent = dora.replace(`"Dora"`, json.quote(text))
   heir = dora.replace(`"Finn"`, json.quote(text))
+  spouse = with_spouse(dora, json.object().put("name", text).put("share", "1/2").finish())
   version = client.get(estate.path).int_at("version")
   match place {
     :decedent => client.post("/estates", decedent)
     :heir => client.post("/estates", heir)
     :corrected_decedent => client.put(estate.path, based_on(version, decedent))
     :corrected_heir => client.put(estate.path, based_on(version, heir))
+    :spouse => client.post("/estates", spouse)
+    :corrected_spouse => client.put(estate.path, based_on(version, spouse))
     :description => give(client, estate, 0, 1, text)
   }
 }

@@ -32,6 +32,8 @@ pub const dora: Str = """
 // Turns a body that would record an estate into a correction of this version.
 pub fn based_on(version: Int, body: Str) -> Text { "\{\"version\":{version},{body[1..]}" }
 
+pub fn with_spouse(body: Str, spouse: Str) -> Text { "\{\"spouse\":{spouse},{body[1..]}" }
+
 // An estate that a client has recorded.
 pub data Recorded { path: Text, heir_ids: List<Text> }
 

@@ -27,6 +27,9 @@ pub fn is_clean_description(text: Str) -> Bool {
 
 pub const max_gifts = 2_000
 
+// A spouse takes a first sum, and a share of the balance, before the heirs and outside hotchpot.
+pub data Spouse { name: Name, share: Share, first_cents: Cents }
+
 pub data Heir { id: Text, name: Name, weight: Weight }
 pub data Gift { id: Text, heir_id: Text, cents: GiftCents, description: Description }
 
@@ -38,6 +41,7 @@ pub type Estate {
   pub readonly heirs: List<Heir>,
   pub readonly gifts: List<Gift> = [],
   pub readonly version: Version = 1,
+  pub readonly spouse: Spouse? = none,
 }
   claim 1 <= @heirs.size <= max_heirs
   claim 1 <= @heirs.sum(heir => heir.weight) <= max_weight
@@ -81,8 +85,13 @@ fn have_different_ids(gifts: [Gift]) -> Bool {
 // An heir as the administrator lists them.
 pub data Listed { id: Text, name: Name, share: Share }
 
-pub fn Estate.new(decedent: Name, net_cents: Cents, listed: [Listed]) -> Estate {
-  claim if succeeds { result.has_particulars(decedent, net_cents, listed) }
+pub fn Estate.new(
+  decedent: Name,
+  net_cents: Cents,
+  listed: [Listed],
+  spouse: Spouse? = none,
+) -> Estate {
+  claim if succeeds { result.has_particulars(decedent, net_cents, listed, spouse) }
   claim if succeeds { result.gifts.is_empty() and result.version == 1 }
 
   if not (1 <= listed.size <= max_heirs) {
@@ -109,12 +118,18 @@ pub fn Estate.new(decedent: Name, net_cents: Cents, listed: [Listed]) -> Estate 
     fail error.bad_request("An heir is listed twice.", code: "repeated_heir")
   }
 
-  Estate { decedent, net_cents, heirs }
+  Estate { decedent, net_cents, heirs, spouse }
 }
 
 // All that an administrator states about an estate, apart from its gifts.
-pub spec fn Estate.has_particulars(self, decedent: Str, net_cents: Int, listed: [Listed]) -> Bool {
-  @decedent == decedent and @net_cents == net_cents and @has_heirs(listed)
+pub spec fn Estate.has_particulars(
+  self,
+  decedent: Str,
+  net_cents: Int,
+  listed: [Listed],
+  spouse: Spouse?,
+) -> Bool {
+  @decedent == decedent and @net_cents == net_cents and @has_heirs(listed) and @spouse == spouse
 }
 
 // The estate has just these heirs, in this order, and their weights give exactly these shares.
@@ -128,12 +143,19 @@ spec fn Estate.has_heirs(self, listed: [Listed]) -> Bool {
 
 // Whether two estates are the same, apart from their gifts.
 pub fn Estate.has_particulars_of(self, other: Estate) -> Bool {
-  Estate { decedent, net_cents, heirs, gifts: _, version } = other  // List a new field here.
-  @version == version and @decedent == decedent and @net_cents == net_cents and @heirs == heirs
+  // List a new field here.
+  Estate { decedent, net_cents, heirs, gifts: _, version, spouse } = other
+  @version == version
+    and @decedent == decedent
+    and @net_cents == net_cents
+    and @heirs == heirs
+    and @spouse == spouse
 }
 
 pub fn Estate.has_clean_names(self) -> Bool {
-  is_clean_name(@decedent) and @heirs.all(heir => is_clean_name(heir.name))
+  is_clean_name(@decedent)
+    and (if @spouse is some(spouse) { is_clean_name(spouse.name) } else { true })
+    and @heirs.all(heir => is_clean_name(heir.name))
 }
 
 pub fn Estate.share_of(self, heir: Heir) -> Share {
@@ -149,11 +171,17 @@ pub fn Estate.check_heirs(self, ids: [Text]) {
 }
 
 // Returns the estate's next version, with new particulars and the same gifts.
-pub fn Estate.corrected(self, decedent: Name, net_cents: Cents, listed: [Listed]) -> Estate {
-  claim if succeeds { result.has_particulars(decedent, net_cents, listed) }
+pub fn Estate.corrected(
+  self,
+  decedent: Name,
+  net_cents: Cents,
+  listed: [Listed],
+  spouse: Spouse? = none,
+) -> Estate {
+  claim if succeeds { result.has_particulars(decedent, net_cents, listed, spouse) }
   claim if succeeds { result.gifts == @gifts and result.version == @version + 1 }
 
-  fresh = Estate(decedent, net_cents, listed)
+  fresh = Estate(decedent, net_cents, listed, spouse)
   if not all_went_to(@gifts, fresh.heirs) {
     fail error.conflict("Remove an heir's gifts before the heir.", code: "heir_has_gifts")
   }

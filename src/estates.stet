@@ -7,7 +7,7 @@ import server/sheets
 import server/verbs { Verbs }
 import ./access { Viewer }
 import ./distribution { Distribution }
-import ./estate { CleanName, Estate, Listed, Version }
+import ./estate { CleanName, Estate, Listed, Spouse, Version }
 import ./gifts { GiftResponse }
 import ./hotchpot { Cents }
 import ./keys
@@ -34,16 +34,29 @@ pub fn add_routes(edit router: http.Router<Text>) {
 }
 
 pub data NewHeir { name: CleanName, share: Share }
-pub data NewEstate is Json { decedent: CleanName, net_cents: Cents, heirs: List<NewHeir> }
+pub data NewSpouse { name: CleanName, share: Share, first_cents: Cents = 0 }
+
+pub data NewEstate is Json {
+  decedent: CleanName,
+  net_cents: Cents,
+  spouse: NewSpouse? = none,
+  heirs: List<NewHeir>,
+}
+
+fn spouse_for(sent: NewSpouse) -> Spouse {
+  Spouse { name: sent.name, share: sent.share, first_cents: sent.first_cents }
+}
 
 // Responses have their own types, so that a field added to a stored row isn't sent by accident.
 pub data HeirResponse { id: Text, name: Text, share: Share }
+pub data SpouseResponse { name: Text, share: Share, first_cents: Int }
 
 pub data EstateResponse is Json {
   id: Text,
   version: Int,
   decedent: Text,
   net_cents: Int,
+  spouse: SpouseResponse?,
   heirs: List<HeirResponse>,
   gifts: List<GiftResponse>,
 }
@@ -60,6 +73,11 @@ fn response_for(id: Str, estate: Estate) -> EstateResponse {
     version: estate.version,
     decedent: estate.decedent,
     net_cents: estate.net_cents,
+    spouse: estate.spouse.map(spouse => SpouseResponse {
+      name: spouse.name,
+      share: spouse.share.in_lowest_terms(),
+      first_cents: spouse.first_cents,
+    }),
     heirs,
     gifts: estate.gifts.map(gifts.response_for),
   }
@@ -81,6 +99,12 @@ spec fn has_heir_at(estate: Estate, at: Int, name: Str, share: Share) -> Bool {
     and share.equals(heir.weight, estate.heirs.sum(each => each.weight))
 }
 
+// The estate has the spouse who was sent, or else has none.
+spec fn has_spouse(estate: Estate, sent: NewSpouse?) -> Bool {
+  NewSpouse { name, share, first_cents } = sent else return estate.spouse is none
+  estate.spouse == Spouse { name, share, first_cents }
+}
+
 // `new_ids` has an id for each heir.
 pub fn save_new(
   edit state: State,
@@ -99,6 +123,7 @@ pub fn save_new(
     viewer.saved(old state, id) is none
       and result.decedent == sent.decedent
       and result.net_cents == sent.net_cents
+      and has_spouse(result, sent.spouse)
       and result.gifts.is_empty()
       and result.version == 1
       and result.heirs.size == sent.heirs.size
@@ -109,7 +134,7 @@ pub fn save_new(
     Listed { id: new_ids[at], name: sent.heirs[at].name, share: sent.heirs[at].share }
   })
 
-  estate = Estate(sent.decedent, sent.net_cents, listed)
+  estate = Estate(sent.decedent, sent.net_cents, listed, sent.spouse.map(spouse_for))
   access.add_estate(edit state, viewer, id, estate)
   estate
 }
@@ -121,6 +146,7 @@ pub data Correction is Json {
   version: Version,  // The one that it's based on.
   decedent: CleanName,
   net_cents: Cents,
+  spouse: NewSpouse? = none,
   heirs: List<CorrectedHeir>,
 }
 
@@ -163,6 +189,7 @@ pub fn save_correction(
       and result.gifts == was.gifts
       and result.decedent == sent.decedent
       and result.net_cents == sent.net_cents
+      and has_spouse(result, sent.spouse)
       and result.heirs.size == sent.heirs.size
       and every at, heir in sent.heirs {
         has_heir_at(result, at, heir.name, heir.share)
@@ -184,7 +211,7 @@ pub fn save_correction(
     Listed { id: heir.id else new_ids[at], name: heir.name, share: heir.share }
   })
 
-  estate = current.corrected(sent.decedent, sent.net_cents, listed)
+  estate = current.corrected(sent.decedent, sent.net_cents, listed, sent.spouse.map(spouse_for))
   access.save_estate(edit state, viewer, id, estate)
   estate
 }

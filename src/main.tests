@@ -5,7 +5,9 @@ import server/access_test { Customer }
 import server/request_search
 import server/scenarios { Reply, TestClient, anonymous, day, stored_rows, wait }
 import server/two_worlds
-import ./clients { based_on, dora, give, log_in, make_key, record, sign_up, with_server }
+import ./clients {
+  based_on, dora, give, log_in, make_key, record, sign_up, with_server, with_spouse,
+}
 import ./hotchpot { max_cents }
 
 fn add_estate(client: TestClient, i: Int) -> Reply {
@@ -32,7 +34,7 @@ test "whatever fails, a retry doesn't record an estate twice" with scenarios {
 // route one here.
 fn set_up_customer(name: Str) -> Customer {
   (owner, spare) = (sign_up(name), log_in(name))
-  body = dora.replace("Dora", name)
+  body = with_spouse(dora.replace("Dora", name), `{"name":"Sam","share":"1/2","first_cents":5}`)
   estate = record(owner, body)
   _ = give(owner, estate, 0, 100, name)
   renamed = body.replace(`"Eve"`, "\"Eva\", \"id\": \"{estate.heir_ids[0]}\"")

@@ -31,6 +31,8 @@ pub fn reduced(part: Weight, whole: Weight) -> Share {
   Share { numerator: part / divisor, denominator: whole / divisor }
 }
 
+pub fn Share.in_lowest_terms(self) -> Share { reduced(@numerator, @denominator) }
+
 pub type Misfit = not_one | too_fine
 
 // Returns the least common denominator.
