@@ -2,7 +2,7 @@
 part proofs/distribution
 
 import json { Json }
-import ./estate { Estate, Gift, Heir }
+import ./estate { Estate, Gift, Heir, Spouse }
 import ./hotchpot { Cents, Division, Pot, Stake, Standing, Weight, can_divide, max_cents }
 import ./shares { Share }
 
@@ -23,9 +23,49 @@ pub data Line {
 
 Line is Json { writes_null = true }
 
-// `total_cents` is the recomputed total, which is the last round's.
-pub data Distribution { net_cents: Int, total_cents: Int, rounds: List<Round>, heirs: List<Line> }
+// `distribution_cents` is the whole payment, so it includes the first sum.
+pub data SpouseLine { name: Text, first_paid_cents: Int, distribution_cents: Int }
+
+pub data Distribution {
+  net_cents: Int,  // including what the spouse is paid
+  spouse: SpouseLine?,
+  total_cents: Int,  // the recomputed total, which is the last round's
+  rounds: List<Round>,
+  heirs: List<Line>,
+}
+
 pub Distribution is Json
+
+// The first sum, as far as the estate goes, and a share of the balance, rounded down.
+spec fn due_to(spouse: Spouse, net: Int) -> Int {
+  first = min(spouse.first_cents, net)
+  first + (net - first) * spouse.share.numerator / spouse.share.denominator
+}
+
+// What the heirs divide, as if it were the net estate.
+spec fn left_for_heirs(estate: Estate) -> Int {
+  estate.net_cents
+    - if estate.spouse is some(spouse) { due_to(spouse, estate.net_cents) } else { 0 }
+}
+
+fn spouse_line(spouse: Spouse, net: Cents) -> SpouseLine {
+  claim result.distribution_cents == due_to(spouse, net)
+  claim result.first_paid_cents <= result.distribution_cents <= net
+
+  first = min(spouse.first_cents, net)
+  of_balance = Int(i128(net - first) * spouse.share.numerator / spouse.share.denominator)
+  SpouseLine { name: spouse.name, first_paid_cents: first, distribution_cents: first + of_balance }
+}
+
+spec fn Distribution.shows_spouse_of(self, estate: Estate) -> Bool {
+  spouse = estate.spouse else return @spouse is none
+  @spouse is some(line)
+    and line.name == spouse.name
+    and line.first_paid_cents == min(spouse.first_cents, estate.net_cents)
+    and line.distribution_cents == due_to(spouse, estate.net_cents)
+}
+
+pub fn Distribution.paid_to_spouse(self) -> Int { @spouse?.distribution_cents else 0 }
 
 spec fn given_to(heir: Heir, gifts: [Gift]) -> Int {
   gifts.sum(gift => if gift.heir_id == heir.id { gift.cents } else { 0 })
@@ -113,9 +153,9 @@ spec fn parts_in(estate: Estate, lines: [Line], round: Int) -> Int {
   })
 }
 
-// The net estate, plus the gifts of the heirs who are in a round.
+// What's left for the heirs, plus the gifts of those who are in a round.
 spec fn total_in(estate: Estate, lines: [Line], round: Int) -> Int {
-  estate.net_cents + lines.sum(line => if line.is_in(round) { line.gifts_cents } else { 0 })
+  left_for_heirs(estate) + lines.sum(line => if line.is_in(round) { line.gifts_cents } else { 0 })
 }
 
 // Each round shows the total and the shares of the heirs who are in it, and the last one is paid.
@@ -164,7 +204,7 @@ spec fn Distribution.shows_working_for(self, estate: Estate, heir: Heir, line: L
     }
 }
 
-// These claims are rules 1 to 6 and 8 of NOTES.md, stated of the figures that are sent.
+// These claims are rules 1 to 6, 8 and 12 of NOTES.md, stated of the figures that are sent.
 pub fn for_estate(estate: Estate) -> Distribution {
   claim never panics
   claim terminates
@@ -175,10 +215,13 @@ pub fn for_estate(estate: Estate) -> Distribution {
       and result.heirs[i].gifts_cents == given_to(heir, estate.gifts)
   }
 
-  claim result.heirs.sum(line => line.distribution_cents) == estate.net_cents
+  claim result.shows_spouse_of(estate)
+  claim result.paid_to_spouse() + result.heirs.sum(line => line.distribution_cents)
+    == estate.net_cents
+  claim result.paid_to_spouse() >= 0
   claim every line in result.heirs { line.distribution_cents >= 0 }
   claim result.total_cents
-    == estate.net_cents
+    == left_for_heirs(estate)
       + result.heirs.sum(line => if line.excluded_in_round is none { line.gifts_cents } else { 0 })
 
   claim every i, line in result.heirs {
@@ -220,10 +263,13 @@ pub fn for_estate(estate: Estate) -> Distribution {
   claim result.shows_exclusions_of(estate)
   claim every i, heir in estate.heirs { result.shows_working_for(estate, heir, result.heirs[i]) }
 
-  division = hotchpot.divide(estate.net_cents, stakes_of(estate))
+  spouse = estate.spouse.map(each => spouse_line(each, estate.net_cents))
+  left = estate.net_cents - (spouse?.distribution_cents else 0)
+  division = hotchpot.divide(left, stakes_of(estate))
   heirs = List.filled_by(estate.heirs.size, at => line_for(estate, division, at))
   shown = Distribution {
     net_cents: estate.net_cents,
+    spouse,
     total_cents: division.pot.cents,
     rounds: rounds_for(division.rounds, estate.heirs.sum(heir => heir.weight)),
     heirs,
@@ -236,4 +282,10 @@ pub fn for_estate(estate: Estate) -> Distribution {
 
   proof working_is_right(estate, division, shown)
   shown
+}
+
+// Whatever the gifts and the heirs are, the spouse is paid the same.
+pub proof fn no_gift_changes_the_spouse(one: Estate, other: Estate) {
+  require one.net_cents == other.net_cents and one.spouse == other.spouse
+  claim for_estate(one).spouse == for_estate(other).spouse
 }

@@ -6,7 +6,25 @@ import json { Json }
 // An heir's share is their parts out of everyone's.
 pub data Heir { id: Text, name: Text, parts: Int }
 pub data Gift is Json { id: Text, heir_id: Text, cents: Int, description: Text }
-pub data Estate { decedent: Text, net_cents: Int, heirs: List<Heir>, gifts: List<Gift> = [] }
+pub data Spouse { name: Text, first_cents: Int, parts: Int, out_of: Int }
+
+pub data Estate {
+  decedent: Text,
+  net_cents: Int,
+  spouse: Spouse? = none,
+  heirs: List<Heir>,
+  gifts: List<Gift> = [],
+}
+
+pub fn Spouse.share(self) -> Text { fraction(@parts, @out_of) }
+
+fn Spouse.balance(self, net: Int) -> Int {
+  if net > @first_cents { net - @first_cents } else { 0 }
+}
+
+fn Spouse.value(self, net: Int) -> Int { Int(i128(@balance(net)) * @parts / @out_of) }
+fn Spouse.paid(self, net: Int) -> Int { net - @balance(net) + @value(net) }
+fn Estate.left(self) -> Int { @net_cents - (@spouse.map(it => it.paid(@net_cents)) else 0) }
 
 pub fn Estate.share_of(self, heir: Heir) -> Text { fraction(heir.parts, @all_parts()) }
 
@@ -25,7 +43,7 @@ fn Round.is_exact_for(self, heir: Heir) -> Bool { i128(@total) * heir.parts % @p
 fn Estate.rounds(self) -> List<Round> {
   var rounds = List<Round>(), heirs = copy @heirs
   loop {
-    total = @net_cents + heirs.sum(heir => @given_to(heir))
+    total = @left() + heirs.sum(heir => @given_to(heir))
     round = Round { heirs, total, parts: heirs.sum(heir => heir.parts) }
     rounds.push(round)
 
@@ -76,9 +94,26 @@ pub fn Estate.distribution_json(self) -> Text {
       + "\"distribution_cents\":{line.paid}}"
   })
 
+  spouse = @spouse.map(it => {
+    "\"spouse\":\{\"name\":\"{it.name}\",\"first_paid_cents\":{@net_cents - it.balance(@net_cents)},"
+      + "\"distribution_cents\":{it.paid(@net_cents)}},"
+  })
+
   total = @rounds().last()?.total else panic("there's always a round")
-  "\{\"net_cents\":{@net_cents},\"total_cents\":{total},"
+  "\{\"net_cents\":{@net_cents},{spouse else ""}\"total_cents\":{total},"
     + "\"rounds\":[{rounds.join(",")}],\"heirs\":[{lines.join(",")}]}"
+}
+
+fn Spouse.rows(self, net: Int) -> List<Text> {
+  [
+    "\nSpouse: {@name}",
+    "First sum|{money(@first_cents)}",
+    "First sum paid|{money(net - @balance(net))}",
+    "Balance of the net estate|{money(@balance(net))}",
+    "Share of the balance|{@share()} share",
+    "Value of that share|{money(@value(net))}",
+    "Paid to the spouse|{money(@paid(net))}",
+  ]
 }
 
 // The statement up to its method, in the form that `figures_in` returns.
@@ -88,15 +123,19 @@ pub fn Estate.statement(self) -> Text {
   left_out = lines.filter(line => line.excluded_in is not none).sum(line => line.gifts)
   var rows: List<Text> = [
     "Statement of distribution for the estate of {@decedent}",
-    "",
-    "Net estate|{money(@net_cents)}",
-    "Plus all gifts|{money(gifts)}",
-    "Less gifts to excluded heirs|{money(left_out)}",
-    "Total to be shared|{money(@net_cents + gifts - left_out)}",
-    "",
-    "Heir|Share|Gifts|Status|Recomputed share|Value of share|Leftover cent|Distribution",
+    "\nNet estate|{money(@net_cents)}",
   ]
 
+  if @spouse is some(it) {
+    rows.push("Less paid to the spouse|{money(it.paid(@net_cents))}")
+  }
+
+  rows.push("Plus all gifts|{money(gifts)}")
+  rows.push("Less gifts to excluded heirs|{money(left_out)}")
+  rows.push("Total to be shared|{money(@left() + gifts - left_out)}")
+  if @spouse is some(it) { rows.append(it.rows(@net_cents)) }
+
+  rows.push("\nHeir|Share|Gifts|Status|Recomputed share|Value of share|Leftover cent|Distribution")
   for at, line in lines {
     status = line.excluded_in.map(round => "Excluded in round {round}") else "Remains"
     new_share = line.new_share.map(share => "{share} share") else ""
@@ -105,6 +144,10 @@ pub fn Estate.statement(self) -> Text {
       "{at + 1}. {line.heir.name}|{@share_of(line.heir)} share|{money(line.gifts)}|{status}|"
         + "{new_share}|{money(line.value)}|{cent}|{money(line.paid)}"
     )
+  }
+
+  if @spouse is some(it) {
+    rows.push("Spouse: {it.name}|||||||{money(it.paid(@net_cents))}")
   }
 
   rows.push("Total distributed|||||||{money(@net_cents)}")

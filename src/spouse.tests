@@ -1,6 +1,8 @@
 // A spouse, who is paid before the heirs and outside hotchpot.
+import json
 import server/scenarios { kill, start }
-import ./clients { based_on, dora, record, sign_up, with_server, with_spouse }
+import ./clients { based_on, dora, give, payments, record, sign_up, with_server, with_spouse }
+import ./model { rows_in }
 
 with scenarios
 
@@ -41,5 +43,76 @@ test "a spouse is checked like an heir's name, a share and a net estate" {
     }
 
     expect scenarios.stored_rows("estates") == before
+  })
+}
+
+fn halves(net_cents: Int, ids: [Text] = []) -> Text {
+  heirs = List.filled_by(2, i => {
+    var heir = json.object().put("name", ["Eve", "Finn"][i]).put("share", "1/2")
+    if ids.get(i) is some(id) { heir = heir.put("id", id) }
+    heir.finish()
+  })
+
+  "\{\"decedent\":\"Dora\",\"net_cents\":{net_cents},\"heirs\":[{heirs.join(",")}]}"
+}
+
+const sam: Str = `{"name":"Sam","share":"1/2","first_cents":4000000}`
+
+test "a spouse is paid a first sum and a share of the balance, and the heirs divide the rest" {
+  with_server(() => {
+    ann = sign_up("ann")
+    estate = record(ann, with_spouse(halves(10_000_001), sam))
+    path = "{estate.path}/distribution"
+    expect ann.get(path).int_at("net_cents") == 10_000_001
+    expect ann.get(path).json_at("spouse")
+      == `{"name":"Sam","first_paid_cents":4000000,"distribution_cents":7000000}`
+    expect payments(ann, estate) == [1_500_001, 1_500_000]
+
+    // The first sum is now more than the estate.
+    _ = give(ann, estate, 1, 100)
+    smaller = halves(3_000_000, estate.heir_ids)
+    _ = ann.put(estate.path, based_on(1, with_spouse(smaller, sam)))
+    expect ann.get(path).json_at("spouse")
+      == `{"name":"Sam","first_paid_cents":3000000,"distribution_cents":3000000}`
+    expect payments(ann, estate) == [0, 0]
+    expect ann.get(path).int_at("heirs.1.excluded_in_round") == 1
+
+    corrected = ann.put(estate.path, based_on(2, smaller))
+    for reply in [corrected, ann.get(path), ann.get("{estate.path}/statement.csv")] {
+      expect not reply.body.lower_ascii().contains("spouse")
+    }
+
+    expect payments(ann, estate) == [1_500_050, 1_499_950]
+  })
+}
+
+test "the statement works out the spouse's payment, and takes it off before it adds the gifts" {
+  with_server(() => {
+    ann = sign_up("ann")
+    estate = record(ann, with_spouse(halves(10_000_001), sam))
+    _ = give(ann, estate, 1, 100)
+    sheet = ann.get("{estate.path}/statement.csv")
+    expect sheet.contains("The spouse is paid the first sum")
+    expect rows_in(sheet.body)[2..21].join("\n") == """
+      Net estate|100000.01
+      Less paid to the spouse|70000.00
+      Plus all gifts|1.00
+      Less gifts to excluded heirs|0.00
+      Total to be shared|30001.01
+
+      Spouse: Sam
+      First sum|40000.00
+      First sum paid|40000.00
+      Balance of the net estate|60000.01
+      Share of the balance|1/2 share
+      Value of that share|30000.00
+      Paid to the spouse|70000.00
+
+      Heir|Share|Gifts|Status|Recomputed share|Value of share|Leftover cent|Distribution
+      1. Eve|1/2 share|0.00|Remains|1/2 share|15000.50|0.01|15000.51
+      2. Finn|1/2 share|1.00|Remains|1/2 share|15000.50||14999.50
+      Spouse: Sam|||||||70000.00
+      Total distributed|||||||100000.01
+      """
   })
 }

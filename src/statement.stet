@@ -1,7 +1,7 @@
 // The statement for the court, as a CSV sheet. It shows enough to check each payment by hand.
 import csv
-import ./distribution { Distribution }
-import ./estate { Estate }
+import ./distribution { Distribution, SpouseLine }
+import ./estate { Estate, Spouse }
 import ./shares { Share }
 
 type Amount = Decimal(2)
@@ -9,6 +9,11 @@ type Amount = Decimal(2)
 const heir_columns: List<Text> = [
   "Heir", "Share", "Gifts", "Status", "Recomputed share", "Value of share", "Leftover cent",
   "Distribution",
+]
+
+const spouse_method: List<Text> = [
+  "The spouse is paid the first sum, or the whole net estate if that is less, plus their share of the balance, rounded down to a cent.",
+  "No gift changes that payment, and the spouse gets no leftover cent. The heirs divide what is left as if it were the net estate.",
 ]
 
 const method: List<Text> = [
@@ -25,11 +30,14 @@ pub fn for_estate(estate: Estate) -> csv.Writer {
   var sheet = csv.Writer.for_people(',', [:words])
   add_row(edit sheet, ["Statement of distribution for the estate of {estate.decedent}"])
   add_totals(edit sheet, divided)
+  if estate.spouse is some(spouse) and divided.spouse is some(line) {
+    add_spouse(edit sheet, spouse, line, divided.net_cents)
+  }
+
   add_heirs(edit sheet, divided)
   add_rounds(edit sheet, divided)
   add_gifts(edit sheet, estate)
-  begin_section(edit sheet, ["Method"])
-  for sentence in method { add_row(edit sheet, [sentence]) }
+  add_method(edit sheet, estate)
   sheet
 }
 
@@ -37,12 +45,29 @@ fn add_totals(edit sheet: csv.Writer, divided: Distribution) {
   gifts = divided.heirs.sum(line => line.gifts_cents)
   excluded = divided.heirs.filter(line => line.excluded_in_round is not none)
   begin_section(edit sheet, ["Net estate", amount(divided.net_cents)])
+  if divided.spouse is some(line) {
+    add_row(edit sheet, ["Less paid to the spouse", amount(line.distribution_cents)])
+  }
+
   add_row(edit sheet, ["Plus all gifts", amount(gifts)])
   add_row(edit sheet, [
     "Less gifts to excluded heirs",
     amount(excluded.sum(line => line.gifts_cents)),
   ])
   add_row(edit sheet, ["Total to be shared", amount(divided.total_cents)])
+}
+
+fn add_spouse(edit sheet: csv.Writer, spouse: Spouse, line: SpouseLine, net_cents: Int) {
+  begin_section(edit sheet, [spouse_label(line.name)])
+  add_row(edit sheet, ["First sum", amount(spouse.first_cents)])
+  add_row(edit sheet, ["First sum paid", amount(line.first_paid_cents)])
+  add_row(edit sheet, ["Balance of the net estate", amount(net_cents - line.first_paid_cents)])
+  add_row(edit sheet, ["Share of the balance", share_label(spouse.share.in_lowest_terms())])
+  add_row(edit sheet, [
+    "Value of that share",
+    amount(line.distribution_cents - line.first_paid_cents),
+  ])
+  add_row(edit sheet, ["Paid to the spouse", amount(line.distribution_cents)])
 }
 
 fn add_heirs(edit sheet: csv.Writer, divided: Distribution) {
@@ -60,8 +85,16 @@ fn add_heirs(edit sheet: csv.Writer, divided: Distribution) {
     ])
   }
 
-  paid = divided.heirs.sum(line => line.distribution_cents)
-  add_row(edit sheet, ["Total distributed", "", "", "", "", "", "", amount(paid)])
+  if divided.spouse is some(line) {
+    add_payment(edit sheet, spouse_label(line.name), line.distribution_cents)
+  }
+
+  paid = divided.paid_to_spouse() + divided.heirs.sum(line => line.distribution_cents)
+  add_payment(edit sheet, "Total distributed", paid)
+}
+
+fn add_payment(edit sheet: csv.Writer, label: Str, cents: Int) {
+  add_row(edit sheet, [label, "", "", "", "", "", "", amount(cents)])
 }
 
 fn add_rounds(edit sheet: csv.Writer, divided: Distribution) {
@@ -82,10 +115,22 @@ fn add_gifts(edit sheet: csv.Writer, estate: Estate) {
   }
 }
 
+fn add_method(edit sheet: csv.Writer, estate: Estate) {
+  begin_section(edit sheet, ["Method"])
+  if estate.spouse is not none { add_sentences(edit sheet, spouse_method) }
+  add_sentences(edit sheet, method)
+}
+
+fn add_sentences(edit sheet: csv.Writer, sentences: [Text]) {
+  for sentence in sentences { add_row(edit sheet, [sentence]) }
+}
+
 fn amount(cents: Int) -> Text { Amount.units(cents).text() }
 
 // The number is the heir's place in line for a leftover cent, and tells namesakes apart.
 fn heir_label(at: Size, name: Str) -> Text { "{at + 1}. {name}" }
+
+fn spouse_label(name: Str) -> Text { "Spouse: {name}" }
 
 // A spreadsheet would turn a bare 1/3 into a date.
 fn share_label(share: Share) -> Text { "{share} share" }

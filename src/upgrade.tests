@@ -4,7 +4,7 @@
 // - before_families/ has one from before spouses and issue, and replies/ is what that build showed.
 import json
 import server/scenarios { TestClient, as_user, kill, start }
-import ./clients { Recorded, based_on, give, payments }
+import ./clients { Recorded, based_on, give, payments, with_spouse }
 import ./main
 import ./model { rows_in }
 
@@ -95,5 +95,16 @@ test "an estate from before spouses and issue is shown as it was, byte for byte"
     expect tool.get(path).bytes() == shown_estate
     expect tool.get("{path}/distribution").bytes() == shown_distribution
     expect tool.get("{path}/statement.csv").bytes() == shown_statement
+  })
+}
+
+test "a correction can add a spouse to an estate from before there were any" {
+  with_data_before_families(tool => {
+    estate = old_estate(tool, 0)
+    sam = `{"name":"Sam","share":"1/4","first_cents":20}`
+    body = with_spouse(correction(estate, ["Eve", "Finn"]), sam)
+    expect tool.put(estate.path, body).status() == 200
+    expect tool.get("{estate.path}/distribution").int_at("spouse.distribution_cents") == 40
+    expect payments(tool, estate) == [25, 35]
   })
 }

@@ -1,10 +1,10 @@
 // Compares every figure in the JSON and the statement with the model's, for many estates.
 import json
 import ./distribution
-import ./estate { Estate, Gift, Listed }
+import ./estate { Estate, Gift, Listed, Spouse }
 import ./hotchpot { max_cents, max_weight }
 import ./model
-import ./shares
+import ./shares { Share }
 import ./statement
 
 // Each heir is their parts and their gifts. They share a name, so only their places tell them
@@ -24,11 +24,22 @@ fn model_of(net_cents: Int, heirs: [(Int, List<Int>)]) -> model.Estate {
 
 fn recorded(plain: model.Estate) -> Estate {
   whole = plain.heirs.sum(heir => heir.parts)
-  var estate = Estate(plain.decedent, plain.net_cents, plain.heirs.map(heir => Listed {
-    id: heir.id,
-    name: heir.name,
-    share: shares.reduced(heir.parts, whole),
-  }))
+  spouse = plain.spouse.map(it => Spouse {
+    name: it.name,
+    share: Share { numerator: it.parts, denominator: it.out_of },
+    first_cents: it.first_cents,
+  })
+
+  var estate = Estate(
+    plain.decedent,
+    plain.net_cents,
+    plain.heirs.map(heir => Listed {
+      id: heir.id,
+      name: heir.name,
+      share: shares.reduced(heir.parts, whole),
+    }),
+    spouse,
+  )
 
   for model.Gift { id, heir_id, cents, description } in plain.gifts {
     estate.add_gift(Gift { id, heir_id, cents, description })
@@ -38,8 +49,12 @@ fn recorded(plain: model.Estate) -> Estate {
 }
 
 // Returns the number of rounds, so that a test can say what it reached.
-fn check_against_model(net_cents: Int, heirs: [(Int, List<Int>)]) -> Int {
-  plain = model_of(net_cents, heirs)
+fn check_against_model(
+  net_cents: Int,
+  heirs: [(Int, List<Int>)],
+  spouse: model.Spouse? = none,
+) -> Int {
+  plain = model.Estate { ..model_of(net_cents, heirs), spouse }
   estate = recorded(plain)
   divided = distribution.for_estate(estate)
   expect json.encode(divided) == plain.distribution_json()
@@ -84,4 +99,23 @@ test "the figures are the model's when each round excludes one more heir" {
 test "the figures are the model's for the largest amounts and the finest shares" {
   expect check_against_model(max_cents, [(max_weight - 1, [max_cents]), (1, [])]) == 1
   expect check_against_model(max_cents, [(1, [max_cents]), (max_weight - 2, []), (1, [])]) == 2
+}
+
+test "the figures are the model's with a spouse" (
+  net: u16,
+  first_cents: u16,
+  parts: u8,
+  others: u8,
+  gifts: (u16, u16),
+) {
+  out_of = Int(parts) + 1 + others
+  spouse = model.Spouse { name: "Sam", first_cents, parts: Int(parts) + 1, out_of }
+  _ = check_against_model(net, [(2, [gifts.0]), (1, [gifts.1])], spouse)
+}
+
+test "the figures are the model's for a spouse of the largest and the smallest estates" {
+  (net, first_cents) = (each(0, 1, max_cents), each(0, 1, max_cents))
+  parts = each(1, max_weight - 1, max_weight)
+  spouse = model.Spouse { name: "Sam", first_cents, parts, out_of: max_weight }
+  _ = check_against_model(net, [(1, [max_cents]), (2, [])], spouse)
 }

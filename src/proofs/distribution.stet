@@ -30,7 +30,7 @@ spec fn Line.shows(self, estate: Estate, division: Division, at: Int) -> Bool {
 
 // What's true of the division's rounds is true of the rounds and lines that are shown.
 proof fn working_is_right(estate: Estate, division: Division, shown: Distribution) {
-  require hotchpot.are_rounds(division.rounds, estate.net_cents, division.heirs)
+  require hotchpot.are_rounds(division.rounds, left_for_heirs(estate), division.heirs)
   require shown.heirs.size == division.heirs.size == estate.heirs.size
   require every i, line in shown.heirs { line.shows(estate, division, i) }
   require shows_pots(shown.rounds, division.rounds, estate.heirs.sum(heir => heir.weight))
@@ -55,7 +55,7 @@ proof fn lines_add_up(estate: Estate, lines: [Line], standings: [Standing], at: 
       and estate.heirs[i].weight == standing.stake.weight
   }
 
-  claim total_in(estate, lines, at + 1) == estate.net_cents + hotchpot.gifts_in(standings, at)
+  claim total_in(estate, lines, at + 1) == left_for_heirs(estate) + hotchpot.gifts_in(standings, at)
   claim parts_in(estate, lines, at + 1) == hotchpot.weight_in(standings, at)
 }
 
