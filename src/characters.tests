@@ -34,6 +34,8 @@ table Place          | field: Str {
   corrected_heir     | "heirs[1].name"
   spouse             | "spouse.name"
   corrected_spouse   | "spouse.name"
+  issue              | "heirs[1].issue[0].name"
+  corrected_issue    | "heirs[1].issue[0].name"
   description        | "description"
 }
 
@@ -41,6 +43,8 @@ fn send_in(place: Place, text: Str, client: TestClient, estate: Recorded) -> Rep
   decedent = dora.replace(`"Dora"`, json.quote(text))
   heir = dora.replace(`"Finn"`, json.quote(text))
   spouse = with_spouse(dora, json.object().put("name", text).put("share", "1/2").finish())
+  issue =
+    dora.replace(`"Finn"`, "\"Finn\",\"issue\":[\{\"name\":{json.quote(text)},\"share\":\"1\"}]")
   version = client.get(estate.path).int_at("version")
   match place {
     :decedent => client.post("/estates", decedent)
@@ -49,6 +53,8 @@ fn send_in(place: Place, text: Str, client: TestClient, estate: Recorded) -> Rep
     :corrected_heir => client.put(estate.path, based_on(version, heir))
     :spouse => client.post("/estates", spouse)
     :corrected_spouse => client.put(estate.path, based_on(version, spouse))
+    :issue => client.post("/estates", issue)
+    :corrected_issue => client.put(estate.path, based_on(version, issue))
     :description => give(client, estate, 0, 1, text)
   }
 }
@@ -78,7 +84,7 @@ test "just the control characters are refused, wherever text comes in" {
         expect scenarios.stored_rows("estates") == before
       } else {
         expect reply.status() is 200 | 201
-        expect reply.text_at(place.field.replace("[1]", ".1")) == text
+        expect reply.text_at(place.field.replace("[", ".").replace("]", "")) == text
       }
     }
   })

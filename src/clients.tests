@@ -34,12 +34,23 @@ pub fn based_on(version: Int, body: Str) -> Text { "\{\"version\":{version},{bod
 
 pub fn with_spouse(body: Str, spouse: Str) -> Text { "\{\"spouse\":{spouse},{body[1..]}" }
 
-// An estate that a client has recorded.
+// An estate that a client has recorded. A parent's id is followed by those of their issue.
 pub data Recorded { path: Text, heir_ids: List<Text> }
 
 pub fn record(client: TestClient, body: Str = dora) -> Recorded {
-  reply = client.post("/estates", body)
-  heir_ids = List.filled_by(reply.int_at("heirs.size"), i => reply.text_at("heirs.{i}.id"))
+  recorded_in(client.post("/estates", body))
+}
+
+pub fn recorded_in(reply: Reply) -> Recorded {
+  var heir_ids = List<Text>()
+  for i in 0..reply.int_at("heirs.size") {
+    heir_ids.push(reply.text_at("heirs.{i}.id"))
+    if not reply.json_at("heirs.{i}").contains(`"issue":`) { continue }
+    for j in 0..reply.int_at("heirs.{i}.issue.size") {
+      heir_ids.push(reply.text_at("heirs.{i}.issue.{j}.id"))
+    }
+  }
+
   Recorded { path: "/estates/{reply.text_at("id")}", heir_ids }
 }
 

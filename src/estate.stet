@@ -30,7 +30,10 @@ pub const max_gifts = 2_000
 // A spouse takes a first sum, and a share of the balance, before the heirs and outside hotchpot.
 pub data Spouse { name: Name, share: Share, first_cents: Cents }
 
-pub data Heir { id: Text, name: Name, weight: Weight }
+// An heir who has issue is a parent, who died first. The issue's weights add up to the parent's.
+pub data Heir { id: Text, name: Name, weight: Weight, issue: List<Issue> = [] }
+pub data Issue { id: Text, name: Name, weight: Weight }
+
 pub data Gift { id: Text, heir_id: Text, cents: GiftCents, description: Description }
 
 // The heirs are in the order in which they get leftover cents, and the gifts are in the order in
@@ -45,6 +48,9 @@ pub type Estate {
 }
   claim 1 <= @heirs.size <= max_heirs
   claim 1 <= @heirs.sum(heir => heir.weight) <= max_weight
+  claim every heir in @heirs {
+    heir.issue.is_empty() or heir.issue.sum(one => one.weight) == heir.weight
+  }
   claim are_listed_once(@heirs)
   claim @gifts.size <= max_gifts
   claim @gifts.sum(gift => gift.cents) <= max_cents
@@ -54,24 +60,45 @@ pub type Estate {
 
 pub Estate is store.Row
 
+// Everyone who may have a gift: the heirs, including parents, and then the issue.
+pub spec fn everyone(heirs: [Heir]) -> [Text] {
+  heirs.map(heir => heir.id) + heirs.flat_map(heir => heir.issue.map(one => one.id))
+}
+
+fn ids_of(heirs: [Heir]) -> List<Text> {
+  require are_within_limit(heirs)
+  claim never panics
+  claim result == everyone(heirs)
+
+  heirs.map(heir => heir.id) + heirs.flat_map(heir => heir.issue.map(one => one.id))
+}
+
+fn are_within_limit(heirs: [Heir]) -> Bool {
+  claim never panics
+  claim result == (heirs.size + heirs.sum(heir => heir.issue.size) <= max_heirs)
+
+  heirs.size <= max_heirs and heirs.size + heirs.sum(heir => heir.issue.size) <= max_heirs
+}
+
 // The store tests an estate's claims at every write and every start, so these three use a Set and
 // don't compare pairs. Sizes are tested and not required, since the store's proofs need them to
 // return for any list.
 fn are_listed_once(heirs: [Heir]) -> Bool {
   claim never panics
-  claim result == (heirs.size <= max_heirs and heirs.all_distinct(heir => heir.id))
+  claim result == (are_within_limit(heirs) and everyone(heirs).all_distinct(id => id))
 
-  heirs.size <= max_heirs and Set.of(heirs.map(heir => heir.id)).size == heirs.size
+  if not are_within_limit(heirs) { return false }
+  ids = ids_of(heirs)
+  Set.of(ids).size == ids.size
 }
 
 fn all_went_to(gifts: [Gift], heirs: [Heir]) -> Bool {
   claim never panics
   claim result
-    == (heirs.size <= max_heirs
-      and every gift in gifts { heirs.any(heir => heir.id == gift.heir_id) })
+    == (are_within_limit(heirs) and every gift in gifts { everyone(heirs).has(gift.heir_id) })
 
-  if heirs.size > max_heirs { return false }
-  ids = Set.of(heirs.map(heir => heir.id))
+  if not are_within_limit(heirs) { return false }
+  ids = Set.of(ids_of(heirs))
   gifts.all(gift => ids.has(gift.heir_id))
 }
 
@@ -82,8 +109,53 @@ fn have_different_ids(gifts: [Gift]) -> Bool {
   gifts.size <= max_gifts and Set.of(gifts.map(gift => gift.id)).size == gifts.size
 }
 
-// An heir as the administrator lists them.
-pub data Listed { id: Text, name: Name, share: Share }
+// An heir as the administrator lists them. The issue's shares are fractions of their parent's.
+pub data Listed { id: Text, name: Name, share: Share, issue: List<ListedIssue>? = none }
+pub data ListedIssue { id: Text, name: Name, share: Share }
+
+fn check_count(listed: [Listed]) {
+  if not (1 <= listed.size <= max_heirs) {
+    fail error.bad_request("An estate has 1 to {max_heirs} heirs.", code: "heir_count")
+  }
+
+  if listed.any(heir => heir.issue?.size == 0) {
+    fail error.bad_request("A list of issue can't be empty.", code: "heir_count")
+  }
+
+  if listed.size + listed.sum(heir => heir.issue?.size else 0) > max_heirs {
+    fail error.bad_request(
+      "An estate has at most {max_heirs} heirs, counting parents and issue.",
+      code: "heir_count",
+    )
+  }
+}
+
+// The shares of the whole estate that are paid in this heir's place.
+fn Listed.paid_shares(self) -> List<Share> {
+  issue = @issue else return [@share]
+  issue.map(one => one.share.times(@share))
+}
+
+fn Listed.with_weight(self, weight: Weight) -> Heir {
+  claim if succeeds { result.weight == weight and result.is_as_listed(self) }
+
+  listed = @issue else return Heir { id: @id, name: @name, weight }
+  weights = shares.weights_for(listed.map(one => one.share), weight)
+  issue = List.filled_by(listed.size, i => Issue {
+    id: listed[i].id,
+    name: listed[i].name,
+    weight: weights[i],
+  })
+
+  Heir { id: @id, name: @name, weight, issue }
+}
+
+// If a parent's issue add up to 1, the paid shares' denominator suits the parent's share too.
+fn weighed(listed: [Listed]) -> List<Heir> {
+  whole = shares.common_denominator(listed.flat_map(heir => heir.paid_shares()))
+  weights = shares.weights_for(listed.map(heir => heir.share), whole)
+  List.filled_by(listed.size, i => listed[i].with_weight(weights[i]))
+}
 
 pub fn Estate.new(
   decedent: Name,
@@ -94,11 +166,8 @@ pub fn Estate.new(
   claim if succeeds { result.has_particulars(decedent, net_cents, listed, spouse) }
   claim if succeeds { result.gifts.is_empty() and result.version == 1 }
 
-  if not (1 <= listed.size <= max_heirs) {
-    fail error.bad_request("An estate has 1 to {max_heirs} heirs.", code: "heir_count")
-  }
-
-  weights = shares.weights_for(listed.map(heir => heir.share)) catch misfit {
+  check_count(listed)
+  heirs = weighed(listed) catch misfit {
     fail match misfit {
       :not_one => error.bad_request("The shares have to add up to 1.", code: "shares_not_one")
       :too_fine => error.bad_request(
@@ -107,12 +176,6 @@ pub fn Estate.new(
       )
     }
   }
-
-  heirs = List.filled_by(listed.size, i => Heir {
-    id: listed[i].id,
-    name: listed[i].name,
-    weight: weights[i],
-  })
 
   if not are_listed_once(heirs) {
     fail error.bad_request("An heir is listed twice.", code: "repeated_heir")
@@ -135,10 +198,22 @@ pub spec fn Estate.has_particulars(
 // The estate has just these heirs, in this order, and their weights give exactly these shares.
 spec fn Estate.has_heirs(self, listed: [Listed]) -> Bool {
   @heirs.size == listed.size and every i in 0..listed.size {
-    @heirs[i].id == listed[i].id
-      and @heirs[i].name == listed[i].name
+    @heirs[i].is_as_listed(listed[i])
       and listed[i].share.equals(@heirs[i].weight, @heirs.sum(heir => heir.weight))
   }
+}
+
+// The same for one heir's id, name and issue, whose shares are of the heir's weight.
+spec fn Heir.is_as_listed(self, listed: Listed) -> Bool {
+  issue = listed.issue else []
+  @id == listed.id
+    and @name == listed.name
+    and @issue.size == issue.size
+    and every i, one in issue {
+      @issue[i].id == one.id
+        and @issue[i].name == one.name
+        and one.share.equals(@issue[i].weight, @weight)
+    }
 }
 
 // Whether two estates are the same, apart from their gifts.
@@ -155,16 +230,21 @@ pub fn Estate.has_particulars_of(self, other: Estate) -> Bool {
 pub fn Estate.has_clean_names(self) -> Bool {
   is_clean_name(@decedent)
     and (if @spouse is some(spouse) { is_clean_name(spouse.name) } else { true })
-    and @heirs.all(heir => is_clean_name(heir.name))
+    and @heirs.all(
+      heir => is_clean_name(heir.name) and heir.issue.all(one => is_clean_name(one.name))
+    )
 }
 
 pub fn Estate.share_of(self, heir: Heir) -> Share {
   shares.reduced(heir.weight, @heirs.sum(each => each.weight))
 }
 
-// Fails unless each of these ids is an heir's.
+// The fraction of their parent's share that one of the issue takes.
+pub fn Heir.fraction_for(self, one: Issue) -> Share { shares.reduced(one.weight, @weight) }
+
+// Fails unless each of these ids is an heir's, which includes parents and issue.
 pub fn Estate.check_heirs(self, ids: [Text]) {
-  known = Set.of(@heirs.map(heir => heir.id))
+  known = Set.of(ids_of(@heirs))
   if not ids.all(id => known.has(id)) {
     fail error.bad_request("The estate has no such heir.", code: "unknown_heir")
   }
@@ -191,7 +271,7 @@ pub fn Estate.corrected(
 
 // The estate has this heir, and a gift of this size would keep it within its limits.
 pub spec fn Estate.has_room_for(self, heir_id: Str, cents: Int) -> Bool {
-  @heirs.any(heir => heir.id == heir_id)
+  everyone(@heirs).has(heir_id)
     and @gifts.size < max_gifts
     and @gifts.sum(gift => gift.cents) + cents <= max_cents
 }

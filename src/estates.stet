@@ -3,11 +3,12 @@
 import error
 import json { Json }
 import server/http { Created, Request, Response, SignedIn }
+import server/saved_state { Tx }
 import server/sheets
 import server/verbs { Verbs }
 import ./access { Viewer }
 import ./distribution { Distribution }
-import ./estate { CleanName, Estate, Listed, Spouse, Version }
+import ./estate { CleanName, Estate, Heir, Listed, ListedIssue, Spouse, Version }
 import ./gifts { GiftResponse }
 import ./hotchpot { Cents }
 import ./keys
@@ -33,7 +34,9 @@ pub fn add_routes(edit router: http.Router<Text>) {
   router.write("DELETE /estates/:id", delete)
 }
 
-pub data NewHeir { name: CleanName, share: Share }
+// An empty list of issue is refused, so it has to be told from one that's left out.
+pub data NewHeir { name: CleanName, share: Share, issue: List<NewIssue>? = none }
+pub data NewIssue { name: CleanName, share: Share }
 pub data NewSpouse { name: CleanName, share: Share, first_cents: Cents = 0 }
 
 pub data NewEstate is Json {
@@ -48,7 +51,8 @@ fn spouse_for(sent: NewSpouse) -> Spouse {
 }
 
 // Responses have their own types, so that a field added to a stored row isn't sent by accident.
-pub data HeirResponse { id: Text, name: Text, share: Share }
+pub data HeirResponse { id: Text, name: Text, share: Share, issue: List<IssueResponse>? }
+pub data IssueResponse { id: Text, name: Text, share: Share }
 pub data SpouseResponse { name: Text, share: Share, first_cents: Int }
 
 pub data EstateResponse is Json {
@@ -61,11 +65,17 @@ pub data EstateResponse is Json {
   gifts: List<GiftResponse>,
 }
 
+fn issue_response_for(heir: Heir) -> List<IssueResponse>? {
+  if heir.issue.is_empty() { return none }
+  heir.issue.map(one => IssueResponse { id: one.id, name: one.name, share: heir.fraction_for(one) })
+}
+
 fn response_for(id: Str, estate: Estate) -> EstateResponse {
   heirs = estate.heirs.map(heir => HeirResponse {
     id: heir.id,
     name: heir.name,
     share: estate.share_of(heir),
+    issue: issue_response_for(heir),
   })
 
   EstateResponse {
@@ -83,10 +93,25 @@ fn response_for(id: Str, estate: Estate) -> EstateResponse {
   }
 }
 
+// The ids that the store has made for one heir in a request, and for each of their issue.
+pub data NewIds { heir: Text, issue: List<Text> }
+
+fn make_ids(edit tx: Tx, issue_count: Size) -> NewIds {
+  NewIds { heir: tx.new_id(), issue: List.filled_by(issue_count, _ => tx.new_id()) }
+}
+
+fn NewHeir.listed(self, ids: NewIds) -> Listed {
+  issue = @issue.map(sent => List.filled_by(sent.size, at => {
+    ListedIssue { id: ids.issue[at], name: sent[at].name, share: sent[at].share }
+  }))
+
+  Listed { id: ids.heir, name: @name, share: @share, issue }
+}
+
 fn create(caller: SignedIn<Text>, request: Request, sent: NewEstate) -> Response {
   database.write(request, caller, (state, tx) => {
     id = tx.new_id()
-    new_ids = sent.heirs.map(_ => tx.new_id())
+    new_ids = sent.heirs.map(heir => make_ids(edit tx, heir.issue?.size else 0))
     estate = save_new(edit state, access.writer_for(tx), id, new_ids, sent)
     Created(response_for(id, estate)).respond()
   })
@@ -99,18 +124,23 @@ spec fn has_heir_at(estate: Estate, at: Int, name: Str, share: Share) -> Bool {
     and share.equals(heir.weight, estate.heirs.sum(each => each.weight))
 }
 
+// The same for one of a parent's issue, whose share is a fraction of the parent's.
+spec fn has_issue_at(parent: Heir, at: Int, name: Str, share: Share) -> Bool {
+  parent.issue.get(at) is some(one) and one.name == name and share.equals(one.weight, parent.weight)
+}
+
 // The estate has the spouse who was sent, or else has none.
 spec fn has_spouse(estate: Estate, sent: NewSpouse?) -> Bool {
   NewSpouse { name, share, first_cents } = sent else return estate.spouse is none
   estate.spouse == Spouse { name, share, first_cents }
 }
 
-// `new_ids` has an id for each heir.
+// `new_ids` has an entry for each heir.
 pub fn save_new(
   edit state: State,
   viewer: Viewer,
   id: Str,
-  new_ids: [Text],
+  new_ids: [NewIds],
   sent: NewEstate,
 ) -> Estate {
   require new_ids.size == sent.heirs.size
@@ -130,17 +160,43 @@ pub fn save_new(
       and every at, heir in sent.heirs { has_heir_at(result, at, heir.name, heir.share) }
   }
 
-  listed = List.filled_by(sent.heirs.size, at => {
-    Listed { id: new_ids[at], name: sent.heirs[at].name, share: sent.heirs[at].share }
-  })
+  claim if succeeds {
+    every at, heir in sent.heirs {
+      result.heirs[at].issue.size == (heir.issue?.size else 0)
+        and every i, one in (heir.issue else []) {
+          has_issue_at(result.heirs[at], i, one.name, one.share)
+        }
+    }
+  }
 
+  listed = List.filled_by(sent.heirs.size, at => sent.heirs[at].listed(new_ids[at]))
   estate = Estate(sent.decedent, sent.net_cents, listed, sent.spouse.map(spouse_for))
   access.add_estate(edit state, viewer, id, estate)
   estate
 }
 
 // An heir who is sent with their id keeps their gifts. One without an id is new.
-pub data CorrectedHeir { id: Text?, name: CleanName, share: Share }
+pub data CorrectedHeir {
+  id: Text?,
+  name: CleanName,
+  share: Share,
+  issue: List<CorrectedIssue>? = none,
+}
+
+pub data CorrectedIssue { id: Text?, name: CleanName, share: Share }
+
+fn CorrectedHeir.listed(self, ids: NewIds) -> Listed {
+  issue = @issue.map(sent => List.filled_by(sent.size, at => {
+    ListedIssue { id: sent[at].id else ids.issue[at], name: sent[at].name, share: sent[at].share }
+  }))
+
+  Listed { id: @id else ids.heir, name: @name, share: @share, issue }
+}
+
+fn ids_sent_in(heirs: [CorrectedHeir]) -> List<Text> {
+  heirs.filter_map(heir => heir.id)
+    + heirs.flat_map(heir => (heir.issue else []).filter_map(one => one.id))
+}
 
 pub data Correction is Json {
   version: Version,  // The one that it's based on.
@@ -155,7 +211,7 @@ pub data Correction is Json {
 fn correct(caller: SignedIn<Text>, request: Request, id: Str, sent: Correction) -> Response {
   database.write(request, caller, (state, tx) => {
     tx.mark_response_secret()
-    new_ids = sent.heirs.map(_ => tx.new_id())
+    new_ids = sent.heirs.map(heir => make_ids(edit tx, heir.issue?.size else 0))
     estate = save_correction(edit state, access.writer_for(tx), id, new_ids, sent)
     http.json_of(200, response_for(id, estate))
   }) catch error.Error { code: "already_done", .. } {
@@ -163,12 +219,12 @@ fn correct(caller: SignedIn<Text>, request: Request, id: Str, sent: Correction) 
   }
 }
 
-// `new_ids` has an id for each heir, which is used if they weren't sent with one.
+// `new_ids` has an entry for each heir. Its ids are used for those who weren't sent with one.
 pub fn save_correction(
   edit state: State,
   viewer: Viewer,
   id: Str,
-  new_ids: [Text],
+  new_ids: [NewIds],
   sent: Correction,
 ) -> Estate {
   require new_ids.size == sent.heirs.size
@@ -193,8 +249,18 @@ pub fn save_correction(
       and result.heirs.size == sent.heirs.size
       and every at, heir in sent.heirs {
         has_heir_at(result, at, heir.name, heir.share)
-          and result.heirs[at].id == (heir.id else new_ids[at])
+          and result.heirs[at].id == (heir.id else new_ids[at].heir)
       }
+  }
+
+  claim if succeeds {
+    every at, heir in sent.heirs {
+      result.heirs[at].issue.size == (heir.issue?.size else 0)
+        and every i, one in (heir.issue else []) {
+          has_issue_at(result.heirs[at], i, one.name, one.share)
+            and result.heirs[at].issue[i].id == (one.id else new_ids[at].issue[i])
+        }
+    }
   }
 
   current = access.find_estate(state, viewer, id)
@@ -205,12 +271,8 @@ pub fn save_correction(
     )
   }
 
-  current.check_heirs(sent.heirs.filter_map(heir => heir.id))
-  listed = List.filled_by(sent.heirs.size, at => {
-    heir = sent.heirs[at]
-    Listed { id: heir.id else new_ids[at], name: heir.name, share: heir.share }
-  })
-
+  current.check_heirs(ids_sent_in(sent.heirs))
+  listed = List.filled_by(sent.heirs.size, at => sent.heirs[at].listed(new_ids[at]))
   estate = current.corrected(sent.decedent, sent.net_cents, listed, sent.spouse.map(spouse_for))
   access.save_estate(edit state, viewer, id, estate)
   estate

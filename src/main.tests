@@ -35,9 +35,12 @@ test "whatever fails, a retry doesn't record an estate twice" with scenarios {
 fn set_up_customer(name: Str) -> Customer {
   (owner, spare) = (sign_up(name), log_in(name))
   body = with_spouse(dora.replace("Dora", name), `{"name":"Sam","share":"1/2","first_cents":5}`)
+    .replace(`"Gus"`, `"Gus", "issue": [{"name": "Hal", "share": "1"}]`)
   estate = record(owner, body)
   _ = give(owner, estate, 0, 100, name)
-  renamed = body.replace(`"Eve"`, "\"Eva\", \"id\": \"{estate.heir_ids[0]}\"")
+  renamed = body
+    .replace(`"Eve"`, "\"Eva\", \"id\": \"{estate.heir_ids[0]}\"")
+    .replace(`"Hal"`, "\"Hal\", \"id\": \"{estate.heir_ids[3]}\"")
   expect owner.put(estate.path, based_on(1, renamed)).status() == 200
   expect owner.put(record(owner, body).path, based_on(1, body)).status() == 200
   ((tool, _), (old_tool, old_key)) = (make_key(owner), make_key(owner))

@@ -7,7 +7,7 @@ import server/private_rows { Private }
 import ./access { Viewer }
 import ./distribution { Distribution }
 import ./estate { Estate, Gift }
-import ./estates { Correction, EstateResponse, NewEstate }
+import ./estates { Correction, EstateResponse, NewEstate, NewIds }
 import ./gifts { NewGift }
 import ./state { State }
 
@@ -16,8 +16,8 @@ pub type Ask =
   | show
   | distribution
   | statement
-  | record(new_ids: List<Text>, sent: NewEstate)
-  | correct(new_ids: List<Text>, sent: Correction)
+  | record(new_ids: List<NewIds>, sent: NewEstate)
+  | correct(new_ids: List<NewIds>, sent: Correction)
   | delete
   | give(gift_id: Text, sent: NewGift)
   | remove_gift(gift_id: Text)

@@ -35,8 +35,22 @@ pub fn Share.in_lowest_terms(self) -> Share { reduced(@numerator, @denominator) 
 
 pub type Misfit = not_one | too_fine
 
+// Returns the product in its lowest terms.
+pub fn Share.times(self, other: Share) -> Share {
+  (a, b) = (@in_lowest_terms(), other.in_lowest_terms())
+
+  // Canceling first means that only a product which really is too fine overflows.
+  (first, second) = (a.numerator.gcd(b.denominator), b.numerator.gcd(a.denominator))
+  denominator = checked_product(a.denominator / second, b.denominator / first)
+  Share { numerator: (a.numerator / first) * (b.numerator / second), denominator }
+}
+
+fn checked_product(a: Int, b: Int) -> Weight {
+  Weight.of(a.checked_mul(b) else fail Misfit.too_fine) else fail Misfit.too_fine
+}
+
 // Returns the least common denominator.
-fn common_denominator(shares: [Share]) -> Weight {
+pub fn common_denominator(shares: [Share]) -> Weight {
   claim if succeeds {
     every share in shares { result * share.numerator % share.denominator == 0 }
   }
@@ -44,32 +58,27 @@ fn common_denominator(shares: [Share]) -> Weight {
   var common: Weight = 1
   for share in shares {
     needed = reduced(share.numerator, share.denominator).denominator
-    factor = needed / common.gcd(needed)
-    common =
-      Weight.of(common.checked_mul(factor) else fail Misfit.too_fine) else fail Misfit.too_fine
+    common = checked_product(common, needed / common.gcd(needed))
   }
 
   common
 }
 
-// Returns a weight for each share, or fails unless the shares add up to exactly 1.
-pub fn weights_for(shares: [Share]) -> List<Weight> {
+// Divides `whole` by the shares. Fails unless the parts are whole numbers that add up to it.
+pub fn weights_for(shares: [Share], whole: Weight) -> List<Weight> {
+  claim if succeeds { result.size == shares.size and result.sum() == whole }
   claim if succeeds {
-    result.size == shares.size and 1 <= result.sum() <= max_weight
+    every i in 0..shares.size { shares[i].equals(result[i], whole) }
   }
 
-  claim if succeeds {
-    every i in 0..shares.size { shares[i].equals(result[i], result.sum()) }
-  }
-
-  whole = common_denominator(shares)
   var weights = List<Weight>(), left: Int = whole
   for at, share in shares {
     invariant weights.size == at and 0 <= left == whole - weights.sum()
     invariant every i in 0..at { shares[i].equals(weights[i], whole) }
 
-    weight = Int(i128(whole) * share.numerator / share.denominator)
-    if weight > left { fail Misfit.not_one }
+    scaled = i128(whole) * share.numerator
+    weight = Int(scaled / share.denominator)
+    if weight > left or scaled % share.denominator != 0 { fail Misfit.not_one }
     weights.push(weight)
     left -= weight
   }

@@ -1,5 +1,8 @@
+fn share_of(text: Str) -> Share { Share.read(text) else panic("that isn't a share") }
+
 fn weights_of(texts: Str) -> List<Weight> {
-  weights_for(texts.words().map(text => Share.read(text) else panic("that isn't a share")))
+  shares = texts.words().map(share_of)
+  weights_for(shares, common_denominator(shares))
 }
 
 expect weights_of("1") == [1]
@@ -26,5 +29,25 @@ test "a share reads back from its text" (share: Share) { expect Share.read("{sha
 
 test "shares that add up to 1 are accepted" (first: u32, others: List<u32>) {
   parts = ([first] + others).map(part => Int(part) + 1)
-  expect weights_for(parts.map(part => reduced(part, parts.sum()))).size == parts.size
+  shares = parts.map(part => reduced(part, parts.sum()))
+  expect weights_for(shares, common_denominator(shares)).size == parts.size
 }
+
+test "a whole isn't divided by shares that only add up once they're rounded" {
+  expect weights_for([share_of("1/2"), share_of("2/3")], 2) fails :not_one
+}
+
+test "a product is too fine only if it is in its lowest terms" (a: Share, b: Share) {
+  (above, below) = (i128(a.numerator) * b.numerator, i128(a.denominator) * b.denominator)
+  var divisor = above, rest = below
+  while rest != 0 { (divisor, rest) = (rest, divisor % rest) }
+
+  if below / divisor > max_weight {
+    expect a.times(b) fails :too_fine
+  } else {
+    expect a.times(b) == share_of("{above / divisor}/{below / divisor}")
+  }
+}
+
+expect share_of("{max_weight - 1}/{max_weight}").times(share_of("1/{max_weight - 1}"))
+  == share_of("1/{max_weight}")

@@ -1,6 +1,6 @@
 // These tests break each rule in `State.rules` on purpose. The routes never do, so nothing else
 // would notice if a rule were weakened or removed.
-import ./estate { Gift, Listed, Spouse }
+import ./estate { Gift, Listed, ListedIssue, Spouse }
 import ./shares { Share }
 
 // Returns whether the rules let `user_id` make this edit, starting from a State in which Ann has
@@ -40,6 +40,12 @@ test "an estate belongs to whoever recorded it" {
 
 fn two_heirs(name: Str = "Eve") -> List<Listed> {
   ["1", "2"].map(id => Listed { id, name, share: Share { numerator: 1, denominator: 2 } })
+}
+
+fn parent_of(name: Str) -> List<Listed> {
+  var heirs = two_heirs()
+  heirs[0].issue = [ListedIssue { id: "3", name, share: Share { numerator: 1, denominator: 1 } }]
+  heirs
 }
 
 fn spouse_named(name: Str) -> Spouse {
@@ -96,6 +102,7 @@ test "particulars change only with the next version, and a version never comes b
     (first, Estate("Dora", 99, two_heirs()), false),
     (first, Estate("Dora", 100, two_heirs("Eva")), false),
     (first, Estate("Dora", 100, two_heirs(), spouse_named("Sam")), false),
+    (first, Estate("Dora", 100, parent_of("Gus")), false),
   ] {
     expect may_replace(was, now) == is_fair
   }
@@ -124,6 +131,7 @@ test "control characters may stay in an estate, but no change may bring one in" 
     Estate("Do\nra", 100, two_heirs()),
     Estate("Dora", 100, two_heirs("Eve\0")),
     Estate("Dora", 100, two_heirs(), spouse_named("Sa\nm")),
+    Estate("Dora", 100, parent_of("Gus\0")),
     with_gift(clean, "a", "Car\0"),
   ] {
     expect not is_allowed("ann", state => state.estates.put(("ann", "1"), Private("ann", new)))

@@ -4,7 +4,7 @@
 // - before_families/ has one from before spouses and issue, and replies/ is what that build showed.
 import json
 import server/scenarios { TestClient, as_user, kill, start }
-import ./clients { Recorded, based_on, give, payments, with_spouse }
+import ./clients { Recorded, based_on, give, payments, recorded_in, with_spouse }
 import ./main
 import ./model { rows_in }
 
@@ -27,10 +27,7 @@ fn with_data_before_families(scene: fn(TestClient)) {
 }
 
 fn old_estate(client: TestClient, at: Int) -> Recorded {
-  path = "/estates/{client.get("/estates").text_at("estates.{at}.id")}"
-  reply = client.get(path)
-  heir_ids = List.filled_by(reply.int_at("heirs.size"), i => reply.text_at("heirs.{i}.id"))
-  Recorded { path, heir_ids }
+  recorded_in(client.get("/estates/{client.get("/estates").text_at("estates.{at}.id")}"))
 }
 
 fn correction(estate: Recorded, names: [Str]) -> Text {
