@@ -2,21 +2,25 @@
 part proofs/distribution
 
 import json { Json }
-import ./estate { Estate, Gift, Heir, Spouse }
+import ./estate { Estate, Spouse }
+import ./family { Taker }
 import ./hotchpot { Cents, Division, Pot, Stake, Standing, Weight, can_divide, max_cents }
 import ./shares { Share }
 
 // `shares` is the sum of the original shares of the heirs who are still in.
 pub data Round { total_cents: Int, shares: Share }
 
+// Only a line for one of the issue has the two fields about a parent, and they're never null.
 pub data Line {
   heir_id: Text,
+  parent_id: Text??,
   name: Text,
   share: Share,
   gifts_cents: Int,
-  excluded_in_round: Int?,   // counting from 1
-  recomputed_share: Share?,  // of the last round's total, unless they're excluded
-  share_cents: Int,          // of the last total that they had a share in, rounded down
+  parent_gifts_cents: Int??,  // which gifts_cents includes
+  excluded_in_round: Int?,    // counting from 1
+  recomputed_share: Share?,   // of the last round's total, unless they're excluded
+  share_cents: Int,           // of the last total that they had a share in, rounded down
   has_leftover_cent: Bool,
   distribution_cents: Int,
 }
@@ -67,38 +71,28 @@ spec fn Distribution.shows_spouse_of(self, estate: Estate) -> Bool {
 
 pub fn Distribution.paid_to_spouse(self) -> Int { @spouse?.distribution_cents else 0 }
 
-spec fn given_to(heir: Heir, gifts: [Gift]) -> Int {
-  gifts.sum(gift => if gift.heir_id == heir.id { gift.cents } else { 0 })
+// The line is this taker's, and has the gifts that they're charged with.
+spec fn Line.is_for(self, taker: Taker) -> Bool {
+  @heir_id == taker.id
+    and @name == taker.name
+    and @gifts_cents == taker.gifts
+    and if taker.parent_id is some(id) {
+      @parent_id == some(some(id)) and @parent_gifts_cents == some(some(taker.parent_gifts))
+    } else {
+      @parent_id is none and @parent_gifts_cents is none
+    }
 }
 
-fn stake_of(estate: Estate, heir: Heir) -> Stake {
-  claim result.weight == heir.weight and result.gifts == given_to(heir, estate.gifts)
-
-  gifts = estate.gifts.sum(gift => if gift.heir_id == heir.id { Int(gift.cents) } else { 0 })
-  Stake { weight: heir.weight, gifts }
-}
-
-fn stakes_of(estate: Estate) -> List<Stake> {
-  claim result.size == estate.heirs.size and can_divide(result)
-  claim every i, heir in estate.heirs {
-    result[i].weight == heir.weight and result[i].gifts == given_to(heir, estate.gifts)
-  }
-
-  // No gift is lost, or counted twice.
-  claim result.sum(stake => stake.gifts) == estate.gifts.sum(gift => gift.cents)
-
-  proof each_gift_counts_once(estate.heirs, estate.gifts)
-  estate.heirs.map(heir => stake_of(estate, heir))
-}
-
-fn line_for(estate: Estate, division: Division, at: Size) -> Line {
-  (heir, standing, payment) = (estate.heirs[at], division.heirs[at], division.payments[at])
+fn line_for(takers: [Taker], whole: Weight, division: Division, at: Size) -> Line {
+  (heir, standing, payment) = (takers[at], division.heirs[at], division.payments[at])
   last_pot = if standing.excluded_in is some(round) { division.rounds[round] } else { division.pot }
   Line {
     heir_id: heir.id,
+    parent_id: heir.parent_id.map(id => some(id)),
     name: heir.name,
-    share: estate.share_of(heir),
+    share: shares.reduced(heir.weight, whole),
     gifts_cents: standing.stake.gifts,
+    parent_gifts_cents: heir.parent_id.map(_ => some(heir.parent_gifts)),
     excluded_in_round: standing.excluded_in.map(round => round + 1),
     recomputed_share: if standing.remains() {
       shares.reduced(heir.weight, last_pot.weight)
@@ -125,18 +119,17 @@ fn rounds_for(pots: [Pot], whole: Weight) -> List<Round> {
 }
 
 // The sum of the remaining heirs' weights. Each has heir.weight parts in that many.
-spec fn parts(estate: Estate, lines: [Line]) -> Int {
-  range_list(0, lines.size)
-    .sum(i => if lines[i].excluded_in_round is none and i < estate.heirs.size {
-      estate.heirs[i].weight
-    } else {
-      0
-    })
+spec fn parts(takers: [Taker], lines: [Line]) -> Int {
+  range_list(0, lines.size).sum(i => if lines[i].excluded_in_round is none and i < takers.size {
+    takers[i].weight
+  } else {
+    0
+  })
 }
 
 // How far `cents` is above an heir's exact share of the recomputed total, multiplied by `parts`.
-spec fn Distribution.above_share(self, estate: Estate, heir: Heir, cents: Int) -> Int {
-  cents * parts(estate, @heirs) - @total_cents * heir.weight
+spec fn Distribution.above_share(self, takers: [Taker], heir: Taker, cents: Int) -> Int {
+  cents * parts(takers, @heirs) - @total_cents * heir.weight
 }
 
 // Whether the heir has a share in a round, counting from 1. They do in the one that excludes them.
@@ -145,12 +138,9 @@ spec fn Line.is_in(self, round: Int) -> Bool {
 }
 
 // The sum of the weights of the heirs who are in a round.
-spec fn parts_in(estate: Estate, lines: [Line], round: Int) -> Int {
-  range_list(0, lines.size).sum(i => if lines[i].is_in(round) and i < estate.heirs.size {
-    estate.heirs[i].weight
-  } else {
-    0
-  })
+spec fn parts_in(takers: [Taker], lines: [Line], round: Int) -> Int {
+  range_list(0, lines.size)
+    .sum(i => if lines[i].is_in(round) and i < takers.size { takers[i].weight } else { 0 })
 }
 
 // What's left for the heirs, plus the gifts of those who are in a round.
@@ -159,29 +149,29 @@ spec fn total_in(estate: Estate, lines: [Line], round: Int) -> Int {
 }
 
 // Each round shows the total and the shares of the heirs who are in it, and the last one is paid.
-spec fn Distribution.shows_rounds_of(self, estate: Estate) -> Bool {
+spec fn Distribution.shows_rounds_of(self, estate: Estate, takers: [Taker]) -> Bool {
   @rounds.last()?.total_cents == @total_cents and every at, round in @rounds {
     round.total_cents == total_in(estate, @heirs, at + 1)
-      and round.shares.equals(parts_in(estate, @heirs, at + 1), estate.heirs.sum(h => h.weight))
+      and round.shares.equals(parts_in(takers, @heirs, at + 1), takers.sum(h => h.weight))
   }
 }
 
 // An heir is excluded in the first round in which their gifts exceed their share. Every round but
 // the last excludes someone.
-spec fn Distribution.shows_exclusions_of(self, estate: Estate) -> Bool {
-  @heirs.size == estate.heirs.size
+spec fn Distribution.shows_exclusions_of(self, takers: [Taker]) -> Bool {
+  @heirs.size == takers.size
     and (every line in @heirs {
       if line.excluded_in_round is some(round) { 1 <= round < @rounds.size }
     })
     and (every round in 1..@rounds.size {
-      parts_in(estate, @heirs, round + 1) < parts_in(estate, @heirs, round)
+      parts_in(takers, @heirs, round + 1) < parts_in(takers, @heirs, round)
     })
     and every at, round in @rounds {
       every i, line in @heirs {
         if line.is_in(at + 1) {
           (line.excluded_in_round == at + 1)
-            == (line.gifts_cents * parts_in(estate, @heirs, at + 1)
-              > round.total_cents * estate.heirs[i].weight)
+            == (line.gifts_cents * parts_in(takers, @heirs, at + 1)
+              > round.total_cents * takers[i].weight)
         }
       }
     }
@@ -189,10 +179,16 @@ spec fn Distribution.shows_exclusions_of(self, estate: Estate) -> Bool {
 
 // An heir's shares are exact. The value is of the last round that they're in, rounded down, and the
 // payment is that value less their gifts, plus the cent if it's marked.
-spec fn Distribution.shows_working_for(self, estate: Estate, heir: Heir, line: Line) -> Bool {
+spec fn Distribution.shows_working_for(
+  self,
+  estate: Estate,
+  takers: [Taker],
+  heir: Taker,
+  line: Line,
+) -> Bool {
   last = line.excluded_in_round else @rounds.size
-  (total, among) = (total_in(estate, @heirs, last), parts_in(estate, @heirs, last))
-  line.share.equals(heir.weight, estate.heirs.sum(each => each.weight))
+  (total, among) = (total_in(estate, @heirs, last), parts_in(takers, @heirs, last))
+  line.share.equals(heir.weight, takers.sum(each => each.weight))
     and line.share_cents * among <= total * heir.weight < (line.share_cents + 1) * among
     and if line.excluded_in_round is none {
       line.recomputed_share is some(share)
@@ -204,16 +200,17 @@ spec fn Distribution.shows_working_for(self, estate: Estate, heir: Heir, line: L
     }
 }
 
-// These claims are rules 1 to 6, 8 and 12 of NOTES.md, stated of the figures that are sent.
+// These claims are rules 1 to 6, 8, 12 and 13 of NOTES.md, stated of the figures that are sent.
 pub fn for_estate(estate: Estate) -> Distribution {
+  spec takers = family.takers_of(estate)
   claim never panics
   claim terminates
-  claim result.net_cents == estate.net_cents and result.heirs.size == estate.heirs.size
-  claim every i, heir in estate.heirs {
-    result.heirs[i].heir_id == heir.id
-      and result.heirs[i].name == heir.name
-      and result.heirs[i].gifts_cents == given_to(heir, estate.gifts)
-  }
+  claim family.are_takers(takers, estate.heirs, estate.gifts)
+  claim result.net_cents == estate.net_cents and result.heirs.size == takers.size
+  claim every i, taker in takers { result.heirs[i].is_for(taker) }
+
+  // No gift is lost, or counted twice.
+  claim result.heirs.sum(line => line.gifts_cents) == estate.gifts.sum(gift => gift.cents)
 
   claim result.shows_spouse_of(estate)
   claim result.paid_to_spouse() + result.heirs.sum(line => line.distribution_cents)
@@ -226,14 +223,14 @@ pub fn for_estate(estate: Estate) -> Distribution {
 
   claim every i, line in result.heirs {
     (line.excluded_in_round is not none)
-      == (result.above_share(estate, estate.heirs[i], line.gifts_cents) > 0)
+      == (result.above_share(takers, takers[i], line.gifts_cents) > 0)
   }
 
   claim every i, line in result.heirs {
     if line.excluded_in_round is none {
-      -parts(estate, result.heirs)
-        < result.above_share(estate, estate.heirs[i], line.distribution_cents + line.gifts_cents)
-        < parts(estate, result.heirs)
+      -parts(takers, result.heirs)
+        < result.above_share(takers, takers[i], line.distribution_cents + line.gifts_cents)
+        < parts(takers, result.heirs)
     } else {
       line.distribution_cents == 0
     }
@@ -244,14 +241,11 @@ pub fn for_estate(estate: Estate) -> Distribution {
     every i in 0..j {
       if later.excluded_in_round is none
           and result.heirs[i].excluded_in_round is none
-          and result.above_share(
-            estate,
-            estate.heirs[j],
-            later.distribution_cents + later.gifts_cents,
-          ) > 0 {
+          and result.above_share(takers, takers[j], later.distribution_cents + later.gifts_cents)
+            > 0 {
         result.above_share(
-          estate,
-          estate.heirs[i],
+          takers,
+          takers[i],
           result.heirs[i].distribution_cents + result.heirs[i].gifts_cents,
         ) >= 0
       }
@@ -259,28 +253,33 @@ pub fn for_estate(estate: Estate) -> Distribution {
   }
 
   // The working is true as well.
-  claim result.shows_rounds_of(estate)
-  claim result.shows_exclusions_of(estate)
-  claim every i, heir in estate.heirs { result.shows_working_for(estate, heir, result.heirs[i]) }
+  claim result.shows_rounds_of(estate, takers)
+  claim result.shows_exclusions_of(takers)
+  claim every i, heir in takers {
+    result.shows_working_for(estate, takers, heir, result.heirs[i])
+  }
 
   spouse = estate.spouse.map(each => spouse_line(each, estate.net_cents))
   left = estate.net_cents - (spouse?.distribution_cents else 0)
-  division = hotchpot.divide(left, stakes_of(estate))
-  heirs = List.filled_by(estate.heirs.size, at => line_for(estate, division, at))
+  paid = family.takers_of(estate)
+  whole = estate.heirs.sum(heir => heir.weight)
+  division =
+    hotchpot.divide(left, paid.map(taker => Stake { weight: taker.weight, gifts: taker.gifts }))
+  heirs = List.filled_by(paid.size, at => line_for(paid, whole, division, at))
   shown = Distribution {
     net_cents: estate.net_cents,
     spouse,
     total_cents: division.pot.cents,
-    rounds: rounds_for(division.rounds, estate.heirs.sum(heir => heir.weight)),
+    rounds: rounds_for(division.rounds, whole),
     heirs,
   }
 
-  prove every i, line in shown.heirs { line.shows(estate, division, i) }
-  prove parts(estate, shown.heirs) == division.pot.weight by {
-    parts_add_up(estate, shown.heirs, division.heirs)
+  prove every i, line in shown.heirs { line.shows(takers, division, i) }
+  prove parts(takers, shown.heirs) == division.pot.weight by {
+    parts_add_up(takers, shown.heirs, division.heirs)
   }
 
-  proof working_is_right(estate, division, shown)
+  proof working_is_right(estate, takers, division, shown)
   shown
 }
 

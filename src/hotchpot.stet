@@ -358,6 +358,31 @@ pub fn divide(net: Cents, stakes: [Stake]) -> Division {
   Division { rounds, pot, heirs, payments: pay(net, heirs, pot) }
 }
 
+// The parts add up to the cents, and each is less than a cent from its weight's share of them. None
+// is rounded up while an earlier one is rounded down.
+pub spec fn is_split(parts: [Int], cents: Int, weights: [Weight]) -> Bool {
+  whole = weights.sum()
+  parts.size == weights.size
+    and parts.sum() == cents
+    and (every i, part in parts {
+      part >= 0 and -whole < part * whole - cents * weights[i] < whole
+    })
+    and every j in 0..parts.size {
+      every i in 0..j {
+        not (parts[j] * whole > cents * weights[j] and parts[i] * whole < cents * weights[i])
+      }
+    }
+}
+
+// Splits an amount as an estate is paid out to heirs who have had no gifts.
+pub fn split(cents: Cents, weights: [Weight]) -> List<Int> {
+  proved require weights.size <= max_heirs and 1 <= weights.sum() <= max_weight
+  claim is_split(result, cents, weights)
+
+  heirs = weights.map(weight => Standing { stake: Stake { weight, gifts: 0 } })
+  pay(cents, heirs, Pot { cents, weight: weights.sum() }).map(payment => payment.cents)
+}
+
 proof fn stays_over_share(stake: Stake, pot: Pot, next: Pot) {
   require next.cents * pot.weight <= pot.cents * next.weight
   claim if is_over_share(stake, pot) { is_over_share(stake, next) }

@@ -60,6 +60,13 @@ test "the largest amounts and weights are exact" {
   expect paid(max_cents, [(1, 0), (max_weight - 1, max_cents)]) == [1, max_cents - 1]
 }
 
+test "a split's leftover cents go to the first parts that weren't exact" {
+  expect split(8, [3, 2, 1]) == [4, 3, 1]
+  expect split(2, [1, 1, 1]) == [1, 1, 0]
+  expect split(0, [1, 2]) == [0, 0]
+  expect split(max_cents, [1, max_weight - 1]) == [1, max_cents - 1]
+}
+
 // The spec's words, followed slowly: one heir drops out at a time, the last that can.
 fn paid_by_model(net: Int, heirs: [(Weight, Cents)]) -> List<Int> {
   var staying = List.filled_by(heirs.size, i => i)

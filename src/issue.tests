@@ -1,7 +1,9 @@
 // The issue of an heir who died first.
 import json
-import server/scenarios { kill, start }
-import ./clients { based_on, give, record, sign_up, with_server }
+import server/scenarios { TestClient, kill, start }
+import ./clients {
+  Recorded, based_on, give, payments, record, recorded_in, sign_up, with_server, with_spouse,
+}
 
 with scenarios
 
@@ -122,5 +124,143 @@ test "a correction can't lose, repeat or make up a parent or one of the issue" {
     }
 
     expect ann.get(estate.path).body == before
+  })
+}
+
+// One field of each line of the distribution, as JSON.
+fn column(client: TestClient, estate: Recorded, field: Str) -> Text {
+  lines = json.parse(client.get("{estate.path}/distribution").body).at("heirs").items()
+  lines.map(line => line.at(field).json()).join(" ")
+}
+
+// Al, Bea, Carl, Cy and Di, where Carl died first. Sam is the spouse.
+fn record_hales(client: TestClient) -> Recorded {
+  carl = heir("Carl", "1/3", issue: [heir("Cy", "1/2"), heir("Di", "1/2")])
+  body = estate_of(30_000_000, [heir("Al", "1/3"), heir("Bea", "1/3"), carl])
+  estate = record(client, with_spouse(body, `{"name":"Sam","share":"1/2"}`))
+  for (at, cents) in [(0, 12_000_000), (1, 1_500_000), (3, 5_000_000)] {
+    _ = give(client, estate, at, cents)
+  }
+
+  estate
+}
+
+test "the issue take their parent's place, with multiplied shares" {
+  with_server(() => {
+    ann = sign_up("ann")
+    estate = record_hales(ann)
+    reply = ann.get("{estate.path}/distribution")
+    expect reply.json_at("spouse")
+      == `{"name":"Sam","first_paid_cents":0,"distribution_cents":15000000}`
+    expect reply.json_at("rounds")
+      == `[{"total_cents":33500000,"shares":"1/1"},{"total_cents":21500000,"shares":"2/3"}]`
+    expect column(ann, estate, "name") == `"Al" "Bea" "Cy" "Di"`
+    expect column(ann, estate, "share") == `"1/3" "1/3" "1/6" "1/6"`
+    expect column(ann, estate, "excluded_in_round") == "1 null null null"
+    expect column(ann, estate, "recomputed_share") == `null "1/2" "1/4" "1/4"`
+    expect payments(ann, estate) == [0, 9_250_000, 375_000, 5_375_000]
+
+    for at in [0, 1] { expect not reply.json_at("heirs.{at}").contains("parent") }
+    for at in [2, 3] {
+      expect reply.text_at("heirs.{at}.parent_id") == estate.heir_ids[2]
+      expect reply.int_at("heirs.{at}.parent_gifts_cents") == 0
+    }
+  })
+}
+
+test "a parent's gift is charged to the issue, and leaves the total with one who is excluded" {
+  with_server(() => {
+    ann = sign_up("ann")
+    estate = record_hales(ann)
+    path = "{estate.path}/distribution"
+    before = ann.get(path).body
+    gift = give(ann, estate, 2, 2_000_000).text_at("id")
+    reply = ann.get(path)
+    for at in [2, 3] {
+      expect reply.int_at("heirs.{at}.parent_gifts_cents") == 1_000_000
+    }
+
+    expect reply.json_at("rounds")
+      == `[{"total_cents":35500000,"shares":"1/1"},{"total_cents":17500000,"shares":"1/2"}]`
+    expect column(ann, estate, "gifts_cents") == "12000000 1500000 6000000 1000000"
+    expect column(ann, estate, "excluded_in_round") == "1 null 1 null"
+    expect column(ann, estate, "recomputed_share") == `null "2/3" null "1/3"`
+    expect column(ann, estate, "has_leftover_cent") == "false true false false"
+    expect payments(ann, estate) == [0, 10_166_667, 0, 4_833_333]
+    expect reply.int_at("spouse.distribution_cents") == 15_000_000
+
+    kill()
+    start([])
+    expect ann.get(path).body == reply.body
+    expect ann.delete("{estate.path}/gifts/{gift}").status() == 204
+    expect ann.get(path).body == before
+  })
+}
+
+test "a parent's gifts are added together before they're split" {
+  with_server(() => {
+    ann = sign_up("ann")
+    pat = heir("Pat", "1/2", issue: [heir("Jo", "1/2"), heir("Kit", "1/3"), heir("Lu", "1/6")])
+    estate = record(ann, estate_of(1001, [pat, heir("Max", "1/2")]))
+    for cents in [5, 3] { _ = give(ann, estate, 0, cents) }
+    expect ann.get("{estate.path}/distribution").int_at("total_cents") == 1009
+    expect column(ann, estate, "gifts_cents") == "4 3 1 0"
+    expect column(ann, estate, "has_leftover_cent") == "true false false false"
+    expect payments(ann, estate) == [249, 165, 83, 504]
+  })
+}
+
+test "an heir keeps their gifts wherever a correction lists them" {
+  with_server(() => {
+    ann = sign_up("ann")
+    first = record(ann, estate_of(9000, [heir("Eve", "1/2"), heir("Finn", "1/2")]))
+    _ = give(ann, first, 0, 3000)
+    expect payments(ann, first) == [3000, 6000]
+
+    (eve, finn) = (first.heir_ids[0], first.heir_ids[1])
+    parent = heir("Eve", "1/2", eve, [heir("Gus", "1/2"), heir("Hal", "1/2")])
+    estate = recorded_in(ann.put(first.path, based_on(1, estate_of(9000, [
+      parent,
+      heir("Finn", "1/2", finn),
+    ]))))
+    expect payments(ann, estate) == [1500, 1500, 6000]
+    _ = give(ann, estate, 1, 600)
+    expect payments(ann, estate) == [1050, 1650, 6300]
+
+    (gus, hal) = (estate.heir_ids[1], estate.heir_ids[2])
+    others = [heir("Finn", "1/3", finn), heir("Gus", "1/3", gus)]
+    both = heir("Eve", "1/3", eve, [heir("Gus", "1/2", gus), heir("Hal", "1/2", hal)])
+    refusals: List<(List<Text>, Int, Text)> = [
+      ([heir("Eve", "1/2", eve), heir("Finn", "1/2", finn)], 409, "heir_has_gifts"),
+      ([heir("Hal", "1/3", hal)] + others, 409, "heir_has_gifts"),
+      ([both] + others, 400, "repeated_heir"),
+    ]
+
+    for (heirs, status, code) in refusals {
+      reply = ann.put(estate.path, based_on(2, estate_of(9000, heirs)))
+      expect reply.status() == status and reply.text_at("error") == code
+    }
+
+    only_hal = heir("Eve", "1/3", eve, [heir("Hal", "1", hal)])
+    expect ann.put(estate.path, based_on(2, estate_of(9000, [only_hal] + others))).status() == 200
+    expect payments(ann, estate) == [1200, 4200, 3600]
+
+    // Eve ceases to be a parent, and is now one of Finn's issue.
+    swapped = heir("Finn", "1", finn, [heir("Eve", "1/2", eve), heir("Gus", "1/2", gus)])
+    expect ann.put(estate.path, based_on(3, estate_of(9000, [swapped]))).status() == 200
+    expect payments(ann, estate) == [3300, 5700]
+  })
+}
+
+test "the largest estate and the largest gift to a parent are divided exactly" {
+  with_server(() => {
+    ann = sign_up("ann")
+    pat = heir("Pat", "1", issue: [heir("Jo", "1/3"), heir("Kit", "2/3")])
+    estate = record(ann, with_spouse(estate_of(10.pow(15), [pat]), `{"name":"Sam","share":"1/3"}`))
+    _ = give(ann, estate, 0, 10.pow(15))
+    expect ann.get("{estate.path}/distribution").int_at("spouse.distribution_cents")
+      == 333_333_333_333_333
+    expect column(ann, estate, "parent_gifts_cents") == "333333333333334 666666666666666"
+    expect payments(ann, estate) == [222_222_222_222_222, 444_444_444_444_445]
   })
 }

@@ -2,16 +2,16 @@
 part of distribution
 
 // The line has the figures that the division gives its heir.
-spec fn Line.shows(self, estate: Estate, division: Division, at: Int) -> Bool {
-  if not (0 <= at < min(estate.heirs.size, min(division.heirs.size, division.payments.size))) {
+spec fn Line.shows(self, takers: [Taker], division: Division, at: Int) -> Bool {
+  if not (0 <= at < min(takers.size, min(division.heirs.size, division.payments.size))) {
     return false
   }
 
-  (weight, standing, payment) = (estate.heirs[at].weight, division.heirs[at], division.payments[at])
+  (weight, standing, payment) = (takers[at].weight, division.heirs[at], division.payments[at])
   pot = division.rounds.get(standing.excluded_in else division.rounds.size - 1) else return false
   standing.stake.weight == weight
     and @gifts_cents == standing.stake.gifts
-    and @share.equals(weight, estate.heirs.sum(heir => heir.weight))
+    and @share.equals(weight, takers.sum(heir => heir.weight))
     and @share_cents * pot.weight <= pot.cents * weight < (@share_cents + 1) * pot.weight
     and @has_leftover_cent == payment.has_leftover_cent
     and @distribution_cents == payment.cents
@@ -29,58 +29,55 @@ spec fn Line.shows(self, estate: Estate, division: Division, at: Int) -> Bool {
 }
 
 // What's true of the division's rounds is true of the rounds and lines that are shown.
-proof fn working_is_right(estate: Estate, division: Division, shown: Distribution) {
+proof fn working_is_right(
+  estate: Estate,
+  takers: [Taker],
+  division: Division,
+  shown: Distribution,
+) {
   require hotchpot.are_rounds(division.rounds, left_for_heirs(estate), division.heirs)
-  require shown.heirs.size == division.heirs.size == estate.heirs.size
-  require every i, line in shown.heirs { line.shows(estate, division, i) }
-  require shows_pots(shown.rounds, division.rounds, estate.heirs.sum(heir => heir.weight))
+  require shown.heirs.size == division.heirs.size == takers.size
+  require every i, line in shown.heirs { line.shows(takers, division, i) }
+  require shows_pots(shown.rounds, division.rounds, takers.sum(heir => heir.weight))
   require division.rounds.last()?.cents == shown.total_cents
-  claim shown.shows_rounds_of(estate)
-  claim shown.shows_exclusions_of(estate)
-  claim every i, heir in estate.heirs { shown.shows_working_for(estate, heir, shown.heirs[i]) }
+  claim shown.shows_rounds_of(estate, takers)
+  claim shown.shows_exclusions_of(takers)
+  claim every i, heir in takers {
+    shown.shows_working_for(estate, takers, heir, shown.heirs[i])
+  }
 
   prove every at, pot in division.rounds {
     pot.cents == total_in(estate, shown.heirs, at + 1)
-      and pot.weight == parts_in(estate, shown.heirs, at + 1)
+      and pot.weight == parts_in(takers, shown.heirs, at + 1)
   } by {
-    lines_add_up(estate, shown.heirs, division.heirs, at)
+    lines_add_up(estate, takers, shown.heirs, division.heirs, at)
   }
 }
 
-proof fn lines_add_up(estate: Estate, lines: [Line], standings: [Standing], at: Int) {
-  require lines.size == standings.size == estate.heirs.size
+proof fn lines_add_up(
+  estate: Estate,
+  takers: [Taker],
+  lines: [Line],
+  standings: [Standing],
+  at: Int,
+) {
+  require lines.size == standings.size == takers.size
   require every i, standing in standings {
     lines[i].is_in(at + 1) == standing.is_in(at)
       and lines[i].gifts_cents == standing.stake.gifts
-      and estate.heirs[i].weight == standing.stake.weight
+      and takers[i].weight == standing.stake.weight
   }
 
   claim total_in(estate, lines, at + 1) == left_for_heirs(estate) + hotchpot.gifts_in(standings, at)
-  claim parts_in(estate, lines, at + 1) == hotchpot.weight_in(standings, at)
+  claim parts_in(takers, lines, at + 1) == hotchpot.weight_in(standings, at)
 }
 
-proof fn parts_add_up(estate: Estate, lines: [Line], standings: [Standing]) {
-  require lines.size == standings.size == estate.heirs.size
+proof fn parts_add_up(takers: [Taker], lines: [Line], standings: [Standing]) {
+  require lines.size == standings.size == takers.size
   require every i, standing in standings {
     (lines[i].excluded_in_round is none) == standing.remains()
-      and estate.heirs[i].weight == standing.stake.weight
+      and takers[i].weight == standing.stake.weight
   }
 
-  claim parts(estate, lines) == hotchpot.remaining_weight(standings)
-}
-
-proof fn each_gift_counts_once(heirs: [Heir], gifts: [Gift]) {
-  require every gift in gifts { heirs.count(heir => heir.id == gift.heir_id) == 1 }
-  claim heirs.sum(heir => given_to(heir, gifts)) == gifts.sum(gift => gift.cents)
-
-  if gifts.last() is some(last) {
-    each_gift_counts_once(heirs, gifts[..gifts.size - 1])
-    one_more_gift(heirs, gifts[..gifts.size - 1], last)
-  }
-}
-
-proof fn one_more_gift(heirs: [Heir], gifts: [Gift], gift: Gift) {
-  claim heirs.sum(heir => given_to(heir, gifts + [gift]))
-    == heirs.sum(heir => given_to(heir, gifts))
-      + gift.cents * heirs.count(heir => heir.id == gift.heir_id)
+  claim parts(takers, lines) == hotchpot.remaining_weight(standings)
 }

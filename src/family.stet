@@ -1,0 +1,98 @@
+// Who takes a line of the distribution, and what gifts they're charged with. A parent's issue take
+// the parent's place, and are charged with the parent's gifts.
+import ./estate { Estate, Gift, Heir }
+import ./hotchpot { Cents, Weight, max_heirs }
+
+// An heir who isn't a parent, or one of the issue. `gifts` includes `parent_gifts`.
+pub data Taker {
+  id: Text,
+  name: Text,
+  weight: Weight,
+  gifts: Int,
+  parent_id: Text? = none,
+  parent_gifts: Int = 0,
+}
+
+pub spec fn given_to(id: Str, gifts: [Gift]) -> Int {
+  gifts.sum(gift => if gift.heir_id == id { gift.cents } else { 0 })
+}
+
+pub fn gifts_of(estate: Estate, id: Str) -> Cents {
+  claim result == given_to(id, estate.gifts)
+
+  estate.gifts.sum(gift => if gift.heir_id == id { Int(gift.cents) } else { 0 })
+}
+
+// An heir who isn't a parent takes their own place, with their own gifts and no others.
+spec fn Taker.is_just(self, heir: Heir, gifts: [Gift]) -> Bool {
+  @id == heir.id
+    and @name == heir.name
+    and @weight == heir.weight
+    and @gifts == given_to(heir.id, gifts)
+    and @parent_id is none
+    and @parent_gifts == 0
+}
+
+// Each of the issue has their own gifts and a part of the parent's, which are split by weight.
+spec fn are_issue_of(takers: [Taker], parent: Heir, gifts: [Gift]) -> Bool {
+  takers.size == parent.issue.size
+    and (every i, one in parent.issue {
+      takers[i].id == one.id
+        and takers[i].name == one.name
+        and takers[i].weight == one.weight
+        and takers[i].gifts == given_to(one.id, gifts) + takers[i].parent_gifts
+        and takers[i].parent_id == parent.id
+    })
+    and hotchpot.is_split(
+      takers.map(taker => taker.parent_gifts),
+      given_to(parent.id, gifts),
+      parent.issue.map(one => one.weight),
+    )
+}
+
+spec fn take_place_of(takers: [Taker], heir: Heir, gifts: [Gift]) -> Bool {
+  if heir.issue.is_empty() {
+    takers.size == 1 and takers[0].is_just(heir, gifts)
+  } else {
+    are_issue_of(takers, heir, gifts)
+  }
+}
+
+// The takers are those who take each heir's place, in the heirs' order, and nobody else.
+pub spec fn are_takers(takers: [Taker], heirs: [Heir], gifts: [Gift]) -> Bool {
+  last = heirs.last() else return takers.is_empty()
+  start = takers.size - max(last.issue.size, 1)
+  start >= 0
+    and take_place_of(takers[start..], last, gifts)
+    and are_takers(takers[..start], heirs[..heirs.size - 1], gifts)
+}
+
+fn takers_for(estate: Estate, heir: Heir) -> List<Taker> {
+  claim take_place_of(result, heir, estate.gifts)
+
+  gifts = gifts_of(estate, heir.id)
+  if heir.issue.is_empty() {
+    return [Taker { id: heir.id, name: heir.name, weight: heir.weight, gifts }]
+  }
+
+  parts = hotchpot.split(gifts, heir.issue.map(one => one.weight))
+  List.filled_by(heir.issue.size, at => {
+    one = heir.issue[at]
+    Taker {
+      id: one.id,
+      name: one.name,
+      weight: one.weight,
+      gifts: gifts_of(estate, one.id) + parts[at],
+      parent_id: heir.id,
+      parent_gifts: parts[at],
+    }
+  })
+}
+
+pub fn takers_of(estate: Estate) -> List<Taker> {
+  claim are_takers(result, estate.heirs, estate.gifts)
+
+  var takers = List<Taker>()
+  for heir in estate.heirs { takers.append(takers_for(estate, heir)) }
+  takers
+}
