@@ -4,6 +4,7 @@ import server/scenarios { TestClient, kill, start }
 import ./clients {
   Recorded, based_on, give, payments, record, recorded_in, sign_up, with_server, with_spouse,
 }
+import ./model { rows_in }
 
 with scenarios
 
@@ -262,5 +263,88 @@ test "the largest estate and the largest gift to a parent are divided exactly" {
       == 333_333_333_333_333
     expect column(ann, estate, "parent_gifts_cents") == "333333333333334 666666666666666"
     expect payments(ann, estate) == [222_222_222_222_222, 444_444_444_444_445]
+  })
+}
+
+test "the statement lets the court check the payments to a whole family" {
+  with_server(() => {
+    ann = sign_up("ann")
+    estate = record_hales(ann)
+    _ = give(ann, estate, 2, 2_000_000, "Farm")
+    path = "{estate.path}/statement.csv"
+    sheet = ann.get(path).body
+    expect model.figures_in(sheet) == """
+      Statement of distribution for the estate of Dora Hale
+
+      Net estate|300000.00
+      Less paid to the spouse|150000.00
+      Plus all gifts|205000.00
+      Less gifts to excluded heirs|180000.00
+      Total to be shared|175000.00
+
+      Spouse: Sam
+      First sum|0.00
+      First sum paid|0.00
+      Balance of the net estate|300000.00
+      Share of the balance|1/2 share
+      Value of that share|150000.00
+      Paid to the spouse|150000.00
+
+      Parents and their issue|Share|Fraction of parent's share|Parent's gifts|Own gifts|Gifts in all
+      Parent of 3 to 4: Carl|1/3 share||20000.00
+      3. Cy|1/6 share|1/2 share|10000.00|50000.00|60000.00
+      4. Di|1/6 share|1/2 share|10000.00|0.00|10000.00
+
+      Heir|Share|Gifts|Status|Recomputed share|Value of share|Leftover cent|Distribution
+      1. Al|1/3 share|120000.00|Excluded in round 1||118333.33||0.00
+      2. Bea|1/3 share|15000.00|Remains|2/3 share|116666.66|0.01|101666.67
+      3. Cy|1/6 share|60000.00|Excluded in round 1||59166.66||0.00
+      4. Di|1/6 share|10000.00|Remains|1/3 share|58333.33||48333.33
+      Spouse: Sam|||||||150000.00
+      Total distributed|||||||300000.00
+
+      Round|Total|Held by the remaining heirs
+      Round 1|355000.00|1/1 share
+      Round 2|175000.00|1/2 share
+
+      Gift|Amount|Heir
+      |120000.00|1. Al
+      |15000.00|2. Bea
+      Farm|20000.00|Parent of 3 to 4: Carl
+      |50000.00|3. Cy
+      """
+
+    kill()
+    start([])
+    expect ann.get(path).body == sheet
+  })
+}
+
+test "the method explains just the rules that apply" {
+  (has_spouse, has_issue) = (each(false, true), each(false, true))
+  with_server(() => {
+    ann = sign_up("ann")
+    var body = if has_issue {
+      sole_parent([heir("Jo", "1")])
+    } else {
+      estate_of(100, [heir("Jo", "1")])
+    }
+
+    if has_spouse { body = with_spouse(body, `{"name":"Sam","share":"1/2"}`) }
+    rows = rows_in(ann.get("{record(ann, body).path}/statement.csv").body)
+    expect rows.any(row => row.starts_with("The spouse is paid")) == has_spouse
+    expect rows.any(row => row.starts_with("A parent's gifts are added")) == has_issue
+  })
+}
+
+test "no name in a family begins a cell, where it could run as a formula" {
+  with_server(() => {
+    ann = sign_up("ann")
+    body = estate_of(100, [heir("=1+1", "1", issue: [heir("=1+1", "1")])])
+    estate = record(ann, with_spouse(body, `{"name":"=1+1","share":"1/2"}`))
+    for at in [0, 1] { _ = give(ann, estate, at, 10) }
+    rows = rows_in(ann.get("{estate.path}/statement.csv").body)
+    expect rows.has("|0.10|Parent of 1: =1+1")
+    expect not rows.any(row => row.split('|').any(cell => cell.starts_with("=")))
   })
 }

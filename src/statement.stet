@@ -1,7 +1,8 @@
 // The statement for the court, as a CSV sheet. It shows enough to check each payment by hand.
 import csv
-import ./distribution { Distribution, SpouseLine }
-import ./estate { Estate, Spouse }
+import ./distribution { Distribution, Line, SpouseLine }
+import ./estate { Estate, Heir, Spouse }
+import ./family
 import ./shares { Share }
 
 type Amount = Decimal(2)
@@ -11,9 +12,25 @@ const heir_columns: List<Text> = [
   "Distribution",
 ]
 
+const issue_columns: List<Text> = [
+  "Parents and their issue",
+  "Share",
+  "Fraction of parent's share",
+  "Parent's gifts",
+  "Own gifts",
+  "Gifts in all",
+]
+
 const spouse_method: List<Text> = [
   "The spouse is paid the first sum, or the whole net estate if that is less, plus their share of the balance, rounded down to a cent.",
   "No gift changes that payment, and the spouse gets no leftover cent. The heirs divide what is left as if it were the net estate.",
+]
+
+const issue_method: List<Text> = [
+  "A parent died first, and is paid nothing. Their issue take their place in the order, each with their fraction times the parent's share.",
+  "A parent's gifts are added together, and charged to the issue by their fractions. Each part is rounded down to a cent.",
+  "The cents left over from those parts are charged one each in the order listed, passing over any whose part was exact.",
+  "A part counts as that heir's own gift. If they are excluded, it leaves the total with them, and their share goes to all the remaining heirs.",
 ]
 
 const method: List<Text> = [
@@ -34,6 +51,7 @@ pub fn for_estate(estate: Estate) -> csv.Writer {
     add_spouse(edit sheet, spouse, line, divided.net_cents)
   }
 
+  if has_parents(estate) { add_parents(edit sheet, estate, divided.heirs) }
   add_heirs(edit sheet, divided)
   add_rounds(edit sheet, divided)
   add_gifts(edit sheet, estate)
@@ -68,6 +86,40 @@ fn add_spouse(edit sheet: csv.Writer, spouse: Spouse, line: SpouseLine, net_cent
     amount(line.distribution_cents - line.first_paid_cents),
   ])
   add_row(edit sheet, ["Paid to the spouse", amount(line.distribution_cents)])
+}
+
+fn has_parents(estate: Estate) -> Bool { estate.heirs.any(heir => not heir.issue.is_empty()) }
+
+fn add_parents(edit sheet: csv.Writer, estate: Estate, lines: [Line]) {
+  begin_section(edit sheet, issue_columns)
+  var place: Size = 0
+  for heir in estate.heirs {
+    if not heir.issue.is_empty() { add_parent(edit sheet, estate, heir, lines, place) }
+    place += max(heir.issue.size, 1)
+  }
+}
+
+// The lines for the parent's issue begin at `place`.
+fn add_parent(edit sheet: csv.Writer, estate: Estate, parent: Heir, lines: [Line], place: Size) {
+  gifts = family.gifts_of(estate, parent.id)
+  add_row(edit sheet, [
+    parent_label(place, parent),
+    share_label(estate.share_of(parent)),
+    "",
+    amount(gifts),
+  ])
+  for at, one in parent.issue {
+    line = lines[place + at]
+    some(some(part)) = line.parent_gifts_cents else panic("that isn't a line for one of the issue")
+    add_row(edit sheet, [
+      heir_label(place + at, line.name),
+      share_label(line.share),
+      share_label(parent.fraction_for(one)),
+      amount(part),
+      amount(line.gifts_cents - part),
+      amount(line.gifts_cents),
+    ])
+  }
 }
 
 fn add_heirs(edit sheet: csv.Writer, divided: Distribution) {
@@ -106,11 +158,27 @@ fn add_rounds(edit sheet: csv.Writer, divided: Distribution) {
 
 fn add_gifts(edit sheet: csv.Writer, estate: Estate) {
   begin_section(edit sheet, ["Gift", "Amount", "Heir"])
-  for at, heir in estate.heirs {
-    for gift in estate.gifts {
-      if gift.heir_id == heir.id {
-        add_row(edit sheet, [gift.description, amount(gift.cents), heir_label(at, heir.name)])
-      }
+  var place: Size = 0
+  for heir in estate.heirs {
+    label = if heir.issue.is_empty() {
+      heir_label(place, heir.name)
+    } else {
+      parent_label(place, heir)
+    }
+
+    add_gifts_to(edit sheet, estate, heir.id, label)
+    for at, one in heir.issue {
+      add_gifts_to(edit sheet, estate, one.id, heir_label(place + at, one.name))
+    }
+
+    place += max(heir.issue.size, 1)
+  }
+}
+
+fn add_gifts_to(edit sheet: csv.Writer, estate: Estate, id: Str, label: Str) {
+  for gift in estate.gifts {
+    if gift.heir_id == id {
+      add_row(edit sheet, [gift.description, amount(gift.cents), label])
     }
   }
 }
@@ -118,6 +186,7 @@ fn add_gifts(edit sheet: csv.Writer, estate: Estate) {
 fn add_method(edit sheet: csv.Writer, estate: Estate) {
   begin_section(edit sheet, ["Method"])
   if estate.spouse is not none { add_sentences(edit sheet, spouse_method) }
+  if has_parents(estate) { add_sentences(edit sheet, issue_method) }
   add_sentences(edit sheet, method)
 }
 
@@ -129,6 +198,12 @@ fn amount(cents: Int) -> Text { Amount.units(cents).text() }
 
 // The number is the heir's place in line for a leftover cent, and tells namesakes apart.
 fn heir_label(at: Size, name: Str) -> Text { "{at + 1}. {name}" }
+
+// A parent has no place in that line, so they're told apart by their issue's.
+fn parent_label(place: Size, parent: Heir) -> Text {
+  last = if parent.issue.size > 1 { " to {place + parent.issue.size}" } else { "" }
+  "Parent of {place + 1}{last}: {parent.name}"
+}
 
 fn spouse_label(name: Str) -> Text { "Spouse: {name}" }
 
