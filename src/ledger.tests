@@ -4,7 +4,7 @@
 import json
 import server/scenarios { Reply, TestClient, power_loss, start }
 import ./clients { based_on, make_key, sign_up, with_server }
-import ./model { Estate, Gift, Heir }
+import ./model { Estate, Gift, Heir, Spouse }
 
 with scenarios
 
@@ -13,16 +13,21 @@ type Pick = Int where 0 <= it < 4
 
 type Parts = Int where 1 <= it <= 6
 
-// `keeps` picks an existing heir, unless they're already listed or there aren't that many.
-data Listing { keeps: Pick, parts: Parts }
+// `keeps` picks an existing heir, parent or one of the issue, unless they're already listed or
+// there aren't that many.
+data Person { keeps: Pick, parts: Parts }
+type Issue = List<Person> where it.size <= 2
+data Listing { heir: Person, issue: Issue = [] }
 type Listings = List<Listing> where 1 <= it.size <= 4
+
+data Family { heirs: Listings, spouse: (u16, Parts)? = none }
 
 type Action =
   | give(heir: Pick, cents: u16)
   | remove_gift(Pick)
-  | correct(net_cents: u16, heirs: Listings)
-  | correct_other_version(version: Pick, net_cents: u16, heirs: Listings)
-  | delete_and_record(net_cents: u16, heirs: Listings)
+  | correct(net_cents: u16, family: Family)
+  | correct_other_version(version: Pick, net_cents: u16, family: Family)
+  | delete_and_record(net_cents: u16, family: Family)
   | lose_power
 
 data Step { estate: Pick, by_key: Bool, action: Action }
@@ -32,44 +37,65 @@ data Entry { id: Text, version: Int, estate: Estate }
 
 fn Entry.path(self) -> Text { "/estates/{@id}" }
 
-// Every name is made from `label`, so that a stale one shows. A new heir has no id yet.
-fn particulars(label: Str, net_cents: Int, listings: [Listing], existing: [Heir]) -> Estate {
-  var heirs = List<Heir>()
-  for at, Listing { keeps, parts } in listings {
-    is_kept = keeps < existing.size and not listings[..at].any(other => other.keeps == keeps)
-    id = if is_kept { existing[keeps].id } else { "" }
-    heirs.push(Heir { id, name: "Heir {at} of {label}", parts })
-  }
-
-  Estate { decedent: label, net_cents, heirs }
+// A new heir has no id yet. `free` has the ids that nobody has kept so far.
+fn heir_for(person: Person, name: Str, edit free: List<Text>) -> Heir {
+  id = if person.keeps < free.size { replace(edit free[person.keeps], "") } else { "" }
+  Heir { id, name, parts: person.parts }
 }
 
-fn heirs_json(estate: Estate) -> Text {
-  estate.heirs
+// Every name is made from `label`, so that a stale one shows.
+fn particulars(label: Str, net_cents: Int, family: Family, existing: [Heir]) -> Estate {
+  var heirs = List<Heir>(), free = existing.map(heir => heir.id)
+  for at, listing in family.heirs {
+    heirs.push(heir_for(listing.heir, "Heir {at} of {label}", edit free))
+    for i, one in listing.issue {
+      heirs[at].issue.push(heir_for(one, "Issue {at}.{i} of {label}", edit free))
+    }
+  }
+
+  spouse = family.spouse.map(((first_cents, parts)) => {
+    Spouse { name: "Spouse of {label}", first_cents, parts, out_of: 6 }
+  })
+
+  Estate { decedent: label, net_cents, spouse, heirs }
+}
+
+fn heirs_json(heirs: [Heir]) -> Text {
+  heirs
     .map(heir => {
       id = if heir.id == "" { "" } else { "\"id\":\"{heir.id}\"," }
-      "\{{id}\"name\":\"{heir.name}\",\"share\":\"{estate.share_of(heir)}\"}"
+      issue = if heir.issue.is_empty() { "" } else { ",\"issue\":[{heirs_json(heir.issue)}]" }
+      "\{{id}\"name\":\"{heir.name}\",\"share\":\"{heir.share_among(heirs)}\"{issue}}"
     })
     .join(",")
+}
+
+fn family_json(estate: Estate) -> Text {
+  spouse = estate.spouse.map(it => {
+    "\"spouse\":\{\"name\":\"{it.name}\",\"share\":\"{it.share()}\",\"first_cents\":{it.first_cents}},"
+  })
+
+  "{spouse else ""}\"heirs\":[{heirs_json(estate.heirs)}]"
 }
 
 fn head_json(estate: Estate) -> Text {
   "\"decedent\":\"{estate.decedent}\",\"net_cents\":{estate.net_cents}"
 }
 
-fn request_json(estate: Estate) -> Text {
-  "\{{head_json(estate)},\"heirs\":[{heirs_json(estate)}]}"
-}
+fn request_json(estate: Estate) -> Text { "\{{head_json(estate)},{family_json(estate)}}" }
 
 fn Entry.json(self) -> Text {
   "\{\"id\":\"{@id}\",\"version\":{@version},{head_json(@estate)},"
-    + "\"heirs\":[{heirs_json(@estate)}],\"gifts\":{json.encode(@estate.gifts)}}"
+    + "{family_json(@estate)},\"gifts\":{json.encode(@estate.gifts)}}"
 }
 
 // Takes the ids that the server chose from its reply, and expects the rest to be what was sent.
 fn accepted(take estate: Estate, version: Int, reply: Reply) -> Entry {
   for at, edit heir in estate.heirs {
     if heir.id == "" { heir.id = reply.text_at("heirs.{at}.id") }
+    for i, edit one in heir.issue {
+      if one.id == "" { one.id = reply.text_at("heirs.{at}.issue.{i}.id") }
+    }
   }
 
   entry = Entry { id: reply.text_at("id"), version, estate }
@@ -77,15 +103,16 @@ fn accepted(take estate: Estate, version: Int, reply: Reply) -> Entry {
   entry
 }
 
-fn record(client: TestClient, label: Str, net_cents: Int, listings: [Listing]) -> Entry {
-  estate = particulars(label, net_cents, listings, [])
+fn record(client: TestClient, label: Str, net_cents: Int, family: Family) -> Entry {
+  estate = particulars(label, net_cents, family, [])
   reply = client.post("/estates", request_json(estate))
   expect reply.status() == 201
   accepted(estate, 1, reply)
 }
 
 fn Entry.give(edit self, client: TestClient, label: Str, heir: Pick, cents: Int) {
-  heir_id = @estate.heirs[heir % @estate.heirs.size].id
+  everyone = @estate.everyone()
+  heir_id = everyone[heir % everyone.size].id
   body = json.object().put("heir_id", heir_id).put("cents", cents).put("description", label)
   reply = client.post("{@path()}/gifts", body.finish())
   expect reply.status() == if cents == 0 { 400 } else { 201 }
@@ -101,10 +128,10 @@ fn Entry.remove_gift(edit self, client: TestClient, at: Pick) {
   if is_known { _ = @estate.gifts.remove(at) }
 }
 
-fn Entry.correct(edit self, client: TestClient, label: Str, net_cents: Int, listings: [Listing]) {
-  sent = particulars(label, net_cents, listings, @estate.heirs)
+fn Entry.correct(edit self, client: TestClient, label: Str, net_cents: Int, family: Family) {
+  sent = particulars(label, net_cents, family, @estate.everyone())
   reply = client.put(@path(), based_on(@version, request_json(sent)))
-  is_valid = @estate.gifts.all(gift => sent.heirs.any(heir => heir.id == gift.heir_id))
+  is_valid = @estate.gifts.all(gift => sent.everyone().any(heir => heir.id == gift.heir_id))
   expect reply.status() == if is_valid { 200 } else { 409 }
   if is_valid {
     @version += 1
@@ -137,23 +164,27 @@ test "the server keeps the ledger that the model does" (steps: Steps) {
     (tool, _) = make_key(ann)
 
     // Starting with a gift to each heir lets short runs remove gifts and exclude heirs.
-    listings = [3, 2, 1].map(parts => Listing { keeps: 0, parts })
-    var ledger = ["Dora", "Otto"].map(name => record(ann, name, 101, listings))
+    people = [3, 2, 1].map(parts => Person { keeps: 0, parts })
+    plain = Family { heirs: people.map(heir => Listing { heir }) }
+    parent = Listing { heir: people[0], issue: people[1..] }
+    whole = Family { heirs: [parent, Listing { heir: people[0] }], spouse: (10, 2) }
+    var ledger: List<Entry> = [record(ann, "Dora", 101, plain), record(ann, "Otto", 101, whole)]
     for heir, cents in [500, 120, 1] { ledger[0].give(ann, "Loan", heir, cents) }
+    ledger[1].give(ann, "Farm", 0, 50)
 
     for number, Step { estate, by_key, action } in steps {
       (client, at, label) = (if by_key { tool } else { ann }, estate % 2, "Step {number}")
       match action {
         :give(heir, cents) => ledger[at].give(client, label, heir, cents)
         :remove_gift(gift) => ledger[at].remove_gift(client, gift)
-        :correct(net_cents, heirs) => ledger[at].correct(client, label, net_cents, heirs)
-        :correct_other_version(version, net_cents, heirs) => {
-          sent = particulars(label, net_cents, heirs, ledger[at].estate.heirs)
+        :correct(net_cents, family) => ledger[at].correct(client, label, net_cents, family)
+        :correct_other_version(version, net_cents, family) => {
+          sent = particulars(label, net_cents, family, ledger[at].estate.everyone())
           ledger[at].expect_stale(client, version, sent)
         }
-        :delete_and_record(net_cents, heirs) => {
+        :delete_and_record(net_cents, family) => {
           expect ann.delete(ledger.remove(at).path()).status() == 204
-          ledger.push(record(client, label, net_cents, heirs))
+          ledger.push(record(client, label, net_cents, family))
         }
         :lose_power => {
           power_loss()

@@ -3,8 +3,8 @@
 import csv
 import json { Json }
 
-// An heir's share is their parts out of everyone's.
-pub data Heir { id: Text, name: Text, parts: Int }
+// An heir's share is their parts out of those of everyone who's in the same list.
+pub data Heir { id: Text, name: Text, parts: Int, issue: List<Heir> = [] }
 pub data Gift is Json { id: Text, heir_id: Text, cents: Int, description: Text }
 pub data Spouse { name: Text, first_cents: Int, parts: Int, out_of: Int }
 
@@ -26,35 +26,79 @@ fn Spouse.value(self, net: Int) -> Int { Int(i128(@balance(net)) * @parts / @out
 fn Spouse.paid(self, net: Int) -> Int { net - @balance(net) + @value(net) }
 fn Estate.left(self) -> Int { @net_cents - (@spouse.map(it => it.paid(@net_cents)) else 0) }
 
-pub fn Estate.share_of(self, heir: Heir) -> Text { fraction(heir.parts, @all_parts()) }
+pub fn Heir.share_among(self, heirs: [Heir]) -> Text { fraction(@parts, parts_of(heirs)) }
 
-fn Estate.all_parts(self) -> Int { @heirs.sum(heir => heir.parts) }
-fn Estate.gifts_to(self, heir: Heir) -> List<Gift> { @gifts.filter(it => it.heir_id == heir.id) }
-fn Estate.given_to(self, heir: Heir) -> Int { @gifts_to(heir).sum(gift => gift.cents) }
+// Each parent comes just before their issue.
+pub fn Estate.everyone(self) -> List<Heir> { @heirs.flat_map(heir => [heir] + heir.issue) }
+
+fn parts_of(heirs: [Heir]) -> Int { heirs.sum(heir => heir.parts) }
+fn Estate.gifts_to(self, id: Str) -> List<Gift> { @gifts.filter(it => it.heir_id == id) }
+fn Estate.given_to(self, id: Str) -> Int { @gifts_to(id).sum(gift => gift.cents) }
+
+// What each of a parent's issue is charged of the parent's gifts.
+fn Estate.charges(self, parent: Heir) -> List<Int> {
+  (gifts, whole) = (i128(@given_to(parent.id)), parts_of(parent.issue))
+  var charges = parent.issue.map(child => Int(gifts * child.parts / whole))
+  for at, child in parent.issue {
+    if charges.sum() < gifts and gifts * child.parts % whole != 0 { charges[at] += 1 }
+  }
+
+  charges
+}
+
+// Someone who may be paid. Their parts are out of all of the others', whatever their family.
+data Payee { id: Text, name: Text, parts: Int, gifts: Int, charged: (Text, Int)? = none }
+
+fn Estate.payees(self) -> List<Payee> {
+  var scale = 1, payees = List<Payee>()
+  for parent in @heirs.filter(heir => heir.issue.size > 0) { scale *= parts_of(parent.issue) }
+  for heir in @heirs {
+    parts = heir.parts * scale
+    if heir.issue.is_empty() {
+      payees.push(Payee { id: heir.id, name: heir.name, parts, gifts: @given_to(heir.id) })
+    }
+
+    for at, charge in @charges(heir) {
+      child = heir.issue[at]
+      payees.push(Payee {
+        id: child.id,
+        name: child.name,
+        parts: parts / parts_of(heir.issue) * child.parts,
+        gifts: @given_to(child.id) + charge,
+        charged: (heir.id, charge),
+      })
+    }
+  }
+
+  payees
+}
+
+fn Estate.all_parts(self) -> Int { @payees().sum(heir => heir.parts) }
+fn Estate.share_of(self, heir: Payee) -> Text { fraction(heir.parts, @all_parts()) }
 
 fn fraction(part: Int, whole: Int) -> Text { "{part / part.gcd(whole)}/{whole / part.gcd(whole)}" }
 fn money(cents: Int) -> Text { "{cents / 100}.{(cents % 100).zero_pad(2)}" }
 
-data Round { heirs: List<Heir>, total: Int, parts: Int }
+data Round { heirs: List<Payee>, total: Int, parts: Int }
 
-fn Round.value_for(self, heir: Heir) -> Int { Int(i128(@total) * heir.parts / @parts) }
-fn Round.is_exact_for(self, heir: Heir) -> Bool { i128(@total) * heir.parts % @parts == 0 }
+fn Round.value_for(self, heir: Payee) -> Int { Int(i128(@total) * heir.parts / @parts) }
+fn Round.is_exact_for(self, heir: Payee) -> Bool { i128(@total) * heir.parts % @parts == 0 }
 
 fn Estate.rounds(self) -> List<Round> {
-  var rounds = List<Round>(), heirs = copy @heirs
+  var rounds = List<Round>(), heirs = @payees()
   loop {
-    total = @left() + heirs.sum(heir => @given_to(heir))
+    total = @left() + heirs.sum(heir => heir.gifts)
     round = Round { heirs, total, parts: heirs.sum(heir => heir.parts) }
     rounds.push(round)
 
     // Whole cents exceed a share just when they exceed it rounded down.
-    heirs.retain(heir => @given_to(heir) <= round.value_for(heir))
+    heirs.retain(heir => heir.gifts <= round.value_for(heir))
     if heirs == round.heirs { return rounds }
   }
 }
 
 data Line {
-  heir: Heir,
+  heir: Payee,
   gifts: Int,
   value: Int,
   excluded_in: Int? = none,
@@ -68,9 +112,9 @@ fn Estate.lines(self) -> List<Line> {
   last = rounds[rounds.size - 1]
   leftover = last.total - last.heirs.sum(heir => last.value_for(heir))
   lucky = last.heirs.filter(heir => not last.is_exact_for(heir))
-  @heirs.map(heir => {
+  @payees().map(heir => {
     count = rounds.count(round => round.heirs.has(heir))
-    line = Line { heir, gifts: @given_to(heir), value: rounds[count - 1].value_for(heir) }
+    line = Line { heir, gifts: heir.gifts, value: rounds[count - 1].value_for(heir) }
     if count < rounds.size { return Line { ..line, excluded_in: count } }
 
     has_cent = lucky[..leftover].has(heir)
@@ -87,8 +131,10 @@ pub fn Estate.distribution_json(self) -> Text {
   lines = @lines().map(line => {
     excluded_in = line.excluded_in.map(round => "{round}") else "null"
     new_share = line.new_share.map(share => "\"{share}\"") else "null"
-    "\{\"heir_id\":\"{line.heir.id}\",\"name\":\"{line.heir.name}\","
-      + "\"share\":\"{@share_of(line.heir)}\",\"gifts_cents\":{line.gifts},"
+    parent = line.heir.charged.map(((id, _)) => "\"parent_id\":\"{id}\",") else ""
+    part = line.heir.charged.map(((_, cents)) => "\"parent_gifts_cents\":{cents},") else ""
+    "\{\"heir_id\":\"{line.heir.id}\",{parent}\"name\":\"{line.heir.name}\","
+      + "\"share\":\"{@share_of(line.heir)}\",\"gifts_cents\":{line.gifts},{part}"
       + "\"excluded_in_round\":{excluded_in},\"recomputed_share\":{new_share},"
       + "\"share_cents\":{line.value},\"has_leftover_cent\":{line.has_cent},"
       + "\"distribution_cents\":{line.paid}}"
@@ -116,6 +162,32 @@ fn Spouse.rows(self, net: Int) -> List<Text> {
   ]
 }
 
+fn Estate.label(self, heir: Heir) -> Text {
+  ids = @payees().map(payee => payee.id)
+  places = ([heir] + heir.issue).filter_map(it => ids.find(it.id)).map(at => at + 1)
+  if heir.issue.is_empty() { return "{places[0]}. {heir.name}" }
+  if places.size == 1 { return "Parent of {places[0]}: {heir.name}" }
+  "Parent of {places[0]} to {places[places.size - 1]}: {heir.name}"
+}
+
+fn Estate.rows_for(self, parent: Heir) -> List<Text> {
+  var rows: List<Text> = [
+    "{@label(parent)}|{parent.share_among(@heirs)} share||{money(@given_to(parent.id))}",
+  ]
+
+  for at, charge in @charges(parent) {
+    child = parent.issue[at]
+    share = fraction(parent.parts * child.parts, parts_of(@heirs) * parts_of(parent.issue))
+    own = @given_to(child.id)
+    rows.push(
+      "{@label(child)}|{share} share|{child.share_among(parent.issue)} share|"
+        + "{money(charge)}|{money(own)}|{money(own + charge)}"
+    )
+  }
+
+  rows
+}
+
 // The statement up to its method, in the form that `figures_in` returns.
 pub fn Estate.statement(self) -> Text {
   lines = @lines()
@@ -134,6 +206,12 @@ pub fn Estate.statement(self) -> Text {
   rows.push("Less gifts to excluded heirs|{money(left_out)}")
   rows.push("Total to be shared|{money(@left() + gifts - left_out)}")
   if @spouse is some(it) { rows.append(it.rows(@net_cents)) }
+
+  for at, parent in @heirs.filter(heir => heir.issue.size > 0) {
+    columns = "Share|Fraction of parent's share|Parent's gifts|Own gifts|Gifts in all"
+    if at == 0 { rows.push("\nParents and their issue|{columns}") }
+    rows.append(@rows_for(parent))
+  }
 
   rows.push("\nHeir|Share|Gifts|Status|Recomputed share|Value of share|Leftover cent|Distribution")
   for at, line in lines {
@@ -157,9 +235,9 @@ pub fn Estate.statement(self) -> Text {
   }
 
   rows.push("\nGift|Amount|Heir")
-  for at, heir in @heirs {
-    for gift in @gifts_to(heir) {
-      rows.push("{gift.description}|{money(gift.cents)}|{at + 1}. {heir.name}")
+  for heir in @everyone() {
+    for gift in @gifts_to(heir.id) {
+      rows.push("{gift.description}|{money(gift.cents)}|{@label(heir)}")
     }
   }
 

@@ -1,7 +1,7 @@
 // Compares every figure in the JSON and the statement with the model's, for many estates.
 import json
 import ./distribution
-import ./estate { Estate, Gift, Listed, Spouse }
+import ./estate { Estate, Gift, Listed, ListedIssue, Spouse }
 import ./hotchpot { max_cents, max_weight }
 import ./model
 import ./shares { Share }
@@ -22,6 +22,16 @@ fn model_of(net_cents: Int, heirs: [(Int, List<Int>)]) -> model.Estate {
   plain
 }
 
+fn issue_of(heir: model.Heir) -> List<ListedIssue>? {
+  if heir.issue.is_empty() { return none }
+  whole = heir.issue.sum(one => one.parts)
+  heir.issue.map(one => ListedIssue {
+    id: one.id,
+    name: one.name,
+    share: shares.reduced(one.parts, whole),
+  })
+}
+
 fn recorded(plain: model.Estate) -> Estate {
   whole = plain.heirs.sum(heir => heir.parts)
   spouse = plain.spouse.map(it => Spouse {
@@ -37,6 +47,7 @@ fn recorded(plain: model.Estate) -> Estate {
       id: heir.id,
       name: heir.name,
       share: shares.reduced(heir.parts, whole),
+      issue: issue_of(heir),
     }),
     spouse,
   )
@@ -54,7 +65,10 @@ fn check_against_model(
   heirs: [(Int, List<Int>)],
   spouse: model.Spouse? = none,
 ) -> Int {
-  plain = model.Estate { ..model_of(net_cents, heirs), spouse }
+  check_estate(model.Estate { ..model_of(net_cents, heirs), spouse })
+}
+
+fn check_estate(plain: model.Estate) -> Int {
   estate = recorded(plain)
   divided = distribution.for_estate(estate)
   expect json.encode(divided) == plain.distribution_json()
@@ -118,4 +132,43 @@ test "the figures are the model's for a spouse of the largest and the smallest e
   parts = each(1, max_weight - 1, max_weight)
   spouse = model.Spouse { name: "Sam", first_cents, parts, out_of: max_weight }
   _ = check_against_model(net, [(1, [max_cents]), (2, [])], spouse)
+}
+
+// Each family is an heir followed by their issue, and each of those is their parts and their gifts.
+fn check_families(net_cents: Int, families: [List<(Int, List<Int>)>]) -> Int {
+  var plain = model_of(net_cents, families.flat_map(family => family))
+  var people = replace(edit plain.heirs, [])
+  for family in families {
+    plain.heirs.push(model.Heir { ..people[0], issue: people[1..family.size] })
+    people.remove_range(0, family.size)
+  }
+
+  check_estate(plain)
+}
+
+type Family = List<(u8, Gifts)> where 1 <= it.size <= 5
+type Families = List<Family> where 1 <= it.size <= 5
+
+test "the figures are the model's for parents and their issue" (net: u16, families: Families) {
+  _ = check_families(net, families.map(family => {
+    family.map(((parts, gifts)) => (Int(parts) + 1, gifts.map(it => Int(it))))
+  }))
+}
+
+test "the figures are the model's for every small gift to a parent of three" {
+  var rounds = Set<Int>()
+  for cents in 0..=12 {
+    for (a, b, c) in [(1, 1, 1), (3, 2, 1), (1, 2, 3), (2, 1, 1), (1, 4, 1)] {
+      family: List<(Int, List<Int>)> = [(2, [cents]), (a, []), (b, [2]), (c, [])]
+      for net in [0, 7] { rounds.add(check_families(net, [[(1, [3])], family])) }
+    }
+  }
+
+  expect rounds.has_all(Set.of([1, 2, 3]))
+}
+
+test "the figures are the model's for the largest gift to a parent, and the finest shares" {
+  billion = 1_000_000_000
+  family: List<(Int, List<Int>)> = [(billion - 1, [max_cents - 1]), (1, [1]), (billion - 1, [])]
+  _ = check_families(each(0, max_cents), [family, [(1, [])]])
 }
