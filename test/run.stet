@@ -10,14 +10,24 @@ import web
 
 data Login is Json { name: Text, password: Text }
 data Joined is Json { token: Text }
-data NewHeir { id: Text?, name: Text, share: Text }
+data NewIssue { id: Text?, name: Text, share: Text }
+data NewHeir { id: Text?, name: Text, share: Text, issue: List<NewIssue>? = none }
+data Spouse { name: Text, share: Text, first_cents: Int }
 data NewEstate is Json { decedent: Text, net_cents: Int, heirs: List<NewHeir> }
-data Correction is Json { version: Int, decedent: Text, net_cents: Int, heirs: List<NewHeir> }
+
+data Correction is Json {
+  version: Int,
+  decedent: Text,
+  net_cents: Int,
+  spouse: Spouse? = none,
+  heirs: List<NewHeir>,
+}
+
 data NewGift is Json { heir_id: Text, cents: Int, description: Text }
 data Saved is Json { id: Text }
-data Estate is Json { id: Text, heirs: List<Saved> }
+data Estate is Json { id: Text, version: Int, heirs: List<Saved> }
 data Line { excluded_in_round: Int?, distribution_cents: Int }
-data Distribution is Json { heirs: List<Line> }
+data Distribution is Json { spouse: Line?, heirs: List<Line> }
 
 const most_heirs = 1_000
 const most_gifts = 2_000
@@ -66,6 +76,34 @@ fn record_largest(api: web.Client) -> Url {
   "/estates/{estate.id}"
 }
 
+// Gives the estate a spouse, and lists `people` as parents of equal families.
+fn divide_into_families(api: web.Client, path: Url, people: [Saved], parents: Size) {
+  count = people.size / parents - 1
+  var heirs = equal_heirs(parents)
+  for at, edit parent in heirs {
+    parent.id = people[at].id
+    parent.issue = List.filled_by(count, i => {
+      NewIssue { id: people[parents + at * count + i].id, name: longest_text, share: "1/{count}" }
+    })
+  }
+
+  version = api.get_json<Estate>(path).version
+  spouse = Spouse { name: longest_text, share: "1/3", first_cents: 1_000_000 }
+  correction = Correction { version, decedent: longest_text, net_cents, spouse, heirs }
+  _ = api.request(path, json_request("PUT", json.encode(correction)))
+}
+
+fn check_division(api: web.Client, path: Url) -> Distribution {
+  divided = api.get_json<Distribution>("{path}/distribution")
+  paid =
+    divided.heirs.sum(line => line.distribution_cents) + (divided.spouse?.distribution_cents else 0)
+  if paid != net_cents { panic("cents were lost") }
+
+  rows = csv.rows(api.get("{path}/statement.csv").text(), ',')
+  if rows.size < most_heirs + most_gifts { panic("the statement is missing rows") }
+  divided
+}
+
 fn main() {
   url = settings.url("URL") else panic("URL isn't set")
   var api = web.Client { site: web.site(url) }, server = start()
@@ -73,11 +111,12 @@ fn main() {
   token = api.post_json<Joined>("/join", json.encode(login)).token
   api.auth = web.bearer_from_secret(copy token, url)
   path = record_largest(api)
-  divided = api.get_json<Distribution>("{path}/distribution")
-  if divided.heirs.sum(line => line.distribution_cents) != net_cents { panic("cents were lost") }
-
-  rows = csv.rows(api.get("{path}/statement.csv").text(), ',')
-  if rows.size < most_heirs + most_gifts { panic("the statement is missing rows") }
+  var divided = check_division(api, path)
+  people = api.get_json<Estate>(path).heirs
+  for parents in [most_heirs / 2, 1] {
+    divide_into_families(api, path, people, parents)
+    divided = check_division(api, path)
+  }
 
   // The estate is really on the disk.
   _ = exec.stop(server, :kill, 0s)
