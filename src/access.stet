@@ -51,6 +51,7 @@ pub spec fn Viewer.changed_only(self, id: Str, before: State, after: State) -> B
 // Someone else's estate gets 404, as if it didn't exist.
 pub fn find_estate(state: State, viewer: Viewer, id: Str) -> Estate {
   claim if succeeds { viewer.saved(state, id) == result } else { viewer.saved(state, id) is none }
+  claim if fails { fails error.Error { status: 404, .. } }
 
   stored = error.found(state.estates.get(viewer.key(id)))
   error.found(read_estate(viewer, stored))

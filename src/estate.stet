@@ -48,9 +48,7 @@ pub type Estate {
 }
   claim 1 <= @heirs.size <= max_heirs
   claim 1 <= @heirs.sum(heir => heir.weight) <= max_weight
-  claim every heir in @heirs {
-    heir.issue.is_empty() or heir.issue.sum(one => one.weight) == heir.weight
-  }
+  claim every heir in @heirs { heir.is_shared_out() }
   claim are_listed_once(@heirs)
   claim @gifts.size <= max_gifts
   claim @gifts.sum(gift => gift.cents) <= max_cents
@@ -60,24 +58,32 @@ pub type Estate {
 
 pub Estate is store.Row
 
-// Everyone who may have a gift: the heirs, including parents, and then the issue.
+pub spec fn Heir.is_shared_out(self) -> Bool {
+  @issue.is_empty() or @issue.sum(one => one.weight) == @weight
+}
+
+// The ids of everyone who may have a gift: heirs, parents and issue.
 pub spec fn everyone(heirs: [Heir]) -> [Text] {
-  heirs.map(heir => heir.id) + heirs.flat_map(heir => heir.issue.map(one => one.id))
+  heirs.flat_map(heir => [heir.id] + heir.issue.map(one => one.id))
 }
 
-fn ids_of(heirs: [Heir]) -> List<Text> {
-  require are_within_limit(heirs)
+// Returns none if there are too many.
+fn ids_of(heirs: [Heir]) -> List<Text>? {
   claim never panics
-  claim result == everyone(heirs)
+  claim (result is none) == (everyone(heirs).size > max_heirs)
+  claim if result is some(ids) { ids == everyone(heirs) }
 
-  heirs.map(heir => heir.id) + heirs.flat_map(heir => heir.issue.map(one => one.id))
-}
+  var ids = List<Text>()
+  for at, heir in heirs {
+    invariant ids.size <= max_heirs
+    invariant ids == everyone(heirs[..at])
 
-fn are_within_limit(heirs: [Heir]) -> Bool {
-  claim never panics
-  claim result == (heirs.size + heirs.sum(heir => heir.issue.size) <= max_heirs)
+    if heir.issue.size >= max_heirs - ids.size { return none }
+    ids.push(heir.id)
+    ids.append(heir.issue.map(one => one.id))
+  }
 
-  heirs.size <= max_heirs and heirs.size + heirs.sum(heir => heir.issue.size) <= max_heirs
+  ids
 }
 
 // The store tests an estate's claims at every write and every start, so these three use a Set and
@@ -85,20 +91,19 @@ fn are_within_limit(heirs: [Heir]) -> Bool {
 // return for any list.
 fn are_listed_once(heirs: [Heir]) -> Bool {
   claim never panics
-  claim result == (are_within_limit(heirs) and everyone(heirs).all_distinct(id => id))
+  claim result == (everyone(heirs).size <= max_heirs and everyone(heirs).all_distinct(id => id))
 
-  if not are_within_limit(heirs) { return false }
-  ids = ids_of(heirs)
+  ids = ids_of(heirs) else return false
   Set.of(ids).size == ids.size
 }
 
 fn all_went_to(gifts: [Gift], heirs: [Heir]) -> Bool {
   claim never panics
   claim result
-    == (are_within_limit(heirs) and every gift in gifts { everyone(heirs).has(gift.heir_id) })
+    == (everyone(heirs).size <= max_heirs
+      and every gift in gifts { everyone(heirs).has(gift.heir_id) })
 
-  if not are_within_limit(heirs) { return false }
-  ids = Set.of(ids_of(heirs))
+  ids = Set.of(ids_of(heirs) else return false)
   gifts.all(gift => ids.has(gift.heir_id))
 }
 
@@ -137,7 +142,9 @@ fn Listed.paid_shares(self) -> List<Share> {
 }
 
 fn Listed.with_weight(self, weight: Weight) -> Heir {
-  claim if succeeds { result.weight == weight and result.is_as_listed(self) }
+  claim if succeeds {
+    result.weight == weight and result.is_as_listed(self) and result.is_shared_out()
+  }
 
   listed = @issue else return Heir { id: @id, name: @name, weight }
   weights = shares.weights_for(listed.map(one => one.share), weight)
@@ -152,9 +159,29 @@ fn Listed.with_weight(self, weight: Weight) -> Heir {
 
 // If a parent's issue add up to 1, the paid shares' denominator suits the parent's share too.
 fn weighed(listed: [Listed]) -> List<Heir> {
+  claim if succeeds {
+    are_as_listed(result, listed) and 1 <= result.sum(heir => heir.weight) <= max_weight
+  }
+
+  claim if succeeds {
+    every heir in result { heir.is_shared_out() }
+  }
+
   whole = shares.common_denominator(listed.flat_map(heir => heir.paid_shares()))
   weights = shares.weights_for(listed.map(heir => heir.share), whole)
-  List.filled_by(listed.size, i => listed[i].with_weight(weights[i]))
+  var heirs = List<Heir>()
+  for at, heir in listed {
+    invariant heirs.size == at and heirs.sum(each => each.weight) == weights[..at].sum()
+    invariant every i in 0..at {
+      heirs[i].weight == weights[i]
+        and heirs[i].is_as_listed(listed[i])
+        and heirs[i].is_shared_out()
+    }
+
+    heirs.push(heir.with_weight(weights[at]))
+  }
+
+  heirs
 }
 
 pub fn Estate.new(
@@ -192,14 +219,17 @@ pub spec fn Estate.has_particulars(
   listed: [Listed],
   spouse: Spouse?,
 ) -> Bool {
-  @decedent == decedent and @net_cents == net_cents and @has_heirs(listed) and @spouse == spouse
+  @decedent == decedent
+    and @net_cents == net_cents
+    and are_as_listed(@heirs, listed)
+    and @spouse == spouse
 }
 
-// The estate has just these heirs, in this order, and their weights give exactly these shares.
-spec fn Estate.has_heirs(self, listed: [Listed]) -> Bool {
-  @heirs.size == listed.size and every i in 0..listed.size {
-    @heirs[i].is_as_listed(listed[i])
-      and listed[i].share.equals(@heirs[i].weight, @heirs.sum(heir => heir.weight))
+// These are just the listed heirs, in that order, and their weights give exactly those shares.
+pub spec fn are_as_listed(heirs: [Heir], listed: [Listed]) -> Bool {
+  heirs.size == listed.size and every i in 0..listed.size {
+    heirs[i].is_as_listed(listed[i])
+      and listed[i].share.equals(heirs[i].weight, heirs.sum(heir => heir.weight))
   }
 }
 
@@ -230,9 +260,22 @@ pub fn Estate.has_particulars_of(self, other: Estate) -> Bool {
 pub fn Estate.has_clean_names(self) -> Bool {
   is_clean_name(@decedent)
     and (if @spouse is some(spouse) { is_clean_name(spouse.name) } else { true })
-    and @heirs.all(
-      heir => is_clean_name(heir.name) and heir.issue.all(one => is_clean_name(one.name))
-    )
+    and @heirs.all(heir => heir.has_clean_names())
+}
+
+pub fn Heir.has_clean_names(self) -> Bool {
+  claim result == (is_clean_name(@name) and every one in @issue { is_clean_name(one.name) })
+
+  is_clean_name(@name) and @issue.all(one => is_clean_name(one.name))
+}
+
+pub spec fn Listed.has_clean_names(self) -> Bool {
+  is_clean_name(@name) and every one in (@issue else []) { is_clean_name(one.name) }
+}
+
+pub proof fn names_stay_clean(heirs: [Heir], listed: [Listed]) {
+  require are_as_listed(heirs, listed), every heir in listed { heir.has_clean_names() }
+  claim every heir in heirs { heir.has_clean_names() }
 }
 
 pub fn Estate.share_of(self, heir: Heir) -> Share {
@@ -244,7 +287,7 @@ pub fn Heir.fraction_for(self, one: Issue) -> Share { shares.reduced(one.weight,
 
 // Fails unless each of these ids is an heir's, which includes parents and issue.
 pub fn Estate.check_heirs(self, ids: [Text]) {
-  known = Set.of(ids_of(@heirs))
+  known = Set.of(ids_of(@heirs) else panic("an estate is within its limits"))
   if not ids.all(id => known.has(id)) {
     fail error.bad_request("The estate has no such heir.", code: "unknown_heir")
   }

@@ -8,7 +8,7 @@ import server/sheets
 import server/verbs { Verbs }
 import ./access { Viewer }
 import ./distribution { Distribution }
-import ./estate { CleanName, Estate, Heir, Listed, ListedIssue, Spouse, Version }
+import ./estate { CleanName, Estate, Heir, Listed, ListedIssue, Spouse, Version, names_stay_clean }
 import ./gifts { GiftResponse }
 import ./hotchpot { Cents }
 import ./keys
@@ -101,6 +101,8 @@ fn make_ids(edit tx: Tx, issue_count: Size) -> NewIds {
 }
 
 fn NewHeir.listed(self, ids: NewIds) -> Listed {
+  claim result.has_clean_names()
+
   issue = @issue.map(sent => List.filled_by(sent.size, at => {
     ListedIssue { id: ids.issue[at], name: sent[at].name, share: sent[at].share }
   }))
@@ -171,6 +173,7 @@ pub fn save_new(
 
   listed = List.filled_by(sent.heirs.size, at => sent.heirs[at].listed(new_ids[at]))
   estate = Estate(sent.decedent, sent.net_cents, listed, sent.spouse.map(spouse_for))
+  proof names_stay_clean(estate.heirs, listed)
   access.add_estate(edit state, viewer, id, estate)
   estate
 }
@@ -186,6 +189,8 @@ pub data CorrectedHeir {
 pub data CorrectedIssue { id: Text?, name: CleanName, share: Share }
 
 fn CorrectedHeir.listed(self, ids: NewIds) -> Listed {
+  claim result.has_clean_names()
+
   issue = @issue.map(sent => List.filled_by(sent.size, at => {
     ListedIssue { id: sent[at].id else ids.issue[at], name: sent[at].name, share: sent[at].share }
   }))
@@ -274,6 +279,7 @@ pub fn save_correction(
   current.check_heirs(ids_sent_in(sent.heirs))
   listed = List.filled_by(sent.heirs.size, at => sent.heirs[at].listed(new_ids[at]))
   estate = current.corrected(sent.decedent, sent.net_cents, listed, sent.spouse.map(spouse_for))
+  proof names_stay_clean(estate.heirs, listed)
   access.save_estate(edit state, viewer, id, estate)
   estate
 }

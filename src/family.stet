@@ -1,6 +1,8 @@
 // Who takes a line of the distribution, and what gifts they're charged with. A parent's issue take
 // the parent's place, and are charged with the parent's gifts.
-import ./estate { Estate, Gift, Heir }
+part proofs/family
+
+import ./estate { Estate, Gift, Heir, everyone }
 import ./hotchpot { Cents, Weight, max_heirs }
 
 // An heir who isn't a parent, or one of the issue. `gifts` includes `parent_gifts`.
@@ -68,6 +70,7 @@ pub spec fn are_takers(takers: [Taker], heirs: [Heir], gifts: [Gift]) -> Bool {
 }
 
 fn takers_for(estate: Estate, heir: Heir) -> List<Taker> {
+  proved require estate.heirs.has(heir)
   claim take_place_of(result, heir, estate.gifts)
 
   gifts = gifts_of(estate, heir.id)
@@ -75,6 +78,7 @@ fn takers_for(estate: Estate, heir: Heir) -> List<Taker> {
     return [Taker { id: heir.id, name: heir.name, weight: heir.weight, gifts }]
   }
 
+  proof issue_are_counted(estate.heirs, heir)
   parts = hotchpot.split(gifts, heir.issue.map(one => one.weight))
   List.filled_by(heir.issue.size, at => {
     one = heir.issue[at]
@@ -90,9 +94,27 @@ fn takers_for(estate: Estate, heir: Heir) -> List<Taker> {
 }
 
 pub fn takers_of(estate: Estate) -> List<Taker> {
+  claim never panics
+  claim terminates
   claim are_takers(result, estate.heirs, estate.gifts)
+  claim result.size <= max_heirs and every taker in result { taker.gifts >= 0 }
+  claim result.sum(taker => taker.weight) == estate.heirs.sum(heir => heir.weight)
+  claim result.sum(taker => taker.gifts) == estate.gifts.sum(gift => gift.cents)
 
   var takers = List<Taker>()
-  for heir in estate.heirs { takers.append(takers_for(estate, heir)) }
+  for at, heir in estate.heirs {
+    invariant are_takers(takers, estate.heirs[..at], estate.gifts)
+    invariant takers.size <= everyone(estate.heirs[..at]).size
+    invariant every taker in takers { taker.gifts >= 0 }
+    invariant takers.sum(taker => taker.weight) == estate.heirs[..at].sum(each => each.weight)
+    invariant takers.sum(taker => taker.gifts)
+      == estate.heirs[..at].sum(each => given_to_family(each, estate.gifts))
+
+    next = takers_for(estate, heir)
+    proof family_adds_up(next, heir, estate.gifts)
+    takers.append(next)
+  }
+
+  proof families_have_every_gift(estate.heirs, estate.gifts)
   takers
 }

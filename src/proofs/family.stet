@@ -1,0 +1,49 @@
+// The lemmas behind the claims in family.stet.
+part of family
+
+spec fn given_to_family(heir: Heir, gifts: [Gift]) -> Int {
+  given_to(heir.id, gifts) + heir.issue.sum(one => given_to(one.id, gifts))
+}
+
+// Those who take an heir's place have that heir's weight, and all of the family's gifts.
+proof fn family_adds_up(takers: [Taker], heir: Heir, gifts: [Gift]) {
+  require take_place_of(takers, heir, gifts)
+  require heir.is_shared_out()
+  claim takers.sum(taker => taker.weight) == heir.weight
+  claim takers.sum(taker => taker.gifts) == given_to_family(heir, gifts)
+  claim every taker in takers { taker.gifts >= 0 }
+}
+
+proof fn issue_are_counted(heirs: [Heir], heir: Heir) {
+  require heirs.has(heir)
+  claim heir.issue.size <= everyone(heirs).size
+}
+
+proof fn families_have_every_gift(heirs: [Heir], gifts: [Gift]) {
+  require everyone(heirs).all_distinct(id => id)
+  require every gift in gifts { everyone(heirs).has(gift.heir_id) }
+  claim heirs.sum(heir => given_to_family(heir, gifts)) == gifts.sum(gift => gift.cents)
+
+  families_are_everyone(heirs, gifts)
+  each_gift_counts_once(everyone(heirs), gifts)
+}
+
+proof fn families_are_everyone(heirs: [Heir], gifts: [Gift]) {
+  claim heirs.sum(heir => given_to_family(heir, gifts))
+    == everyone(heirs).sum(id => given_to(id, gifts))
+}
+
+proof fn each_gift_counts_once(ids: [Text], gifts: [Gift]) {
+  require every gift in gifts { ids.count(id => id == gift.heir_id) == 1 }
+  claim ids.sum(id => given_to(id, gifts)) == gifts.sum(gift => gift.cents)
+
+  if gifts.last() is some(last) {
+    each_gift_counts_once(ids, gifts[..gifts.size - 1])
+    one_more_gift(ids, gifts[..gifts.size - 1], last)
+  }
+}
+
+proof fn one_more_gift(ids: [Text], gifts: [Gift], gift: Gift) {
+  claim ids.sum(id => given_to(id, gifts + [gift]))
+    == ids.sum(id => given_to(id, gifts)) + gift.cents * ids.count(id => id == gift.heir_id)
+}
