@@ -83,6 +83,15 @@ spec fn Line.is_for(self, taker: Taker) -> Bool {
     }
 }
 
+// How much of this parent's gifts the line is charged with.
+spec fn Line.part_from(self, parent_id: Text) -> Int {
+  if @parent_id == some(some(parent_id)) and @parent_gifts_cents is some(some(cents)) {
+    cents
+  } else {
+    0
+  }
+}
+
 fn line_for(takers: [Taker], whole: Weight, division: Division, at: Size) -> Line {
   (heir, standing, payment) = (takers[at], division.heirs[at], division.payments[at])
   last_pot = if standing.excluded_in is some(round) { division.rounds[round] } else { division.pot }
@@ -212,6 +221,11 @@ pub fn for_estate(estate: Estate) -> Distribution {
   // No gift is lost, or counted twice.
   claim result.heirs.sum(line => line.gifts_cents) == estate.gifts.sum(gift => gift.cents)
 
+  // Every cent of a parent's gifts is charged once, and nobody else's gifts are passed on.
+  claim every heir in estate.heirs {
+    result.heirs.sum(line => line.part_from(heir.id)) == family.passed_on_by(heir, estate.gifts)
+  }
+
   claim result.shows_spouse_of(estate)
   claim result.paid_to_spouse() + result.heirs.sum(line => line.distribution_cents)
     == estate.net_cents
@@ -277,6 +291,13 @@ pub fn for_estate(estate: Estate) -> Distribution {
   prove every i, line in shown.heirs { line.shows(takers, division, i) }
   prove parts(takers, shown.heirs) == division.pot.weight by {
     parts_add_up(takers, shown.heirs, division.heirs)
+  }
+
+  prove every heir in estate.heirs {
+    shown.heirs.sum(line => line.part_from(heir.id)) == family.passed_on_by(heir, estate.gifts)
+  } by {
+    parts_are_shown(takers, shown.heirs, heir.id)
+    family.parts_add_up_for(heir, takers, estate.heirs, estate.gifts)
   }
 
   proof working_is_right(estate, takers, division, shown)

@@ -19,6 +19,10 @@ pub spec fn given_to(id: Str, gifts: [Gift]) -> Int {
   gifts.sum(gift => if gift.heir_id == id { gift.cents } else { 0 })
 }
 
+pub spec fn passed_on_by(heir: Heir, gifts: [Gift]) -> Int {
+  if heir.issue.is_empty() { 0 } else { given_to(heir.id, gifts) }
+}
+
 pub fn gifts_of(estate: Estate, id: Str) -> Cents {
   claim result == given_to(id, estate.gifts)
 

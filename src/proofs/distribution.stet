@@ -81,3 +81,8 @@ proof fn parts_add_up(takers: [Taker], lines: [Line], standings: [Standing]) {
 
   claim parts(takers, lines) == hotchpot.remaining_weight(standings)
 }
+
+proof fn parts_are_shown(takers: [Taker], lines: [Line], parent_id: Text) {
+  require lines.size == takers.size, every i, taker in takers { lines[i].is_for(taker) }
+  claim lines.sum(line => line.part_from(parent_id)) == family.charged_for(parent_id, takers)
+}

@@ -47,3 +47,47 @@ proof fn one_more_gift(ids: [Text], gifts: [Gift], gift: Gift) {
   claim ids.sum(id => given_to(id, gifts + [gift]))
     == ids.sum(id => given_to(id, gifts)) + gift.cents * ids.count(id => id == gift.heir_id)
 }
+
+pub spec fn charged_for(parent_id: Text, takers: [Taker]) -> Int {
+  takers.sum(taker => if taker.parent_id == parent_id { taker.parent_gifts } else { 0 })
+}
+
+// The parts that are charged in an heir's name, across all of the takers, are that heir's gifts.
+pub proof fn parts_add_up_for(heir: Heir, takers: [Taker], heirs: [Heir], gifts: [Gift]) {
+  require are_takers(takers, heirs, gifts), heirs.has(heir), everyone(heirs).all_distinct(id => id)
+  claim charged_for(heir.id, takers) == passed_on_by(heir, gifts)
+
+  charges_add_up(heir.id, takers, heirs, gifts)
+  heirs_are_counted(heir.id, heirs)
+  prove everyone(heirs).count(id => id == heir.id) <= 1
+  only_one_has_id(heir, heirs, gifts)
+}
+
+spec fn passed_on_as(id: Text, heirs: [Heir], gifts: [Gift]) -> Int {
+  heirs.sum(heir => if heir.id == id { passed_on_by(heir, gifts) } else { 0 })
+}
+
+proof fn charges_add_up(id: Text, takers: [Taker], heirs: [Heir], gifts: [Gift]) {
+  require are_takers(takers, heirs, gifts)
+  claim charged_for(id, takers) == passed_on_as(id, heirs, gifts)
+
+  if heirs.last() is some(last) {
+    start = takers.size - max(last.issue.size, 1)
+    charges_add_up(id, takers[..start], heirs[..heirs.size - 1], gifts)
+    family_is_charged(id, takers[start..], last, gifts)
+  }
+}
+
+proof fn family_is_charged(id: Text, takers: [Taker], heir: Heir, gifts: [Gift]) {
+  require take_place_of(takers, heir, gifts)
+  claim charged_for(id, takers) == if heir.id == id { passed_on_by(heir, gifts) } else { 0 }
+}
+
+proof fn heirs_are_counted(id: Text, heirs: [Heir]) {
+  claim heirs.count(heir => heir.id == id) <= everyone(heirs).count(each => each == id)
+}
+
+proof fn only_one_has_id(heir: Heir, heirs: [Heir], gifts: [Gift]) {
+  require heirs.has(heir), heirs.count(each => each.id == heir.id) <= 1
+  claim passed_on_as(heir.id, heirs, gifts) == passed_on_by(heir, gifts)
+}
