@@ -35,6 +35,17 @@ test "issue are shown as they were sent, with ids, and with shares in lowest ter
   })
 }
 
+test "a spouse or issue that's null is the same as one that's left out" {
+  with_server(() => {
+    ann = sign_up("ann")
+    family = with_spouse(sole_parent([heir("Jo", "1")]), `{"name":"Sam","share":"1/2"}`)
+    estate = record(ann, family)
+    nulls = with_spouse(estate_of(100, [`{"name":"Pat","share":"1","issue":null}`]), "null")
+    reply = ann.put(estate.path, based_on(1, nulls))
+    expect reply.status() == 200 and not reply.contains("spouse") and not reply.contains("issue")
+  })
+}
+
 test "issue are refused unless there are some, with no issue, whose shares add up to 1" {
   with_server(() => {
     ann = sign_up("ann")
