@@ -1,6 +1,6 @@
 # Advancement Hotchpot Ledger
 
-An HTTP service for dividing an estate when gifts made in life count as advances on an inheritance. An administrator records the net estate, each heir's share and the gifts. The service adds the gifts back, excludes any heir whose gifts exceed their share, recomputes the other shares until nobody else drops out, and gives a CSV statement for the court.
+An HTTP service for dividing an estate when gifts made in life count as advances on an inheritance. An administrator records the net estate, each heir's share and the gifts. The service adds the gifts back, excludes any heir whose gifts exceed their share, recomputes the other shares until nobody else drops out, and gives a CSV statement for the court. A spouse can be paid first, and the issue of a child who died first can take that child's place.
 
 **It's for one office's private network,** since anyone who can reach it can join and fill it.
 
@@ -32,6 +32,20 @@ curl -s $url/estates/$id/statement.csv --oauth2-bearer $key
 
 With Eve's 60,000.00 the total is 150,000.01, and her gift is more than a third of that. So she's excluded, Finn gets 45,000.01 and Gus gets 45,000.00. **Leftover cents go to heirs in the order in which they're listed,** passing over any whose share was exact.
 
+## A whole family
+```json
+{"decedent": "Dora Hale", "net_cents": 30000000,
+ "spouse": {"name": "Sam", "share": "1/2", "first_cents": 4000000},
+ "heirs": [
+   {"name": "Al", "share": "1/2"},
+   {"name": "Carl", "share": "1/2", "issue": [{"name": "Cy", "share": "1/2"}, {"name": "Di", "share": "1/2"}]}]}
+```
+**The spouse** is paid `first_cents`, which is 0 if it's left out, and `share` of the balance, rounded down. So Sam gets 170,000.00 whatever the gifts are, and the heirs divide the other 130,000.00. The distribution's `spouse` has `first_paid_cents` and the whole payment, `distribution_cents`.
+
+**An heir who has `issue` is a parent,** who died first and is paid nothing. Cy and Di take Carl's place, with 1/4 each. Any of the three may have gifts, and Carl's are split between Cy and Di by their shares. The distribution has no line for Carl. Theirs have a `parent_id`, and `parent_gifts_cents`, which is included in `gifts_cents`.
+
+**A `PUT` that leaves out `spouse` or `issue` removes them,** so a tool has to send back the ones that it read.
+
 ## Routes
 Send a session's token or an API key as a bearer token. An error is `{"error": code, "message": …}`. To retry a write to an estate safely, send the same `Idempotency-Key` header each time, within a day of the first try. After that it counts as a new write. A retried `PUT` replies with the estate as it is now.
 
@@ -45,28 +59,31 @@ A name can't have control characters, and a gift's description can have only tab
 | `POST /logout`, `DELETE /me` | Ends the session, or deletes the account with its estates and keys | no |
 | `POST /keys` | Makes a key, given `label` and `password`. It's shown only once | no |
 | `GET /keys`, `DELETE /keys/:id` | Lists or revokes keys | no |
-| `POST /estates` | Records `decedent`, `net_cents` and `heirs`, each with a `name` and a `share` | yes |
+| `POST /estates` | Records `decedent`, `net_cents` and `heirs`, each with a `name`, a `share` and any `issue`, and an optional `spouse` | yes |
 | `GET /estates` | Lists estates, `limit` at a time. Pass a page's `next` as `from` | yes |
 | `GET /estates/:id` | Shows an estate with its `version`, heirs and gifts | yes |
-| `PUT /estates/:id` | Replaces what `POST` recorded. Send the `version` that you read. Send each existing heir's `id`, and they keep their gifts | yes |
+| `PUT /estates/:id` | Replaces what `POST` recorded. Send the `version` that you read. Send each existing heir's `id`, and they keep their gifts wherever they're listed | yes |
 | `DELETE /estates/:id` | Deletes an estate | no |
 | `POST /estates/:id/gifts` | Records `heir_id`, `cents` and an optional `description` | yes |
 | `DELETE /estates/:id/gifts/:gift_id` | Removes a gift | yes |
-| `GET /estates/:id/distribution` | Shows each heir's `distribution_cents`, and the working | yes |
+| `GET /estates/:id/distribution` | Shows the spouse's and each heir's `distribution_cents`, and the working | yes |
 | `GET /estates/:id/statement.csv` | Downloads the statement | yes |
 | `GET /healthz` | Says that the server is up | |
 
 ## What's proved
 For every estate that can be stored, the distribution is worked out without overflow, and (`for_estate` in src/distribution.stet):
-- The payments add up to exactly the net estate, and none is negative.
-- Each heir is charged with all of the gifts recorded for them, and with no others.
-- The recomputed total is the net estate plus the remaining heirs' gifts, and no excluded heir's.
+- The payments to the spouse and the heirs add up to exactly the net estate, and none is negative.
+- The spouse is paid the first sum, or the whole net estate if that's less, plus their share of the balance, rounded down. No gift changes that.
+- The issue take their parent's place in the order, and a parent has no line. Below, "heir" means anyone who has one.
+- Each heir is charged with all of the gifts recorded for them, with their part of their parent's, and with no others.
+- Every cent of a parent's gifts is charged once, to that parent's issue. Each part is less than a cent from their share of them, and none is rounded up while an earlier one is rounded down.
+- The recomputed total is what the spouse leaves plus the remaining heirs' gifts, and no excluded heir's.
 - An heir is excluded, and paid nothing, exactly when their gifts exceed what their share is worth in the final division.
 - Each remaining heir's payment plus gifts is less than a cent from their share of that total.
 - No heir is rounded up while one who is listed earlier is rounded down.
 
 The working is proved of the same figures:
-- Each round's total is the net estate plus the gifts of the heirs who are still in, and its shares are the sum of theirs.
+- Each round's total is what the spouse leaves plus the gifts of the heirs who are still in, and its shares are the sum of theirs.
 - An heir is shown as excluded in the first round in which their gifts exceed their share. Every round but the last excludes someone.
 - Each share and recomputed share is exact. Its value is the heir's part of the last round that they were in, rounded down.
 - A remaining heir is paid that value less their gifts, and one cent more just when that's marked.
@@ -74,9 +91,9 @@ The working is proved of the same figures:
 These proofs stop at the figures, before they're written as JSON or CSV.
 
 Of what's saved (src/estates.stet, src/gifts.stet and src/state.stet):
-- Recording or correcting an estate saves the decedent's name, the net estate, and the heirs' names, order and exact shares as they were sent. A correction keeps every gift.
+- Recording or correcting an estate saves the decedent's name, the net estate, the spouse, and the names, order and exact shares of the heirs and their issue, as they were sent. It saves no spouse or issue that weren't sent. A correction keeps every gift.
 - A correction is saved only if it sends the estate's present version, and it adds 1 to that. It's refused as stale exactly when it sends another. A refused correction changes nothing.
-- A gift is accepted just when the estate has that heir and is left within its limits. It's saved as it was sent, after the others.
+- A gift is accepted just when the estate has that heir, who may be a parent or one of the issue, and is left within its limits. It's saved as it was sent, after the others.
 - Every gift belongs to exactly one heir, and no two of an estate's gifts have the same id. Removing a gift that exists always succeeds, and removes only that one.
 - Adding or removing a gift changes nothing else in the estate, not even its version. None of these changes, nor deleting an estate, touches another estate.
 - While an estate exists, no route alters one of its gifts, and none loses one unless that's all it does to the estate. Only the route for removing a gift calls the function that does so.
@@ -97,10 +114,10 @@ All of this trusts the library's sign-in and store.
 
 ## What's only tested
 - Reading requests, passing them and their caller to the proved functions, and accepting every valid estate and correction. Generated requests are run on the server and on a plain model (src/ledger.tests).
-- Writing the figures as JSON and CSV, showing shares in lowest terms, and the statement's own sums and list of gifts. Every figure is compared with the model's, for generated estates and for a range of small and extreme ones (src/working.tests).
+- Writing the figures as JSON and CSV, showing shares in lowest terms, and the statement's own sums, its working for the spouse and the parents, and its list of gifts. Every figure is compared with the model's, for generated estates and for a range of small and extreme ones (src/working.tests).
 - What keys may do. Every route is tried, to see that none lets a key delete an estate.
 - That no reply, including the list of estates, tells an outsider that an estate was recorded, corrected or deleted, or that a gift was added or removed.
 - That acknowledged writes survive restarts, crashes and disk faults, and that simultaneous ones, and those retried within a day, count once each.
 - That only one of several corrections of a version is saved when they're sent together or across a restart, since the proofs take one change at a time.
-- That estates which were stored before versions open at version 1, with their text as it was (src/upgrade.tests).
+- That estates which were stored before versions open at version 1, with their text as it was, and that one from before spouses and issue is shown byte for byte as it was (src/upgrade.tests).
 - That a short write keeps little for its retry, and that large estates don't slow a start out of proportion.
