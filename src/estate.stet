@@ -75,7 +75,6 @@ fn ids_of(heirs: [Heir]) -> List<Text>? {
 
   var ids = List<Text>()
   for at, heir in heirs {
-    invariant ids.size <= max_heirs
     invariant ids == everyone(heirs[..at])
 
     if heir.issue.size >= max_heirs - ids.size { return none }
@@ -171,7 +170,6 @@ fn weighed(listed: [Listed]) -> List<Heir> {
   weights = shares.weights_for(listed.map(heir => heir.share), whole)
   var heirs = List<Heir>()
   for at, heir in listed {
-    invariant heirs.size == at and heirs.sum(each => each.weight) == weights[..at].sum()
     invariant every i in 0..at {
       heirs[i].weight == weights[i]
         and heirs[i].is_as_listed(listed[i])

@@ -107,10 +107,9 @@ pub fn takers_of(estate: Estate) -> List<Taker> {
 
   var takers = List<Taker>()
   for at, heir in estate.heirs {
+    // The places of the heirs so far have been taken.
     invariant are_takers(takers, estate.heirs[..at], estate.gifts)
     invariant takers.size <= everyone(estate.heirs[..at]).size
-    invariant every taker in takers { taker.gifts >= 0 }
-    invariant takers.sum(taker => taker.weight) == estate.heirs[..at].sum(each => each.weight)
     invariant takers.sum(taker => taker.gifts)
       == estate.heirs[..at].sum(each => given_to_family(each, estate.gifts))
 

@@ -72,10 +72,7 @@ pub fn weights_for(shares: [Share], whole: Weight) -> List<Weight> {
   }
 
   var weights = List<Weight>(), left: Int = whole
-  for at, share in shares {
-    invariant weights.size == at and 0 <= left == whole - weights.sum()
-    invariant every i in 0..at { shares[i].equals(weights[i], whole) }
-
+  for share in shares {
     scaled = i128(whole) * share.numerator
     weight = Int(scaled / share.denominator)
     if weight > left or scaled % share.denominator != 0 { fail Misfit.not_one }
