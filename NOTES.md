@@ -1,11 +1,11 @@
 # Notes
 
 ## Open questions
-None.
+- **Who bears an overpayment?** Someone may have been paid more than their distribution, as when a gift comes to light after an interim payment. Rule 2 says that they pay nothing back, so they have 0 due, and everyone else is still due the rest of their own distribution. The amounts due then come to more than the estate has left, and the statement says by how much. Should the others' last payments be cut instead, or the excess be reclaimed?
 
 ## Rules that must always hold
-1. The spouse and the heirs together are paid exactly the net estate, to the cent.
-2. No heir is asked to pay anything back.
+1. The spouse's and the heirs' distributions add up to exactly the net estate, to the cent. So do the interim payments and the amounts due, unless someone has already been paid more than their distribution.
+2. No heir is asked to pay anything back, even of an interim payment. Nor is the spouse.
 3. An heir is excluded only if their gifts exceed their share. They then get nothing more, and their gifts are no part of the total that the others share.
 4. Each remaining heir's payment and gifts come to within a cent of their share of that total.
 5. Leftover cents go out in the stated order, one to an heir.
@@ -17,6 +17,8 @@ None.
 11. No new name or description brings a refused control character into an estate.
 12. No gift changes what the spouse is paid.
 13. Every cent of a parent's gifts is charged once, to that parent's issue and nobody else, and each part is less than a cent from their share of them.
+14. An interim payment changes nobody's distribution.
+15. Each person's interim payment stays as it was last recorded or corrected.
 
 ## Other rules
 - Shares are fractions above 0 that add up to exactly 1. They're shown in lowest terms, and their least common denominator may be up to 10^18, as may each number in a share as it's sent. That denominator is of the shares that are paid, so it takes the issue's multiplied shares and leaves out the spouse's.
@@ -24,7 +26,9 @@ None.
 - A parent is an heir who died first, and is paid nothing. Their issue take their place in the order, each with their own share times the parent's. A parent has at least one of them, their shares add up to 1, and they can't have issue.
 - A parent's gifts are added together, and charged to the issue by their shares. Each part is rounded down, and the cents left over are charged one each in listed order, passing over any whose part was exact. The part then counts as that heir's own gift in every rule, so it leaves the total with them if they're excluded.
 - A correction that leaves out `spouse` or `issue`, or sends null for it, removes it. An heir who is sent with their id keeps their gifts wherever they're now listed, and may become or cease to be a parent.
-- Of the refusals about the heirs, `unknown_heir` comes first, and then `heir_count`, `shares_too_fine`, `shares_not_one`, `repeated_heir` and `heir_has_gifts`.
+- What's due to someone is their distribution less their interim payment, or 0 if that payment is larger. No estate, correction or change to the gifts is refused for leaving someone overpaid.
+- An interim payment may be up to 10^15 cents, even if that's more than the net estate, and can't be null. A parent's has to be 0. A correction may drop someone who has one, and their payment is then no longer shown or counted.
+- Of the refusals about the heirs, `unknown_heir` comes first, and then `heir_count`, `shares_too_fine`, `shares_not_one`, `repeated_heir`, `parent_has_interim` and `heir_has_gifts`.
 - Leftover cents go in the order in which the heirs are listed. Everyone is rounded down, and then the first heirs get one cent each. An heir who is excluded, or whose share is already a whole number of cents, is passed over.
 - An excluded heir's share goes to all the remaining heirs in proportion, and not first to those who have the same parent.
 - A negative net estate is refused. Zero is allowed.
