@@ -2,6 +2,8 @@
 // it with a later build. In old_data/:
 // - store/ has two estates from before there were versions, or control characters were refused.
 // - before_families/ has one from before spouses and issue, and replies/ is what that build showed.
+// - before_interim/ has a plain estate and a family from before interim payments, and
+//   before_interim_replies/ is what that build showed.
 import json
 import server/scenarios { TestClient, as_user, kill, start }
 import ./clients { Recorded, based_on, give, payments, recorded_in, with_spouse }
@@ -24,6 +26,10 @@ fn with_old_data(scene: fn(TestClient)) {
 
 fn with_data_before_families(scene: fn(TestClient)) {
   with_data("before_families", "key_cfd95b34b20b3bb9ea2fba04ba1537cf", scene)
+}
+
+fn with_data_before_interim(scene: fn(TestClient)) {
+  with_data("before_interim", "key_c276c3c012cdabad31e005c32cc71bef", scene)
 }
 
 fn old_estate(client: TestClient, at: Int) -> Recorded {
@@ -103,5 +109,24 @@ test "a correction can add a spouse to an estate from before there were any" {
     expect tool.put(estate.path, body).status() == 200
     expect tool.get("{estate.path}/distribution").int_at("spouse.distribution_cents") == 40
     expect payments(tool, estate) == [25, 35]
+  })
+}
+
+fn old_file(path: Str) -> List<u8> {
+  for (name, bytes) in old_files {
+    if name == path { return bytes }
+  }
+
+  panic("old_data/ has no such file")
+}
+
+test "estates from before interim payments are shown as they were, byte for byte" {
+  with_data_before_interim(tool => {
+    for at, kind in ["plain", "family"] {
+      (path, folder) = (old_estate(tool, at).path, "before_interim_replies/{kind}")
+      expect tool.get(path).bytes() == old_file("{folder}/estate.json")
+      expect tool.get("{path}/distribution").bytes() == old_file("{folder}/distribution.json")
+      expect tool.get("{path}/statement.csv").bytes() == old_file("{folder}/statement.csv")
+    }
   })
 }
