@@ -28,11 +28,19 @@ pub fn is_clean_description(text: Str) -> Bool {
 pub const max_gifts = 2_000
 
 // A spouse takes a first sum, and a share of the balance, before the heirs and outside hotchpot.
-pub data Spouse { name: Name, share: Share, first_cents: Cents }
+// Here and below, `interim_cents` is all that someone has been paid from the estate so far.
+pub data Spouse { name: Name, share: Share, first_cents: Cents, interim_cents: Cents = 0 }
 
 // An heir who has issue is a parent, who died first. The issue's weights add up to the parent's.
-pub data Heir { id: Text, name: Name, weight: Weight, issue: List<Issue> = [] }
-pub data Issue { id: Text, name: Name, weight: Weight }
+pub data Heir {
+  id: Text,
+  name: Name,
+  weight: Weight,
+  issue: List<Issue> = [],
+  interim_cents: Cents = 0,
+}
+
+pub data Issue { id: Text, name: Name, weight: Weight, interim_cents: Cents = 0 }
 
 pub data Gift { id: Text, heir_id: Text, cents: GiftCents, description: Description }
 
@@ -49,6 +57,7 @@ pub type Estate {
   claim 1 <= @heirs.size <= max_heirs
   claim 1 <= @heirs.sum(heir => heir.weight) <= max_weight
   claim every heir in @heirs { heir.is_shared_out() }
+  claim every heir in @heirs { not heir.is_paid_parent() }
   claim are_listed_once(@heirs)
   claim @gifts.size <= max_gifts
   claim @gifts.sum(gift => gift.cents) <= max_cents
@@ -61,6 +70,9 @@ pub Estate is store.Row
 pub spec fn Heir.is_shared_out(self) -> Bool {
   @issue.is_empty() or @issue.sum(one => one.weight) == @weight
 }
+
+// A parent has no line in the distribution, so a payment to one would be left out of what's due.
+fn Heir.is_paid_parent(self) -> Bool { not @issue.is_empty() and @interim_cents > 0 }
 
 // The ids of everyone who may have a gift: heirs, parents and issue.
 pub spec fn everyone(heirs: [Heir]) -> [Text] {
@@ -114,8 +126,15 @@ fn have_different_ids(gifts: [Gift]) -> Bool {
 }
 
 // An heir as the administrator lists them. The issue's shares are fractions of their parent's.
-pub data Listed { id: Text, name: Name, share: Share, issue: List<ListedIssue>? = none }
-pub data ListedIssue { id: Text, name: Name, share: Share }
+pub data Listed {
+  id: Text,
+  name: Name,
+  share: Share,
+  issue: List<ListedIssue>? = none,
+  interim_cents: Cents = 0,
+}
+
+pub data ListedIssue { id: Text, name: Name, share: Share, interim_cents: Cents = 0 }
 
 fn check_count(listed: [Listed]) {
   if not (1 <= listed.size <= max_heirs) {
@@ -145,15 +164,16 @@ fn Listed.with_weight(self, weight: Weight) -> Heir {
     result.weight == weight and result.is_as_listed(self) and result.is_shared_out()
   }
 
-  listed = @issue else return Heir { id: @id, name: @name, weight }
+  listed = @issue else return Heir { id: @id, name: @name, weight, interim_cents: @interim_cents }
   weights = shares.weights_for(listed.map(one => one.share), weight)
   issue = List.filled_by(listed.size, i => Issue {
     id: listed[i].id,
     name: listed[i].name,
     weight: weights[i],
+    interim_cents: listed[i].interim_cents,
   })
 
-  Heir { id: @id, name: @name, weight, issue }
+  Heir { id: @id, name: @name, weight, issue, interim_cents: @interim_cents }
 }
 
 // If a parent's issue add up to 1, the paid shares' denominator suits the parent's share too.
@@ -206,6 +226,10 @@ pub fn Estate.new(
     fail error.bad_request("An heir is listed twice.", code: "repeated_heir")
   }
 
+  if heirs.any(heir => heir.is_paid_parent()) {
+    fail error.bad_request("A parent can't have an interim payment.", code: "parent_has_interim")
+  }
+
   Estate { decedent, net_cents, heirs, spouse }
 }
 
@@ -231,15 +255,18 @@ pub spec fn are_as_listed(heirs: [Heir], listed: [Listed]) -> Bool {
   }
 }
 
-// The same for one heir's id, name and issue, whose shares are of the heir's weight.
+// The same for one heir's id, name, interim payment and issue, whose shares are of the heir's
+// weight.
 spec fn Heir.is_as_listed(self, listed: Listed) -> Bool {
   issue = listed.issue else []
   @id == listed.id
     and @name == listed.name
+    and @interim_cents == listed.interim_cents
     and @issue.size == issue.size
     and every i, one in issue {
       @issue[i].id == one.id
         and @issue[i].name == one.name
+        and @issue[i].interim_cents == one.interim_cents
         and one.share.equals(@issue[i].weight, @weight)
     }
 }

@@ -35,9 +35,21 @@ pub fn add_routes(edit router: http.Router<Text>) {
 }
 
 // An empty list of issue is refused, so it has to be told from one that's left out.
-pub data NewHeir { name: CleanName, share: Share, issue: List<NewIssue>? = none }
-pub data NewIssue { name: CleanName, share: Share }
-pub data NewSpouse { name: CleanName, share: Share, first_cents: Cents = 0 }
+pub data NewHeir {
+  name: CleanName,
+  share: Share,
+  issue: List<NewIssue>? = none,
+  interim_cents: Cents = 0,
+}
+
+pub data NewIssue { name: CleanName, share: Share, interim_cents: Cents = 0 }
+
+pub data NewSpouse {
+  name: CleanName,
+  share: Share,
+  first_cents: Cents = 0,
+  interim_cents: Cents = 0,
+}
 
 pub data NewEstate is Json {
   decedent: CleanName,
@@ -47,13 +59,21 @@ pub data NewEstate is Json {
 }
 
 fn spouse_for(sent: NewSpouse) -> Spouse {
-  Spouse { name: sent.name, share: sent.share, first_cents: sent.first_cents }
+  NewSpouse { name, share, first_cents, interim_cents } = sent
+  Spouse { name, share, first_cents, interim_cents }
 }
 
 // Responses have their own types, so that a field added to a stored row isn't sent by accident.
-pub data HeirResponse { id: Text, name: Text, share: Share, issue: List<IssueResponse>? }
-pub data IssueResponse { id: Text, name: Text, share: Share }
-pub data SpouseResponse { name: Text, share: Share, first_cents: Int }
+pub data HeirResponse {
+  id: Text,
+  name: Text,
+  share: Share,
+  interim_cents: Int?,
+  issue: List<IssueResponse>?,
+}
+
+pub data IssueResponse { id: Text, name: Text, share: Share, interim_cents: Int? }
+pub data SpouseResponse { name: Text, share: Share, first_cents: Int, interim_cents: Int? }
 
 pub data EstateResponse is Json {
   id: Text,
@@ -65,9 +85,18 @@ pub data EstateResponse is Json {
   gifts: List<GiftResponse>,
 }
 
+fn unless_zero(cents: Cents) -> Int? {
+  if cents > 0 { cents } else { none }
+}
+
 fn issue_response_for(heir: Heir) -> List<IssueResponse>? {
   if heir.issue.is_empty() { return none }
-  heir.issue.map(one => IssueResponse { id: one.id, name: one.name, share: heir.fraction_for(one) })
+  heir.issue.map(one => IssueResponse {
+    id: one.id,
+    name: one.name,
+    share: heir.fraction_for(one),
+    interim_cents: unless_zero(one.interim_cents),
+  })
 }
 
 fn response_for(id: Str, estate: Estate) -> EstateResponse {
@@ -75,6 +104,7 @@ fn response_for(id: Str, estate: Estate) -> EstateResponse {
     id: heir.id,
     name: heir.name,
     share: estate.share_of(heir),
+    interim_cents: unless_zero(heir.interim_cents),
     issue: issue_response_for(heir),
   })
 
@@ -87,6 +117,7 @@ fn response_for(id: Str, estate: Estate) -> EstateResponse {
       name: spouse.name,
       share: spouse.share.in_lowest_terms(),
       first_cents: spouse.first_cents,
+      interim_cents: unless_zero(spouse.interim_cents),
     }),
     heirs,
     gifts: estate.gifts.map(gifts.response_for),
@@ -104,10 +135,15 @@ fn NewHeir.listed(self, ids: NewIds) -> Listed {
   claim result.has_clean_names()
 
   issue = @issue.map(sent => List.filled_by(sent.size, at => {
-    ListedIssue { id: ids.issue[at], name: sent[at].name, share: sent[at].share }
+    ListedIssue {
+      id: ids.issue[at],
+      name: sent[at].name,
+      share: sent[at].share,
+      interim_cents: sent[at].interim_cents,
+    }
   }))
 
-  Listed { id: ids.heir, name: @name, share: @share, issue }
+  Listed { id: ids.heir, name: @name, share: @share, issue, interim_cents: @interim_cents }
 }
 
 fn create(caller: SignedIn<Text>, request: Request, sent: NewEstate) -> Response {
@@ -133,8 +169,8 @@ spec fn has_issue_at(parent: Heir, at: Int, name: Str, share: Share) -> Bool {
 
 // The estate has the spouse who was sent, or else has none.
 spec fn has_spouse(estate: Estate, sent: NewSpouse?) -> Bool {
-  NewSpouse { name, share, first_cents } = sent else return estate.spouse is none
-  estate.spouse == Spouse { name, share, first_cents }
+  NewSpouse { name, share, first_cents, interim_cents } = sent else return estate.spouse is none
+  estate.spouse == Spouse { name, share, first_cents, interim_cents }
 }
 
 // `new_ids` has an entry for each heir.
@@ -164,9 +200,11 @@ pub fn save_new(
 
   claim if succeeds {
     every at, heir in sent.heirs {
-      result.heirs[at].issue.size == (heir.issue?.size else 0)
+      result.heirs[at].interim_cents == heir.interim_cents
+        and result.heirs[at].issue.size == (heir.issue?.size else 0)
         and every i, one in (heir.issue else []) {
           has_issue_at(result.heirs[at], i, one.name, one.share)
+            and result.heirs[at].issue[i].interim_cents == one.interim_cents
         }
     }
   }
@@ -184,18 +222,24 @@ pub data CorrectedHeir {
   name: CleanName,
   share: Share,
   issue: List<CorrectedIssue>? = none,
+  interim_cents: Cents = 0,
 }
 
-pub data CorrectedIssue { id: Text?, name: CleanName, share: Share }
+pub data CorrectedIssue { id: Text?, name: CleanName, share: Share, interim_cents: Cents = 0 }
 
 fn CorrectedHeir.listed(self, ids: NewIds) -> Listed {
   claim result.has_clean_names()
 
   issue = @issue.map(sent => List.filled_by(sent.size, at => {
-    ListedIssue { id: sent[at].id else ids.issue[at], name: sent[at].name, share: sent[at].share }
+    ListedIssue {
+      id: sent[at].id else ids.issue[at],
+      name: sent[at].name,
+      share: sent[at].share,
+      interim_cents: sent[at].interim_cents,
+    }
   }))
 
-  Listed { id: @id else ids.heir, name: @name, share: @share, issue }
+  Listed { id: @id else ids.heir, name: @name, share: @share, issue, interim_cents: @interim_cents }
 }
 
 fn ids_sent_in(heirs: [CorrectedHeir]) -> List<Text> {
@@ -260,9 +304,11 @@ pub fn save_correction(
 
   claim if succeeds {
     every at, heir in sent.heirs {
-      result.heirs[at].issue.size == (heir.issue?.size else 0)
+      result.heirs[at].interim_cents == heir.interim_cents
+        and result.heirs[at].issue.size == (heir.issue?.size else 0)
         and every i, one in (heir.issue else []) {
           has_issue_at(result.heirs[at], i, one.name, one.share)
+            and result.heirs[at].issue[i].interim_cents == one.interim_cents
             and result.heirs[at].issue[i].id == (one.id else new_ids[at].issue[i])
         }
     }

@@ -34,8 +34,10 @@ test "whatever fails, a retry doesn't record an estate twice" with scenarios {
 // route one here.
 fn set_up_customer(name: Str) -> Customer {
   (owner, spare) = (sign_up(name), log_in(name))
-  body = with_spouse(dora.replace("Dora", name), `{"name":"Sam","share":"1/2","first_cents":5}`)
-    .replace(`"Gus"`, `"Gus", "issue": [{"name": "Hal", "share": "1"}]`)
+  sam = `{"name":"Sam","share":"1/2","first_cents":5,"interim_cents":3}`
+  body = with_spouse(dora.replace("Dora", name), sam)
+    .replace(`"Finn"`, `"Finn", "interim_cents": 2`)
+    .replace(`"Gus"`, `"Gus", "issue": [{"name": "Hal", "share": "1", "interim_cents": 1}]`)
   estate = record(owner, body)
   _ = give(owner, estate, 0, 100, name)
   renamed = body

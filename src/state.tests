@@ -108,6 +108,20 @@ test "particulars change only with the next version, and a version never comes b
   }
 }
 
+test "an interim payment changes only with the next version" {
+  var heirs = parent_of("Gus"), spouse = spouse_named("Sam")
+  was = Estate("Dora", 100, heirs, spouse)
+  match each(0..3) {
+    0 => spouse.interim_cents = 1
+    1 => heirs[1].interim_cents = 1
+    else =>
+      heirs[0].issue = heirs[0].issue.map(issue => [ListedIssue { ..issue[0], interim_cents: 1 }])
+  }
+
+  expect not may_replace(was, Estate("Dora", 100, heirs, spouse))
+  expect may_replace(was, was.corrected("Dora", 100, heirs, spouse))
+}
+
 fn with_gift(take estate: Estate, id: Str, description: Str) -> Estate {
   estate.add_gift(Gift { id, heir_id: "1", cents: 1, description })
   estate

@@ -1,0 +1,102 @@
+// Interim payments, which an administrator makes before an estate is settled.
+import server/scenarios { kill, start }
+import ./clients { based_on, give, record, recorded_in, sign_up, with_server }
+
+with scenarios
+
+// The field as it ends a person's JSON. It's left out if `cents` is empty.
+fn paid(cents: Str) -> Text {
+  if cents == "" { "" } else { ",\"interim_cents\":{cents}" }
+}
+
+// Eve and Finn, at a half each.
+fn halves(eve: Str, finn: Str, ids: [Text] = []) -> Text {
+  heirs = List.filled_by(2, i => {
+    id = ids.get(i).map(it => "\"id\":\"{it}\",") else ""
+    "\{{id}\"name\":\"{["Eve", "Finn"][i]}\",\"share\":\"1/2\"{paid([eve, finn][i])}}"
+  })
+
+  "\{\"decedent\":\"Dora Hale\",\"net_cents\":9000000,\"heirs\":[{heirs.join(",")}]}"
+}
+
+// Sam is the spouse, and Carl is the parent of Cy and Di.
+fn family(
+  sam: Str = "4000000",
+  al: Str = "",
+  carl: Str = "",
+  cy: Str = "250000",
+  di: Str = "",
+) -> Text {
+  """
+    \{"decedent": "Dora Hale", "net_cents": 10000001,
+     "spouse": \{"name": "Sam", "share": "1/2", "first_cents": 4000000{paid(sam)}},
+     "heirs": [
+       \{"name": "Al", "share": "1/2"{paid(al)}},
+       \{"name": "Carl", "share": "1/2"{paid(carl)}, "issue": [
+         \{"name": "Cy", "share": "1/2"{paid(cy)}}, \{"name": "Di", "share": "1/2"{paid(di)}}]}]}
+    """
+}
+
+test "an estate shows an interim payment on just those who have one" {
+  with_server(() => {
+    ann = sign_up("ann")
+    plain = ann.post("/estates", halves("1000000", ""))
+    expect plain.int_at("heirs.0.interim_cents") == 1_000_000
+    expect plain.body.count("interim_cents") == 1
+
+    whole = ann.post("/estates", family(al: "0"))
+    expect whole.int_at("spouse.interim_cents") == 4_000_000
+    expect whole.int_at("heirs.1.issue.0.interim_cents") == 250_000
+    expect whole.body.count("interim_cents") == 2
+  })
+}
+
+test "interim payments outlast gifts and a crash, until a correction replaces or leaves them out" {
+  with_server(() => {
+    ann = sign_up("ann")
+    recorded = ann.post("/estates", family(al: "7"))
+    estate = recorded_in(recorded)
+    for at in 0..4 {
+      gift = give(ann, estate, at, 20_000_000).text_at("id")
+      expect ann.delete("{estate.path}/gifts/{gift}").status() == 204
+    }
+
+    kill()
+    start([])
+    expect ann.get(estate.path).body == recorded.body
+
+    corrected = ann.put(estate.path, based_on(1, family("1", "2", "0", "3", "4")))
+    for at, person in ["spouse", "heirs.0", "heirs.1.issue.0", "heirs.1.issue.1"] {
+      expect corrected.int_at("{person}.interim_cents") == at + 1
+    }
+
+    expect ann.put(estate.path, based_on(1, family())).text_at("error") == "stale_version"
+    expect ann.get(estate.path).body == corrected.body
+    expect ann.put(estate.path, based_on(2, family(sam: "", cy: ""))).status() == 200
+    expect not ann.get(estate.path).contains("interim_cents")
+  })
+}
+
+test "an interim payment is checked like a first sum, and a parent can't have one" {
+  with_server(() => {
+    ann = sign_up("ann")
+    estate = record(ann, family())
+    before = scenarios.stored_rows("estates")
+    var refusals: List<(Text, Text, Text)> = [(family(carl: "1"), "error", "parent_has_interim")]
+    for cents in ["-1", "1.5", `"100"`, "null", "1000000000000001"] {
+      refusals.push((family(al: cents), "field", "heirs[0].interim_cents"))
+      refusals.push((family(sam: cents), "field", "spouse.interim_cents"))
+      refusals.push((family(di: cents), "field", "heirs[1].issue[1].interim_cents"))
+    }
+
+    for (body, field, expected) in refusals {
+      for reply in [ann.post("/estates", body), ann.put(estate.path, based_on(1, body))] {
+        expect reply.status() == 400 and reply.text_at(field) == expected
+      }
+    }
+
+    expect scenarios.stored_rows("estates") == before
+    expect ann.put(estate.path, based_on(1, family(carl: "0"))).status() == 200
+    expect ann.post("/estates", family(al: "1000000000000000")).status() == 201
+  })
+}
