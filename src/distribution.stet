@@ -10,7 +10,8 @@ import ./shares { Share }
 // `shares` is the sum of the original shares of the heirs who are still in.
 pub data Round { total_cents: Int, shares: Share }
 
-// Only a line for one of the issue has the two fields about a parent, and they're never null.
+// Only a line for one of the issue has the two fields about a parent, and they're never null. Nor
+// are the last two, which every line has if anyone has had an interim payment.
 pub data Line {
   heir_id: Text,
   parent_id: Text??,
@@ -23,12 +24,20 @@ pub data Line {
   share_cents: Int,           // of the last total that they had a share in, rounded down
   has_leftover_cent: Bool,
   distribution_cents: Int,
+  interim_cents: Int??,
+  due_cents: Int??,
 }
 
 Line is Json { writes_null = true }
 
 // `distribution_cents` is the whole payment, so it includes the first sum.
-pub data SpouseLine { name: Text, first_paid_cents: Int, distribution_cents: Int }
+pub data SpouseLine {
+  name: Text,
+  first_paid_cents: Int,
+  distribution_cents: Int,
+  interim_cents: Int?,
+  due_cents: Int?,
+}
 
 pub data Distribution {
   net_cents: Int,  // including what the spouse is paid
@@ -52,13 +61,25 @@ spec fn left_for_heirs(estate: Estate) -> Int {
     - if estate.spouse is some(spouse) { due_to(spouse, estate.net_cents) } else { 0 }
 }
 
-fn spouse_line(spouse: Spouse, net: Cents) -> SpouseLine {
+// Nobody is asked to pay anything back, even if they've had more than their distribution.
+fn still_to_pay(distribution_cents: Int, interim_cents: Cents) -> Int {
+  if distribution_cents > interim_cents { distribution_cents - interim_cents } else { 0 }
+}
+
+fn spouse_line(spouse: Spouse, net: Cents, shows_interim: Bool) -> SpouseLine {
   claim result.distribution_cents == due_to(spouse, net)
   claim result.first_paid_cents <= result.distribution_cents <= net
 
   first = min(spouse.first_cents, net)
   of_balance = Int(i128(net - first) * spouse.share.numerator / spouse.share.denominator)
-  SpouseLine { name: spouse.name, first_paid_cents: first, distribution_cents: first + of_balance }
+  cents = first + of_balance
+  SpouseLine {
+    name: spouse.name,
+    first_paid_cents: first,
+    distribution_cents: cents,
+    interim_cents: if shows_interim { spouse.interim_cents } else { none },
+    due_cents: if shows_interim { still_to_pay(cents, spouse.interim_cents) } else { none },
+  }
 }
 
 spec fn Distribution.shows_spouse_of(self, estate: Estate) -> Bool {
@@ -92,9 +113,16 @@ spec fn Line.part_from(self, parent_id: Text) -> Int {
   }
 }
 
-fn line_for(takers: [Taker], whole: Weight, division: Division, at: Size) -> Line {
+fn line_for(
+  takers: [Taker],
+  whole: Weight,
+  division: Division,
+  at: Size,
+  shows_interim: Bool,
+) -> Line {
   (heir, standing, payment) = (takers[at], division.heirs[at], division.payments[at])
   last_pot = if standing.excluded_in is some(round) { division.rounds[round] } else { division.pot }
+  due = still_to_pay(payment.cents, heir.interim_cents)
   Line {
     heir_id: heir.id,
     parent_id: heir.parent_id.map(id => some(id)),
@@ -111,6 +139,8 @@ fn line_for(takers: [Taker], whole: Weight, division: Division, at: Size) -> Lin
     share_cents: last_pot.share_for(heir.weight),
     has_leftover_cent: payment.has_leftover_cent,
     distribution_cents: payment.cents,
+    interim_cents: if shows_interim { some(some(heir.interim_cents)) } else { none },
+    due_cents: if shows_interim { some(some(due)) } else { none },
   }
 }
 
@@ -273,13 +303,14 @@ pub fn for_estate(estate: Estate) -> Distribution {
     result.shows_working_for(estate, takers, heir, result.heirs[i])
   }
 
-  spouse = estate.spouse.map(each => spouse_line(each, estate.net_cents))
+  shows_interim = estate.has_interim_payments()
+  spouse = estate.spouse.map(each => spouse_line(each, estate.net_cents, shows_interim))
   left = estate.net_cents - (spouse?.distribution_cents else 0)
   paid = family.takers_of(estate)
   whole = estate.heirs.sum(heir => heir.weight)
   division =
     hotchpot.divide(left, paid.map(taker => Stake { weight: taker.weight, gifts: taker.gifts }))
-  heirs = List.filled_by(paid.size, at => line_for(paid, whole, division, at))
+  heirs = List.filled_by(paid.size, at => line_for(paid, whole, division, at, shows_interim))
   shown = Distribution {
     net_cents: estate.net_cents,
     spouse,

@@ -303,6 +303,11 @@ pub proof fn names_stay_clean(heirs: [Heir], listed: [Listed]) {
   claim every heir in heirs { heir.has_clean_names() }
 }
 
+pub fn Estate.has_interim_payments(self) -> Bool {
+  (@spouse is some(spouse) and spouse.interim_cents > 0)
+    or @heirs.any(heir => heir.interim_cents > 0 or heir.issue.any(one => one.interim_cents > 0))
+}
+
 pub fn Estate.share_of(self, heir: Heir) -> Share {
   shares.reduced(heir.weight, @heirs.sum(each => each.weight))
 }

@@ -11,6 +11,7 @@ pub data Taker {
   name: Text,
   weight: Weight,
   gifts: Int,
+  interim_cents: Cents,
   parent_id: Text? = none,
   parent_gifts: Int = 0,
 }
@@ -35,6 +36,7 @@ spec fn Taker.is_just(self, heir: Heir, gifts: [Gift]) -> Bool {
     and @name == heir.name
     and @weight == heir.weight
     and @gifts == given_to(heir.id, gifts)
+    and @interim_cents == heir.interim_cents
     and @parent_id is none
     and @parent_gifts == 0
 }
@@ -47,6 +49,7 @@ spec fn are_issue_of(takers: [Taker], parent: Heir, gifts: [Gift]) -> Bool {
         and takers[i].name == one.name
         and takers[i].weight == one.weight
         and takers[i].gifts == given_to(one.id, gifts) + takers[i].parent_gifts
+        and takers[i].interim_cents == one.interim_cents
         and takers[i].parent_id == parent.id
     })
     and hotchpot.is_split(
@@ -79,7 +82,8 @@ fn takers_for(estate: Estate, heir: Heir) -> List<Taker> {
 
   gifts = gifts_of(estate, heir.id)
   if heir.issue.is_empty() {
-    return [Taker { id: heir.id, name: heir.name, weight: heir.weight, gifts }]
+    Heir { id, name, weight, interim_cents, .. } = heir
+    return [Taker { id, name, weight, gifts, interim_cents }]
   }
 
   proof issue_are_counted(estate.heirs, heir)
@@ -91,6 +95,7 @@ fn takers_for(estate: Estate, heir: Heir) -> List<Taker> {
       name: one.name,
       weight: one.weight,
       gifts: gifts_of(estate, one.id) + parts[at],
+      interim_cents: one.interim_cents,
       parent_id: heir.id,
       parent_gifts: parts[at],
     }

@@ -1,6 +1,7 @@
 // Interim payments, which an administrator makes before an estate is settled.
-import server/scenarios { kill, start }
-import ./clients { based_on, give, record, recorded_in, sign_up, with_server }
+import json
+import server/scenarios { TestClient, kill, start }
+import ./clients { Recorded, based_on, give, payments, record, recorded_in, sign_up, with_server }
 
 with scenarios
 
@@ -98,5 +99,76 @@ test "an interim payment is checked like a first sum, and a parent can't have on
     expect scenarios.stored_rows("estates") == before
     expect ann.put(estate.path, based_on(1, family(carl: "0"))).status() == 200
     expect ann.post("/estates", family(al: "1000000000000000")).status() == 201
+  })
+}
+
+// Each heir's distribution, interim payment and amount due, and then the spouse's.
+fn balances(client: TestClient, estate: Recorded) -> List<(Int, Int, Int)> {
+  divided = json.parse(client.get("{estate.path}/distribution").body)
+  var lines = divided.at("heirs").items().map(line => balance_in(line))
+  if divided.at("spouse").at("name").opt_text() is not none {
+    lines.push(balance_in(divided.at("spouse")))
+  }
+
+  lines
+}
+
+fn balance_in(line: json.Node) -> (Int, Int, Int) {
+  (line.at("distribution_cents").int(), line.at("interim_cents").int(), line.at("due_cents").int())
+}
+
+test "what's due is the distribution less the interim payment, as gifts and corrections come" {
+  with_server(() => {
+    ann = sign_up("ann")
+    estate = record(ann, halves("1000000", ""))
+    path = "{estate.path}/distribution"
+    expect balances(ann, estate) == [(4_500_000, 1_000_000, 3_500_000), (4_500_000, 0, 4_500_000)]
+
+    _ = give(ann, estate, 0, 3_000_000)
+    kill()
+    start([])
+    expect ann.get(path).int_at("total_cents") == 12_000_000
+    expect balances(ann, estate) == [(3_000_000, 1_000_000, 2_000_000), (6_000_000, 0, 6_000_000)]
+
+    more = based_on(1, halves("3000000", "500", estate.heir_ids))
+    expect ann.put(estate.path, more).int_at("version") == 2
+    expect balances(ann, estate) == [(3_000_000, 3_000_000, 0), (6_000_000, 500, 5_999_500)]
+
+    cleared = ann.put(estate.path, based_on(2, halves("0", "", estate.heir_ids)))
+    expect cleared.status() == 200 and payments(ann, estate) == [3_000_000, 6_000_000]
+    for reply in [cleared, ann.get(estate.path), ann.get(path)] {
+      expect not reply.contains("interim_cents") and not reply.contains("due_cents")
+    }
+  })
+}
+
+test "the spouse and the issue are shown what's due to them" {
+  with_server(() => {
+    ann = sign_up("ann")
+    expect balances(ann, record(ann, family())) == [
+      (1_500_001, 0, 1_500_001),
+      (750_000, 250_000, 500_000),
+      (750_000, 0, 750_000),
+      (7_000_000, 4_000_000, 3_000_000),
+    ]
+
+    // One payment, to anyone, puts the fields on every line.
+    for body in [family("1", cy: ""), family("", al: "1", cy: ""), family("", cy: "", di: "1")] {
+      expect balances(ann, record(ann, body)).sum(((_, _, due)) => due) == 10_000_000
+    }
+  })
+}
+
+test "someone who has been overpaid is due nothing, and isn't asked to pay it back" {
+  with_server(() => {
+    ann = sign_up("ann")
+    estate = record(ann, halves("4000000", ""))
+    expect give(ann, estate, 0, 3_000_000).status() == 201
+    expect balances(ann, estate) == [(3_000_000, 4_000_000, 0), (6_000_000, 0, 6_000_000)]
+
+    // This one excludes Eve.
+    expect give(ann, estate, 0, 7_000_000).status() == 201
+    expect balances(ann, estate) == [(0, 4_000_000, 0), (9_000_000, 0, 9_000_000)]
+    expect balances(ann, record(ann, family(sam: "7000001")))[3] == (7_000_000, 7_000_001, 0)
   })
 }

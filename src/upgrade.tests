@@ -130,3 +130,13 @@ test "estates from before interim payments are shown as they were, byte for byte
     }
   })
 }
+
+test "a correction can add an interim payment to an estate from before there were any" {
+  with_data_before_interim(tool => {
+    estate = old_estate(tool, 0)
+    body = correction(estate, ["Eve", "Finn"]).replace(`"Finn"`, `"Finn","interim_cents":20`)
+    expect tool.put(estate.path, body).status() == 200
+    divided = tool.get("{estate.path}/distribution")
+    expect divided.int_at("heirs.0.due_cents") == 45 and divided.int_at("heirs.1.due_cents") == 35
+  })
+}
