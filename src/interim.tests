@@ -1,7 +1,10 @@
 // Interim payments, which an administrator makes before an estate is settled.
 import json
 import server/scenarios { TestClient, kill, start }
-import ./clients { Recorded, based_on, give, payments, record, recorded_in, sign_up, with_server }
+import ./clients {
+  Recorded, based_on, give, payments, record, recorded_in, sign_up, with_server, with_spouse,
+}
+import ./model { rows_in }
 
 with scenarios
 
@@ -170,5 +173,87 @@ test "someone who has been overpaid is due nothing, and isn't asked to pay it ba
     expect give(ann, estate, 0, 7_000_000).status() == 201
     expect balances(ann, estate) == [(0, 4_000_000, 0), (9_000_000, 0, 9_000_000)]
     expect balances(ann, record(ann, family(sam: "7000001")))[3] == (7_000_000, 7_000_001, 0)
+  })
+}
+
+fn statement_of(client: TestClient, estate: Recorded) -> Text {
+  rows_in(client.get("{estate.path}/statement.csv").body).join("\n")
+}
+
+const explained: Str = "\nStill to pay is a payee's distribution less"
+
+test "the statement shows what's still to pay, for as long as anyone has an interim payment" {
+  with_server(() => {
+    ann = sign_up("ann")
+    estate = record(ann, halves("1000000", ""))
+    _ = give(ann, estate, 0, 3_000_000)
+    sheet = statement_of(ann, estate)
+    expect sheet.contains("Plus all gifts|30000.00")
+    expect sheet.contains(explained) and not sheet.contains("overpaid")
+    expect sheet.contains("""
+      Total distributed|||||||90000.00
+
+      Payee|Distribution|Paid so far|Still to pay
+      1. Eve|30000.00|10000.00|20000.00
+      2. Finn|60000.00|0.00|60000.00
+      Total|90000.00|10000.00|80000.00
+
+      Round|Total|
+      """)
+
+    kill()
+    start([])
+    expect statement_of(ann, estate) == sheet
+
+    // Eve has now had exactly her distribution.
+    _ = ann.put(estate.path, based_on(1, halves("3000000", "500", estate.heir_ids)))
+    expect statement_of(ann, estate).contains("\nTotal|90000.00|30005.00|59995.00\n")
+    expect not statement_of(ann, estate).contains("overpaid")
+
+    _ = ann.put(estate.path, based_on(2, halves("0", "", estate.heir_ids)))
+    cleared = statement_of(ann, estate)
+    expect not cleared.contains("Payee") and not cleared.contains(explained)
+  })
+}
+
+test "the statement's payees are the heirs who have a line, and then the spouse" {
+  with_server(() => {
+    ann = sign_up("ann")
+    expect statement_of(ann, record(ann, family())).contains("""
+      Payee|Distribution|Paid so far|Still to pay
+      1. Al|15000.01|0.00|15000.01
+      2. Cy|7500.00|2500.00|5000.00
+      3. Di|7500.00|0.00|7500.00
+      Spouse: Sam|70000.00|40000.00|30000.00
+      Total|100000.01|42500.00|57500.01
+
+      Round|Total|
+      """)
+  })
+}
+
+test "the statement says how far an overpayment leaves the estate short" {
+  with_server(() => {
+    ann = sign_up("ann")
+    sheet = statement_of(ann, record(ann, family(sam: "7000001", cy: "1000000")))
+    expect sheet.contains("come to 2500.01 more than the net estate, since that much was overpaid")
+    expect sheet.contains("""
+      1. Al|15000.01|0.00|15000.01
+      2. Cy|7500.00|10000.00|0.00
+      3. Di|7500.00|0.00|7500.00
+      Spouse: Sam|70000.00|70000.01|0.00
+      Total|100000.01|80000.01|22500.01
+      """)
+  })
+}
+
+test "the statement adds up the largest interim payments to the most people" {
+  with_server(() => {
+    ann = sign_up("ann")
+    most = paid("1000000000000000")
+    heirs = List.filled(1000, "\{\"name\":\"Eve\",\"share\":\"1/1000\"{most}}").join(",")
+    body = "\{\"decedent\":\"Dora\",\"net_cents\":100,\"heirs\":[{heirs}]}"
+    estate = record(ann, with_spouse(body, "\{\"name\":\"Sam\",\"share\":\"1/2\"{most}}"))
+    expect statement_of(ann, estate).contains("\nTotal|1.00|10010000000000000.00|0.00\n")
   })
 }

@@ -40,6 +40,8 @@ const method: List<Text> = [
   "Leftover cents go one each to the remaining heirs in the order listed, passing over any whose share was exact.",
 ]
 
+const interim_method: Text = "Still to pay is a payee's distribution less all that they have been paid from the estate so far, or nothing if they have already been paid more."
+
 pub fn for_estate(estate: Estate) -> csv.Writer {
   divided = distribution.for_estate(estate)
 
@@ -53,9 +55,12 @@ pub fn for_estate(estate: Estate) -> csv.Writer {
 
   if has_parents(estate) { add_parents(edit sheet, estate, divided.heirs) }
   add_heirs(edit sheet, divided)
+  balances = if estate.has_interim_payments() { balances_in(divided) } else { [] }
+  if not balances.is_empty() { add_balances(edit sheet, balances) }
   add_rounds(edit sheet, divided)
   add_gifts(edit sheet, estate)
   add_method(edit sheet, estate)
+  if not balances.is_empty() { explain_balances(edit sheet, balances) }
   sheet
 }
 
@@ -147,6 +152,64 @@ fn add_heirs(edit sheet: csv.Writer, divided: Distribution) {
 
 fn add_payment(edit sheet: csv.Writer, label: Str, cents: Int) {
   add_row(edit sheet, [label, "", "", "", "", "", "", amount(cents)])
+}
+
+// A row of the section on what's still to be paid.
+data Balance { label: Text, distribution: Int, paid: Int, due: Int }
+
+fn balances_in(divided: Distribution) -> List<Balance> {
+  var balances = List<Balance>()
+  for at, line in divided.heirs {
+    (some(some(paid)), some(some(due))) =
+      (line.interim_cents, line.due_cents) else panic("that line doesn't say what's due")
+    balances.push(Balance {
+      label: heir_label(at, line.name),
+      distribution: line.distribution_cents,
+      paid,
+      due,
+    })
+  }
+
+  if divided.spouse is some(line) {
+    (some(paid), some(due)) =
+      (line.interim_cents, line.due_cents) else panic("that line doesn't say what's due")
+    balances.push(Balance {
+      label: spouse_label(line.name),
+      distribution: line.distribution_cents,
+      paid,
+      due,
+    })
+  }
+
+  balances
+}
+
+fn total_of(balances: [Balance]) -> Balance {
+  Balance {
+    label: "Total",
+    distribution: balances.sum(each => each.distribution),
+    paid: balances.sum(each => each.paid),
+    due: balances.sum(each => each.due),
+  }
+}
+
+fn add_balances(edit sheet: csv.Writer, balances: [Balance]) {
+  begin_section(edit sheet, ["Payee", "Distribution", "Paid so far", "Still to pay"])
+  for row in balances + [total_of(balances)] {
+    add_row(edit sheet, [row.label, amount(row.distribution), amount(row.paid), amount(row.due)])
+  }
+}
+
+// After an overpayment the estate can't cover the last column, and whoever pays has to know that.
+fn explain_balances(edit sheet: csv.Writer, balances: [Balance]) {
+  add_row(edit sheet, [interim_method])
+  total = total_of(balances)
+  excess = total.paid + total.due - total.distribution
+  if excess > 0 {
+    add_row(edit sheet, [
+      "Paid so far and still to pay come to {amount(excess)} more than the net estate, since that much was overpaid and nobody is asked to pay it back.",
+    ])
+  }
 }
 
 fn add_rounds(edit sheet: csv.Writer, divided: Distribution) {
