@@ -14,13 +14,13 @@ type Pick = Int where 0 <= it < 4
 type Parts = Int where 1 <= it <= 6
 
 // `keeps` picks an existing heir, parent or one of the issue, unless they're already listed or
-// there aren't that many.
-data Person { keeps: Pick, parts: Parts }
+// there aren't that many. A parent is sent without their `interim`, since interim.tests tries that.
+data Person { keeps: Pick, parts: Parts, interim: u16? = none }
 type Issue = List<Person> where it.size <= 2
 data Listing { heir: Person, issue: Issue = [] }
 type Listings = List<Listing> where 1 <= it.size <= 4
 
-data Family { heirs: Listings, spouse: (u16, Parts)? = none }
+data Family { heirs: Listings, spouse: (u16, Parts, u16?)? = none }
 
 type Action =
   | give(heir: Pick, cents: u16)
@@ -40,7 +40,7 @@ fn Entry.path(self) -> Text { "/estates/{@id}" }
 // A new heir has no id yet. `free` has the ids that nobody has kept so far.
 fn heir_for(person: Person, name: Str, edit free: List<Text>) -> Heir {
   id = if person.keeps < free.size { replace(edit free[person.keeps], "") } else { "" }
-  Heir { id, name, parts: person.parts }
+  Heir { id, name, parts: person.parts, interim: person.interim else 0 }
 }
 
 // Every name is made from `label`, so that a stale one shows.
@@ -48,16 +48,21 @@ fn particulars(label: Str, net_cents: Int, family: Family, existing: [Heir]) -> 
   var heirs = List<Heir>(), free = existing.map(heir => heir.id)
   for at, listing in family.heirs {
     heirs.push(heir_for(listing.heir, "Heir {at} of {label}", edit free))
+    if not listing.issue.is_empty() { heirs[at].interim = 0 }
     for i, one in listing.issue {
       heirs[at].issue.push(heir_for(one, "Issue {at}.{i} of {label}", edit free))
     }
   }
 
-  spouse = family.spouse.map(((first_cents, parts)) => {
-    Spouse { name: "Spouse of {label}", first_cents, parts, out_of: 6 }
+  spouse = family.spouse.map(((first_cents, parts, interim)) => {
+    Spouse { name: "Spouse of {label}", first_cents, parts, out_of: 6, interim: interim else 0 }
   })
 
   Estate { decedent: label, net_cents, spouse, heirs }
+}
+
+fn interim_json(cents: Int) -> Text {
+  if cents == 0 { "" } else { ",\"interim_cents\":{cents}" }
 }
 
 fn heirs_json(heirs: [Heir]) -> Text {
@@ -65,14 +70,16 @@ fn heirs_json(heirs: [Heir]) -> Text {
     .map(heir => {
       id = if heir.id == "" { "" } else { "\"id\":\"{heir.id}\"," }
       issue = if heir.issue.is_empty() { "" } else { ",\"issue\":[{heirs_json(heir.issue)}]" }
-      "\{{id}\"name\":\"{heir.name}\",\"share\":\"{heir.share_among(heirs)}\"{issue}}"
+      interim = interim_json(heir.interim)
+      "\{{id}\"name\":\"{heir.name}\",\"share\":\"{heir.share_among(heirs)}\"{interim}{issue}}"
     })
     .join(",")
 }
 
 fn family_json(estate: Estate) -> Text {
   spouse = estate.spouse.map(it => {
-    "\"spouse\":\{\"name\":\"{it.name}\",\"share\":\"{it.share()}\",\"first_cents\":{it.first_cents}},"
+    "\"spouse\":\{\"name\":\"{it.name}\",\"share\":\"{it.share()}\",\"first_cents\":{it.first_cents}"
+      + "{interim_json(it.interim)}},"
   })
 
   "{spouse else ""}\"heirs\":[{heirs_json(estate.heirs)}]"
@@ -154,6 +161,7 @@ fn expect_shown(client: TestClient, ledger: [Entry]) {
     expect client.get("{entry.path()}/distribution").body == entry.estate.distribution_json()
     sheet = client.get("{entry.path()}/statement.csv").body
     expect model.figures_in(sheet) == entry.estate.statement()
+    expect model.excess_in(sheet) == entry.estate.excess()
   }
 }
 
@@ -167,7 +175,7 @@ test "the server keeps the ledger that the model does" (steps: Steps) {
     people = [3, 2, 1].map(parts => Person { keeps: 0, parts })
     plain = Family { heirs: people.map(heir => Listing { heir }) }
     parent = Listing { heir: people[0], issue: people[1..] }
-    whole = Family { heirs: [parent, Listing { heir: people[0] }], spouse: (10, 2) }
+    whole = Family { heirs: [parent, Listing { heir: people[0] }], spouse: (10, 2, 7) }
     var ledger: List<Entry> = [record(ann, "Dora", 101, plain), record(ann, "Otto", 101, whole)]
     for heir, cents in [500, 120, 1] { ledger[0].give(ann, "Loan", heir, cents) }
     ledger[1].give(ann, "Farm", 0, 50)

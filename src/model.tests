@@ -4,9 +4,9 @@ import csv
 import json { Json }
 
 // An heir's share is their parts out of those of everyone who's in the same list.
-pub data Heir { id: Text, name: Text, parts: Int, issue: List<Heir> = [] }
+pub data Heir { id: Text, name: Text, parts: Int, issue: List<Heir> = [], interim: Int = 0 }
 pub data Gift is Json { id: Text, heir_id: Text, cents: Int, description: Text }
-pub data Spouse { name: Text, first_cents: Int, parts: Int, out_of: Int }
+pub data Spouse { name: Text, first_cents: Int, parts: Int, out_of: Int, interim: Int = 0 }
 
 pub data Estate {
   decedent: Text,
@@ -47,7 +47,14 @@ fn Estate.charges(self, parent: Heir) -> List<Int> {
 }
 
 // Someone who may be paid. Their parts are out of all of the others', whatever their family.
-data Payee { id: Text, name: Text, parts: Int, gifts: Int, charged: (Text, Int)? = none }
+data Payee {
+  id: Text,
+  name: Text,
+  parts: Int,
+  gifts: Int,
+  interim: Int,
+  charged: (Text, Int)? = none,
+}
 
 fn Estate.payees(self) -> List<Payee> {
   var scale = 1, payees = List<Payee>()
@@ -55,7 +62,13 @@ fn Estate.payees(self) -> List<Payee> {
   for heir in @heirs {
     parts = heir.parts * scale
     if heir.issue.is_empty() {
-      payees.push(Payee { id: heir.id, name: heir.name, parts, gifts: @given_to(heir.id) })
+      payees.push(Payee {
+        id: heir.id,
+        name: heir.name,
+        parts,
+        gifts: @given_to(heir.id),
+        interim: heir.interim,
+      })
     }
 
     for at, charge in @charges(heir) {
@@ -65,6 +78,7 @@ fn Estate.payees(self) -> List<Payee> {
         name: child.name,
         parts: parts / parts_of(heir.issue) * child.parts,
         gifts: @given_to(child.id) + charge,
+        interim: child.interim,
         charged: (heir.id, charge),
       })
     }
@@ -123,6 +137,53 @@ fn Estate.lines(self) -> List<Line> {
   })
 }
 
+fn Estate.paid_so_far(self) -> Int {
+  @everyone().sum(heir => heir.interim) + (@spouse?.interim else 0)
+}
+
+// Only as much of an interim payment is set off as the distribution covers.
+fn due(distribution: Int, interim: Int) -> Int { distribution - min(interim, distribution) }
+
+fn Estate.balance_json(self, distribution: Int, interim: Int) -> Text {
+  if @paid_so_far() == 0 { return "" }
+  ",\"interim_cents\":{interim},\"due_cents\":{due(distribution, interim)}"
+}
+
+// Each payee's label, distribution and interim payment.
+fn Estate.balances(self) -> List<(Text, Int, Int)> {
+  var rows = List<(Text, Int, Int)>()
+  for at, line in @lines() {
+    rows.push(("{at + 1}. {line.heir.name}", line.paid, line.heir.interim))
+  }
+
+  if @spouse is some(it) {
+    rows.push(("Spouse: {it.name}", it.paid(@net_cents), it.interim))
+  }
+
+  rows
+}
+
+fn Estate.overpaid(self) -> Int {
+  @balances().sum(((_, distribution, interim)) => max(interim - distribution, 0))
+}
+
+// The amount that the statement's method has to warn of.
+pub fn Estate.excess(self) -> Text? {
+  if @overpaid() > 0 { money(@overpaid()) } else { none }
+}
+
+fn Estate.balance_rows(self) -> List<Text> {
+  if @paid_so_far() == 0 { return [] }
+  var rows: List<Text> = ["\nPayee|Distribution|Paid so far|Still to pay"]
+  for (label, distribution, interim) in @balances() {
+    rows.push("{label}|{money(distribution)}|{money(interim)}|{money(due(distribution, interim))}")
+  }
+
+  left = @net_cents - @paid_so_far() + @overpaid()
+  rows.push("Total|{money(@net_cents)}|{money(@paid_so_far())}|{money(left)}")
+  rows
+}
+
 pub fn Estate.distribution_json(self) -> Text {
   rounds = @rounds().map(round => {
     "\{\"total_cents\":{round.total},\"shares\":\"{fraction(round.parts, @all_parts())}\"}"
@@ -137,12 +198,13 @@ pub fn Estate.distribution_json(self) -> Text {
       + "\"share\":\"{@share_of(line.heir)}\",\"gifts_cents\":{line.gifts},{part}"
       + "\"excluded_in_round\":{excluded_in},\"recomputed_share\":{new_share},"
       + "\"share_cents\":{line.value},\"has_leftover_cent\":{line.has_cent},"
-      + "\"distribution_cents\":{line.paid}}"
+      + "\"distribution_cents\":{line.paid}{@balance_json(line.paid, line.heir.interim)}}"
   })
 
   spouse = @spouse.map(it => {
     "\"spouse\":\{\"name\":\"{it.name}\",\"first_paid_cents\":{@net_cents - it.balance(@net_cents)},"
-      + "\"distribution_cents\":{it.paid(@net_cents)}},"
+      + "\"distribution_cents\":{it.paid(@net_cents)}"
+      + "{@balance_json(it.paid(@net_cents), it.interim)}},"
   })
 
   total = @rounds().last()?.total else panic("there's always a round")
@@ -229,6 +291,7 @@ pub fn Estate.statement(self) -> Text {
   }
 
   rows.push("Total distributed|||||||{money(@net_cents)}")
+  rows.append(@balance_rows())
   rows.push("\nRound|Total|Held by the remaining heirs")
   for at, round in @rounds() {
     rows.push("Round {at + 1}|{money(round.total)}|{fraction(round.parts, @all_parts())} share")
@@ -252,3 +315,8 @@ pub fn rows_in(sheet: Str) -> List<Text> {
 }
 
 pub fn figures_in(sheet: Str) -> Text { rows_in(sheet).join("\n").cut_text("\n\nMethod\n").0 }
+
+pub fn excess_in(sheet: Str) -> Text? {
+  rest = try sheet.cut_text("Paid so far and still to pay come to ").1
+  rest.cut(' ').0
+}

@@ -1,4 +1,5 @@
 // Compares every figure in the JSON and the statement with the model's, for many estates.
+import arrays
 import json
 import ./distribution
 import ./estate { Estate, Gift, Listed, ListedIssue, Spouse }
@@ -29,6 +30,7 @@ fn issue_of(heir: model.Heir) -> List<ListedIssue>? {
     id: one.id,
     name: one.name,
     share: shares.reduced(one.parts, whole),
+    interim_cents: one.interim,
   })
 }
 
@@ -38,6 +40,7 @@ fn recorded(plain: model.Estate) -> Estate {
     name: it.name,
     share: Share { numerator: it.parts, denominator: it.out_of },
     first_cents: it.first_cents,
+    interim_cents: it.interim,
   })
 
   var estate = Estate(
@@ -48,6 +51,7 @@ fn recorded(plain: model.Estate) -> Estate {
       name: heir.name,
       share: shares.reduced(heir.parts, whole),
       issue: issue_of(heir),
+      interim_cents: heir.interim,
     }),
     spouse,
   )
@@ -74,7 +78,8 @@ fn check_estate(plain: model.Estate) -> Int {
   expect json.encode(divided) == plain.distribution_json()
 
   var sheet = statement.for_estate(estate)
-  expect model.figures_in(sheet.take_text()) == plain.statement()
+  text = sheet.take_text()
+  expect model.figures_in(text) == plain.statement() and model.excess_in(text) == plain.excess()
   divided.rounds.size
 }
 
@@ -171,4 +176,42 @@ test "the figures are the model's for the largest gift to a parent, and the fine
   billion = 1_000_000_000
   family: List<(Int, List<Int>)> = [(billion - 1, [max_cents - 1]), (1, [1]), (billion - 1, [])]
   _ = check_families(each(0, max_cents), [family, [(1, [])]])
+}
+
+// Sam is the spouse, and the second heir is a parent of two. `interim` is in the order of the
+// payees.
+fn paid_family(net_cents: Int, gifts: [Int; 4], interim: [Int; 4]) -> model.Estate {
+  var plain = model_of(net_cents, gifts.map(cents => (1, [cents])))
+  for at, place in [0, 2, 3] { plain.heirs[place].interim = interim[at] }
+  issue = plain.heirs.split_off(2)
+  plain.heirs[1].issue = issue
+  plain.spouse = model.Spouse {
+    name: "Sam",
+    first_cents: 1,
+    parts: 1,
+    out_of: 3,
+    interim: interim[3],
+  }
+
+  plain
+}
+
+test "the figures are the model's with interim payments" (
+  net: u16,
+  gifts: [u16; 4],
+  interim: [u16; 4],
+) {
+  _ = check_estate(
+    paid_family(net, arrays.map(gifts, it => Int(it)), arrays.map(interim, it => Int(it)))
+  )
+}
+
+test "the figures are the model's as one interim payment passes the distribution" {
+  for payee in 0..4 {
+    for cents in [0, 1, 2, 3, 4, 5, 6, max_cents] {
+      var interim = [0; 4]
+      interim[payee] = cents
+      for gift in [0, 9] { _ = check_estate(paid_family(12, [0, 1, gift, 0], interim)) }
+    }
+  }
 }
