@@ -10,9 +10,9 @@ import web
 
 data Login is Json { name: Text, password: Text }
 data Joined is Json { token: Text }
-data NewIssue { id: Text?, name: Text, share: Text }
+data NewIssue { id: Text?, name: Text, share: Text, interim_cents: Int }
 data NewHeir { id: Text?, name: Text, share: Text, issue: List<NewIssue>? = none }
-data Spouse { name: Text, share: Text, first_cents: Int }
+data Spouse { name: Text, share: Text, first_cents: Int, interim_cents: Int }
 data NewEstate is Json { decedent: Text, net_cents: Int, heirs: List<NewHeir> }
 
 data Correction is Json {
@@ -26,12 +26,13 @@ data Correction is Json {
 data NewGift is Json { heir_id: Text, cents: Int, description: Text }
 data Saved is Json { id: Text }
 data Estate is Json { id: Text, version: Int, heirs: List<Saved> }
-data Line { excluded_in_round: Int?, distribution_cents: Int }
+data Line { excluded_in_round: Int?, distribution_cents: Int, due_cents: Int? }
 data Distribution is Json { spouse: Line?, heirs: List<Line> }
 
 const most_heirs = 1_000
 const most_gifts = 2_000
 const net_cents = 100_000_000_000_001
+const most_cents = 1_000_000_000_000_000
 const longest_text: Text = "𠮷".repeat(200)
 
 // Starts the server, and waits until it says that it's ready.
@@ -76,19 +77,31 @@ fn record_largest(api: web.Client) -> Url {
   "/estates/{estate.id}"
 }
 
-// Gives the estate a spouse, and lists `people` as parents of equal families.
-fn divide_into_families(api: web.Client, path: Url, people: [Saved], parents: Size) {
+// Gives the estate a spouse, and lists `people` as parents of equal families. All who have a line
+// have been paid `interim_cents`.
+fn divide_into_families(
+  api: web.Client,
+  path: Url,
+  people: [Saved],
+  parents: Size,
+  interim_cents: Int,
+) {
   count = people.size / parents - 1
   var heirs = equal_heirs(parents)
   for at, edit parent in heirs {
     parent.id = people[at].id
     parent.issue = List.filled_by(count, i => {
-      NewIssue { id: people[parents + at * count + i].id, name: longest_text, share: "1/{count}" }
+      NewIssue {
+        id: people[parents + at * count + i].id,
+        name: longest_text,
+        share: "1/{count}",
+        interim_cents,
+      }
     })
   }
 
   version = api.get_json<Estate>(path).version
-  spouse = Spouse { name: longest_text, share: "1/3", first_cents: 1_000_000 }
+  spouse = Spouse { name: longest_text, share: "1/3", first_cents: 1_000_000, interim_cents }
   correction = Correction { version, decedent: longest_text, net_cents, spouse, heirs }
   _ = api.request(path, json_request("PUT", json.encode(correction)))
 }
@@ -104,6 +117,18 @@ fn check_division(api: web.Client, path: Url) -> Distribution {
   divided
 }
 
+fn check_dues(divided: Distribution, interim_cents: Int) {
+  for line in divided.heirs + [divided.spouse else panic("the spouse is missing")] {
+    due: Int? = if interim_cents > 0 {
+      max(line.distribution_cents - interim_cents, 0)
+    } else {
+      none
+    }
+
+    if line.due_cents != due { panic("the wrong amount is due") }
+  }
+}
+
 fn main() {
   url = settings.url("URL") else panic("URL isn't set")
   var api = web.Client { site: web.site(url) }, server = start()
@@ -113,9 +138,12 @@ fn main() {
   path = record_largest(api)
   var divided = check_division(api, path)
   people = api.get_json<Estate>(path).heirs
-  for parents in [most_heirs / 2, 1] {
-    divide_into_families(api, path, people, parents)
-    divided = check_division(api, path)
+  for interim_cents in [0, 1, most_cents] {
+    for parents in [most_heirs / 2, 1] {
+      divide_into_families(api, path, people, parents, interim_cents)
+      divided = check_division(api, path)
+      check_dues(divided, interim_cents)
+    }
   }
 
   // The estate is really on the disk.
