@@ -239,6 +239,45 @@ spec fn Distribution.shows_working_for(
     }
 }
 
+// If anyone has had an interim payment, every line has its own and what's due. Otherwise none does.
+spec fn Distribution.shows_balances_of(self, estate: Estate, takers: [Taker]) -> Bool {
+  @heirs.size == takers.size
+    and (every i, line in @heirs {
+      if estate.paid_so_far() > 0 {
+        line.interim_cents is some(some(paid))
+          and line.due_cents is some(some(due))
+          and paid == takers[i].interim_cents
+          and due == max(line.distribution_cents - paid, 0)
+      } else {
+        line.interim_cents is none and line.due_cents is none
+      }
+    })
+    and if @spouse is some(line) {
+      if estate.paid_so_far() > 0 {
+        line.interim_cents is some(paid)
+          and line.due_cents is some(due)
+          and paid == estate.spouse?.interim_cents
+          and due == max(line.distribution_cents - paid, 0)
+      } else {
+        line.interim_cents is none and line.due_cents is none
+      }
+    } else {
+      true
+    }
+}
+
+// What a reader takes from a line. One that shows no interim payment is due in full.
+spec fn Line.paid(self) -> Int {
+  if @interim_cents is some(some(cents)) { cents } else { 0 }
+}
+
+spec fn Line.due(self) -> Int {
+  if @due_cents is some(some(cents)) { cents } else { @distribution_cents }
+}
+
+spec fn Distribution.spouse_paid(self) -> Int { @spouse?.interim_cents else 0 }
+spec fn Distribution.spouse_due(self) -> Int { @spouse?.due_cents else @paid_to_spouse() }
+
 // These claims are rules 1 to 6, 8, 12 and 13 of NOTES.md, stated of the figures that are sent.
 pub fn for_estate(estate: Estate) -> Distribution {
   spec takers = family.takers_of(estate)
@@ -296,6 +335,24 @@ pub fn for_estate(estate: Estate) -> Distribution {
     }
   }
 
+  claim result.shows_balances_of(estate, takers)
+
+  // Nobody is asked to pay back, and nobody is due what would take them past their distribution.
+  claim every line in result.heirs {
+    line.due() == 0 or 0 < line.due() <= line.distribution_cents - line.paid()
+  }
+
+  claim result.spouse_due() == 0
+    or 0 < result.spouse_due() <= result.paid_to_spouse() - result.spouse_paid()
+
+  // No interim payment is overlooked. Unless one was too large, what's due is just what's left.
+  claim result.spouse_paid() + result.heirs.sum(line => line.paid()) == estate.paid_so_far()
+  claim if result.spouse_paid() <= result.paid_to_spouse()
+      and result.heirs.all(line => line.paid() <= line.distribution_cents) {
+    result.spouse_due() + result.heirs.sum(line => line.due())
+      == estate.net_cents - estate.paid_so_far()
+  }
+
   // The working is true as well.
   claim result.shows_rounds_of(estate, takers)
   claim result.shows_exclusions_of(takers)
@@ -331,12 +388,22 @@ pub fn for_estate(estate: Estate) -> Distribution {
     family.parts_add_up_for(heir, takers, estate.heirs, estate.gifts)
   }
 
+  proof balances_add_up(estate, takers, shown)
   proof working_is_right(estate, takers, division, shown)
   shown
 }
 
-// Whatever the gifts and the heirs are, the spouse is paid the same.
+// The spouse's line, without the two fields about interim payments.
+spec fn Distribution.spouse_figures(self) -> SpouseLine? {
+  @spouse.map(line => SpouseLine { ..line, interim_cents: none, due_cents: none })
+}
+
+// Whatever the gifts and the heirs are, the spouse is paid the same. The heirs' interim payments
+// only decide whether those two fields are shown.
 pub proof fn no_gift_changes_the_spouse(one: Estate, other: Estate) {
   require one.net_cents == other.net_cents and one.spouse == other.spouse
-  claim for_estate(one).spouse == for_estate(other).spouse
+  claim for_estate(one).spouse_figures() == for_estate(other).spouse_figures()
+  claim if (one.paid_so_far() > 0) == (other.paid_so_far() > 0) {
+    for_estate(one).spouse == for_estate(other).spouse
+  }
 }

@@ -303,7 +303,18 @@ pub proof fn names_stay_clean(heirs: [Heir], listed: [Listed]) {
   claim every heir in heirs { heir.has_clean_names() }
 }
 
+pub spec fn Heir.paid_to_family(self) -> Int {
+  @interim_cents + @issue.sum(one => one.interim_cents)
+}
+
+// The sum of all the interim payments.
+pub spec fn Estate.paid_so_far(self) -> Int {
+  (@spouse?.interim_cents else 0) + @heirs.sum(heir => heir.paid_to_family())
+}
+
 pub fn Estate.has_interim_payments(self) -> Bool {
+  claim result == (@paid_so_far() > 0)
+
   (@spouse is some(spouse) and spouse.interim_cents > 0)
     or @heirs.any(heir => heir.interim_cents > 0 or heir.issue.any(one => one.interim_cents > 0))
 }

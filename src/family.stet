@@ -3,7 +3,7 @@
 part proofs/family
 
 import ./estate { Estate, Gift, Heir, everyone }
-import ./hotchpot { Cents, Weight, max_heirs }
+import ./hotchpot { Cents, Weight, max_cents, max_heirs }
 
 // An heir who isn't a parent, or one of the issue. `gifts` includes `parent_gifts`.
 pub data Taker {
@@ -109,6 +109,8 @@ pub fn takers_of(estate: Estate) -> List<Taker> {
   claim result.size <= max_heirs and every taker in result { taker.gifts >= 0 }
   claim result.sum(taker => taker.weight) == estate.heirs.sum(heir => heir.weight)
   claim result.sum(taker => taker.gifts) == estate.gifts.sum(gift => gift.cents)
+  claim every taker in result { taker.gifts <= max_cents }
+  claim result.sum(taker => taker.interim_cents) == estate.heirs.sum(heir => heir.paid_to_family())
 
   var takers = List<Taker>()
   for at, heir in estate.heirs {
@@ -117,6 +119,8 @@ pub fn takers_of(estate: Estate) -> List<Taker> {
     invariant takers.size <= everyone(estate.heirs[..at]).size
     invariant takers.sum(taker => taker.gifts)
       == estate.heirs[..at].sum(each => given_to_family(each, estate.gifts))
+    invariant takers.sum(taker => taker.interim_cents)
+      == estate.heirs[..at].sum(each => each.paid_to_family())
 
     next = takers_for(estate, heir)
     proof family_adds_up(next, heir, estate.gifts)

@@ -86,3 +86,14 @@ proof fn parts_are_shown(takers: [Taker], lines: [Line], parent_id: Text) {
   require lines.size == takers.size, every i, taker in takers { lines[i].is_for(taker) }
   claim lines.sum(line => line.part_from(parent_id)) == family.charged_for(parent_id, takers)
 }
+
+proof fn balances_add_up(estate: Estate, takers: [Taker], shown: Distribution) {
+  require shown.shows_balances_of(estate, takers)
+  require takers.sum(taker => taker.interim_cents)
+    == estate.heirs.sum(heir => heir.paid_to_family())
+  claim shown.heirs.sum(line => line.paid()) == takers.sum(taker => taker.interim_cents)
+  claim if shown.heirs.all(line => line.paid() <= line.distribution_cents) {
+    shown.heirs.sum(line => line.due()) + shown.heirs.sum(line => line.paid())
+      == shown.heirs.sum(line => line.distribution_cents)
+  }
+}

@@ -5,12 +5,14 @@ spec fn given_to_family(heir: Heir, gifts: [Gift]) -> Int {
   given_to(heir.id, gifts) + heir.issue.sum(one => given_to(one.id, gifts))
 }
 
-// Those who take an heir's place have that heir's weight, and all of the family's gifts.
+// Those who take an heir's place have that heir's weight, and all of the family's gifts and
+// interim payments.
 proof fn family_adds_up(takers: [Taker], heir: Heir, gifts: [Gift]) {
   require take_place_of(takers, heir, gifts)
-  require heir.is_shared_out()
+  require heir.is_shared_out(), heir.issue.is_empty() or heir.interim_cents == 0
   claim takers.sum(taker => taker.weight) == heir.weight
   claim takers.sum(taker => taker.gifts) == given_to_family(heir, gifts)
+  claim takers.sum(taker => taker.interim_cents) == heir.paid_to_family()
   claim every taker in takers { taker.gifts >= 0 }
 }
 
