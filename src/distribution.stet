@@ -113,6 +113,10 @@ spec fn Line.part_from(self, parent_id: Text) -> Int {
   }
 }
 
+fn stakes_of(takers: [Taker]) -> List<Stake> {
+  takers.map(taker => Stake { weight: taker.weight, gifts: taker.gifts })
+}
+
 fn line_for(
   takers: [Taker],
   whole: Weight,
@@ -335,6 +339,11 @@ pub fn for_estate(estate: Estate) -> Distribution {
     }
   }
 
+  // The payments depend on nothing but the stakes, which have no interim payments.
+  claim result.heirs.map(line => line.distribution_cents)
+    == hotchpot.divide(left_for_heirs(estate), stakes_of(takers)).payments
+      .map(payment => payment.cents)
+
   claim result.shows_balances_of(estate, takers)
 
   // Nobody is asked to pay back, and nobody is due what would take them past their distribution.
@@ -365,8 +374,7 @@ pub fn for_estate(estate: Estate) -> Distribution {
   left = estate.net_cents - (spouse?.distribution_cents else 0)
   paid = family.takers_of(estate)
   whole = estate.heirs.sum(heir => heir.weight)
-  division =
-    hotchpot.divide(left, paid.map(taker => Stake { weight: taker.weight, gifts: taker.gifts }))
+  division = hotchpot.divide(left, stakes_of(paid))
   heirs = List.filled_by(paid.size, at => line_for(paid, whole, division, at, shows_interim))
   shown = Distribution {
     net_cents: estate.net_cents,
@@ -405,5 +413,22 @@ pub proof fn no_gift_changes_the_spouse(one: Estate, other: Estate) {
   claim for_estate(one).spouse_figures() == for_estate(other).spouse_figures()
   claim if (one.paid_so_far() > 0) == (other.paid_so_far() > 0) {
     for_estate(one).spouse == for_estate(other).spouse
+  }
+}
+
+// Whatever anyone has been paid so far, everyone's distribution is the same, and so are the rounds.
+pub proof fn no_interim_payment_changes_a_distribution(one: Estate, other: Estate) {
+  require one.differs_only_in_interim(other)
+  claim for_estate(one).spouse_figures() == for_estate(other).spouse_figures()
+  claim for_estate(one).rounds == for_estate(other).rounds
+  claim for_estate(one).heirs.map(line => line.heir_id)
+    == for_estate(other).heirs.map(line => line.heir_id)
+  claim for_estate(one).heirs.map(line => line.distribution_cents)
+    == for_estate(other).heirs.map(line => line.distribution_cents)
+
+  if family.takers_of(one) returns takers and family.takers_of(other) returns others {
+    family.same_heirs_have_same_takers(takers, one.heirs, others, other.heirs, one.gifts)
+    prove stakes_of(takers) == stakes_of(others)
+    prove one.heirs.sum(heir => heir.weight) == other.heirs.sum(heir => heir.weight)
   }
 }

@@ -319,6 +319,31 @@ pub fn Estate.has_interim_payments(self) -> Bool {
     or @heirs.any(heir => heir.interim_cents > 0 or heir.issue.any(one => one.interim_cents > 0))
 }
 
+// The two estates have the same people, shares and gifts, whatever anyone has been paid so far.
+pub spec fn Estate.differs_only_in_interim(self, other: Estate) -> Bool {
+  @net_cents == other.net_cents
+    and @gifts == other.gifts
+    and @spouse.map(it => Spouse { ..it, interim_cents: 0 })
+      == other.spouse.map(it => Spouse { ..it, interim_cents: 0 })
+    and are_same_heirs(@heirs, other.heirs)
+}
+
+pub spec fn are_same_heirs(heirs: [Heir], others: [Heir]) -> Bool {
+  heirs.size == others.size and every i, heir in heirs { heir.is_same_as(others[i]) }
+}
+
+pub spec fn Heir.is_same_as(self, other: Heir) -> Bool {
+  @id == other.id
+    and @name == other.name
+    and @weight == other.weight
+    and @issue.size == other.issue.size
+    and every i, one in @issue {
+      one.id == other.issue[i].id
+        and one.name == other.issue[i].name
+        and one.weight == other.issue[i].weight
+    }
+}
+
 pub fn Estate.share_of(self, heir: Heir) -> Share {
   shares.reduced(heir.weight, @heirs.sum(each => each.weight))
 }

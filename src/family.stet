@@ -2,7 +2,7 @@
 // the parent's place, and are charged with the parent's gifts.
 part proofs/family
 
-import ./estate { Estate, Gift, Heir, everyone }
+import ./estate { Estate, Gift, Heir, are_same_heirs, everyone }
 import ./hotchpot { Cents, Weight, max_cents, max_heirs }
 
 // An heir who isn't a parent, or one of the issue. `gifts` includes `parent_gifts`.

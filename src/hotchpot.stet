@@ -383,6 +383,16 @@ pub fn split(cents: Cents, weights: [Weight]) -> List<Int> {
   pay(cents, heirs, Pot { cents, weight: weights.sum() }).map(payment => payment.cents)
 }
 
+// There's only one way to split an amount.
+pub proof fn splits_agree(parts: [Int], others: [Int], cents: Int, weights: [Weight]) {
+  require is_split(parts, cents, weights), is_split(others, cents, weights)
+  claim parts == others
+
+  // If one were ahead at one place and behind at another, one of them would be out of order.
+  prove (every i in 0..parts.size { parts[i] <= others[i] })
+    or every i in 0..parts.size { parts[i] >= others[i] }
+}
+
 proof fn stays_over_share(stake: Stake, pot: Pot, next: Pot) {
   require next.cents * pot.weight <= pot.cents * next.weight
   claim if is_over_share(stake, pot) { is_over_share(stake, next) }

@@ -93,3 +93,63 @@ proof fn only_one_has_id(heir: Heir, heirs: [Heir], gifts: [Gift]) {
   require heirs.has(heir), heirs.count(each => each.id == heir.id) <= 1
   claim passed_on_as(heir.id, heirs, gifts) == passed_on_by(heir, gifts)
 }
+
+pub spec fn are_same_takers(takers: [Taker], others: [Taker]) -> Bool {
+  takers.size == others.size and every i, taker in takers {
+    Taker { ..taker, interim_cents: 0 } == Taker { ..others[i], interim_cents: 0 }
+  }
+}
+
+// Interim payments make no difference to who takes a line, or to what they're charged with.
+pub proof fn same_heirs_have_same_takers(
+  takers: [Taker],
+  heirs: [Heir],
+  other_takers: [Taker],
+  other_heirs: [Heir],
+  gifts: [Gift],
+) {
+  require are_takers(takers, heirs, gifts), are_takers(other_takers, other_heirs, gifts)
+  require are_same_heirs(heirs, other_heirs)
+  claim are_same_takers(takers, other_takers)
+
+  if heirs.last() is some(last) {
+    (at, count) = (heirs.size - 1, max(last.issue.size, 1))
+    (start, other_start) = (takers.size - count, other_takers.size - count)
+    same_heirs_have_same_takers(
+      takers[..start],
+      heirs[..at],
+      other_takers[..other_start],
+      other_heirs[..at],
+      gifts,
+    )
+    same_heir_has_same_takers(
+      takers[start..],
+      last,
+      other_takers[other_start..],
+      other_heirs[at],
+      gifts,
+    )
+  }
+}
+
+proof fn same_heir_has_same_takers(
+  takers: [Taker],
+  heir: Heir,
+  other_takers: [Taker],
+  other: Heir,
+  gifts: [Gift],
+) {
+  require take_place_of(takers, heir, gifts), take_place_of(other_takers, other, gifts)
+  require heir.is_same_as(other)
+  claim are_same_takers(takers, other_takers)
+
+  if not heir.issue.is_empty() {
+    prove heir.issue.map(one => one.weight) == other.issue.map(one => one.weight)
+    hotchpot.splits_agree(
+      takers.map(taker => taker.parent_gifts),
+      other_takers.map(taker => taker.parent_gifts),
+      given_to(heir.id, gifts),
+      heir.issue.map(one => one.weight),
+    )
+  }
+}
