@@ -36,7 +36,7 @@
 - All heirs whose gifts exceed their share of one round's total are excluded in that round.
 - A gift counts at the amount recorded, with no interest. It's at least one cent.
 - A correction's `version` is a whole number from 1 up to 2^63 - 1, and anything else gets 400. `stale_version` comes after the 400 for any one field and the 404, and before the refusals about the heirs and their shares. A refused correction changes nothing.
-- An estate that was stored without a version is at version 1. A build from before versions, spouses or issue refuses data that has them, so going back takes a backup.
+- An estate that was stored without a version is at version 1. A build from before versions, spouses, issue or interim payments refuses data that has them, so going back takes a backup.
 - An heir who has gifts can't be dropped until those are removed. Two heirs may have the same name.
 - A statement shows the estate as it is now. No history is kept, and an estate is never closed to changes.
 - Amounts have no currency. The statement writes them with two decimal places. Excel's default format shows only 11 characters of one, so from 100,000,000.00 up it rounds the cents.

@@ -1,6 +1,6 @@
 # Advancement Hotchpot Ledger
 
-An HTTP service for dividing an estate when gifts made in life count as advances on an inheritance. An administrator records the net estate, each heir's share and the gifts. The service adds the gifts back, excludes any heir whose gifts exceed their share, recomputes the other shares until nobody else drops out, and gives a CSV statement for the court. A spouse can be paid first, and the issue of a child who died first can take that child's place.
+An HTTP service for dividing an estate when gifts made in life count as advances on an inheritance. An administrator records the net estate, each heir's share and the gifts. The service adds the gifts back, excludes any heir whose gifts exceed their share, recomputes the other shares until nobody else drops out, and gives a CSV statement for the court. A spouse can be paid first, and the issue of a child who died first can take that child's place. If some have been paid already, it shows what's still to pay.
 
 **It's for one office's private network,** since anyone who can reach it can join and fill it.
 
@@ -46,6 +46,13 @@ With Eve's 60,000.00 the total is 150,000.01, and her gift is more than a third 
 
 **A `PUT` that leaves out `spouse` or `issue` removes them,** so a tool has to send back the ones that it read.
 
+## Interim payments
+The spouse, an heir or one of the issue may have `interim_cents`, which is all that they've been paid from the estate so far. A parent can't, and that gets 400 `parent_has_interim`. It isn't a gift, and `net_cents` is still the whole estate, before any such payment. **A `PUT` that leaves it out sets it to 0,** so a tool has to send back the amounts that it read.
+
+If anyone has one, the distribution's `spouse` and each of its `heirs` have `interim_cents` and `due_cents`, which is what's still to be paid. The statement then has a section with the same figures.
+
+**Someone who has been paid more than their distribution has 0 due,** and isn't asked to pay anything back. Nobody else's amount is cut, so the amounts due then come to more than the estate has left. The last line of the statement says by how much. In the JSON, look for an `interim_cents` above its `distribution_cents`.
+
 ## Routes
 Send a session's token or an API key as a bearer token. An error is `{"error": code, "message": …}`. To retry a write to an estate safely, send the same `Idempotency-Key` header each time, within a day of the first try. After that it counts as a new write. A retried `PUT` replies with the estate as it is now.
 
@@ -59,20 +66,20 @@ A name can't have control characters, and a gift's description can have only tab
 | `POST /logout`, `DELETE /me` | Ends the session, or deletes the account with its estates and keys | no |
 | `POST /keys` | Makes a key, given `label` and `password`. It's shown only once | no |
 | `GET /keys`, `DELETE /keys/:id` | Lists or revokes keys | no |
-| `POST /estates` | Records `decedent`, `net_cents` and `heirs`, each with a `name`, a `share` and any `issue`, and an optional `spouse` | yes |
+| `POST /estates` | Records `decedent`, `net_cents` and `heirs`, each with a `name`, a `share` and any `issue`, and an optional `spouse`. Anyone but a parent may have `interim_cents` | yes |
 | `GET /estates` | Lists estates, `limit` at a time. Pass a page's `next` as `from` | yes |
 | `GET /estates/:id` | Shows an estate with its `version`, heirs and gifts | yes |
 | `PUT /estates/:id` | Replaces what `POST` recorded. Send the `version` that you read. Send each existing heir's `id`, and they keep their gifts wherever they're listed | yes |
 | `DELETE /estates/:id` | Deletes an estate | no |
 | `POST /estates/:id/gifts` | Records `heir_id`, `cents` and an optional `description` | yes |
 | `DELETE /estates/:id/gifts/:gift_id` | Removes a gift | yes |
-| `GET /estates/:id/distribution` | Shows the spouse's and each heir's `distribution_cents`, and the working | yes |
+| `GET /estates/:id/distribution` | Shows the spouse's and each heir's `distribution_cents`, the working, and any `due_cents` | yes |
 | `GET /estates/:id/statement.csv` | Downloads the statement | yes |
 | `GET /healthz` | Says that the server is up | |
 
 ## What's proved
 For every estate that can be stored, the distribution is worked out without overflow, and (`for_estate` in src/distribution.stet):
-- The payments to the spouse and the heirs add up to exactly the net estate, and none is negative.
+- The distributions to the spouse and the heirs add up to exactly the net estate, and none is negative.
 - The spouse is paid the first sum, or the whole net estate if that's less, plus their share of the balance, rounded down. No gift changes that.
 - The issue take their parent's place in the order, and a parent has no line. Below, "heir" means anyone who has one.
 - Each heir is charged with all of the gifts recorded for them, with their part of their parent's, and with no others.
@@ -88,16 +95,22 @@ The working is proved of the same figures:
 - Each share and recomputed share is exact. Its value is the heir's part of the last round that they were in, rounded down.
 - A remaining heir is paid that value less their gifts, and one cent more just when that's marked.
 
+So are the figures about interim payments:
+- They change nobody's distribution, and no round.
+- If anyone has one, every line shows that person's own, and what's due: their distribution less that payment, or 0 if it's larger. Otherwise no line shows either.
+- No amount due is negative, or would take someone past their distribution.
+- The lines' interim payments add up to all that were recorded. Unless someone was overpaid, the amounts due add up to the net estate less those payments.
+
 These proofs stop at the figures, before they're written as JSON or CSV.
 
 Of what's saved (src/estates.stet, src/gifts.stet and src/state.stet):
-- Recording or correcting an estate saves the decedent's name, the net estate, the spouse, and the names, order and exact shares of the heirs and their issue, as they were sent. It saves no spouse or issue that weren't sent. A correction keeps every gift.
+- Recording or correcting an estate saves the decedent's name, the net estate, the spouse, the names, order and exact shares of the heirs and their issue, and everyone's interim payment, as they were sent. No parent is saved with an interim payment. Nor is a spouse or issue saved who weren't sent. A correction keeps every gift.
 - A correction is saved only if it sends the estate's present version, and it adds 1 to that. It's refused as stale exactly when it sends another. A refused correction changes nothing.
 - A gift is accepted just when the estate has that heir, who may be a parent or one of the issue, and is left within its limits. It's saved as it was sent, after the others.
 - Every gift belongs to exactly one heir, and no two of an estate's gifts have the same id. Removing a gift that exists always succeeds, and removes only that one.
 - Adding or removing a gift changes nothing else in the estate, not even its version. None of these changes, nor deleting an estate, touches another estate.
 - While an estate exists, no route alters one of its gifts, and none loses one unless that's all it does to the estate. Only the route for removing a gift calls the function that does so.
-- While an estate exists, no route changes its particulars without adding 1 to its version, or moves its version in any other way. Only a correction calls the function that makes the next version.
+- While an estate exists, no route changes its particulars, which include the interim payments, without adding 1 to its version, or moves its version in any other way. Only a correction calls the function that makes the next version.
 - No route records or corrects an estate with a name, or adds a gift with a description, that fails the test for control characters. That this test picks out the right characters is only tested.
 
 All but the last three start from a request that has been read, and end at the store. Those three cover routes that are added later too. Only the route for deleting an estate calls the function that deletes one, but a new route could still remove the row itself.
@@ -114,10 +127,10 @@ All of this trusts the library's sign-in and store.
 
 ## What's only tested
 - Reading requests, passing them and their caller to the proved functions, and accepting every valid estate and correction. Generated requests are run on the server and on a plain model (src/ledger.tests).
-- Writing the figures as JSON and CSV, showing shares in lowest terms, and the statement's own sums, its working for the spouse and the parents, and its list of gifts. Every figure is compared with the model's, for generated estates and for a range of small and extreme ones (src/working.tests).
+- Writing the figures as JSON and CSV, showing shares in lowest terms, and the statement's own sums, its working for the spouse and the parents, its warning of an overpayment, and its list of gifts. Every figure is compared with the model's, for generated estates and for a range of small and extreme ones (src/working.tests).
 - What keys may do. Every route is tried, to see that none lets a key delete an estate.
 - That no reply, including the list of estates, tells an outsider that an estate was recorded, corrected or deleted, or that a gift was added or removed.
 - That acknowledged writes survive restarts, crashes and disk faults, and that simultaneous ones, and those retried within a day, count once each.
 - That only one of several corrections of a version is saved when they're sent together or across a restart, since the proofs take one change at a time.
-- That estates which were stored before versions open at version 1, with their text as it was, and that one from before spouses and issue is shown byte for byte as it was (src/upgrade.tests).
+- That estates which were stored before versions open at version 1, with their text as it was, and that those from before spouses and issue, or before interim payments, are shown byte for byte as they were (src/upgrade.tests).
 - That a short write keeps little for its retry, and that large estates don't slow a start out of proportion.
