@@ -1,5 +1,4 @@
 // Compares every figure in the JSON and the statement with the model's, for many estates.
-import arrays
 import json
 import ./distribution
 import ./estate { Estate, Gift, Listed, ListedIssue, Spouse }
@@ -180,7 +179,7 @@ test "the figures are the model's for the largest gift to a parent, and the fine
 
 // Sam is the spouse, and the second heir is a parent of two. `interim` is in the order of the
 // payees.
-fn paid_family(net_cents: Int, gifts: [Int; 4], interim: [Int; 4]) -> model.Estate {
+fn paid_family(net_cents: Int, gifts: [Int], interim: [Int]) -> model.Estate {
   var plain = model_of(net_cents, gifts.map(cents => (1, [cents])))
   for at, place in [0, 2, 3] { plain.heirs[place].interim = interim[at] }
   issue = plain.heirs.split_off(2)
@@ -201,9 +200,7 @@ test "the figures are the model's with interim payments" (
   gifts: [u16; 4],
   interim: [u16; 4],
 ) {
-  _ = check_estate(
-    paid_family(net, arrays.map(gifts, it => Int(it)), arrays.map(interim, it => Int(it)))
-  )
+  _ = check_estate(paid_family(net, gifts.map(it => Int(it)), interim.map(it => Int(it))))
 }
 
 test "the figures are the model's as one interim payment passes the distribution" {
