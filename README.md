@@ -78,45 +78,50 @@ A name can't have control characters, and a gift's description can have only tab
 | `GET /healthz` | Says that the server is up | |
 
 ## What's proved
-For every estate that can be stored, the distribution is worked out without overflow, and (`for_estate` in src/distribution.stet):
+Someone's distribution is all that they should get from the estate, including any interim payment. For every estate that can be stored, the distributions are worked out without overflow, and (`for_estate` in src/distribution.stet):
 - The distributions to the spouse and the heirs add up to exactly the net estate, and none is negative.
-- The spouse is paid the first sum, or the whole net estate if that's less, plus their share of the balance, rounded down. No gift changes that.
+- The spouse's distribution is the first sum, or the whole net estate if that's less, plus their share of the balance, rounded down. No gift changes that.
 - The issue take their parent's place in the order, and a parent has no line. Below, "heir" means anyone who has one.
 - Each heir is charged with all of the gifts recorded for them, with their part of their parent's, and with no others.
 - Every cent of a parent's gifts is charged once, to that parent's issue. Each part is less than a cent from their share of them, and none is rounded up while an earlier one is rounded down.
 - The recomputed total is what the spouse leaves plus the remaining heirs' gifts, and no excluded heir's.
-- An heir is excluded, and paid nothing, exactly when their gifts exceed what their share is worth in the final division.
-- Each remaining heir's payment plus gifts is less than a cent from their share of that total.
+- An heir is excluded exactly when their gifts exceed what their share is worth in the final division. Their distribution is then 0.
+- Each remaining heir's distribution plus gifts is less than a cent from their share of that total.
 - No heir is rounded up while one who is listed earlier is rounded down.
 
 The working is proved of the same figures:
 - Each round's total is what the spouse leaves plus the gifts of the heirs who are still in, and its shares are the sum of theirs.
 - An heir is shown as excluded in the first round in which their gifts exceed their share. Every round but the last excludes someone.
 - Each share and recomputed share is exact. Its value is the heir's part of the last round that they were in, rounded down.
-- A remaining heir is paid that value less their gifts, and one cent more just when that's marked.
+- A remaining heir's distribution is that value less their gifts, plus one cent if they're marked as getting a leftover cent.
 
 So are the figures about interim payments:
 - They change nobody's distribution, and no round.
 - If anyone has one, every line shows that person's own, and what's due: their distribution less that payment, or 0 if it's larger. Otherwise no line shows either.
 - No amount due is negative, or would take someone past their distribution.
-- The lines' interim payments add up to all that were recorded. Unless someone was overpaid, the amounts due add up to the net estate less those payments.
+- The lines' interim payments add up to all that the estate now lists. Unless someone was overpaid, the amounts due add up to the net estate less those payments.
 
-These proofs stop at the figures, before they're written as JSON or CSV.
+**If a correction drops someone who has been paid, their payment is no longer counted,** so the others can be shown as due more than is really left.
+
+All of these proofs stop at the figures, before they're written as JSON or CSV.
 
 Of what's saved (src/estates.stet, src/gifts.stet and src/state.stet):
-- Recording or correcting an estate saves the decedent's name, the net estate, the spouse, the names, order and exact shares of the heirs and their issue, and everyone's interim payment, as they were sent. No parent is saved with an interim payment. Nor is a spouse or issue saved who weren't sent. A correction keeps every gift.
+- Recording or correcting an estate saves the decedent's name, the net estate, the spouse, the names, order and exact shares of the heirs and their issue, and everyone's interim payment, as they were sent. It saves nobody who wasn't sent, and no parent with an interim payment. A correction keeps every gift.
 - A correction is saved only if it sends the estate's present version, and it adds 1 to that. It's refused as stale exactly when it sends another. A refused correction changes nothing.
 - A gift is accepted just when the estate has that heir, who may be a parent or one of the issue, and is left within its limits. It's saved as it was sent, after the others.
-- Every gift belongs to exactly one heir, and no two of an estate's gifts have the same id. Removing a gift that exists always succeeds, and removes only that one.
+- Every gift belongs to exactly one heir, and no two of an estate's gifts have the same id. Removing a gift that exists is accepted, and removes only that one.
 - Adding or removing a gift changes nothing else in the estate, not even its version. None of these changes, nor deleting an estate, touches another estate.
-- While an estate exists, no route alters one of its gifts, and none loses one unless that's all it does to the estate. Only the route for removing a gift calls the function that does so.
-- While an estate exists, no route changes its particulars, which include the interim payments, without adding 1 to its version, or moves its version in any other way. Only a correction calls the function that makes the next version.
-- No route records or corrects an estate with a name, or adds a gift with a description, that fails the test for control characters. That this test picks out the right characters is only tested.
 
-All but the last three start from a request that has been read, and end at the store. Those three cover routes that are added later too. Only the route for deleting an estate calls the function that deletes one, but a new route could still remove the row itself.
+Those proofs start from a request that has been read, and end at the store. They don't rule out a write's failing for another reason, such as a full disk or a panic.
+
+Of every route, even one that's added later:
+- While an estate exists, its gifts are never altered. A change that removes a gift does nothing else to the estate, and only the route for removing a gift calls the function that does so.
+- While an estate exists, any change to it other than to its gifts adds 1 to its version, and the version moves in no other way. Only a correction calls the function that makes the next version.
+- The names in a new or corrected estate, and a new gift's description, pass the test for control characters. That this test picks out the right characters is only tested.
+- Only the route for deleting an estate calls the function that deletes one. Deleting an account removes its estates another way, and so could a new route.
 
 Of who may see what (src/access.stet, src/state.stet and src/privacy.stet):
-- A stored estate can be opened or changed only for its own administrator, by any route.
+- No route can open or change a stored estate for anyone but its own administrator. The proof doesn't follow what's done with an estate once it's open.
 - Another administrator's estates make no difference to the answer or the refusal that today's routes give about one estate. That leaves out the list of estates, the ids that the store makes, the quota, and how long a reply takes.
 
 All of this trusts the library's sign-in and store.
