@@ -27,3 +27,28 @@ I had no spreadsheet, so I didn't try the rounding in Excel that NOTES.md descri
 ### Also noticed
 - The guard against formulas puts a `'` into some ordinary text on the court's statement. The description `$5,000` is written as `'$5,000`, and `- car` as `'- car`. Neither README.md nor NOTES.md says so.
 - NOTES.md allows U+200B in a name. That's so, but a name of nothing else counts as blank, and gets 400.
+
+## 2027-01-07, at eb11662
+**No bug found.** This second review looked where the first didn't, so it didn't check the figures against a model again.
+
+### What I tried
+All of this was on the built server.
+- **Upgrades.** I built four earlier releases (bf73e1c, dbed790, a56e470 and 93be7c6), had each write 100 random estates, and opened them with this one, directly and through each release in turn, after a kill and after a clean stop. Every estate, distribution and statement was the same, sessions, keys and retried gifts still worked, and each estate took an interim payment. Going back was refused whenever it would have lost something, and left the data whole.
+- **Running out of room.** With `STET_MEMORY=200M` I stored estates until I got 507. Reading, logging in, restarting after a kill and deleting all still worked, and deleting the account made room. With a limit on the journal's size, 106 of 250 gifts got 507. Once it was lifted I retried all 250, and after a kill each was there once.
+- **Different writes at once.** 600 times each: a gift against a correction that drops its heir, three removals of one gift, and a gift and a correction against deleting the estate. Each ended as if they had come one at a time. Deleting an account while its key was recording estates left none of them in the rewritten journal.
+- **Limits and load.** 10,030 estates sent 16 at a time gave exactly 10,000, and paging listed each once, across a restart and while I deleted the cursor's estate. The 101st key is refused. 64 callers reading the largest statement while it was corrected always got one whose total was its net estate. Adding 2,000 gifts to 1,000 heirs with the longest names took 18 seconds, and a body with 100,000 heirs was refused in 0.1.
+- **Retries.** An `Idempotency-Key` that was first used to make a key, join, log in, log out or correct another estate never gave a correction 200 without saving it. The reply to recording 1,000 heirs (900 KB) came back the same.
+- **Requests and text.** All 127 combinations of the refusals about heirs came in the order that NOTES.md gives. I also tried exponents and nearly whole amounts, bad UTF-8, half a surrogate pair, odd paths and cursors, and the example in README.md. No cell of a statement with formulas in its descriptions began with one, whether it was split at commas, semicolons or tabs.
+
+### For the owner to decide
+These add to the first review's six. An owner could have wanted each, but each could hurt a user. The worst is first.
+
+1. **The statement says "paid" of a spouse who hasn't been.** Record 10000 cents, with the spouse Sam at 1/2, and Eve as sole heir with an interim payment of 1000. The statement has `Less paid to the spouse` and `Paid to the spouse`, both 50.00, and further down gives Sam 0.00 under `Paid so far`. The figures are right, and the labels are from before interim payments, but the court could read them as saying that Sam has had the money. Should they change when an estate has interim payments?
+2. **A password can't be changed or reset.** No route does either, and neither README.md nor NOTES.md says so. Whoever learns a password keeps the account's estates for good, and can delete them. Someone who forgets theirs can't make another key, and is left with the keys and sessions that they have.
+3. **Once memory is half full, a retry may not get the estate's id.** With `STET_MEMORY=200M` and some 800 large estates stored, record one with 30 heirs under an `Idempotency-Key`, and send it again. The first gets 201, and the retry 409 `already_done`, with no id. That's the library's way of saving memory, for replies over 2,000 bytes, but NOTES.md says that the reply is kept for a day. A tool that takes the 409 for a failure, and tries a new key, would record the estate twice.
+
+### Also noticed
+- For ten minutes after logging in, `DELETE /me` deletes the account and all of its estates with no password. After that it needs `password` in its body, and without one gets 403 "the password is wrong". README.md says neither.
+- The `'` that guards against formulas also goes inside a text. The description `Loans:`, with `- car` and `- house` on lines of their own, gets one before each dash.
+
+There's still no spreadsheet here, so nobody has tried the statement in one.
