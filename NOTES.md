@@ -1,10 +1,10 @@
 # Notes
 
 ## Open questions
-- **Who bears an overpayment?** Someone may have been paid more than their distribution, as when a gift comes to light after an interim payment. Rule 2 says that they pay nothing back, so they have 0 due, and everyone else is still due the rest of their own distribution. The amounts due then come to more than the estate has left, and the statement says by how much. Should the others' last payments be cut instead, or the excess be reclaimed?
+None.
 
 ## Rules that must always hold
-1. The spouse's and the heirs' distributions add up to exactly the net estate, to the cent. So do the interim payments and the amounts due, unless someone has already been paid more than their distribution.
+1. The spouse's and the heirs' distributions add up to exactly the net estate, to the cent. The interim payments and the amounts due add up to exactly the net estate plus what was overpaid.
 2. No heir is asked to pay anything back, even of an interim payment. Nor is the spouse.
 3. An heir is excluded only if their gifts exceed their share. They then get nothing more, and their gifts are no part of the total that the others share.
 4. Each remaining heir's payment and gifts come to within a cent of their share of that total.
@@ -19,6 +19,7 @@
 13. Every cent of a parent's gifts is charged once, to that parent's issue and nobody else, and each part is less than a cent from their share of them.
 14. An interim payment changes nobody's distribution.
 15. Each person's interim payment stays as it was last recorded or corrected.
+16. Once a password is changed, no replaced password, earlier session or earlier key opens the account.
 
 ## Other rules
 - Shares are fractions above 0 that add up to exactly 1. They're shown in lowest terms, and their least common denominator may be up to 10^18, as may each number in a share as it's sent. That denominator is of the shares that are paid, so it takes the issue's multiplied shares and leaves out the spouse's.
@@ -27,6 +28,8 @@
 - A parent's gifts are added together, and charged to the issue by their shares. Each part is rounded down, and the cents left over are charged one each in listed order, passing over any whose part was exact. The part then counts as that heir's own gift in every rule, so it leaves the total with them if they're excluded.
 - A correction that leaves out `spouse` or `issue`, or sends null for it, removes it. An heir who is sent with their id keeps their gifts wherever they're now listed, and may become or cease to be a parent.
 - What's due to someone is their distribution less their interim payment, or 0 if that payment is larger. No estate, correction or change to the gifts is refused for leaving someone overpaid.
+- Someone is overpaid by their interim payment less their distribution, or else by 0. Nobody else's amount is cut, and who bears the excess is for the administrator and the court.
+- If anyone has an interim payment, the distribution has `overpaid_cents`, the sum of those amounts. The statement's `Overpaid` column is there only when that's above 0. It's the one amount that can pass 2^53, which some JSON readers would round.
 - An interim payment may be up to 10^15 cents, even if that's more than the net estate, and can't be null. A parent's has to be 0. A correction may drop someone who has one, and their payment is then no longer shown or counted.
 - Of the refusals about the heirs, `unknown_heir` comes first, and then `heir_count`, `shares_too_fine`, `shares_not_one`, `repeated_heir`, `parent_has_interim` and `heir_has_gifts`.
 - Leftover cents go in the order in which the heirs are listed. Everyone is rounded down, and then the first heirs get one cent each. An heir who is excluded, or whose share is already a whole number of cents, is passed over.
@@ -43,6 +46,7 @@
 - The control characters are U+0000 to U+001F and U+007F to U+009F. A name may have none, and a description only tabs, line feeds and carriage returns. Any other character is allowed, even one that can't be seen, such as U+200B.
 - Text that was stored with control characters stays as it is, and the statement shows it. That estate's gifts can still be added and removed. A correction to it has to send clean names, and keeps its gifts as they are.
 - A key may correct an estate and remove gifts, since office tools have to mend their own mistakes. It can't delete an estate.
+- Changing a password takes a session and the present password. It ends all of the account's sessions and keys, including the session that asked, and the reply has a new one.
 - A write can be retried for a day. A gift that's sent again under the same `Idempotency-Key` after that is recorded twice.
 - A retry's body is checked like a new request's. So a write that an older build accepted, with no version or with a control character, gets 400 if it's retried on this one, though it was saved.
 - The reply to recording an estate or a gift is kept for a day to answer a retry, even if that estate or gift has been deleted.
