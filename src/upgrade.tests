@@ -4,6 +4,8 @@
 // - before_families/ has one from before spouses and issue, and replies/ is what that build showed.
 // - before_interim/ has a plain estate and a family from before interim payments, and
 //   before_interim_replies/ is what that build showed.
+// - before_kept_payments/ is from before a correction kept interim payments. Its first estate has a
+//   spouse, and is in before_kept_payments_replies/. In its second, Eve has been paid.
 import json
 import server/scenarios { TestClient, as_user, kill, start }
 import ./clients { Recorded, based_on, give, payments, recorded_in, with_spouse }
@@ -30,6 +32,10 @@ fn with_data_before_families(scene: fn(TestClient)) {
 
 fn with_data_before_interim(scene: fn(TestClient)) {
   with_data("before_interim", "key_c276c3c012cdabad31e005c32cc71bef", scene)
+}
+
+fn with_data_before_kept_payments(scene: fn(TestClient)) {
+  with_data("before_kept_payments", "key_9aa4b3d6ab75a80ac0a089bdfa8f49de", scene)
 }
 
 fn old_estate(client: TestClient, at: Int) -> Recorded {
@@ -120,13 +126,16 @@ fn old_file(path: Str) -> List<u8> {
   panic("old_data/ has no such file")
 }
 
+fn expect_shown_as_in(folder: Str, client: TestClient, estate: Recorded) {
+  expect client.get(estate.path).bytes() == old_file("{folder}/estate.json")
+  expect client.get("{estate.path}/distribution").bytes() == old_file("{folder}/distribution.json")
+  expect client.get("{estate.path}/statement.csv").bytes() == old_file("{folder}/statement.csv")
+}
+
 test "estates from before interim payments are shown as they were, byte for byte" {
   with_data_before_interim(tool => {
     for at, kind in ["plain", "family"] {
-      (path, folder) = (old_estate(tool, at).path, "before_interim_replies/{kind}")
-      expect tool.get(path).bytes() == old_file("{folder}/estate.json")
-      expect tool.get("{path}/distribution").bytes() == old_file("{folder}/distribution.json")
-      expect tool.get("{path}/statement.csv").bytes() == old_file("{folder}/statement.csv")
+      expect_shown_as_in("before_interim_replies/{kind}", tool, old_estate(tool, at))
     }
   })
 }
@@ -138,5 +147,11 @@ test "a correction can add an interim payment to an estate from before there wer
     expect tool.put(estate.path, body).status() == 200
     divided = tool.get("{estate.path}/distribution")
     expect divided.int_at("heirs.0.due_cents") == 45 and divided.int_at("heirs.1.due_cents") == 35
+  })
+}
+
+test "an estate with a spouse and no interim payment is shown as it was" {
+  with_data_before_kept_payments(tool => {
+    expect_shown_as_in("before_kept_payments_replies", tool, old_estate(tool, 0))
   })
 }
