@@ -155,3 +155,13 @@ test "an estate with a spouse and no interim payment is shown as it was" {
     expect_shown_as_in("before_kept_payments_replies", tool, old_estate(tool, 0))
   })
 }
+
+test "an heir who was paid under an older build can't be dropped" {
+  with_data_before_kept_payments(tool => {
+    estate = old_estate(tool, 1)
+    finn = json.object().put("id", estate.heir_ids[1]).put("name", "Finn").put("share", "1/1")
+    body = "\{\"decedent\":\"Otto\",\"net_cents\":100,\"heirs\":[{finn.finish()}]}"
+    reply = tool.put(estate.path, based_on(1, body))
+    expect reply.status() == 409 and reply.text_at("error") == "payee_has_interim"
+  })
+}

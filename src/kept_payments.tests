@@ -1,0 +1,99 @@
+// A correction never loses an interim payment.
+import server/scenarios { Reply }
+import ./clients { based_on, give, payments, record, sign_up, with_server, with_spouse }
+
+with scenarios
+
+// An heir's JSON, which leaves out whatever is empty.
+fn person(name: Str, share: Str, id: Str = "", paid: Str = "", issue: [Text] = []) -> Text {
+  var fields = "\"name\":\"{name}\",\"share\":\"{share}\""
+  if id != "" { fields += ",\"id\":\"{id}\"" }
+  if paid != "" { fields += ",\"interim_cents\":{paid}" }
+  if not issue.is_empty() { fields += ",\"issue\":[{issue.join(",")}]" }
+  "\{{fields}}"
+}
+
+fn estate_of(net_cents: Int, heirs: [Text]) -> Text {
+  "\{\"decedent\":\"Dora Hale\",\"net_cents\":{net_cents},\"heirs\":[{heirs.join(",")}]}"
+}
+
+fn correction(version: Int, net_cents: Int, heirs: [Text]) -> Text {
+  based_on(version, estate_of(net_cents, heirs))
+}
+
+fn eve_and_finn(net_cents: Int, paid_to_eve: Str) -> Text {
+  estate_of(net_cents, [person("Eve", "1/2", paid: paid_to_eve), person("Finn", "1/2")])
+}
+
+// The field comes last, as in `,"interim_cents":0`.
+fn with_sam(body: Str, field: Str = "") -> Text {
+  with_spouse(body, "\{\"name\":\"Sam\",\"share\":\"1/2\",\"first_cents\":2000{field}}")
+}
+
+fn is_refused(reply: Reply, status: Int, code: Str) -> Bool {
+  reply.status() == status and reply.text_at("error") == code
+}
+
+test "an heir who has been paid can't be dropped until that payment is corrected to 0" {
+  with_server(() => {
+    ann = sign_up("ann")
+    estate = record(ann, eve_and_finn(9_000_000, "4000000"))
+    [eve, finn] = estate.heir_ids else panic("there are two heirs")
+    before = ann.get(estate.path).body
+    finn_alone: List<Text> = [person("Finn", "1/1", finn)]
+    another_eve: List<Text> = [person("Eve", "1/2", paid: "4000000"), person("Finn", "1/2", finn)]
+    for heirs in [finn_alone, another_eve] {
+      reply = ann.put(estate.path, correction(1, 9_000_000, heirs))
+      expect is_refused(reply, 409, "payee_has_interim")
+      expect reply.text_at("message").contains("interim payment to 0")
+    }
+
+    expect ann.get(estate.path).body == before
+    cleared = [person("Eve", "1/2", eve, "0"), person("Finn", "1/2", finn)]
+    expect ann.put(estate.path, correction(1, 9_000_000, cleared)).status() == 200
+    expect ann.put(estate.path, correction(2, 9_000_000, finn_alone)).status() == 200
+    expect payments(ann, estate) == [9_000_000]
+  })
+}
+
+test "one of the issue who has been paid can't be dropped, alone or with their parent" {
+  with_server(() => {
+    ann = sign_up("ann")
+    issue = [person("Cy", "1/2", paid: "1"), person("Di", "1/2")]
+    estate = record(ann, estate_of(100, [person("Carl", "1/1", issue: issue)]))
+    [carl, cy, di] = estate.heir_ids else panic("there are three people")
+    for heir in [
+      person("Carl", "1/1", carl, issue: [person("Di", "1/1", di)]),
+      person("Carl", "1/1", carl),
+      person("Di", "1/1", di),
+    ] {
+      expect is_refused(ann.put(estate.path, correction(1, 100, [heir])), 409, "payee_has_interim")
+    }
+
+    expect ann.put(estate.path, correction(1, 100, [person("Cy", "1/1", cy, "1")])).status() == 200
+  })
+}
+
+test "a spouse who has been paid can't be left out until that payment is corrected to 0" {
+  with_server(() => {
+    ann = sign_up("ann")
+    body = eve_and_finn(10_000, "")
+    estate = record(ann, with_sam(body, `,"interim_cents":7000`))
+    for without in [body, with_spouse(body, "null")] {
+      expect is_refused(ann.put(estate.path, based_on(1, without)), 409, "payee_has_interim")
+    }
+
+    expect ann.put(estate.path, based_on(1, with_sam(body, `,"interim_cents":0`))).status() == 200
+    expect ann.put(estate.path, based_on(2, body)).status() == 200
+  })
+}
+
+test "dropping someone's gifts is refused before dropping someone's payment" {
+  with_server(() => {
+    ann = sign_up("ann")
+    estate = record(ann, with_sam(eve_and_finn(10_000, "1"), `,"interim_cents":1`))
+    _ = give(ann, estate, each(0, 1), 100)
+    reply = ann.put(estate.path, correction(1, 10_000, [person("Gus", "1/1")]))
+    expect is_refused(reply, 409, "heir_has_gifts")
+  })
+}
