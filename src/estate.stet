@@ -319,6 +319,26 @@ pub fn Estate.has_interim_payments(self) -> Bool {
     or @heirs.any(heir => heir.interim_cents > 0 or heir.issue.any(one => one.interim_cents > 0))
 }
 
+// Everyone who had been paid from the earlier estate is listed in this one.
+pub fn Estate.has_payees_of(self, earlier: Estate) -> Bool {
+  claim result
+    == ((@spouse is not none or (earlier.spouse?.interim_cents else 0) == 0)
+      and every heir in earlier.heirs {
+        (heir.interim_cents == 0 or everyone(@heirs).has(heir.id))
+          and every one in heir.issue { one.interim_cents == 0 or everyone(@heirs).has(one.id) }
+      })
+
+  if @spouse is none and earlier.spouse is some(spouse) and spouse.interim_cents > 0 {
+    return false
+  }
+
+  ids = Set.of(ids_of(@heirs) else panic("an estate is within its limits"))
+  earlier.heirs.all(heir => {
+    (heir.interim_cents == 0 or ids.has(heir.id))
+      and heir.issue.all(one => one.interim_cents == 0 or ids.has(one.id))
+  })
+}
+
 // The two estates have the same people, shares and gifts, whatever anyone has been paid so far.
 pub spec fn Estate.differs_only_in_interim(self, other: Estate) -> Bool {
   @net_cents == other.net_cents

@@ -35,17 +35,22 @@ pub State is saved_state.Stored {
     proved require kept_true_owner
 
     // The rules above refuse a change to any estate that this viewer can't read. Each pass over the
-    // changes copies their estates, so the three rules about what's inside one share a pass.
+    // changes copies their estates, so the four rules about what's inside one share a pass.
     viewer = access.writer_for(tx)
     sound = estates.all_changes(before.estates, (_, old_row, new_row) => {
       now = access.read_estate(viewer, new_row else return true) else return true
       row = old_row else return now.has_clean_names() and has_clean_gifts(now, from: 0)
       was = access.read_estate(viewer, row) else return true
-      keeps_gifts(was, now) and keeps_version(was, now) and adds_clean_text(was, now)
+      keeps_gifts(was, now)
+        and keeps_version(was, now)
+        and keeps_payees(was, now)
+        and adds_clean_text(was, now)
     })
 
-    kept_sound =
-      tx.keeps_rule("gifts stay, versions count corrections, and new text is clean", sound)
+    kept_sound = tx.keeps_rule(
+      "gifts and payees stay, versions count corrections, and new text is clean",
+      sound,
+    )
     proved require kept_sound
 
     // A request may break this rule, and then gets 409 with the message.
@@ -79,8 +84,14 @@ fn keeps_version(was: Estate, now: Estate) -> Bool {
   now.version - 1 == was.version or now.has_particulars_of(was)
 }
 
+// Nobody leaves an estate with an interim payment. People only leave with a new version, by the
+// rule above, so a change to the gifts needn't look at them.
+fn keeps_payees(was: Estate, now: Estate) -> Bool {
+  now.version == was.version or now.has_payees_of(was)
+}
+
 // An estate's type can't say this, since older ones may have any text and still have to open. New
-// names come with a new version, and new gifts go at the end, by the two rules above.
+// names come with a new version, and new gifts go at the end, by the rules above.
 fn adds_clean_text(was: Estate, now: Estate) -> Bool {
   (now.version == was.version or now.has_clean_names())
     and has_clean_gifts(now, from: was.gifts.size)

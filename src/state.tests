@@ -108,18 +108,36 @@ test "particulars change only with the next version, and a version never comes b
   }
 }
 
-test "an interim payment changes only with the next version" {
+type Payee = spouse | heir | issue
+
+fn family_paying(payee: Payee) -> (List<Listed>, Spouse) {
   var heirs = parent_of("Gus"), spouse = spouse_named("Sam")
-  was = Estate("Dora", 100, heirs, spouse)
-  match each(0..3) {
-    0 => spouse.interim_cents = 1
-    1 => heirs[1].interim_cents = 1
-    else =>
+  match payee {
+    :spouse => spouse.interim_cents = 1
+    :heir => heirs[1].interim_cents = 1
+    :issue =>
       heirs[0].issue = heirs[0].issue.map(issue => [ListedIssue { ..issue[0], interim_cents: 1 }])
   }
 
+  (heirs, spouse)
+}
+
+test "an interim payment changes only with the next version" {
+  was = Estate("Dora", 100, parent_of("Gus"), spouse_named("Sam"))
+  (heirs, spouse) = family_paying(each(Payee.all))
   expect not may_replace(was, Estate("Dora", 100, heirs, spouse))
   expect may_replace(was, was.corrected("Dora", 100, heirs, spouse))
+}
+
+test "no change may drop someone who has been paid" {
+  unpaid = Estate("Dora", 100, parent_of("Gus"), spouse_named("Sam"))
+  (heirs, spouse) = family_paying(each(Payee.all))
+
+  // This is a second version that has only the first heir.
+  alone = [Listed { id: "1", name: "Eve", share: Share { numerator: 1, denominator: 1 } }]
+  now = unpaid.corrected("Dora", 100, alone)
+  expect may_replace(unpaid, now)
+  expect not may_replace(Estate("Dora", 100, heirs, spouse), now)
 }
 
 fn with_gift(take estate: Estate, id: Str, description: Str) -> Estate {
