@@ -26,12 +26,12 @@ None.
 - The spouse is paid `first_cents`, or the whole net estate if that's less, plus their share of the balance, rounded down. They have no id, no gifts and no leftover cent. The heirs divide what's left as if it were the net estate, even if that's nothing.
 - A parent is an heir who died first, and is paid nothing. Their issue take their place in the order, each with their own share times the parent's. A parent has at least one of them, their shares add up to 1, and they can't have issue.
 - A parent's gifts are added together, and charged to the issue by their shares. Each part is rounded down, and the cents left over are charged one each in listed order, passing over any whose part was exact. The part then counts as that heir's own gift in every rule, so it leaves the total with them if they're excluded.
-- A correction that leaves out `spouse` or `issue`, or sends null for it, removes it. An heir who is sent with their id keeps their gifts wherever they're now listed, and may become or cease to be a parent.
+- A correction that leaves out `spouse` or `issue`, or sends null for it, drops those people. An heir who is sent with their id keeps their gifts wherever they're now listed, and may become or cease to be a parent.
 - What's due to someone is their distribution less their interim payment, or 0 if that payment is larger. No estate, correction or change to the gifts is refused for leaving someone overpaid.
 - Someone is overpaid by their interim payment less their distribution, or else by 0. Nobody else's amount is cut, and who bears the excess is for the administrator and the court.
 - If anyone has an interim payment, the distribution has `overpaid_cents`, the sum of those amounts. The statement's `Overpaid` column is there only when that's above 0. It's the one amount that can pass 2^53, which some JSON readers would round.
-- An interim payment may be up to 10^15 cents, even if that's more than the net estate, and can't be null. A parent's has to be 0. A correction may drop someone who has one, and their payment is then no longer shown or counted.
-- Of the refusals about the heirs, `unknown_heir` comes first, and then `heir_count`, `shares_too_fine`, `shares_not_one`, `repeated_heir`, `parent_has_interim` and `heir_has_gifts`.
+- An interim payment may be up to 10^15 cents, even if that's more than the net estate, and can't be null. A parent's has to be 0.
+- Of the refusals about the heirs, `unknown_heir` comes first, and then `heir_count`, `shares_too_fine`, `shares_not_one`, `repeated_heir`, `parent_has_interim`, `heir_has_gifts` and `payee_has_interim`.
 - Leftover cents go in the order in which the heirs are listed. Everyone is rounded down, and then the first heirs get one cent each. An heir who is excluded, or whose share is already a whole number of cents, is passed over.
 - An excluded heir's share goes to all the remaining heirs in proportion, and not first to those who have the same parent.
 - A negative net estate is refused. Zero is allowed.
@@ -40,7 +40,7 @@ None.
 - A gift counts at the amount recorded, with no interest. It's at least one cent.
 - A correction's `version` is a whole number from 1 up to 2^63 - 1, and anything else gets 400. `stale_version` comes after the 400 for any one field and the 404, and before the refusals about the heirs and their shares. A refused correction changes nothing.
 - An estate that was stored without a version is at version 1. A build from before versions, spouses, issue or interim payments refuses data that has them, so going back takes a backup.
-- An heir who has gifts can't be dropped until those are removed. Two heirs may have the same name.
+- An heir who has gifts can't be dropped until those are removed. Nor can anyone who has an interim payment, including the spouse, until an earlier correction has set it to 0. Two heirs may have the same name.
 - A statement shows the estate as it is now. No history is kept, and an estate is never closed to changes.
 - Amounts have no currency. The statement writes them with two decimal places. Excel's default format shows only 11 characters of one, so from 100,000,000.00 up it rounds the cents.
 - The control characters are U+0000 to U+001F and U+007F to U+009F. A name may have none, and a description only tabs, line feeds and carriage returns. Any other character is allowed, even one that can't be seen, such as U+200B.

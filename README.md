@@ -49,6 +49,8 @@ With Eve's 60,000.00 the total is 150,000.01, and her gift is more than a third 
 ## Interim payments
 The spouse, an heir or one of the issue may have `interim_cents`, which is all that they've been paid from the estate so far. A parent can't, and that gets 400 `parent_has_interim`. It isn't a gift, and `net_cents` is still the whole estate, before any such payment. **A `PUT` that leaves it out sets it to 0,** so a tool has to send back the amounts that it read.
 
+**A `PUT` can't drop anyone who has been paid,** and gets 409 `payee_has_interim` if it would. That includes leaving out the spouse, or sending an heir without their `id`. Correct the payment to 0 first.
+
 If anyone has one, the distribution's `spouse` and each of its `heirs` have `interim_cents` and `due_cents`, which is what's still to be paid. The statement then has a section with the same figures.
 
 **Someone who has been paid more than their distribution has 0 due,** and isn't asked to pay anything back. Nobody else's amount is cut, so the amounts due then come to more than the estate has left. The last line of the statement says by how much. In the JSON, look for an `interim_cents` above its `distribution_cents`.
@@ -101,8 +103,6 @@ So are the figures about interim payments:
 - No amount due is negative, or would take someone past their distribution.
 - The lines' interim payments add up to all that the estate now lists. Unless someone was overpaid, the amounts due add up to the net estate less those payments.
 
-**If a correction drops someone who has been paid, their payment is no longer counted,** so the others can be shown as due more than is really left.
-
 All of these proofs stop at the figures, before they're written as JSON or CSV.
 
 Of what's saved (src/estates.stet, src/gifts.stet and src/state.stet):
@@ -116,6 +116,7 @@ Those proofs start from a request that has been read, and end at the store. They
 
 Of every route, even one that's added later:
 - While an estate exists, its gifts are never altered. A change that removes a gift does nothing else to the estate, and only the route for removing a gift calls the function that does so.
+- While an estate exists, no change drops an heir, one of the issue or the spouse while they have an interim payment.
 - While an estate exists, any change to it other than to its gifts adds 1 to its version, and the version moves in no other way. Only a correction calls the function that makes the next version.
 - The names in a new or corrected estate, and a new gift's description, pass the test for control characters. That this test picks out the right characters is only tested.
 - Only the route for deleting an estate calls the function that deletes one. Deleting an account removes its estates another way, and so could a new route.

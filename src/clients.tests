@@ -37,6 +37,16 @@ pub fn with_spouse(body: Str, spouse: Str) -> Text { "\{\"spouse\":{spouse},{bod
 // An estate that a client has recorded. A parent's id is followed by those of their issue.
 pub data Recorded { path: Text, heir_ids: List<Text> }
 
+// Gives each of these people in `body` their id. `names` is in the order of `heir_ids`.
+pub fn Recorded.with_ids(self, body: Str, names: [Str]) -> Text {
+  var sent: Text = body
+  for at, name in names {
+    sent = sent.replace("\"{name}\"", "\"{name}\",\"id\":\"{@heir_ids[at]}\"")
+  }
+
+  sent
+}
+
 pub fn record(client: TestClient, body: Str = dora) -> Recorded {
   recorded_in(client.post("/estates", body))
 }

@@ -389,10 +389,18 @@ pub fn Estate.corrected(
 ) -> Estate {
   claim if succeeds { result.has_particulars(decedent, net_cents, listed, spouse) }
   claim if succeeds { result.gifts == @gifts and result.version == @version + 1 }
+  claim if succeeds { result.has_payees_of(self) }
 
   fresh = Estate(decedent, net_cents, listed, spouse)
   if not all_went_to(@gifts, fresh.heirs) {
     fail error.conflict("Remove an heir's gifts before the heir.", code: "heir_has_gifts")
+  }
+
+  if not fresh.has_payees_of(self) {
+    fail error.conflict(
+      "Someone who has been paid is left out. Correct their interim payment to 0 first.",
+      code: "payee_has_interim",
+    )
   }
 
   Estate { ..fresh, gifts: @gifts, version: @version + 1 }

@@ -41,6 +41,10 @@ fn family(
     """
 }
 
+fn correction(estate: Recorded, version: Int, family_body: Str) -> Text {
+  based_on(version, estate.with_ids(family_body, ["Al", "Carl", "Cy", "Di"]))
+}
+
 test "an estate shows an interim payment on just those who have one" {
   with_server(() => {
     ann = sign_up("ann")
@@ -69,14 +73,14 @@ test "interim payments outlast gifts and a crash, until a correction replaces or
     start([])
     expect ann.get(estate.path).body == recorded.body
 
-    corrected = ann.put(estate.path, based_on(1, family("1", "2", "0", "3", "4")))
+    corrected = ann.put(estate.path, correction(estate, 1, family("1", "2", "0", "3", "4")))
     for at, person in ["spouse", "heirs.0", "heirs.1.issue.0", "heirs.1.issue.1"] {
       expect corrected.int_at("{person}.interim_cents") == at + 1
     }
 
-    expect ann.put(estate.path, based_on(1, family())).text_at("error") == "stale_version"
+    expect ann.put(estate.path, correction(estate, 1, family())).text_at("error") == "stale_version"
     expect ann.get(estate.path).body == corrected.body
-    expect ann.put(estate.path, based_on(2, family(sam: "", cy: ""))).status() == 200
+    expect ann.put(estate.path, correction(estate, 2, family(sam: "", cy: ""))).status() == 200
     expect not ann.get(estate.path).contains("interim_cents")
   })
 }
@@ -94,13 +98,13 @@ test "an interim payment is checked like a first sum, and a parent can't have on
     }
 
     for (body, field, expected) in refusals {
-      for reply in [ann.post("/estates", body), ann.put(estate.path, based_on(1, body))] {
+      for reply in [ann.post("/estates", body), ann.put(estate.path, correction(estate, 1, body))] {
         expect reply.status() == 400 and reply.text_at(field) == expected
       }
     }
 
     expect scenarios.stored_rows("estates") == before
-    expect ann.put(estate.path, based_on(1, family(carl: "0"))).status() == 200
+    expect ann.put(estate.path, correction(estate, 1, family(carl: "0"))).status() == 200
     expect ann.post("/estates", family(al: "1000000000000000")).status() == 201
   })
 }

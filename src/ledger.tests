@@ -138,12 +138,14 @@ fn Entry.remove_gift(edit self, client: TestClient, at: Pick) {
 fn Entry.correct(edit self, client: TestClient, label: Str, net_cents: Int, family: Family) {
   sent = particulars(label, net_cents, family, @estate.everyone())
   reply = client.put(@path(), based_on(@version, request_json(sent)))
-  is_valid = @estate.gifts.all(gift => sent.everyone().any(heir => heir.id == gift.heir_id))
-  expect reply.status() == if is_valid { 200 } else { 409 }
-  if is_valid {
-    @version += 1
-    @estate = accepted(Estate { ..sent, gifts: @estate.gifts }, @version, reply).estate
+  if @estate.refusal_of(sent) is some(code) {
+    expect reply.status() == 409 and reply.text_at("error") == code
+    return
   }
+
+  expect reply.status() == 200
+  @version += 1
+  @estate = accepted(Estate { ..sent, gifts: @estate.gifts }, @version, reply).estate
 }
 
 // `pick` chooses among all the versions but the present one, so it may be older or yet to come.

@@ -40,11 +40,13 @@ fn set_up_customer(name: Str) -> Customer {
     .replace(`"Gus"`, `"Gus", "issue": [{"name": "Hal", "share": "1", "interim_cents": 1}]`)
   estate = record(owner, body)
   _ = give(owner, estate, 0, 100, name)
-  renamed = body
-    .replace(`"Eve"`, "\"Eva\", \"id\": \"{estate.heir_ids[0]}\"")
-    .replace(`"Hal"`, "\"Hal\", \"id\": \"{estate.heir_ids[3]}\"")
+  names = ["Eve", "Finn", "Gus", "Hal"]
+  renamed = estate.with_ids(body, names).replace("Eve", "Eva")
   expect owner.put(estate.path, based_on(1, renamed)).status() == 200
-  expect owner.put(record(owner, body).path, based_on(1, body)).status() == 200
+
+  // These heirs haven't been paid, so a correction without ids can replace them.
+  unpaid = dora.replace("Dora", name)
+  expect owner.put(record(owner, unpaid).path, based_on(1, body)).status() == 200
   ((tool, _), (old_tool, old_key)) = (make_key(owner), make_key(owner))
   Customer {
     people: [owner, tool],

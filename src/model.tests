@@ -31,6 +31,16 @@ pub fn Heir.share_among(self, heirs: [Heir]) -> Text { fraction(@parts, parts_of
 // Each parent comes just before their issue.
 pub fn Estate.everyone(self) -> List<Heir> { @heirs.flat_map(heir => [heir] + heir.issue) }
 
+// The code of the first refusal that a correction gets for those whom it leaves out.
+pub fn Estate.refusal_of(self, sent: Estate) -> Text? {
+  dropped = @everyone().filter(heir => not sent.everyone().any(other => other.id == heir.id))
+  if dropped.any(heir => @given_to(heir.id) > 0) { return "heir_has_gifts" }
+
+  lost = dropped.sum(heir => heir.interim)
+    + if sent.spouse is none { @spouse?.interim else 0 } else { 0 }
+  if lost > 0 { "payee_has_interim" } else { none }
+}
+
 fn parts_of(heirs: [Heir]) -> Int { heirs.sum(heir => heir.parts) }
 fn Estate.gifts_to(self, id: Str) -> List<Gift> { @gifts.filter(it => it.heir_id == id) }
 fn Estate.given_to(self, id: Str) -> Int { @gifts_to(id).sum(gift => gift.cents) }
