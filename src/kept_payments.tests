@@ -1,5 +1,5 @@
 // A correction never loses an interim payment.
-import server/scenarios { Reply }
+import server/scenarios { Reply, kill, start }
 import ./clients { based_on, give, payments, record, sign_up, with_server, with_spouse }
 
 with scenarios
@@ -95,5 +95,79 @@ test "dropping someone's gifts is refused before dropping someone's payment" {
     _ = give(ann, estate, each(0, 1), 100)
     reply = ann.put(estate.path, correction(1, 10_000, [person("Gus", "1/1")]))
     expect is_refused(reply, 409, "heir_has_gifts")
+  })
+}
+
+test "an heir who is sent without an amount keeps their payment, wherever they're listed" {
+  with_server(() => {
+    ann = sign_up("ann")
+    estate = record(ann, eve_and_finn(9_000_000, "4000000"))
+    [eve, finn] = estate.heir_ids else panic("there are two heirs")
+    (path, same_finn) = ("{estate.path}/distribution", person("Finn", "1/2", finn))
+    kept = ann.put(estate.path, correction(1, 10_000_000, [person("Eve", "1/2", eve), same_finn]))
+    expect kept.int_at("version") == 2 and kept.int_at("heirs.0.interim_cents") == 4_000_000
+    expect ann.get(path).int_at("heirs.0.due_cents") == 1_000_000
+
+    null = correction(2, 10_000_000, [person("Eve", "1/2", eve, "null"), same_finn])
+    reply = ann.put(estate.path, null)
+    expect reply.status() == 400 and reply.text_at("field") == "heirs[0].interim_cents"
+
+    carl = person("Carl", "1/2", issue: [person("Eve", "1/1", eve)])
+    expect ann.put(estate.path, correction(2, 10_000_000, [carl, same_finn])).int_at("version") == 3
+    kill()
+    start([])
+    expect ann.get(path).int_at("heirs.0.interim_cents") == 4_000_000
+    expect ann.get(path).int_at("heirs.0.due_cents") == 1_000_000
+
+    // She leaves the issue under another name, and someone new takes her old name and place.
+    moved = [person("Eve", "1/4"), same_finn, person("Eva", "1/4", eve)]
+    last = ann.put(estate.path, correction(3, 10_000_000, moved))
+    expect last.int_at("heirs.2.interim_cents") == 4_000_000
+    expect last.body.count("interim_cents") == 1
+  })
+}
+
+test "an heir can't keep a payment as a parent, but the same correction may clear it" {
+  with_server(() => {
+    ann = sign_up("ann")
+    estate = record(ann, eve_and_finn(9_000_000, "4000000"))
+    [eve, finn] = estate.heir_ids else panic("there are two heirs")
+    (issue, same_finn) = ([person("Ida", "1/1")], person("Finn", "1/2", finn))
+    keeping = correction(1, 9_000_000, [person("Eve", "1/2", eve, issue: issue), same_finn])
+    expect is_refused(ann.put(estate.path, keeping), 400, "parent_has_interim")
+
+    clearing = correction(1, 9_000_000, [person("Eve", "1/2", eve, "0", issue), same_finn])
+    expect ann.put(estate.path, clearing).status() == 200
+  })
+}
+
+test "a spouse who is sent without an amount keeps their payment, even under another name" {
+  with_server(() => {
+    ann = sign_up("ann")
+    estate = record(ann, with_sam(eve_and_finn(10_000, "2500"), `,"interim_cents":7000`))
+    body = estate.with_ids(eve_and_finn(10_000, ""), ["Eve", "Finn"])
+    renamed = ann.put(estate.path, based_on(1, with_sam(body).replace("Sam", "Samuel")))
+    expect renamed.text_at("spouse.name") == "Samuel"
+    expect renamed.int_at("spouse.interim_cents") == 7000
+    expect renamed.int_at("heirs.0.interim_cents") == 2500
+
+    expect ann.put(estate.path, based_on(2, with_sam(body, `,"interim_cents":0`))).status() == 200
+    expect ann.put(estate.path, based_on(3, body)).status() == 200
+    divided = ann.get("{estate.path}/distribution")
+    expect divided.int_at("heirs.0.due_cents") == 2500
+      and divided.int_at("heirs.1.due_cents") == 5000
+
+    // This spouse is new.
+    expect not ann.put(estate.path, based_on(4, with_sam(body)))
+      .json_at("spouse")
+      .contains("interim")
+  })
+}
+
+test "a correction may send null for an id or for issue, though not for a payment" {
+  with_server(() => {
+    ann = sign_up("ann")
+    heir = `{"id":null,"name":"Gus","share":"1/1","issue":null}`
+    expect ann.put(record(ann).path, correction(1, 100, [heir])).status() == 200
   })
 }

@@ -165,3 +165,11 @@ test "an heir who was paid under an older build can't be dropped" {
     expect reply.status() == 409 and reply.text_at("error") == "payee_has_interim"
   })
 }
+
+test "a correction keeps a payment that an older build recorded" {
+  with_data_before_kept_payments(tool => {
+    estate = old_estate(tool, 1)
+    expect tool.put(estate.path, correction(estate, ["Eve", "Finn"])).status() == 200
+    expect tool.get("{estate.path}/distribution").int_at("heirs.0.due_cents") == 30
+  })
+}
