@@ -307,6 +307,14 @@ pub spec fn Heir.paid_to_family(self) -> Int {
   @interim_cents + @issue.sum(one => one.interim_cents)
 }
 
+// What has been paid so far to whoever has this id. It's 0 if nobody has.
+pub spec fn paid_to(id: Str, heirs: [Heir]) -> Int {
+  heirs.sum(heir => {
+    (if heir.id == id { heir.interim_cents } else { 0 })
+      + heir.issue.sum(one => if one.id == id { one.interim_cents } else { 0 })
+  })
+}
+
 // The sum of all the interim payments.
 pub spec fn Estate.paid_so_far(self) -> Int {
   (@spouse?.interim_cents else 0) + @heirs.sum(heir => heir.paid_to_family())

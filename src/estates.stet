@@ -1,6 +1,7 @@
 // The routes that record and show estates. A claim can't see through `database.write`, so each
 // change is made by a function whose claims say what it saves.
 import error
+import format { Flat }
 import json { Json }
 import server/http { Created, Request, Response, SignedIn }
 import server/saved_state { Tx }
@@ -8,7 +9,9 @@ import server/sheets
 import server/verbs { Verbs }
 import ./access { Viewer }
 import ./distribution { Distribution }
-import ./estate { CleanName, Estate, Heir, Listed, ListedIssue, Spouse, Version, names_stay_clean }
+import ./estate {
+  CleanName, Estate, Heir, Listed, ListedIssue, Spouse, Version, names_stay_clean, paid_to,
+}
 import ./gifts { GiftResponse }
 import ./hotchpot { Cents }
 import ./keys
@@ -216,16 +219,37 @@ pub fn save_new(
   estate
 }
 
+// A payment that a correction leaves out has to be told from 0. It's a record of its own since it
+// can't be null, and the fields around it can.
+pub data SentPayment { interim_cents: Cents? = none }
+pub SentPayment is Json { null_is_none = false }
+
 // An heir who is sent with their id keeps their gifts. One without an id is new.
 pub data CorrectedHeir {
   id: Text?,
   name: CleanName,
   share: Share,
   issue: List<CorrectedIssue>? = none,
-  interim_cents: Cents = 0,
+  payment: Flat<SentPayment>,
 }
 
-pub data CorrectedIssue { id: Text?, name: CleanName, share: Share, interim_cents: Cents = 0 }
+pub data CorrectedIssue { id: Text?, name: CleanName, share: Share, payment: Flat<SentPayment> }
+
+pub data CorrectedSpouse {
+  name: CleanName,
+  share: Share,
+  first_cents: Cents = 0,
+  payment: Flat<SentPayment>,
+}
+
+fn CorrectedSpouse.spouse(self) -> Spouse {
+  Spouse {
+    name: @name,
+    share: @share,
+    first_cents: @first_cents,
+    interim_cents: @payment.value.interim_cents else 0,
+  }
+}
 
 fn CorrectedHeir.listed(self, ids: NewIds) -> Listed {
   claim result.has_clean_names()
@@ -235,11 +259,17 @@ fn CorrectedHeir.listed(self, ids: NewIds) -> Listed {
       id: sent[at].id else ids.issue[at],
       name: sent[at].name,
       share: sent[at].share,
-      interim_cents: sent[at].interim_cents,
+      interim_cents: sent[at].payment.value.interim_cents else 0,
     }
   }))
 
-  Listed { id: @id else ids.heir, name: @name, share: @share, issue, interim_cents: @interim_cents }
+  Listed {
+    id: @id else ids.heir,
+    name: @name,
+    share: @share,
+    issue,
+    interim_cents: @payment.value.interim_cents else 0,
+  }
 }
 
 fn ids_sent_in(heirs: [CorrectedHeir]) -> List<Text> {
@@ -251,7 +281,7 @@ pub data Correction is Json {
   version: Version,  // The one that it's based on.
   decedent: CleanName,
   net_cents: Cents,
-  spouse: NewSpouse? = none,
+  spouse: CorrectedSpouse? = none,
   heirs: List<CorrectedHeir>,
 }
 
@@ -266,6 +296,14 @@ fn correct(caller: SignedIn<Text>, request: Request, id: Str, sent: Correction) 
   }) catch error.Error { code: "already_done", .. } {
     http.json_of(200, show(caller, request, id))
   }
+}
+
+// The estate has the spouse who was sent, or else has none. Their payment is the one that was sent,
+// or else the one that the estate had.
+spec fn has_corrected_spouse(estate: Estate, was: Estate, sent: CorrectedSpouse?) -> Bool {
+  CorrectedSpouse { name, share, first_cents, payment } = sent else return estate.spouse is none
+  interim_cents = payment.value.interim_cents else was.spouse?.interim_cents else 0
+  estate.spouse == Spouse { name, share, first_cents, interim_cents }
 }
 
 // `new_ids` has an entry for each heir. Its ids are used for those who weren't sent with one.
@@ -294,7 +332,7 @@ pub fn save_correction(
       and result.gifts == was.gifts
       and result.decedent == sent.decedent
       and result.net_cents == sent.net_cents
-      and has_spouse(result, sent.spouse)
+      and has_corrected_spouse(result, was, sent.spouse)
       and result.heirs.size == sent.heirs.size
       and every at, heir in sent.heirs {
         has_heir_at(result, at, heir.name, heir.share)
@@ -304,14 +342,27 @@ pub fn save_correction(
 
   claim if succeeds {
     every at, heir in sent.heirs {
-      result.heirs[at].interim_cents == heir.interim_cents
-        and result.heirs[at].issue.size == (heir.issue?.size else 0)
+      result.heirs[at].issue.size == (heir.issue?.size else 0)
         and every i, one in (heir.issue else []) {
           has_issue_at(result.heirs[at], i, one.name, one.share)
-            and result.heirs[at].issue[i].interim_cents == one.interim_cents
             and result.heirs[at].issue[i].id == (one.id else new_ids[at].issue[i])
         }
     }
+  }
+
+  // Nobody who was paid is dropped, and a payment stays as it was unless another amount is sent.
+  claim if succeeds {
+    viewer.saved(old state, id) is some(was)
+      and result.has_payees_of(was)
+      and every at, heir in sent.heirs {
+        result.heirs[at].interim_cents
+            == (heir.payment.value.interim_cents else paid_to(result.heirs[at].id, was.heirs))
+          and every i, one in (heir.issue else []) {
+            result.heirs[at].issue[i].interim_cents
+              == (one.payment.value.interim_cents
+                else paid_to(result.heirs[at].issue[i].id, was.heirs))
+          }
+      }
   }
 
   current = access.find_estate(state, viewer, id)
@@ -324,7 +375,8 @@ pub fn save_correction(
 
   current.check_heirs(ids_sent_in(sent.heirs))
   listed = List.filled_by(sent.heirs.size, at => sent.heirs[at].listed(new_ids[at]))
-  estate = current.corrected(sent.decedent, sent.net_cents, listed, sent.spouse.map(spouse_for))
+  estate =
+    current.corrected(sent.decedent, sent.net_cents, listed, sent.spouse.map(it => it.spouse()))
   proof names_stay_clean(estate.heirs, listed)
   access.save_estate(edit state, viewer, id, estate)
   estate

@@ -95,6 +95,7 @@ fn correction(net_cents: Cents, heirs: [(Text?, CleanName, Str)]) -> Text {
     id,
     name,
     share: Share.read(share) else panic("that isn't a share"),
+    payment: Flat(SentPayment {}),
   })
 
   json.encode(Correction { version: 1, decedent: "Dora", net_cents, heirs: listed })

@@ -14,7 +14,8 @@ type Pick = Int where 0 <= it < 4
 type Parts = Int where 1 <= it <= 6
 
 // `keeps` picks an existing heir, parent or one of the issue, unless they're already listed or
-// there aren't that many. A parent is sent without their `interim`, since interim.tests tries that.
+// there aren't that many. An `interim` that's none is left out of the request. A parent's is sent
+// as 0 or left out, since interim.tests tries sending more.
 data Person { keeps: Pick, parts: Parts, interim: u16? = none }
 type Issue = List<Person> where it.size <= 2
 data Listing { heir: Person, issue: Issue = [] }
@@ -37,10 +38,13 @@ data Entry { id: Text, version: Int, estate: Estate }
 
 fn Entry.path(self) -> Text { "/estates/{@id}" }
 
+// In a request, this stands for an interim payment that's left out.
+const left_out = -1
+
 // A new heir has no id yet. `free` has the ids that nobody has kept so far.
 fn heir_for(person: Person, name: Str, edit free: List<Text>) -> Heir {
   id = if person.keeps < free.size { replace(edit free[person.keeps], "") } else { "" }
-  Heir { id, name, parts: person.parts, interim: person.interim else 0 }
+  Heir { id, name, parts: person.parts, interim: person.interim.map(it => Int(it)) else left_out }
 }
 
 // Every name is made from `label`, so that a stale one shows.
@@ -48,21 +52,43 @@ fn particulars(label: Str, net_cents: Int, family: Family, existing: [Heir]) -> 
   var heirs = List<Heir>(), free = existing.map(heir => heir.id)
   for at, listing in family.heirs {
     heirs.push(heir_for(listing.heir, "Heir {at} of {label}", edit free))
-    if not listing.issue.is_empty() { heirs[at].interim = 0 }
+    if not listing.issue.is_empty() { heirs[at].interim = min(heirs[at].interim, 0) }
     for i, one in listing.issue {
       heirs[at].issue.push(heir_for(one, "Issue {at}.{i} of {label}", edit free))
     }
   }
 
   spouse = family.spouse.map(((first_cents, parts, interim)) => {
-    Spouse { name: "Spouse of {label}", first_cents, parts, out_of: 6, interim: interim else 0 }
+    Spouse {
+      name: "Spouse of {label}",
+      first_cents,
+      parts,
+      out_of: 6,
+      interim: interim.map(it => Int(it)) else left_out,
+    }
   })
 
   Estate { decedent: label, net_cents, spouse, heirs }
 }
 
+// What the estate should be after this request. `was` is none if it records a new one.
+fn filled_in(take sent: Estate, was: Estate?) -> Estate {
+  for edit heir in sent.heirs {
+    if heir.interim == left_out { heir.interim = was.map(it => it.interim_of(heir.id)) else 0 }
+    for edit one in heir.issue {
+      if one.interim == left_out { one.interim = was.map(it => it.interim_of(one.id)) else 0 }
+    }
+  }
+
+  if edit sent.spouse is some(spouse) and spouse.interim == left_out {
+    spouse.interim = was?.spouse?.interim else 0
+  }
+
+  sent
+}
+
 fn interim_json(cents: Int) -> Text {
-  if cents == 0 { "" } else { ",\"interim_cents\":{cents}" }
+  if cents == left_out { "" } else { ",\"interim_cents\":{cents}" }
 }
 
 fn heirs_json(heirs: [Heir]) -> Text {
@@ -92,8 +118,10 @@ fn head_json(estate: Estate) -> Text {
 fn request_json(estate: Estate) -> Text { "\{{head_json(estate)},{family_json(estate)}}" }
 
 fn Entry.json(self) -> Text {
+  // A reply doesn't show a payment of 0.
+  family = family_json(@estate).replace(interim_json(0), "")
   "\{\"id\":\"{@id}\",\"version\":{@version},{head_json(@estate)},"
-    + "{family_json(@estate)},\"gifts\":{json.encode(@estate.gifts)}}"
+    + "{family},\"gifts\":{json.encode(@estate.gifts)}}"
 }
 
 // Takes the ids that the server chose from its reply, and expects the rest to be what was sent.
@@ -114,7 +142,7 @@ fn record(client: TestClient, label: Str, net_cents: Int, family: Family) -> Ent
   estate = particulars(label, net_cents, family, [])
   reply = client.post("/estates", request_json(estate))
   expect reply.status() == 201
-  accepted(estate, 1, reply)
+  accepted(filled_in(estate, none), 1, reply)
 }
 
 fn Entry.give(edit self, client: TestClient, label: Str, heir: Pick, cents: Int) {
@@ -138,14 +166,15 @@ fn Entry.remove_gift(edit self, client: TestClient, at: Pick) {
 fn Entry.correct(edit self, client: TestClient, label: Str, net_cents: Int, family: Family) {
   sent = particulars(label, net_cents, family, @estate.everyone())
   reply = client.put(@path(), based_on(@version, request_json(sent)))
-  if @estate.refusal_of(sent) is some(code) {
-    expect reply.status() == 409 and reply.text_at("error") == code
+  meant = filled_in(sent, @estate)
+  if @estate.refusal_of(meant) is some((status, code)) {
+    expect reply.status() == status and reply.text_at("error") == code
     return
   }
 
   expect reply.status() == 200
   @version += 1
-  @estate = accepted(Estate { ..sent, gifts: @estate.gifts }, @version, reply).estate
+  @estate = accepted(Estate { ..meant, gifts: @estate.gifts }, @version, reply).estate
 }
 
 // `pick` chooses among all the versions but the present one, so it may be older or yet to come.
@@ -177,7 +206,8 @@ test "the server keeps the ledger that the model does" (steps: Steps) {
     people = [3, 2, 1].map(parts => Person { keeps: 0, parts })
     plain = Family { heirs: people.map(heir => Listing { heir }) }
     parent = Listing { heir: people[0], issue: people[1..] }
-    whole = Family { heirs: [parent, Listing { heir: people[0] }], spouse: (10, 2, 7) }
+    paid = Listing { heir: Person { ..people[0], interim: 5 } }
+    whole = Family { heirs: [parent, paid], spouse: (10, 2, 7) }
     var ledger: List<Entry> = [record(ann, "Dora", 101, plain), record(ann, "Otto", 101, whole)]
     for heir, cents in [500, 120, 1] { ledger[0].give(ann, "Loan", heir, cents) }
     ledger[1].give(ann, "Farm", 0, 50)

@@ -31,14 +31,23 @@ pub fn Heir.share_among(self, heirs: [Heir]) -> Text { fraction(@parts, parts_of
 // Each parent comes just before their issue.
 pub fn Estate.everyone(self) -> List<Heir> { @heirs.flat_map(heir => [heir] + heir.issue) }
 
-// The code of the first refusal that a correction gets for those whom it leaves out.
-pub fn Estate.refusal_of(self, sent: Estate) -> Text? {
+// What a correction keeps for someone who is sent with this id, and with no amount.
+pub fn Estate.interim_of(self, id: Str) -> Int {
+  @everyone().first_where(heir => heir.id == id)?.interim else 0
+}
+
+// The status and code of the first refusal that a correction to these particulars gets.
+pub fn Estate.refusal_of(self, sent: Estate) -> (Int, Text)? {
+  if sent.heirs.any(heir => heir.issue.size > 0 and heir.interim > 0) {
+    return (400, "parent_has_interim")
+  }
+
   dropped = @everyone().filter(heir => not sent.everyone().any(other => other.id == heir.id))
-  if dropped.any(heir => @given_to(heir.id) > 0) { return "heir_has_gifts" }
+  if dropped.any(heir => @given_to(heir.id) > 0) { return (409, "heir_has_gifts") }
 
   lost = dropped.sum(heir => heir.interim)
     + if sent.spouse is none { @spouse?.interim else 0 } else { 0 }
-  if lost > 0 { "payee_has_interim" } else { none }
+  if lost > 0 { (409, "payee_has_interim") } else { none }
 }
 
 fn parts_of(heirs: [Heir]) -> Int { heirs.sum(heir => heir.parts) }
