@@ -18,7 +18,7 @@ None.
 12. No gift changes what the spouse is paid.
 13. Every cent of a parent's gifts is charged once, to that parent's issue and nobody else, and each part is less than a cent from their share of them.
 14. An interim payment changes nobody's distribution.
-15. Each person's interim payment stays as it was last recorded or corrected.
+15. While an estate exists, an interim payment stays on it until a correction sends another amount for that person.
 16. Once a password is changed, no replaced password, earlier session or earlier key opens the account.
 
 ## Other rules
@@ -27,6 +27,7 @@ None.
 - A parent is an heir who died first, and is paid nothing. Their issue take their place in the order, each with their own share times the parent's. A parent has at least one of them, their shares add up to 1, and they can't have issue.
 - A parent's gifts are added together, and charged to the issue by their shares. Each part is rounded down, and the cents left over are charged one each in listed order, passing over any whose part was exact. The part then counts as that heir's own gift in every rule, so it leaves the total with them if they're excluded.
 - A correction that leaves out `spouse` or `issue`, or sends null for it, drops those people. An heir who is sent with their id keeps their gifts wherever they're now listed, and may become or cease to be a parent.
+- An heir who is sent with their id and no `interim_cents` keeps their payment wherever they're now listed, and gets `parent_has_interim` if that's as a parent. A spouse has no id, so whoever is sent as the spouse keeps the spouse's payment. Anyone new has 0.
 - What's due to someone is their distribution less their interim payment, or 0 if that payment is larger. No estate, correction or change to the gifts is refused for leaving someone overpaid.
 - Someone is overpaid by their interim payment less their distribution, or else by 0. Nobody else's amount is cut, and who bears the excess is for the administrator and the court.
 - If anyone has an interim payment, the distribution has `overpaid_cents`, the sum of those amounts. The statement's `Overpaid` column is there only when that's above 0. It's the one amount that can pass 2^53, which some JSON readers would round.

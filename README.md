@@ -44,10 +44,12 @@ With Eve's 60,000.00 the total is 150,000.01, and her gift is more than a third 
 
 **An heir who has `issue` is a parent,** who died first and is paid nothing. Cy and Di take Carl's place, with 1/4 each. Any of the three may have gifts, and Carl's are split between Cy and Di by their shares. The distribution has no line for Carl. Theirs have a `parent_id`, and `parent_gifts_cents`, which is included in `gifts_cents`.
 
-**A `PUT` that leaves out `spouse` or `issue` removes them,** so a tool has to send back the ones that it read.
+**A `PUT` that leaves out `spouse` or `issue` removes them,** so a tool has to send back the ones that it read. It's refused if they have gifts or have been paid.
 
 ## Interim payments
-The spouse, an heir or one of the issue may have `interim_cents`, which is all that they've been paid from the estate so far. A parent can't, and that gets 400 `parent_has_interim`. It isn't a gift, and `net_cents` is still the whole estate, before any such payment. **A `PUT` that leaves it out sets it to 0,** so a tool has to send back the amounts that it read.
+The spouse, an heir or one of the issue may have `interim_cents`, which is all that they've been paid from the estate so far. A parent can't, and that gets 400 `parent_has_interim`. It isn't a gift, and `net_cents` is still the whole estate, before any such payment.
+
+**A `PUT` that leaves out `interim_cents` keeps the payment.** An heir or one of the issue keeps it by their `id`, wherever they're listed, and the spouse keeps it even under another name. An amount that's sent replaces the old one, and 0 clears it.
 
 **A `PUT` can't drop anyone who has been paid,** and gets 409 `payee_has_interim` if it would. That includes leaving out the spouse, or sending an heir without their `id`. Correct the payment to 0 first.
 
@@ -71,7 +73,7 @@ A name can't have control characters, and a gift's description can have only tab
 | `POST /estates` | Records `decedent`, `net_cents` and `heirs`, each with a `name`, a `share` and any `issue`, and an optional `spouse`. Anyone but a parent may have `interim_cents` | yes |
 | `GET /estates` | Lists estates, `limit` at a time. Pass a page's `next` as `from` | yes |
 | `GET /estates/:id` | Shows an estate with its `version`, heirs and gifts | yes |
-| `PUT /estates/:id` | Replaces what `POST` recorded. Send the `version` that you read. Send each existing heir's `id`, and they keep their gifts wherever they're listed | yes |
+| `PUT /estates/:id` | Replaces what `POST` recorded. Send the `version` that you read. Send each existing heir's `id`, and they keep their gifts and interim payment wherever they're listed | yes |
 | `DELETE /estates/:id` | Deletes an estate | no |
 | `POST /estates/:id/gifts` | Records `heir_id`, `cents` and an optional `description` | yes |
 | `DELETE /estates/:id/gifts/:gift_id` | Removes a gift | yes |
@@ -106,7 +108,8 @@ So are the figures about interim payments:
 All of these proofs stop at the figures, before they're written as JSON or CSV.
 
 Of what's saved (src/estates.stet, src/gifts.stet and src/state.stet):
-- Recording or correcting an estate saves the decedent's name, the net estate, the spouse, the names, order and exact shares of the heirs and their issue, and everyone's interim payment, as they were sent. It saves nobody who wasn't sent, and no parent with an interim payment. A correction keeps every gift.
+- Recording or correcting an estate saves the decedent's name, the net estate, the spouse, the names, order and exact shares of the heirs and their issue, and each interim payment that's sent, as they were sent. It saves nobody who wasn't sent, and no parent with an interim payment. A correction keeps every gift.
+- If a correction sends no amount for someone, their payment is the one that was stored under their id, or for the spouse, or else 0.
 - A correction is saved only if it sends the estate's present version, and it adds 1 to that. It's refused as stale exactly when it sends another. A refused correction changes nothing.
 - A gift is accepted just when the estate has that heir, who may be a parent or one of the issue, and is left within its limits. It's saved as it was sent, after the others.
 - Every gift belongs to exactly one heir, and no two of an estate's gifts have the same id. Removing a gift that exists is accepted, and removes only that one.

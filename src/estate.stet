@@ -315,6 +315,32 @@ pub spec fn paid_to(id: Str, heirs: [Heir]) -> Int {
   })
 }
 
+// The interim payment of each heir and each of the issue, by their id.
+pub fn Estate.interim_payments(self) -> Map<Text, Cents> {
+  claim every id: Text { (result.get(id) else 0) == paid_to(id, @heirs) }
+
+  var payments = List<(Text, Cents)>()
+  for at, heir in @heirs {
+    invariant payments.map(payment => payment.0) == everyone(@heirs[..at])
+    invariant every id: Text { sum_for(id, payments) == paid_to(id, @heirs[..at]) }
+
+    payments.push((heir.id, heir.interim_cents))
+    payments.append(heir.issue.map(one => (one.id, one.interim_cents)))
+  }
+
+  proof each_id_has_one(payments)
+  Map.of_pairs(payments)
+}
+
+spec fn sum_for(id: Str, payments: [(Text, Cents)]) -> Int {
+  payments.sum(payment => if payment.0 == id { payment.1 } else { 0 })
+}
+
+proof fn each_id_has_one(payments: [(Text, Cents)]) {
+  require payments.all_distinct(payment => payment.0)
+  claim every payment in payments { sum_for(payment.0, payments) == payment.1 }
+}
+
 // The sum of all the interim payments.
 pub spec fn Estate.paid_so_far(self) -> Int {
   (@spouse?.interim_cents else 0) + @heirs.sum(heir => heir.paid_to_family())

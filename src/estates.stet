@@ -224,7 +224,8 @@ pub fn save_new(
 pub data SentPayment { interim_cents: Cents? = none }
 pub SentPayment is Json { null_is_none = false }
 
-// An heir who is sent with their id keeps their gifts. One without an id is new.
+// An heir who is sent with their id keeps their gifts, and their payment unless another is sent.
+// One without an id is new.
 pub data CorrectedHeir {
   id: Text?,
   name: CleanName,
@@ -242,34 +243,33 @@ pub data CorrectedSpouse {
   payment: Flat<SentPayment>,
 }
 
-fn CorrectedSpouse.spouse(self) -> Spouse {
+fn CorrectedSpouse.replacing(self, was: Spouse?) -> Spouse {
   Spouse {
     name: @name,
     share: @share,
     first_cents: @first_cents,
-    interim_cents: @payment.value.interim_cents else 0,
+    interim_cents: @payment.value.interim_cents else was?.interim_cents else 0,
   }
 }
 
-fn CorrectedHeir.listed(self, ids: NewIds) -> Listed {
+// `paid` has the payments that are stored, so it has nothing for someone new.
+fn CorrectedHeir.listed(self, ids: NewIds, paid: Map<Text, Cents>) -> Listed {
   claim result.has_clean_names()
+  claim (result.issue else []).size == (@issue else []).size
+    and every i, one in (result.issue else []) {
+      one.interim_cents
+        == ((@issue else [])[i].payment.value.interim_cents else paid.get(one.id) else 0)
+    }
 
   issue = @issue.map(sent => List.filled_by(sent.size, at => {
-    ListedIssue {
-      id: sent[at].id else ids.issue[at],
-      name: sent[at].name,
-      share: sent[at].share,
-      interim_cents: sent[at].payment.value.interim_cents else 0,
-    }
+    id = sent[at].id else ids.issue[at]
+    interim_cents = sent[at].payment.value.interim_cents else paid.get(id) else 0
+    ListedIssue { id, name: sent[at].name, share: sent[at].share, interim_cents }
   }))
 
-  Listed {
-    id: @id else ids.heir,
-    name: @name,
-    share: @share,
-    issue,
-    interim_cents: @payment.value.interim_cents else 0,
-  }
+  id = @id else ids.heir
+  interim_cents = @payment.value.interim_cents else paid.get(id) else 0
+  Listed { id, name: @name, share: @share, issue, interim_cents }
 }
 
 fn ids_sent_in(heirs: [CorrectedHeir]) -> List<Text> {
@@ -374,9 +374,10 @@ pub fn save_correction(
   }
 
   current.check_heirs(ids_sent_in(sent.heirs))
-  listed = List.filled_by(sent.heirs.size, at => sent.heirs[at].listed(new_ids[at]))
-  estate =
-    current.corrected(sent.decedent, sent.net_cents, listed, sent.spouse.map(it => it.spouse()))
+  paid = current.interim_payments()
+  listed = List.filled_by(sent.heirs.size, at => sent.heirs[at].listed(new_ids[at], paid))
+  spouse = sent.spouse.map(it => it.replacing(current.spouse))
+  estate = current.corrected(sent.decedent, sent.net_cents, listed, spouse)
   proof names_stay_clean(estate.heirs, listed)
   access.save_estate(edit state, viewer, id, estate)
   estate

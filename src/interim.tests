@@ -59,7 +59,7 @@ test "an estate shows an interim payment on just those who have one" {
   })
 }
 
-test "interim payments outlast gifts and a crash, until a correction replaces or leaves them out" {
+test "interim payments outlast gifts and a crash, until a correction sends other amounts" {
   with_server(() => {
     ann = sign_up("ann")
     recorded = ann.post("/estates", family(al: "7"))
@@ -80,7 +80,10 @@ test "interim payments outlast gifts and a crash, until a correction replaces or
 
     expect ann.put(estate.path, correction(estate, 1, family())).text_at("error") == "stale_version"
     expect ann.get(estate.path).body == corrected.body
-    expect ann.put(estate.path, correction(estate, 2, family(sam: "", cy: ""))).status() == 200
+    kept = ann.put(estate.path, correction(estate, 2, family(sam: "", cy: "")))
+    expect kept.body == corrected.body.replace(`"version":2`, `"version":3`)
+    expect ann.put(estate.path, correction(estate, 3, family("0", "0", "", "0", "0"))).status()
+      == 200
     expect not ann.get(estate.path).contains("interim_cents")
   })
 }
@@ -141,7 +144,7 @@ test "what's due is the distribution less the interim payment, as gifts and corr
     expect ann.put(estate.path, more).int_at("version") == 2
     expect balances(ann, estate) == [(3_000_000, 3_000_000, 0), (6_000_000, 500, 5_999_500)]
 
-    cleared = ann.put(estate.path, based_on(2, halves("0", "", estate.heir_ids)))
+    cleared = ann.put(estate.path, based_on(2, halves("0", "0", estate.heir_ids)))
     expect cleared.status() == 200 and payments(ann, estate) == [3_000_000, 6_000_000]
     for reply in [cleared, ann.get(estate.path), ann.get(path)] {
       expect not reply.contains("interim_cents") and not reply.contains("due_cents")
@@ -214,7 +217,7 @@ test "the statement shows what's still to pay, for as long as anyone has an inte
     expect statement_of(ann, estate).contains("\nTotal|90000.00|30005.00|59995.00\n")
     expect not statement_of(ann, estate).contains("overpaid")
 
-    _ = ann.put(estate.path, based_on(2, halves("0", "", estate.heir_ids)))
+    _ = ann.put(estate.path, based_on(2, halves("0", "0", estate.heir_ids)))
     cleared = statement_of(ann, estate)
     expect not cleared.contains("Payee") and not cleared.contains(explained)
   })
