@@ -116,3 +116,19 @@ test "the statement works out the spouse's payment, and takes it off before it a
       """
   })
 }
+
+test "the statement doesn't say that a spouse who has had nothing was paid" {
+  with_server(() => {
+    ann = sign_up("ann")
+    estate = record(ann, with_spouse(halves(10_000), `{"name":"Sam","share":"1/2"}`))
+    rows = rows_in(ann.get("{estate.path}/statement.csv").body)
+    expect rows.has("Spouse's distribution|50.00")
+    expect rows.has("Less the spouse's distribution|50.00") and rows.has("First sum payable|0.00")
+    for words in [
+      "The spouse's distribution is the first sum, or",
+      "No gift changes that amount,",
+    ] {
+      expect rows.any(row => row.starts_with(words))
+    }
+  })
+}
