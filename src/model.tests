@@ -339,3 +339,13 @@ pub fn excess_in(sheet: Str) -> Text? {
   rest = try sheet.cut_text("Paid so far and still to pay come to ").1
   rest.cut(' ').0
 }
+
+// The rows that speak of money as paid, though they aren't about the interim payments. The court
+// would take any of them to say that someone has had it. Saying "paid nothing" does no harm.
+pub fn Estate.false_payments_in(self, sheet: Str) -> List<Text> {
+  rows_in(sheet).filter(row => {
+    words = row.lower_ascii().replace("paid nothing", "")
+    is_about_interim = @paid_so_far() > 0 and words.contains("so far")
+    (words.contains("paid") or words.contains("payment")) and not is_about_interim
+  })
+}

@@ -79,6 +79,7 @@ fn check_estate(plain: model.Estate) -> Int {
   var sheet = statement.for_estate(estate)
   text = sheet.take_text()
   expect model.figures_in(text) == plain.statement() and model.excess_in(text) == plain.excess()
+  expect plain.false_payments_in(text) == []
   divided.rounds.size
 }
 
