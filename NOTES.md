@@ -15,7 +15,7 @@ None.
 9. An estate's particulars, including the decedent's name, the spouse and the issue, stay as they were last recorded or corrected.
 10. A correction is saved only if it's based on the estate's latest version. So of several that are based on one version, at most one is saved, even across a restart.
 11. No new name or description brings a refused control character into an estate.
-12. No gift changes what the spouse is paid.
+12. No gift changes the spouse's distribution.
 13. Every cent of a parent's gifts is charged once, to that parent's issue and nobody else, and each part is less than a cent from their share of them.
 14. An interim payment changes nobody's distribution.
 15. While an estate exists, an interim payment stays on it until a correction sends another amount for that person.
@@ -23,7 +23,7 @@ None.
 
 ## Other rules
 - Shares are fractions above 0 that add up to exactly 1. They're shown in lowest terms, and their least common denominator may be up to 10^18, as may each number in a share as it's sent. That denominator is of the shares that are paid, so it takes the issue's multiplied shares and leaves out the spouse's.
-- The spouse is paid `first_cents`, or the whole net estate if that's less, plus their share of the balance, rounded down. They have no id, no gifts and no leftover cent. The heirs divide what's left as if it were the net estate, even if that's nothing.
+- The spouse's distribution is `first_cents`, or the whole net estate if that's less, plus their share of the balance, rounded down. They have no id, no gifts and no leftover cent. The heirs divide what's left as if it were the net estate, even if that's nothing.
 - A parent is an heir who died first, and is paid nothing. Their issue take their place in the order, each with their own share times the parent's. A parent has at least one of them, their shares add up to 1, and they can't have issue.
 - A parent's gifts are added together, and charged to the issue by their shares. Each part is rounded down, and the cents left over are charged one each in listed order, passing over any whose part was exact. The part then counts as that heir's own gift in every rule, so it leaves the total with them if they're excluded.
 - A correction that leaves out `spouse` or `issue`, or sends null for it, drops those people. An heir who is sent with their id keeps their gifts wherever they're now listed, and may become or cease to be a parent.
@@ -42,6 +42,7 @@ None.
 - A correction's `version` is a whole number from 1 up to 2^63 - 1, and anything else gets 400. `stale_version` comes after the 400 for any one field and the 404, and before the refusals about the heirs and their shares. A refused correction changes nothing.
 - An estate that was stored without a version is at version 1. A build from before versions, spouses, issue or interim payments refuses data that has them, so going back takes a backup.
 - An heir who has gifts can't be dropped until those are removed. Nor can anyone who has an interim payment, including the spouse, until an earlier correction has set it to 0. Two heirs may have the same name.
+- The statement says that someone has been paid only of their interim payment. The spouse's first sum is "payable", though the JSON still calls it `first_paid_cents`.
 - A statement shows the estate as it is now. No history is kept, and an estate is never closed to changes.
 - Amounts have no currency. The statement writes them with two decimal places. Excel's default format shows only 11 characters of one, so from 100,000,000.00 up it rounds the cents.
 - The control characters are U+0000 to U+001F and U+007F to U+009F. A name may have none, and a description only tabs, line feeds and carriage returns. Any other character is allowed, even one that can't be seen, such as U+200B.

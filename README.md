@@ -40,7 +40,7 @@ With Eve's 60,000.00 the total is 150,000.01, and her gift is more than a third 
    {"name": "Al", "share": "1/2"},
    {"name": "Carl", "share": "1/2", "issue": [{"name": "Cy", "share": "1/2"}, {"name": "Di", "share": "1/2"}]}]}
 ```
-**The spouse** is paid `first_cents`, which is 0 if it's left out, and `share` of the balance, rounded down. So Sam gets 170,000.00 whatever the gifts are, and the heirs divide the other 130,000.00. The distribution's `spouse` has `first_paid_cents` and the whole payment, `distribution_cents`.
+**The spouse** gets `first_cents`, which is 0 if it's left out, and `share` of the balance, rounded down. So Sam gets 170,000.00 whatever the gifts are, and the heirs divide the other 130,000.00. The distribution's `spouse` has the first sum that's payable, `first_paid_cents`, and the whole amount, `distribution_cents`. Neither says that it has been paid yet.
 
 **An heir who has `issue` is a parent,** who died first and is paid nothing. Cy and Di take Carl's place, with 1/4 each. Any of the three may have gifts, and Carl's are split between Cy and Di by their shares. The distribution has no line for Carl. Theirs have a `parent_id`, and `parent_gifts_cents`, which is included in `gifts_cents`.
 
@@ -137,9 +137,10 @@ All of this trusts the library's sign-in and store.
 ## What's only tested
 - Reading requests, passing them and their caller to the proved functions, and accepting every valid estate and correction. Generated requests are run on the server and on a plain model (src/ledger.tests).
 - Writing the figures as JSON and CSV, showing shares in lowest terms, and the statement's own sums, its working for the spouse and the parents, its warning of an overpayment, and its list of gifts. Every figure is compared with the model's, for generated estates and for a range of small and extreme ones (src/working.tests).
+- That the statement speaks of money as paid only where it's an interim payment.
 - What keys may do. Every route is tried, to see that none lets a key delete an estate.
 - That no reply, including the list of estates, tells an outsider that an estate was recorded, corrected or deleted, or that a gift was added or removed.
 - That acknowledged writes survive restarts, crashes and disk faults, and that simultaneous ones, and those retried within a day, count once each.
 - That only one of several corrections of a version is saved when they're sent together or across a restart, since the proofs take one change at a time.
-- That estates which were stored before versions open at version 1, with their text as it was, and that those from before spouses and issue, or before interim payments, are shown byte for byte as they were (src/upgrade.tests).
+- That estates which were stored before versions open at version 1, with their text as it was, and that those from before spouses and issue, or that have no interim payment, are shown byte for byte as they were, apart from the statement's words about the spouse (src/upgrade.tests).
 - That a short write keeps little for its retry, and that large estates don't slow a start out of proportion.

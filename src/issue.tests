@@ -288,18 +288,18 @@ test "the statement lets the court check the payments to a whole family" {
       Statement of distribution for the estate of Dora Hale
 
       Net estate|300000.00
-      Less paid to the spouse|150000.00
+      Less the spouse's distribution|150000.00
       Plus all gifts|205000.00
       Less gifts to excluded heirs|180000.00
       Total to be shared|175000.00
 
       Spouse: Sam
       First sum|0.00
-      First sum paid|0.00
+      First sum payable|0.00
       Balance of the net estate|300000.00
       Share of the balance|1/2 share
       Value of that share|150000.00
-      Paid to the spouse|150000.00
+      Spouse's distribution|150000.00
 
       Parents and their issue|Share|Fraction of parent's share|Parent's gifts|Own gifts|Gifts in all
       Parent of 3 to 4: Carl|1/3 share||20000.00
@@ -343,7 +343,7 @@ test "the method explains just the rules that apply" {
 
     if has_spouse { body = with_spouse(body, `{"name":"Sam","share":"1/2"}`) }
     rows = rows_in(ann.get("{record(ann, body).path}/statement.csv").body)
-    expect rows.any(row => row.starts_with("The spouse is paid")) == has_spouse
+    expect rows.any(row => row.starts_with("The spouse's distribution is")) == has_spouse
     expect rows.any(row => row.starts_with("A parent's gifts are added")) == has_issue
   })
 }

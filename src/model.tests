@@ -235,11 +235,11 @@ fn Spouse.rows(self, net: Int) -> List<Text> {
   [
     "\nSpouse: {@name}",
     "First sum|{money(@first_cents)}",
-    "First sum paid|{money(net - @balance(net))}",
+    "First sum payable|{money(net - @balance(net))}",
     "Balance of the net estate|{money(@balance(net))}",
     "Share of the balance|{@share()} share",
     "Value of that share|{money(@value(net))}",
-    "Paid to the spouse|{money(@paid(net))}",
+    "Spouse's distribution|{money(@paid(net))}",
   ]
 }
 
@@ -280,7 +280,7 @@ pub fn Estate.statement(self) -> Text {
   ]
 
   if @spouse is some(it) {
-    rows.push("Less paid to the spouse|{money(it.paid(@net_cents))}")
+    rows.push("Less the spouse's distribution|{money(it.paid(@net_cents))}")
   }
 
   rows.push("Plus all gifts|{money(gifts)}")

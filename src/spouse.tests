@@ -92,21 +92,21 @@ test "the statement works out the spouse's payment, and takes it off before it a
     estate = record(ann, with_spouse(halves(10_000_001), sam))
     _ = give(ann, estate, 1, 100)
     sheet = ann.get("{estate.path}/statement.csv")
-    expect sheet.contains("The spouse is paid the first sum")
+    expect sheet.contains("The spouse's distribution is the first sum")
     expect rows_in(sheet.body)[2..21].join("\n") == """
       Net estate|100000.01
-      Less paid to the spouse|70000.00
+      Less the spouse's distribution|70000.00
       Plus all gifts|1.00
       Less gifts to excluded heirs|0.00
       Total to be shared|30001.01
 
       Spouse: Sam
       First sum|40000.00
-      First sum paid|40000.00
+      First sum payable|40000.00
       Balance of the net estate|60000.01
       Share of the balance|1/2 share
       Value of that share|30000.00
-      Paid to the spouse|70000.00
+      Spouse's distribution|70000.00
 
       Heir|Share|Gifts|Status|Recomputed share|Value of share|Leftover cent|Distribution
       1. Eve|1/2 share|0.00|Remains|1/2 share|15000.50|0.01|15000.51

@@ -22,8 +22,8 @@ const issue_columns: List<Text> = [
 ]
 
 const spouse_method: List<Text> = [
-  "The spouse is paid the first sum, or the whole net estate if that is less, plus their share of the balance, rounded down to a cent.",
-  "No gift changes that payment, and the spouse gets no leftover cent. The heirs divide what is left as if it were the net estate.",
+  "The spouse's distribution is the first sum, or the whole net estate if that is less, plus their share of the balance, rounded down to a cent.",
+  "No gift changes that amount, and the spouse gets no leftover cent. The heirs divide what is left as if it were the net estate.",
 ]
 
 const issue_method: List<Text> = [
@@ -69,7 +69,7 @@ fn add_totals(edit sheet: csv.Writer, divided: Distribution) {
   excluded = divided.heirs.filter(line => line.excluded_in_round is not none)
   begin_section(edit sheet, ["Net estate", amount(divided.net_cents)])
   if divided.spouse is some(line) {
-    add_row(edit sheet, ["Less paid to the spouse", amount(line.distribution_cents)])
+    add_row(edit sheet, ["Less the spouse's distribution", amount(line.distribution_cents)])
   }
 
   add_row(edit sheet, ["Plus all gifts", amount(gifts)])
@@ -83,14 +83,14 @@ fn add_totals(edit sheet: csv.Writer, divided: Distribution) {
 fn add_spouse(edit sheet: csv.Writer, spouse: Spouse, line: SpouseLine, net_cents: Int) {
   begin_section(edit sheet, [spouse_label(line.name)])
   add_row(edit sheet, ["First sum", amount(spouse.first_cents)])
-  add_row(edit sheet, ["First sum paid", amount(line.first_paid_cents)])
+  add_row(edit sheet, ["First sum payable", amount(line.first_paid_cents)])
   add_row(edit sheet, ["Balance of the net estate", amount(net_cents - line.first_paid_cents)])
   add_row(edit sheet, ["Share of the balance", share_label(spouse.share.in_lowest_terms())])
   add_row(edit sheet, [
     "Value of that share",
     amount(line.distribution_cents - line.first_paid_cents),
   ])
-  add_row(edit sheet, ["Paid to the spouse", amount(line.distribution_cents)])
+  add_row(edit sheet, ["Spouse's distribution", amount(line.distribution_cents)])
 }
 
 fn has_parents(estate: Estate) -> Bool { estate.heirs.any(heir => not heir.issue.is_empty()) }

@@ -126,13 +126,29 @@ fn old_file(path: Str) -> List<u8> {
   panic("old_data/ has no such file")
 }
 
+// Older builds spoke of a spouse's distribution as paid. No other byte of a statement may differ.
+fn reworded(take statement: List<u8>) -> List<u8> {
+  for (was, now) in [
+    ("Less paid to the spouse", "Less the spouse's distribution"),
+    ("First sum paid", "First sum payable"),
+    ("Paid to the spouse", "Spouse's distribution"),
+    ("The spouse is paid the first sum", "The spouse's distribution is the first sum"),
+    ("that payment", "that amount"),
+  ] {
+    statement = statement.replace(was, now)
+  }
+
+  statement
+}
+
 fn expect_shown_as_in(folder: Str, client: TestClient, estate: Recorded) {
   expect client.get(estate.path).bytes() == old_file("{folder}/estate.json")
   expect client.get("{estate.path}/distribution").bytes() == old_file("{folder}/distribution.json")
-  expect client.get("{estate.path}/statement.csv").bytes() == old_file("{folder}/statement.csv")
+  expect client.get("{estate.path}/statement.csv").bytes()
+    == reworded(old_file("{folder}/statement.csv"))
 }
 
-test "estates from before interim payments are shown as they were, byte for byte" {
+test "estates from before interim payments are shown as they were, but for the spouse's labels" {
   with_data_before_interim(tool => {
     for at, kind in ["plain", "family"] {
       expect_shown_as_in("before_interim_replies/{kind}", tool, old_estate(tool, at))
@@ -150,7 +166,7 @@ test "a correction can add an interim payment to an estate from before there wer
   })
 }
 
-test "an estate with a spouse and no interim payment is shown as it was" {
+test "an estate with a spouse and no interim payment is shown as it was, but for the labels" {
   with_data_before_kept_payments(tool => {
     expect_shown_as_in("before_kept_payments_replies", tool, old_estate(tool, 0))
   })
