@@ -45,6 +45,7 @@ pub data Distribution {
   total_cents: Int,  // the recomputed total, which is the last round's
   rounds: List<Round>,
   heirs: List<Line>,
+  overpaid_cents: Int?,  // to everyone together, if anyone has had an interim payment
 }
 
 pub Distribution is Json
@@ -64,6 +65,16 @@ spec fn left_for_heirs(estate: Estate) -> Int {
 // Nobody is asked to pay anything back, even if they've had more than their distribution.
 fn still_to_pay(distribution_cents: Int, interim_cents: Cents) -> Int {
   if distribution_cents > interim_cents { distribution_cents - interim_cents } else { 0 }
+}
+
+pub fn overpaid(distribution_cents: Int, interim_cents: Int) -> Int {
+  if interim_cents > distribution_cents { interim_cents - distribution_cents } else { 0 }
+}
+
+fn total_overpaid(spouse: SpouseLine?, heirs: [Line]) -> Int {
+  to_spouse = spouse.map(line => overpaid(line.distribution_cents, line.interim_cents else 0))
+  (to_spouse else 0)
+    + heirs.sum(line => overpaid(line.distribution_cents, (line.interim_cents else none) else 0))
 }
 
 fn spouse_line(spouse: Spouse, net: Cents, shows_interim: Bool) -> SpouseLine {
@@ -382,6 +393,7 @@ pub fn for_estate(estate: Estate) -> Distribution {
     total_cents: division.pot.cents,
     rounds: rounds_for(division.rounds, whole),
     heirs,
+    overpaid_cents: if shows_interim { total_overpaid(spouse, heirs) } else { none },
   }
 
   prove every i, line in shown.heirs { line.shows(takers, division, i) }

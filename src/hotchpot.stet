@@ -3,7 +3,7 @@
 // or storage.
 
 // Every amount is below 2^53, even with an estate's gifts added, so any JSON reader gets it
-// exactly.
+// exactly. Only the sum of ten or more overpayments can be larger.
 pub const max_cents = 1_000_000_000_000_000
 pub const max_heirs = 1_000
 pub const max_weight = 1_000_000_000_000_000_000

@@ -147,7 +147,7 @@ test "what's due is the distribution less the interim payment, as gifts and corr
     cleared = ann.put(estate.path, based_on(2, halves("0", "0", estate.heir_ids)))
     expect cleared.status() == 200 and payments(ann, estate) == [3_000_000, 6_000_000]
     for reply in [cleared, ann.get(estate.path), ann.get(path)] {
-      expect not reply.contains("interim_cents") and not reply.contains("due_cents")
+      expect not ["interim_cents", "due_cents", "overpaid_cents"].any(name => reply.contains(name))
     }
   })
 }
@@ -180,6 +180,20 @@ test "someone who has been overpaid is due nothing, and isn't asked to pay it ba
     expect give(ann, estate, 0, 7_000_000).status() == 201
     expect balances(ann, estate) == [(0, 4_000_000, 0), (9_000_000, 0, 9_000_000)]
     expect balances(ann, record(ann, family(sam: "7000001")))[3] == (7_000_000, 7_000_001, 0)
+  })
+}
+
+test "the distribution adds up what was overpaid, to heirs, issue and the spouse" {
+  with_server(() => {
+    ann = sign_up("ann")
+    for (body, cents) in [
+      (halves("4000000", ""), 0),
+      (halves("4500000", "4500000"), 0),
+      (halves("4500001", "1"), 1),
+      (family(sam: "7000001", al: "1500021", cy: "750300"), 321),
+    ] {
+      expect ann.get("{record(ann, body).path}/distribution").int_at("overpaid_cents") == cents
+    }
   })
 }
 
@@ -261,6 +275,7 @@ test "the statement adds up the largest interim payments to the most people" {
     heirs = List.filled(1000, "\{\"name\":\"Eve\",\"share\":\"1/1000\"{most}}").join(",")
     body = "\{\"decedent\":\"Dora\",\"net_cents\":100,\"heirs\":[{heirs}]}"
     estate = record(ann, with_spouse(body, "\{\"name\":\"Sam\",\"share\":\"1/2\"{most}}"))
+    expect ann.get("{estate.path}/distribution").int_at("overpaid_cents") == 1001 * 10.pow(15) - 100
     expect statement_of(ann, estate).contains("\nTotal|1.00|10010000000000000.00|0.00\n")
   })
 }

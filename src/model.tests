@@ -226,9 +226,10 @@ pub fn Estate.distribution_json(self) -> Text {
       + "{@balance_json(it.paid(@net_cents), it.interim)}},"
   })
 
+  overpaid = if @paid_so_far() > 0 { ",\"overpaid_cents\":{@overpaid()}" } else { "" }
   total = @rounds().last()?.total else panic("there's always a round")
   "\{\"net_cents\":{@net_cents},{spouse else ""}\"total_cents\":{total},"
-    + "\"rounds\":[{rounds.join(",")}],\"heirs\":[{lines.join(",")}]}"
+    + "\"rounds\":[{rounds.join(",")}],\"heirs\":[{lines.join(",")}]{overpaid}}"
 }
 
 fn Spouse.rows(self, net: Int) -> List<Text> {
