@@ -55,7 +55,7 @@ The spouse, an heir or one of the issue may have `interim_cents`, which is all t
 
 If anyone has one, the distribution's `spouse` and each of its `heirs` have `interim_cents` and `due_cents`, which is what's still to be paid. The statement then has a section with the same figures.
 
-**Someone who has been paid more than their distribution has 0 due,** and isn't asked to pay anything back. Nobody else's amount is cut, so the amounts due then come to more than the estate has left. The last line of the statement says by how much. In the JSON, look for an `interim_cents` above its `distribution_cents`.
+**Someone who has been paid more than their distribution has 0 due,** and isn't asked to pay anything back. Nobody else's amount is cut, so the amounts due then come to more than the estate has left. Who bears that is for the administrator and the court. **A tool should check the distribution's `overpaid_cents` before it pays,** which is there if anyone has an interim payment, and says how far the estate is short. When it's above 0, the statement has an `Overpaid` column that shows who had it, and gives the total in its last line.
 
 ## Routes
 Send a session's token or an API key as a bearer token. An error is `{"error": code, "message": …}`. To retry a write to an estate safely, send the same `Idempotency-Key` header each time, within a day of the first try. After that it counts as a new write. A retried `PUT` replies with the estate as it is now.
@@ -77,7 +77,7 @@ A name can't have control characters, and a gift's description can have only tab
 | `DELETE /estates/:id` | Deletes an estate | no |
 | `POST /estates/:id/gifts` | Records `heir_id`, `cents` and an optional `description` | yes |
 | `DELETE /estates/:id/gifts/:gift_id` | Removes a gift | yes |
-| `GET /estates/:id/distribution` | Shows the spouse's and each heir's `distribution_cents`, the working, and any `due_cents` | yes |
+| `GET /estates/:id/distribution` | Shows the spouse's and each heir's `distribution_cents`, the working, and any `due_cents` and `overpaid_cents` | yes |
 | `GET /estates/:id/statement.csv` | Downloads the statement | yes |
 | `GET /healthz` | Says that the server is up | |
 
@@ -136,7 +136,7 @@ All of this trusts the library's sign-in and store.
 
 ## What's only tested
 - Reading requests, passing them and their caller to the proved functions, and accepting every valid estate and correction. Generated requests are run on the server and on a plain model (src/ledger.tests).
-- Writing the figures as JSON and CSV, showing shares in lowest terms, and the statement's own sums, its working for the spouse and the parents, its warning of an overpayment, and its list of gifts. Every figure is compared with the model's, for generated estates and for a range of small and extreme ones (src/working.tests).
+- Writing the figures as JSON and CSV, showing shares in lowest terms, and the statement's own sums, its working for the spouse and the parents, its `Overpaid` column and warning, and its list of gifts. Every figure is compared with the model's, for generated estates and for a range of small and extreme ones (src/working.tests).
 - That the statement speaks of money as paid only where it's an interim payment.
 - What keys may do. Every route is tried, to see that none lets a key delete an estate.
 - That no reply, including the list of estates, tells an outsider that an estate was recorded, corrected or deleted, or that a gift was added or removed.

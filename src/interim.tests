@@ -259,11 +259,12 @@ test "the statement says how far an overpayment leaves the estate short" {
     sheet = statement_of(ann, record(ann, family(sam: "7000001", cy: "1000000")))
     expect sheet.contains("come to 2500.01 more than the net estate, since that much was overpaid")
     expect sheet.contains("""
-      1. Al|15000.01|0.00|15000.01
-      2. Cy|7500.00|10000.00|0.00
-      3. Di|7500.00|0.00|7500.00
-      Spouse: Sam|70000.00|70000.01|0.00
-      Total|100000.01|80000.01|22500.01
+      Payee|Distribution|Paid so far|Still to pay|Overpaid
+      1. Al|15000.01|0.00|15000.01|0.00
+      2. Cy|7500.00|10000.00|0.00|2500.00
+      3. Di|7500.00|0.00|7500.00|0.00
+      Spouse: Sam|70000.00|70000.01|0.00|0.01
+      Total|100000.01|80000.01|22500.01|2500.01
       """)
   })
 }
@@ -276,6 +277,7 @@ test "the statement adds up the largest interim payments to the most people" {
     body = "\{\"decedent\":\"Dora\",\"net_cents\":100,\"heirs\":[{heirs}]}"
     estate = record(ann, with_spouse(body, "\{\"name\":\"Sam\",\"share\":\"1/2\"{most}}"))
     expect ann.get("{estate.path}/distribution").int_at("overpaid_cents") == 1001 * 10.pow(15) - 100
-    expect statement_of(ann, estate).contains("\nTotal|1.00|10010000000000000.00|0.00\n")
+    expect statement_of(ann, estate)
+      .contains("\nTotal|1.00|10010000000000000.00|0.00|10009999999999999.00\n")
   })
 }

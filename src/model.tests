@@ -191,15 +191,25 @@ pub fn Estate.excess(self) -> Text? {
   if @overpaid() > 0 { money(@overpaid()) } else { none }
 }
 
+fn Estate.if_overpaid(self, cell: Str) -> Text {
+  if @overpaid() > 0 { "|{cell}" } else { "" }
+}
+
 fn Estate.balance_rows(self) -> List<Text> {
   if @paid_so_far() == 0 { return [] }
-  var rows: List<Text> = ["\nPayee|Distribution|Paid so far|Still to pay"]
+  var rows: List<Text> = ["\nPayee|Distribution|Paid so far|Still to pay{@if_overpaid("Overpaid")}"]
   for (label, distribution, interim) in @balances() {
-    rows.push("{label}|{money(distribution)}|{money(interim)}|{money(due(distribution, interim))}")
+    rows.push(
+      "{label}|{money(distribution)}|{money(interim)}|{money(due(distribution, interim))}"
+        + @if_overpaid(money(max(interim - distribution, 0)))
+    )
   }
 
   left = @net_cents - @paid_so_far() + @overpaid()
-  rows.push("Total|{money(@net_cents)}|{money(@paid_so_far())}|{money(left)}")
+  rows.push(
+    "Total|{money(@net_cents)}|{money(@paid_so_far())}|{money(left)}"
+      + @if_overpaid(money(@overpaid()))
+  )
   rows
 }
 

@@ -21,6 +21,10 @@ const issue_columns: List<Text> = [
   "Gifts in all",
 ]
 
+const balance_columns: List<Text> = [
+  "Payee", "Distribution", "Paid so far", "Still to pay", "Overpaid",
+]
+
 const spouse_method: List<Text> = [
   "The spouse's distribution is the first sum, or the whole net estate if that is less, plus their share of the balance, rounded down to a cent.",
   "No gift changes that amount, and the spouse gets no leftover cent. The heirs divide what is left as if it were the net estate.",
@@ -155,7 +159,7 @@ fn add_payment(edit sheet: csv.Writer, label: Str, cents: Int) {
 }
 
 // A row of the section on what's still to be paid.
-data Balance { label: Text, distribution: Int, paid: Int, due: Int }
+data Balance { label: Text, distribution: Int, paid: Int, due: Int, overpaid: Int }
 
 fn balances_in(divided: Distribution) -> List<Balance> {
   var balances = List<Balance>()
@@ -167,6 +171,7 @@ fn balances_in(divided: Distribution) -> List<Balance> {
       distribution: line.distribution_cents,
       paid,
       due,
+      overpaid: distribution.overpaid(line.distribution_cents, paid),
     })
   }
 
@@ -178,6 +183,7 @@ fn balances_in(divided: Distribution) -> List<Balance> {
       distribution: line.distribution_cents,
       paid,
       due,
+      overpaid: distribution.overpaid(line.distribution_cents, paid),
     })
   }
 
@@ -190,21 +196,32 @@ fn total_of(balances: [Balance]) -> Balance {
     distribution: balances.sum(each => each.distribution),
     paid: balances.sum(each => each.paid),
     due: balances.sum(each => each.due),
+    overpaid: balances.sum(each => each.overpaid),
   }
 }
 
+// The last column is only there if someone has been overpaid.
 fn add_balances(edit sheet: csv.Writer, balances: [Balance]) {
-  begin_section(edit sheet, ["Payee", "Distribution", "Paid so far", "Still to pay"])
-  for row in balances + [total_of(balances)] {
-    add_row(edit sheet, [row.label, amount(row.distribution), amount(row.paid), amount(row.due)])
+  total = total_of(balances)
+  width = if total.overpaid > 0 { 5 } else { 4 }
+  begin_section(edit sheet, balance_columns[..width])
+  for row in balances + [total] {
+    cells = [
+      row.label,
+      amount(row.distribution),
+      amount(row.paid),
+      amount(row.due),
+      amount(row.overpaid),
+    ]
+    add_row(edit sheet, cells[..width])
   }
 }
 
-// After an overpayment the estate can't cover the last column, and whoever pays has to know that.
+// After an overpayment the estate can't cover what's still to pay, and whoever pays has to know
+// that.
 fn explain_balances(edit sheet: csv.Writer, balances: [Balance]) {
   add_row(edit sheet, [interim_method])
-  total = total_of(balances)
-  excess = total.paid + total.due - total.distribution
+  excess = total_of(balances).overpaid
   if excess > 0 {
     add_row(edit sheet, [
       "Paid so far and still to pay come to {amount(excess)} more than the net estate, since that much was overpaid and nobody is asked to pay it back.",
