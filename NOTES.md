@@ -1,7 +1,7 @@
 # Notes
 
 ## Open questions
-None.
+- **May a password be chosen again?** A change accepts any password that joining would, which includes the present one and earlier ones. The sessions and keys still end, but whoever knows that password can log in. Rule 16 is taken to mean that a replaced password opens nothing unless the administrator chooses it again. Should that be refused?
 
 ## Rules that must always hold
 1. The spouse's and the heirs' distributions add up to exactly the net estate, to the cent. The interim payments and the amounts due add up to exactly the net estate plus what was overpaid.
@@ -48,7 +48,7 @@ None.
 - The control characters are U+0000 to U+001F and U+007F to U+009F. A name may have none, and a description only tabs, line feeds and carriage returns. Any other character is allowed, even one that can't be seen, such as U+200B.
 - Text that was stored with control characters stays as it is, and the statement shows it. That estate's gifts can still be added and removed. A correction to it has to send clean names, and keeps its gifts as they are.
 - A key may correct an estate and remove gifts, since office tools have to mend their own mistakes. It can't delete an estate.
-- Changing a password takes a session and the present password. It ends all of the account's sessions and keys, including the session that asked, and the reply has a new one.
+- Changing a password takes a session and the present password. It ends all of the account's sessions and keys, including the session that asked, and the reply has a new one. As for joining, the new password has at least 8 characters and at most 4,096 bytes, and can't be a common one or the account's name.
 - A write can be retried for a day. A gift that's sent again under the same `Idempotency-Key` after that is recorded twice.
 - A retry's body is checked like a new request's. So a write that an older build accepted, with no version or with a control character, gets 400 if it's retried on this one, though it was saved.
 - The reply to recording an estate or a gift is kept for a day to answer a retry, even if that estate or gift has been deleted.

@@ -57,6 +57,11 @@ If anyone has one, the distribution's `spouse` and each of its `heirs` have `int
 
 **Someone who has been paid more than their distribution has 0 due,** and isn't asked to pay anything back. Nobody else's amount is cut, so the amounts due then come to more than the estate has left. Who bears that is for the administrator and the court. **A tool should check the distribution's `overpaid_cents` before it pays,** which is there if anyone has an interim payment, and says how far the estate is short. When it's above 0, the statement has an `Overpaid` column that shows who had it, and gives the total in its last line.
 
+## Passwords
+If a password gets out, change it with `POST /me/password`. A wrong present password gets 403, and a new one that joining would refuse gets 400. A change ends all of the account's sessions and keys, so each office tool then needs a new key. The estates stay as they are.
+
+**A forgotten password can't be reset.**
+
 ## Routes
 Send a session's token or an API key as a bearer token. An error is `{"error": code, "message": …}`. To retry a write to an estate safely, send the same `Idempotency-Key` header each time, within a day of the first try. After that it counts as a new write. A retried `PUT` replies with the estate as it is now.
 
@@ -68,6 +73,7 @@ A name can't have control characters, and a gift's description can have only tab
 |-|-|-|
 | `POST /join`, `POST /login` | Starts a session, given `name` and `password` | |
 | `POST /logout`, `DELETE /me` | Ends the session, or deletes the account with its estates and keys | no |
+| `POST /me/password` | Changes the password, given `password` and `new_password`. Ends every session and key, and replies with a new session's `token` | no |
 | `POST /keys` | Makes a key, given `label` and `password`. It's shown only once | no |
 | `GET /keys`, `DELETE /keys/:id` | Lists or revokes keys | no |
 | `POST /estates` | Records `decedent`, `net_cents` and `heirs`, each with a `name`, a `share` and any `issue`, and an optional `spouse`. Anyone but a parent may have `interim_cents` | yes |
@@ -139,6 +145,7 @@ All of this trusts the library's sign-in and store.
 - Writing the figures as JSON and CSV, showing shares in lowest terms, and the statement's own sums, its working for the spouse and the parents, its `Overpaid` column and warning, and its list of gifts. Every figure is compared with the model's, for generated estates and for a range of small and extreme ones (src/working.tests).
 - That the statement speaks of money as paid only where it's an interim payment.
 - What keys may do. Every route is tried, to see that none lets a key delete an estate.
+- That changing a password ends the old one and all earlier sessions and keys, even with a crash or a login at the same moment, and that it refuses what joining does (src/passwords.tests).
 - That no reply, including the list of estates, tells an outsider that an estate was recorded, corrected or deleted, or that a gift was added or removed.
 - That acknowledged writes survive restarts, crashes and disk faults, and that simultaneous ones, and those retried within a day, count once each.
 - That only one of several corrections of a version is saved when they're sent together or across a restart, since the proofs take one change at a time.

@@ -33,7 +33,10 @@ test "whatever fails, a retry doesn't record an estate twice" with scenarios {
 // The next three tests find each route by themselves. If one can't make a request work, send that
 // route one here.
 fn set_up_customer(name: Str) -> Customer {
-  (owner, spare) = (sign_up(name), log_in(name))
+  // The password stays the same, so that the steps below can use it.
+  passwords = "password={name}+password&new_password={name}+password"
+  expect sign_up(name).post("/me/password", passwords, :form).status() == 200
+  (owner, spare) = (log_in(name), log_in(name))
   sam = `{"name":"Sam","share":"1/2","first_cents":5,"interim_cents":3}`
   body = with_spouse(dora.replace("Dora", name), sam)
     .replace(`"Finn"`, `"Finn", "interim_cents": 2`)
