@@ -109,7 +109,8 @@ So are the figures about interim payments:
 - They change nobody's distribution, and no round.
 - If anyone has one, every line shows that person's own, and what's due: their distribution less that payment, or 0 if it's larger. Otherwise no line shows either.
 - No amount due is negative, or would take someone past their distribution.
-- The lines' interim payments add up to all that the estate now lists. Unless someone was overpaid, the amounts due add up to the net estate less those payments.
+- If anyone has one, `overpaid_cents` is the sum of what each person has had above their distribution. Otherwise it's left out.
+- The lines' interim payments add up to all that the estate lists. Those and the amounts due add up to exactly the net estate plus what was overpaid.
 
 All of these proofs stop at the figures, before they're written as JSON or CSV.
 

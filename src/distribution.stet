@@ -4,7 +4,9 @@ part proofs/distribution
 import json { Json }
 import ./estate { Estate, Spouse }
 import ./family { Taker }
-import ./hotchpot { Cents, Division, Pot, Stake, Standing, Weight, can_divide, max_cents }
+import ./hotchpot {
+  Cents, Division, Pot, Stake, Standing, Weight, can_divide, max_cents, max_heirs,
+}
 import ./shares { Share }
 
 // `shares` is the sum of the original shares of the heirs who are still in.
@@ -71,10 +73,17 @@ pub fn overpaid(distribution_cents: Int, interim_cents: Int) -> Int {
   if interim_cents > distribution_cents { interim_cents - distribution_cents } else { 0 }
 }
 
-fn total_overpaid(spouse: SpouseLine?, heirs: [Line]) -> Int {
-  to_spouse = spouse.map(line => overpaid(line.distribution_cents, line.interim_cents else 0))
-  (to_spouse else 0)
-    + heirs.sum(line => overpaid(line.distribution_cents, (line.interim_cents else none) else 0))
+fn overpaid_to(heirs: [Line]) -> Int {
+  proved require heirs.size <= max_heirs
+  proved require every line in heirs { line.distribution_cents >= 0 and line.paid() <= max_cents }
+  claim never panics
+  claim terminates
+  claim result == heirs.sum(line => max(line.paid() - line.distribution_cents, 0))
+  claim 0 <= result <= max_heirs * max_cents
+
+  heirs.sum(line => {
+    if line.interim_cents is some(some(paid)) { overpaid(line.distribution_cents, paid) } else { 0 }
+  })
 }
 
 fn spouse_line(spouse: Spouse, net: Cents, shows_interim: Bool) -> SpouseLine {
@@ -293,6 +302,16 @@ spec fn Line.due(self) -> Int {
 spec fn Distribution.spouse_paid(self) -> Int { @spouse?.interim_cents else 0 }
 spec fn Distribution.spouse_due(self) -> Int { @spouse?.due_cents else @paid_to_spouse() }
 
+// If anyone has had an interim payment, it shows all that people have had above their
+// distributions.
+spec fn Distribution.shows_overpaid(self, estate: Estate) -> Bool {
+  cents = @overpaid_cents else return estate.paid_so_far() == 0
+  estate.paid_so_far() > 0
+    and cents
+      == max(@spouse_paid() - @paid_to_spouse(), 0)
+        + @heirs.sum(line => max(line.paid() - line.distribution_cents, 0))
+}
+
 // These claims are rules 1 to 6, 8, 12 and 13 of NOTES.md, stated of the figures that are sent.
 pub fn for_estate(estate: Estate) -> Distribution {
   spec takers = family.takers_of(estate)
@@ -365,13 +384,11 @@ pub fn for_estate(estate: Estate) -> Distribution {
   claim result.spouse_due() == 0
     or 0 < result.spouse_due() <= result.paid_to_spouse() - result.spouse_paid()
 
-  // No interim payment is overlooked. Unless one was too large, what's due is just what's left.
+  // No interim payment is overlooked, and what's due is just what's left plus what was overpaid.
   claim result.spouse_paid() + result.heirs.sum(line => line.paid()) == estate.paid_so_far()
-  claim if result.spouse_paid() <= result.paid_to_spouse()
-      and result.heirs.all(line => line.paid() <= line.distribution_cents) {
-    result.spouse_due() + result.heirs.sum(line => line.due())
-      == estate.net_cents - estate.paid_so_far()
-  }
+  claim result.shows_overpaid(estate)
+  claim estate.paid_so_far() + result.spouse_due() + result.heirs.sum(line => line.due())
+    == estate.net_cents + (result.overpaid_cents else 0)
 
   // The working is true as well.
   claim result.shows_rounds_of(estate, takers)
@@ -387,13 +404,15 @@ pub fn for_estate(estate: Estate) -> Distribution {
   whole = estate.heirs.sum(heir => heir.weight)
   division = hotchpot.divide(left, stakes_of(paid))
   heirs = List.filled_by(paid.size, at => line_for(paid, whole, division, at, shows_interim))
+  to_spouse = spouse.map(line => overpaid(line.distribution_cents, line.interim_cents else 0))
+  overpaid_cents = (to_spouse else 0) + overpaid_to(heirs)
   shown = Distribution {
     net_cents: estate.net_cents,
     spouse,
     total_cents: division.pot.cents,
     rounds: rounds_for(division.rounds, whole),
     heirs,
-    overpaid_cents: if shows_interim { total_overpaid(spouse, heirs) } else { none },
+    overpaid_cents: if shows_interim { overpaid_cents } else { none },
   }
 
   prove every i, line in shown.heirs { line.shows(takers, division, i) }
@@ -408,6 +427,7 @@ pub fn for_estate(estate: Estate) -> Distribution {
     family.parts_add_up_for(heir, takers, estate.heirs, estate.gifts)
   }
 
+  proof payments_are_right(left, takers, division, shown)
   proof balances_add_up(estate, takers, shown)
   proof working_is_right(estate, takers, division, shown)
   shown

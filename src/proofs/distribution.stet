@@ -54,6 +54,43 @@ proof fn working_is_right(
   }
 }
 
+// The lines add up, and are rounded, as the division's payments are.
+proof fn payments_are_right(left: Int, takers: [Taker], division: Division, shown: Distribution) {
+  require shown.heirs.size == division.heirs.size == takers.size
+  require division.is_right_for(left, division.heirs.map(heir => heir.stake))
+  require every i, line in shown.heirs { line.shows(takers, division, i) }
+  require parts(takers, shown.heirs) == division.pot.weight, shown.total_cents == division.pot.cents
+  claim shown.heirs.sum(line => line.distribution_cents) == left
+  claim shown.total_cents
+    == left
+      + shown.heirs.sum(line => if line.excluded_in_round is none { line.gifts_cents } else { 0 })
+
+  claim every i, line in shown.heirs {
+    if line.excluded_in_round is none {
+      -parts(takers, shown.heirs)
+        < shown.above_share(takers, takers[i], line.distribution_cents + line.gifts_cents)
+        < parts(takers, shown.heirs)
+    } else {
+      line.distribution_cents == 0
+    }
+  }
+
+  claim every j, later in shown.heirs {
+    every i in 0..j {
+      if later.excluded_in_round is none
+          and shown.heirs[i].excluded_in_round is none
+          and shown.above_share(takers, takers[j], later.distribution_cents + later.gifts_cents)
+            > 0 {
+        shown.above_share(
+          takers,
+          takers[i],
+          shown.heirs[i].distribution_cents + shown.heirs[i].gifts_cents,
+        ) >= 0
+      }
+    }
+  }
+}
+
 proof fn lines_add_up(
   estate: Estate,
   takers: [Taker],
@@ -92,8 +129,9 @@ proof fn balances_add_up(estate: Estate, takers: [Taker], shown: Distribution) {
   require takers.sum(taker => taker.interim_cents)
     == estate.heirs.sum(heir => heir.paid_to_family())
   claim shown.heirs.sum(line => line.paid()) == takers.sum(taker => taker.interim_cents)
-  claim if shown.heirs.all(line => line.paid() <= line.distribution_cents) {
+  claim if shown.heirs.all(line => line.distribution_cents >= 0) {
     shown.heirs.sum(line => line.due()) + shown.heirs.sum(line => line.paid())
       == shown.heirs.sum(line => line.distribution_cents)
+        + shown.heirs.sum(line => max(line.paid() - line.distribution_cents, 0))
   }
 }
