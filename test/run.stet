@@ -9,10 +9,19 @@ import unix
 import web
 
 data Login is Json { name: Text, password: Text }
+data NewPassword is Json { password: Text, new_password: Text }
 data Joined is Json { token: Text }
-data NewIssue { id: Text?, name: Text, share: Text, interim_cents: Int }
-data NewHeir { id: Text?, name: Text, share: Text, issue: List<NewIssue>? = none }
-data Spouse { name: Text, share: Text, first_cents: Int, interim_cents: Int }
+data NewIssue { id: Text?, name: Text, share: Text, interim_cents: Int? }
+
+data NewHeir {
+  id: Text?,
+  name: Text,
+  share: Text,
+  interim_cents: Int? = none,
+  issue: List<NewIssue>? = none,
+}
+
+data Spouse { name: Text, share: Text, first_cents: Int, interim_cents: Int? }
 data NewEstate is Json { decedent: Text, net_cents: Int, heirs: List<NewHeir> }
 
 data Correction is Json {
@@ -27,7 +36,7 @@ data NewGift is Json { heir_id: Text, cents: Int, description: Text }
 data Saved is Json { id: Text }
 data Estate is Json { id: Text, version: Int, heirs: List<Saved> }
 data Line { excluded_in_round: Int?, distribution_cents: Int, due_cents: Int? }
-data Distribution is Json { spouse: Line?, heirs: List<Line> }
+data Distribution is Json { spouse: Line?, heirs: List<Line>, overpaid_cents: Int? }
 
 const most_heirs = 1_000
 const most_gifts = 2_000
@@ -78,18 +87,21 @@ fn record_largest(api: web.Client) -> Url {
 }
 
 // Gives the estate a spouse, and lists `people` as parents of equal families. All who have a line
-// have been paid `interim_cents`.
+// have been paid `interim_cents`. If that's none, no amount is sent for anyone.
 fn divide_into_families(
   api: web.Client,
   path: Url,
   people: [Saved],
   parents: Size,
-  interim_cents: Int,
+  interim_cents: Int?,
 ) {
   count = people.size / parents - 1
   var heirs = equal_heirs(parents)
   for at, edit parent in heirs {
     parent.id = people[at].id
+
+    // They may have been paid as one of the issue.
+    parent.interim_cents = interim_cents.map(_ => 0)
     parent.issue = List.filled_by(count, i => {
       NewIssue {
         id: people[parents + at * count + i].id,
@@ -118,7 +130,11 @@ fn check_division(api: web.Client, path: Url) -> Distribution {
 }
 
 fn check_dues(divided: Distribution, interim_cents: Int) {
-  for line in divided.heirs + [divided.spouse else panic("the spouse is missing")] {
+  lines = divided.heirs + [divided.spouse else panic("the spouse is missing")]
+  overpaid = lines.sum(line => max(interim_cents - line.distribution_cents, 0))
+  if (divided.overpaid_cents else 0) != overpaid { panic("the wrong amount was overpaid") }
+
+  for line in lines {
     due: Int? = if interim_cents > 0 {
       max(line.distribution_cents - interim_cents, 0)
     } else {
@@ -143,8 +159,17 @@ fn main() {
       divide_into_families(api, path, people, parents, interim_cents)
       divided = check_division(api, path)
       check_dues(divided, interim_cents)
+
+      divide_into_families(api, path, people, parents, none)
+      if check_division(api, path) != divided { panic("a correction lost a payment") }
     }
   }
+
+  // The scenes don't use real password hashes.
+  change = NewPassword { password: login.password, new_password: "another long password" }
+  renewed = api.post_json<Joined>("/me/password", json.encode(change)).token
+  if api.send(path, web.Request {}).status() != 401 { panic("the old session still works") }
+  api.auth = web.bearer_from_secret(copy renewed, url)
 
   // The estate is really on the disk.
   _ = exec.stop(server, :kill, 0s)
