@@ -33,6 +33,8 @@ curl -s $url/estates/$id/statement.csv --oauth2-bearer $key
 With Eve's 60,000.00 the total is 150,000.01, and her gift is more than a third of that. So she's excluded, Finn gets 45,000.01 and Gus gets 45,000.00. **Leftover cents go to heirs in the order in which they're listed,** passing over any whose share was exact.
 
 ## A whole family
+Each share is a fraction above 0. The heirs' shares have to add up to exactly 1, and so do those of each parent's issue.
+
 ```json
 {"decedent": "Dora Hale", "net_cents": 30000000,
  "spouse": {"name": "Sam", "share": "1/2", "first_cents": 4000000},
@@ -60,10 +62,22 @@ If anyone has one, the distribution's `spouse` and each of its `heirs` have `int
 ## Passwords
 If a password gets out, change it with `POST /me/password`. A wrong present password gets 403, and a new one that joining would refuse gets 400. A change ends all of the account's sessions and keys, so each office tool then needs a new key. The estates stay as they are.
 
+**Choose a password that you haven't used before.** The present one or an earlier one is accepted too, and it then opens the account for whoever knows it.
+
+`DELETE /me` deletes the account with all of its estates. It needs `password` in its body, and otherwise gets 403, except in the ten minutes after joining or logging in.
+
 **A forgotten password can't be reset.**
 
+## Retries
+To retry a write to an estate safely, send the same `Idempotency-Key` header each time, within a day of the first try. After that it counts as a new write, so a gift would be recorded twice. A retried `POST` gets the first reply, and a retried `PUT` gets the estate as it is now.
+
+**A retry that gets 409 `already_done` was saved.** When the server's memory is about half full, that's the answer to a retried `POST` of an estate whose reply is over 2,000 bytes, and it has no id. A tool should then find the estate in `GET /estates`, and not send it under a new `Idempotency-Key`, which would record it twice.
+
+## The statement
+The statement puts a `'` before text that a spreadsheet would run as a formula or convert, even after a line break. So the descriptions `$5,000`, `3-4` and `- car` are written as `'$5,000`, `'3-4` and `'- car`. The estate's JSON has them as they were sent.
+
 ## Routes
-Send a session's token or an API key as a bearer token. An error is `{"error": code, "message": …}`. To retry a write to an estate safely, send the same `Idempotency-Key` header each time, within a day of the first try. After that it counts as a new write. A retried `PUT` replies with the estate as it is now.
+Send a session's token or an API key as a bearer token. An error is `{"error": code, "message": …}`.
 
 An estate's `version` is 1 when it's recorded, and each accepted correction adds 1, even one that changes nothing. Gifts leave it alone. A `PUT` has to send the version that it's based on. If that isn't the present one, it gets 409 `stale_version`, so read the estate again and correct what it says now.
 
