@@ -1,7 +1,8 @@
 // Which characters a name or a description may have.
 import json
 import server/scenarios { Reply, TestClient }
-import ./clients { Recorded, based_on, dora, give, record, sign_up, with_server, with_spouse }
+import ./bodies { based_on, dora, estate_of, person, spouse_of, with_spouse }
+import ./clients { Recorded, give, record, sign_up, with_server }
 
 with scenarios
 
@@ -42,9 +43,8 @@ table Place          | field: Str {
 fn send_in(place: Place, text: Str, client: TestClient, estate: Recorded) -> Reply {
   decedent = dora.replace(`"Dora"`, json.quote(text))
   heir = dora.replace(`"Finn"`, json.quote(text))
-  spouse = with_spouse(dora, json.object().put("name", text).put("share", "1/2").finish())
-  issue =
-    dora.replace(`"Finn"`, "\"Finn\",\"issue\":[\{\"name\":{json.quote(text)},\"share\":\"1\"}]")
+  spouse = with_spouse(dora, spouse_of(text, "1/2"))
+  issue = estate_of(9000, [person("Eve", "1/2"), person("Finn", "1/2", issue: [person(text, "1")])])
   version = client.get(estate.path).int_at("version")
   match place {
     :decedent => client.post("/estates", decedent)

@@ -1,6 +1,7 @@
 // What the scenes share. A scene runs the real server on a simulated network, disk and clock.
 import json
 import server/scenarios { Reply, TestClient, anonymous, as_user }
+import ./bodies { correction, dora, estate_of, person }
 import ./main
 
 pub fn with_server(scene: fn()) { scenarios.run(main.main, scene) }
@@ -21,19 +22,6 @@ pub fn make_key(administrator: TestClient) -> (TestClient, Text) {
   (as_user(name).with_header("authorization", "Bearer {reply.text_at("key")}"), reply.text_at("id"))
 }
 
-pub const dora: Str = """
-  \{"decedent": "Dora", "net_cents": 9000, "heirs": [
-    \{"name": "Eve", "share": "1/2"},
-    \{"name": "Finn", "share": "1/3"},
-    \{"name": "Gus", "share": "1/6"}
-  ]}
-  """
-
-// Turns a body that would record an estate into a correction of this version.
-pub fn based_on(version: Int, body: Str) -> Text { "\{\"version\":{version},{body[1..]}" }
-
-pub fn with_spouse(body: Str, spouse: Str) -> Text { "\{\"spouse\":{spouse},{body[1..]}" }
-
 // An estate that a client has recorded. A parent's id is followed by those of their issue.
 pub data Recorded { path: Text, heir_ids: List<Text> }
 
@@ -45,6 +33,11 @@ pub fn Recorded.with_ids(self, body: Str, names: [Str]) -> Text {
   }
 
   sent
+}
+
+// A correction that leaves only the first heir, as Eve.
+pub fn Recorded.all_to_eve(self, version: Int, net_cents: Int, decedent: Str = "Dora") -> Text {
+  correction(version, net_cents, [person("Eve", "1", @heir_ids[0])], decedent)
 }
 
 pub fn record(client: TestClient, body: Str = dora) -> Recorded {
@@ -87,15 +80,8 @@ pub fn payments(client: TestClient, estate: Recorded) -> List<Int> {
 
 // Eve is excluded in the first round. That lowers Finn's share, so he's excluded in the second.
 pub fn record_three_rounds(client: TestClient) -> Recorded {
-  estate = record(client, """
-    \{"decedent": "Dora", "net_cents": 10002, "heirs": [
-      \{"name": "Finn", "share": "1/4"},
-      \{"name": "Gus", "share": "1/3"},
-      \{"name": "Eve", "share": "1/4"},
-      \{"name": "Hal", "share": "1/6"}
-    ]}
-    """)
-
+  heirs = [person("Finn", "1/4"), person("Gus", "1/3"), person("Eve", "1/4"), person("Hal", "1/6")]
+  estate = record(client, estate_of(10_002, heirs))
   for (heir, cents) in [(2, 20_000), (0, 6000), (3, 100)] { _ = give(client, estate, heir, cents) }
   estate
 }

@@ -1,5 +1,6 @@
 import server/scenarios
-import ./clients { dora, give, record, record_three_rounds, sign_up, with_server }
+import ./bodies { dora }
+import ./clients { give, record, record_three_rounds, sign_up, with_server }
 
 with scenarios
 

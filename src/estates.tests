@@ -1,6 +1,7 @@
 import tasks
 import server/scenarios { anonymous, kill, start }
-import ./clients { Recorded, based_on, dora, give, record, sign_up, with_server }
+import ./bodies { based_on, correction, dora, estate_of, person }
+import ./clients { Recorded, give, record, sign_up, with_server }
 
 with scenarios
 
@@ -77,7 +78,7 @@ test "an estate is refused unless it has heirs whose shares add up to 1" {
       (dora.replace("1/6", "1/7"), "shares_not_one"),
       (dora.replace("1/6", "1/5"), "shares_not_one"),
       (dora.replace("1/6", "1/999999999999999989"), "shares_too_fine"),
-      (`{"decedent":"Dora","net_cents":1,"heirs":[]}`, "heir_count"),
+      (estate_of(1, []), "heir_count"),
     ] {
       reply = ann.post("/estates", body)
       expect reply.status() == 400 and reply.text_at("error") == code
@@ -89,24 +90,12 @@ test "an estate is refused unless it has heirs whose shares add up to 1" {
   })
 }
 
-// A first correction. Each heir is an id, a name and a share.
-fn correction(net_cents: Cents, heirs: [(Text?, CleanName, Str)]) -> Text {
-  listed = heirs.map(((id, name, share)) => CorrectedHeir {
-    id,
-    name,
-    share: Share.read(share) else panic("that isn't a share"),
-    payment: Flat(SentPayment {}),
-  })
-
-  json.encode(Correction { version: 1, decedent: "Dora", net_cents, heirs: listed })
-}
-
 test "a correction can rename, reorder, add and drop heirs, and gifts stay with theirs" {
   with_server(() => {
     ann = sign_up("ann")
     estate = record(ann)
     _ = give(ann, estate, 0, 100)
-    body = correction(501, [(none, "Hal", "1/2"), (estate.heir_ids[0], "Eva", "1/2")])
+    body = correction(1, 501, [person("Hal", "1/2"), person("Eva", "1/2", estate.heir_ids[0])])
     expect ann.put(estate.path, body).status() == 200
     reply = ann.get("{estate.path}/distribution")
     expect reply.int_at("heirs.size") == 2 and reply.text_at("heirs.1.name") == "Eva"
@@ -142,10 +131,13 @@ test "a correction can't lose a gift, count it twice or make up an heir's id" {
     _ = give(ann, estate, 0, 100)
     (eve, before) = (estate.heir_ids[0], ann.get(estate.path).body)
     for (body, code) in [
-      (correction(1, [(none, "Eve", "1")]), "heir_has_gifts"),
-      (correction(1, [(eve, "Eve", "1/2"), (eve, "Eva", "1/2")]), "repeated_heir"),
-      (correction(1, [(eve, "Eve", "1/2"), ("made-up", "Hal", "1/2")]), "unknown_heir"),
-      (correction(1, [(eve, "Eve", "1/2")]), "shares_not_one"),
+      (correction(1, 1, [person("Eve", "1")]), "heir_has_gifts"),
+      (correction(1, 1, [person("Eve", "1/2", eve), person("Eva", "1/2", eve)]), "repeated_heir"),
+      (
+        correction(1, 1, [person("Eve", "1/2", eve), person("Hal", "1/2", "made-up")]),
+        "unknown_heir",
+      ),
+      (correction(1, 1, [person("Eve", "1/2", eve)]), "shares_not_one"),
     ] {
       expect ann.put(estate.path, body).text_at("error") == code
     }
@@ -158,7 +150,7 @@ test "when an heir is dropped just as they're given a gift, only one of those su
   with_server(() => {
     ann = sign_up("ann")
     estate = record(ann)
-    body = correction(9000, [(estate.heir_ids[1], "Finn", "1")])
+    body = correction(1, 9000, [person("Finn", "1", estate.heir_ids[1])])
     statuses = simulate(only: [], () => tasks.map_index(2, i => {
       if i == 0 { give(ann, estate, 0, 100).status() } else { ann.put(estate.path, body).status() }
     }))
@@ -174,8 +166,7 @@ test "an estate can have 1,000 heirs, and no more" {
   with_server(() => {
     ann = sign_up("ann")
     for (count, status) in [(1000, 201), (1001, 400)] {
-      heirs = List.filled(count, NewHeir { name: "Eve", share: shares.reduced(1, count) })
-      body = json.encode(NewEstate { decedent: "Dora", net_cents: 1, heirs })
+      body = estate_of(1, List.filled(count, person("Eve", "1/{count}")))
       expect ann.post("/estates", body).status() == status
     }
   })

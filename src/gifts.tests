@@ -1,6 +1,6 @@
 import tasks
 import server/scenarios { Reply, TestClient }
-import ./clients { Recorded, based_on, give, record, sign_up, with_server }
+import ./clients { Recorded, give, record, sign_up, with_server }
 import ./hotchpot { max_cents }
 
 with scenarios
@@ -52,11 +52,9 @@ test "a gift, two removals of another and a correction at the same time don't un
     ann = sign_up("ann")
     estate = record(ann)
     car = "{estate.path}/gifts/{give(ann, estate, 0, 500, "Car").text_at("id")}"
-    eve = json.object().put("id", estate.heir_ids[0]).put("name", "Eve").put("share", "1").finish()
-    correction = based_on(1, "\{\"decedent\":\"Zoe\",\"net_cents\":1,\"heirs\":[{eve}]}")
     replies = simulate(only: [], () => tasks.map_index(4, i => match i {
       0 => give(ann, estate, 0, 700, "Fees")
-      1 => ann.put(estate.path, correction)
+      1 => ann.put(estate.path, estate.all_to_eve(1, 1, "Zoe"))
       else => ann.delete(car)
     }))
 

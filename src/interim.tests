@@ -1,54 +1,21 @@
 // Interim payments, which an administrator makes before an estate is settled.
 import json
-import server/scenarios { TestClient, kill, start }
-import ./clients {
-  Recorded, based_on, give, payments, record, recorded_in, sign_up, with_server, with_spouse,
-}
+import server/scenarios { Reply, TestClient, kill, start }
+import ./bodies { based_on, estate_of, family, halves, person, spouse_of, with_spouse }
+import ./clients { Recorded, give, payments, record, recorded_in, sign_up, with_server }
 import ./model { rows_in }
 
 with scenarios
 
-// The field as it ends a person's JSON. It's left out if `cents` is empty.
-fn paid(cents: Str) -> Text {
-  if cents == "" { "" } else { ",\"interim_cents\":{cents}" }
-}
-
-// Eve and Finn, at a half each.
-fn halves(eve: Str, finn: Str, ids: [Text] = []) -> Text {
-  heirs = List.filled_by(2, i => {
-    id = ids.get(i).map(it => "\"id\":\"{it}\",") else ""
-    "\{{id}\"name\":\"{["Eve", "Finn"][i]}\",\"share\":\"1/2\"{paid([eve, finn][i])}}"
-  })
-
-  "\{\"decedent\":\"Dora Hale\",\"net_cents\":9000000,\"heirs\":[{heirs.join(",")}]}"
-}
-
-// Sam is the spouse, and Carl is the parent of Cy and Di.
-fn family(
-  sam: Str = "4000000",
-  al: Str = "",
-  carl: Str = "",
-  cy: Str = "250000",
-  di: Str = "",
-) -> Text {
-  """
-    \{"decedent": "Dora Hale", "net_cents": 10000001,
-     "spouse": \{"name": "Sam", "share": "1/2", "first_cents": 4000000{paid(sam)}},
-     "heirs": [
-       \{"name": "Al", "share": "1/2"{paid(al)}},
-       \{"name": "Carl", "share": "1/2"{paid(carl)}, "issue": [
-         \{"name": "Cy", "share": "1/2"{paid(cy)}}, \{"name": "Di", "share": "1/2"{paid(di)}}]}]}
-    """
-}
-
-fn correction(estate: Recorded, version: Int, family_body: Str) -> Text {
-  based_on(version, estate.with_ids(family_body, ["Al", "Carl", "Cy", "Di"]))
+// Sends `body`, which is a `family`, as a correction with everyone's id.
+fn correct_family(client: TestClient, estate: Recorded, version: Int, body: Str) -> Reply {
+  client.put(estate.path, based_on(version, estate.with_ids(body, ["Al", "Carl", "Cy", "Di"])))
 }
 
 test "an estate shows an interim payment on just those who have one" {
   with_server(() => {
     ann = sign_up("ann")
-    plain = ann.post("/estates", halves("1000000", ""))
+    plain = ann.post("/estates", halves(9_000_000, eve: "1000000"))
     expect plain.int_at("heirs.0.interim_cents") == 1_000_000
     expect plain.body.count("interim_cents") == 1
 
@@ -73,17 +40,16 @@ test "interim payments outlast gifts and a crash, until a correction sends other
     start([])
     expect ann.get(estate.path).body == recorded.body
 
-    corrected = ann.put(estate.path, correction(estate, 1, family("1", "2", "0", "3", "4")))
-    for at, person in ["spouse", "heirs.0", "heirs.1.issue.0", "heirs.1.issue.1"] {
-      expect corrected.int_at("{person}.interim_cents") == at + 1
+    corrected = correct_family(ann, estate, 1, family("1", "2", "0", "3", "4"))
+    for at, place in ["spouse", "heirs.0", "heirs.1.issue.0", "heirs.1.issue.1"] {
+      expect corrected.int_at("{place}.interim_cents") == at + 1
     }
 
-    expect ann.put(estate.path, correction(estate, 1, family())).text_at("error") == "stale_version"
+    expect correct_family(ann, estate, 1, family()).text_at("error") == "stale_version"
     expect ann.get(estate.path).body == corrected.body
-    kept = ann.put(estate.path, correction(estate, 2, family(sam: "", cy: "")))
+    kept = correct_family(ann, estate, 2, family(sam: "", cy: ""))
     expect kept.body == corrected.body.replace(`"version":2`, `"version":3`)
-    expect ann.put(estate.path, correction(estate, 3, family("0", "0", "", "0", "0"))).status()
-      == 200
+    expect correct_family(ann, estate, 3, family("0", "0", "", "0", "0")).status() == 200
     expect not ann.get(estate.path).contains("interim_cents")
   })
 }
@@ -101,13 +67,13 @@ test "an interim payment is checked like a first sum, and a parent can't have on
     }
 
     for (body, field, expected) in refusals {
-      for reply in [ann.post("/estates", body), ann.put(estate.path, correction(estate, 1, body))] {
+      for reply in [ann.post("/estates", body), correct_family(ann, estate, 1, body)] {
         expect reply.status() == 400 and reply.text_at(field) == expected
       }
     }
 
     expect scenarios.stored_rows("estates") == before
-    expect ann.put(estate.path, correction(estate, 1, family(carl: "0"))).status() == 200
+    expect correct_family(ann, estate, 1, family(carl: "0")).status() == 200
     expect ann.post("/estates", family(al: "1000000000000000")).status() == 201
   })
 }
@@ -130,7 +96,7 @@ fn balance_in(line: json.Node) -> (Int, Int, Int) {
 test "what's due is the distribution less the interim payment, as gifts and corrections come" {
   with_server(() => {
     ann = sign_up("ann")
-    estate = record(ann, halves("1000000", ""))
+    estate = record(ann, halves(9_000_000, eve: "1000000"))
     path = "{estate.path}/distribution"
     expect balances(ann, estate) == [(4_500_000, 1_000_000, 3_500_000), (4_500_000, 0, 4_500_000)]
 
@@ -140,11 +106,12 @@ test "what's due is the distribution less the interim payment, as gifts and corr
     expect ann.get(path).int_at("total_cents") == 12_000_000
     expect balances(ann, estate) == [(3_000_000, 1_000_000, 2_000_000), (6_000_000, 0, 6_000_000)]
 
-    more = based_on(1, halves("3000000", "500", estate.heir_ids))
+    more = based_on(1, halves(9_000_000, estate.heir_ids, eve: "3000000", finn: "500"))
     expect ann.put(estate.path, more).int_at("version") == 2
     expect balances(ann, estate) == [(3_000_000, 3_000_000, 0), (6_000_000, 500, 5_999_500)]
 
-    cleared = ann.put(estate.path, based_on(2, halves("0", "0", estate.heir_ids)))
+    cleared =
+      ann.put(estate.path, based_on(2, halves(9_000_000, estate.heir_ids, eve: "0", finn: "0")))
     expect cleared.status() == 200 and payments(ann, estate) == [3_000_000, 6_000_000]
     for reply in [cleared, ann.get(estate.path), ann.get(path)] {
       expect not ["interim_cents", "due_cents", "overpaid_cents"].any(name => reply.contains(name))
@@ -172,7 +139,7 @@ test "the spouse and the issue are shown what's due to them" {
 test "someone who has been overpaid is due nothing, and isn't asked to pay it back" {
   with_server(() => {
     ann = sign_up("ann")
-    estate = record(ann, halves("4000000", ""))
+    estate = record(ann, halves(9_000_000, eve: "4000000"))
     expect give(ann, estate, 0, 3_000_000).status() == 201
     expect balances(ann, estate) == [(3_000_000, 4_000_000, 0), (6_000_000, 0, 6_000_000)]
 
@@ -187,9 +154,9 @@ test "the distribution adds up what was overpaid, to heirs, issue and the spouse
   with_server(() => {
     ann = sign_up("ann")
     for (body, cents) in [
-      (halves("4000000", ""), 0),
-      (halves("4500000", "4500000"), 0),
-      (halves("4500001", "1"), 1),
+      (halves(9_000_000, eve: "4000000"), 0),
+      (halves(9_000_000, eve: "4500000", finn: "4500000"), 0),
+      (halves(9_000_000, eve: "4500001", finn: "1"), 1),
       (family(sam: "7000001", al: "1500021", cy: "750300"), 321),
     ] {
       expect ann.get("{record(ann, body).path}/distribution").int_at("overpaid_cents") == cents
@@ -206,7 +173,7 @@ const explained: Str = "\nStill to pay is a payee's distribution less"
 test "the statement shows what's still to pay, for as long as anyone has an interim payment" {
   with_server(() => {
     ann = sign_up("ann")
-    estate = record(ann, halves("1000000", ""))
+    estate = record(ann, halves(9_000_000, eve: "1000000"))
     _ = give(ann, estate, 0, 3_000_000)
     sheet = statement_of(ann, estate)
     expect sheet.contains("Plus all gifts|30000.00")
@@ -227,11 +194,14 @@ test "the statement shows what's still to pay, for as long as anyone has an inte
     expect statement_of(ann, estate) == sheet
 
     // Eve has now had exactly her distribution.
-    _ = ann.put(estate.path, based_on(1, halves("3000000", "500", estate.heir_ids)))
+    _ = ann.put(
+      estate.path,
+      based_on(1, halves(9_000_000, estate.heir_ids, eve: "3000000", finn: "500")),
+    )
     expect statement_of(ann, estate).contains("\nTotal|90000.00|30005.00|59995.00\n")
     expect not statement_of(ann, estate).contains("overpaid")
 
-    _ = ann.put(estate.path, based_on(2, halves("0", "0", estate.heir_ids)))
+    _ = ann.put(estate.path, based_on(2, halves(9_000_000, estate.heir_ids, eve: "0", finn: "0")))
     cleared = statement_of(ann, estate)
     expect not cleared.contains("Payee") and not cleared.contains(explained)
   })
@@ -272,10 +242,9 @@ test "the statement says how far an overpayment leaves the estate short" {
 test "the statement adds up the largest interim payments to the most people" {
   with_server(() => {
     ann = sign_up("ann")
-    most = paid("1000000000000000")
-    heirs = List.filled(1000, "\{\"name\":\"Eve\",\"share\":\"1/1000\"{most}}").join(",")
-    body = "\{\"decedent\":\"Dora\",\"net_cents\":100,\"heirs\":[{heirs}]}"
-    estate = record(ann, with_spouse(body, "\{\"name\":\"Sam\",\"share\":\"1/2\"{most}}"))
+    most = "1000000000000000"
+    body = estate_of(100, List.filled(1000, person("Eve", "1/1000", interim: most)))
+    estate = record(ann, with_spouse(body, spouse_of("Sam", "1/2", interim: most)))
     expect ann.get("{estate.path}/distribution").int_at("overpaid_cents") == 1001 * 10.pow(15) - 100
     expect statement_of(ann, estate)
       .contains("\nTotal|1.00|10010000000000000.00|0.00|10009999999999999.00\n")

@@ -1,45 +1,33 @@
 // The issue of an heir who died first.
 import json
 import server/scenarios { TestClient, kill, start }
-import ./clients {
-  Recorded, based_on, give, payments, record, recorded_in, sign_up, with_server, with_spouse,
-}
+import ./bodies { based_on, correction, estate_of, halves, person, spouse_of, with_spouse }
+import ./clients { Recorded, give, payments, record, recorded_in, sign_up, with_server }
 import ./model { rows_in }
 
 with scenarios
 
-// An heir as they're sent and shown. A new one has no id.
-fn heir(name: Str, share: Str, id: Str = "", issue: List<Text>? = none) -> Text {
-  head = if id == "" { "" } else { "\"id\":\"{id}\"," }
-  tail = issue.map(heirs => ",\"issue\":[{heirs.join(",")}]") else ""
-  "\{{head}\"name\":{json.quote(name)},\"share\":\"{share}\"{tail}}"
-}
-
-fn estate_of(net_cents: Int, heirs: [Text]) -> Text {
-  "\{\"decedent\":\"Dora Hale\",\"net_cents\":{net_cents},\"heirs\":[{heirs.join(",")}]}"
-}
-
-fn sole_parent(issue: [Text]) -> Text { estate_of(100, [heir("Pat", "1", issue: issue)]) }
+fn sole_parent(issue: [Text]) -> Text { estate_of(100, [person("Pat", "1", issue: issue)]) }
 
 test "issue are shown as they were sent, with ids, and with shares in lowest terms" {
   with_server(() => {
     ann = sign_up("ann")
-    sent = heir("Pat", "2/6", issue: [heir("Jo", "2/8"), heir("Kit", "75/100")])
-    estate = record(ann, estate_of(100, [sent, heir("Max", "2/3")]))
+    sent = person("Pat", "2/6", issue: [person("Jo", "2/8"), person("Kit", "75/100")])
+    estate = record(ann, estate_of(100, [sent, person("Max", "2/3")]))
     kill()
     start([])
 
     [pat, jo, kit, max] = estate.heir_ids else panic("each should have an id")
-    shown = heir("Pat", "1/3", pat, [heir("Jo", "1/4", jo), heir("Kit", "3/4", kit)])
-    expect ann.get(estate.path).json_at("heirs") == "[{shown},{heir("Max", "2/3", max)}]"
+    shown = person("Pat", "1/3", pat, issue: [person("Jo", "1/4", jo), person("Kit", "3/4", kit)])
+    expect ann.get(estate.path).json_at("heirs") == "[{shown},{person("Max", "2/3", max)}]"
   })
 }
 
 test "a spouse or issue that's null is the same as one that's left out" {
   with_server(() => {
     ann = sign_up("ann")
-    family = with_spouse(sole_parent([heir("Jo", "1")]), `{"name":"Sam","share":"1/2"}`)
-    estate = record(ann, family)
+    body = with_spouse(sole_parent([person("Jo", "1")]), spouse_of("Sam", "1/2"))
+    estate = record(ann, body)
     nulls = with_spouse(estate_of(100, [`{"name":"Pat","share":"1","issue":null}`]), "null")
     reply = ann.put(estate.path, based_on(1, nulls))
     expect reply.status() == 200 and not reply.contains("spouse") and not reply.contains("issue")
@@ -51,19 +39,19 @@ test "issue are refused unless there are some, with no issue, whose shares add u
     ann = sign_up("ann")
     estate = record(ann)
     before = scenarios.stored_rows("estates")
-    (jo, max) = (heir("Jo", "1/2"), heir("Max", "1/2"))
+    (jo, max) = (person("Jo", "1/2"), person("Max", "1/2"))
 
     // Here the multiplied shares add up to 1, though neither parent's issue do.
-    uneven = [heir("Pat", "1/2", issue: [jo]), heir("Ray", "1/2", issue: [jo, jo, jo])]
+    uneven = [person("Pat", "1/2", issue: [jo]), person("Ray", "1/2", issue: [jo, jo, jo])]
     for (body, field, expected) in [
-      (sole_parent([jo, heir("Kit", "1/3")]), "error", "shares_not_one"),
-      (sole_parent([jo, heir("Kit", "2/3")]), "error", "shares_not_one"),
+      (sole_parent([jo, person("Kit", "1/3")]), "error", "shares_not_one"),
+      (sole_parent([jo, person("Kit", "2/3")]), "error", "shares_not_one"),
       (estate_of(100, uneven), "error", "shares_not_one"),
-      (estate_of(100, [heir("Pat", "1/3", issue: [jo, jo]), max]), "error", "shares_not_one"),
+      (estate_of(100, [person("Pat", "1/3", issue: [jo, jo]), max]), "error", "shares_not_one"),
       (sole_parent([]), "error", "heir_count"),
-      (sole_parent([heir("Jo", "1", issue: [jo, jo])]), "field", "heirs[0].issue[0].issue"),
-      (sole_parent([jo, heir("\0", "1/2")]), "field", "heirs[0].issue[1].name"),
-      (sole_parent([jo, heir("Kit", "0/2")]), "field", "heirs[0].issue[1].share"),
+      (sole_parent([person("Jo", "1", issue: [jo, jo])]), "field", "heirs[0].issue[0].issue"),
+      (sole_parent([jo, person("\0", "1/2")]), "field", "heirs[0].issue[1].name"),
+      (sole_parent([jo, person("Kit", "0/2")]), "field", "heirs[0].issue[1].share"),
     ] {
       for reply in [ann.post("/estates", body), ann.put(estate.path, based_on(1, body))] {
         expect reply.status() == 400 and reply.text_at(field) == expected
@@ -77,12 +65,13 @@ test "issue are refused unless there are some, with no issue, whose shares add u
 test "the limit of 1,000 heirs counts parents and issue" {
   with_server(() => {
     ann = sign_up("ann")
-    refused = ann.post("/estates", sole_parent(List.filled(1000, heir("Jo", "1/1000"))))
+    refused = ann.post("/estates", sole_parent(List.filled(1000, person("Jo", "1/1000"))))
     expect refused.status() == 400 and refused.text_at("error") == "heir_count"
-    expect ann.post("/estates", sole_parent(List.filled(999, heir("Jo", "1/999")))).status() == 201
+    expect ann.post("/estates", sole_parent(List.filled(999, person("Jo", "1/999")))).status()
+      == 201
 
     for (count, status) in [(500, 201), (501, 400)] {
-      parents = List.filled(count, heir("Pat", "1/{count}", issue: [heir("Jo", "1")]))
+      parents = List.filled(count, person("Pat", "1/{count}", issue: [person("Jo", "1")]))
       expect ann.post("/estates", estate_of(100, parents)).status() == status
     }
   })
@@ -90,8 +79,8 @@ test "the limit of 1,000 heirs counts parents and issue" {
 
 // A parent has one part in `whole`, and their first issue has one part in `within` of that.
 fn finely_shared(whole: Int, within: Int) -> Text {
-  issue = [heir("Jo", "1/{within}"), heir("Kit", "{within - 1}/{within}")]
-  estate_of(100, [heir("Pat", "1/{whole}", issue: issue), heir("Max", "{whole - 1}/{whole}")])
+  issue = [person("Jo", "1/{within}"), person("Kit", "{within - 1}/{within}")]
+  estate_of(100, [person("Pat", "1/{whole}", issue: issue), person("Max", "{whole - 1}/{whole}")])
 }
 
 test "the limit on the common denominator applies to the multiplied shares" {
@@ -103,8 +92,8 @@ test "the limit on the common denominator applies to the multiplied shares" {
 
     // The denominators multiply to nearly 10^36, but the parent's numerator cancels one.
     (most, fewer) = (10.pow(18), 10.pow(18) - 1)
-    issue = [heir("Jo", "1/{fewer}"), heir("Kit", "{fewer - 1}/{fewer}")]
-    heirs = [heir("Pat", "{fewer}/{most}", issue: issue), heir("Max", "1/{most}")]
+    issue = [person("Jo", "1/{fewer}"), person("Kit", "{fewer - 1}/{fewer}")]
+    heirs = [person("Pat", "{fewer}/{most}", issue: issue), person("Max", "1/{most}")]
     expect ann.post("/estates", estate_of(100, heirs)).text_at("heirs.0.issue.0.share")
       == "1/{fewer}"
   })
@@ -113,25 +102,25 @@ test "the limit on the common denominator applies to the multiplied shares" {
 test "a correction can't lose, repeat or make up a parent or one of the issue" {
   with_server(() => {
     ann = sign_up("ann")
-    estate = record(ann, sole_parent([heir("Jo", "1/2"), heir("Kit", "1/2")]))
+    estate = record(ann, sole_parent([person("Jo", "1/2"), person("Kit", "1/2")]))
     for at in [0, 1] { expect give(ann, estate, at, 10).status() == 201 }
     before = ann.get(estate.path).body
     (pat, jo) = (estate.heir_ids[0], estate.heir_ids[1])
-    (half, all) = (heir("Jo", "1/2", jo), heir("Jo", "1", jo))
+    (half, all) = (person("Jo", "1/2", jo), person("Jo", "1", jo))
     for (heirs, status, code) in [
-      (heir("Pat", "1", pat), 409, "heir_has_gifts"),
+      (person("Pat", "1", pat), 409, "heir_has_gifts"),
       (all, 409, "heir_has_gifts"),
-      (heir("Pat", "1", pat, [half, half]), 400, "repeated_heir"),
-      (heir("Pat", "1", pat, [half, heir("Pat", "1/2", pat)]), 400, "repeated_heir"),
+      (person("Pat", "1", pat, issue: [half, half]), 400, "repeated_heir"),
+      (person("Pat", "1", pat, issue: [half, person("Pat", "1/2", pat)]), 400, "repeated_heir"),
       (
-        heir("Pat", "1/2", pat, [all]) + "," + heir("Ray", "1/2", issue: [all]),
+        person("Pat", "1/2", pat, issue: [all]) + "," + person("Ray", "1/2", issue: [all]),
         400,
         "repeated_heir",
       ),
-      (heir("Pat", "1", pat, [half, heir("Lu", "1/2", "made-up")]), 400, "unknown_heir"),
-      (heir("Pat", "1", "made-up", [all]), 400, "unknown_heir"),
+      (person("Pat", "1", pat, issue: [half, person("Lu", "1/2", "made-up")]), 400, "unknown_heir"),
+      (person("Pat", "1", "made-up", issue: [all]), 400, "unknown_heir"),
     ] {
-      reply = ann.put(estate.path, based_on(1, estate_of(100, [heirs])))
+      reply = ann.put(estate.path, correction(1, 100, [heirs]))
       expect reply.status() == status and reply.text_at("error") == code
     }
 
@@ -147,9 +136,9 @@ fn column(client: TestClient, estate: Recorded, field: Str) -> Text {
 
 // Al, Bea, Carl, Cy and Di, where Carl died first. Sam is the spouse.
 fn record_hales(client: TestClient) -> Recorded {
-  carl = heir("Carl", "1/3", issue: [heir("Cy", "1/2"), heir("Di", "1/2")])
-  body = estate_of(30_000_000, [heir("Al", "1/3"), heir("Bea", "1/3"), carl])
-  estate = record(client, with_spouse(body, `{"name":"Sam","share":"1/2"}`))
+  carl = person("Carl", "1/3", issue: [person("Cy", "1/2"), person("Di", "1/2")])
+  body = estate_of(30_000_000, [person("Al", "1/3"), person("Bea", "1/3"), carl])
+  estate = record(client, with_spouse(body, spouse_of("Sam", "1/2")))
   for (at, cents) in [(0, 12_000_000), (1, 1_500_000), (3, 5_000_000)] {
     _ = give(client, estate, at, cents)
   }
@@ -212,8 +201,12 @@ test "a parent's gift is charged to the issue, and leaves the total with one who
 test "a parent's gifts are added together before they're split" {
   with_server(() => {
     ann = sign_up("ann")
-    pat = heir("Pat", "1/2", issue: [heir("Jo", "1/2"), heir("Kit", "1/3"), heir("Lu", "1/6")])
-    estate = record(ann, estate_of(1001, [pat, heir("Max", "1/2")]))
+    pat = person("Pat", "1/2", issue: [
+      person("Jo", "1/2"),
+      person("Kit", "1/3"),
+      person("Lu", "1/6"),
+    ])
+    estate = record(ann, estate_of(1001, [pat, person("Max", "1/2")]))
     for cents in [5, 3] { _ = give(ann, estate, 0, cents) }
     expect ann.get("{estate.path}/distribution").int_at("total_cents") == 1009
     expect column(ann, estate, "gifts_cents") == "4 3 1 0"
@@ -225,41 +218,40 @@ test "a parent's gifts are added together before they're split" {
 test "an heir keeps their gifts wherever a correction lists them" {
   with_server(() => {
     ann = sign_up("ann")
-    first = record(ann, estate_of(9000, [heir("Eve", "1/2"), heir("Finn", "1/2")]))
+    first = record(ann, halves(9000))
     _ = give(ann, first, 0, 3000)
     expect payments(ann, first) == [3000, 6000]
 
     (eve, finn) = (first.heir_ids[0], first.heir_ids[1])
-    parent = heir("Eve", "1/2", eve, [heir("Gus", "1/2"), heir("Hal", "1/2")])
-    estate = recorded_in(ann.put(first.path, based_on(1, estate_of(9000, [
-      parent,
-      heir("Finn", "1/2", finn),
-    ]))))
+    parent = person("Eve", "1/2", eve, issue: [person("Gus", "1/2"), person("Hal", "1/2")])
+    estate =
+      recorded_in(ann.put(first.path, correction(1, 9000, [parent, person("Finn", "1/2", finn)])))
     expect payments(ann, estate) == [1500, 1500, 6000]
     _ = give(ann, estate, 1, 600)
     expect payments(ann, estate) == [1050, 1650, 6300]
 
     (gus, hal) = (estate.heir_ids[1], estate.heir_ids[2])
-    others = [heir("Finn", "1/3", finn), heir("Gus", "1/3", gus)]
-    both = heir("Eve", "1/3", eve, [heir("Gus", "1/2", gus), heir("Hal", "1/2", hal)])
+    others = [person("Finn", "1/3", finn), person("Gus", "1/3", gus)]
+    both = person("Eve", "1/3", eve, issue: [person("Gus", "1/2", gus), person("Hal", "1/2", hal)])
     refusals: List<(List<Text>, Int, Text)> = [
-      ([heir("Eve", "1/2", eve), heir("Finn", "1/2", finn)], 409, "heir_has_gifts"),
-      ([heir("Hal", "1/3", hal)] + others, 409, "heir_has_gifts"),
+      ([person("Eve", "1/2", eve), person("Finn", "1/2", finn)], 409, "heir_has_gifts"),
+      ([person("Hal", "1/3", hal)] + others, 409, "heir_has_gifts"),
       ([both] + others, 400, "repeated_heir"),
     ]
 
     for (heirs, status, code) in refusals {
-      reply = ann.put(estate.path, based_on(2, estate_of(9000, heirs)))
+      reply = ann.put(estate.path, correction(2, 9000, heirs))
       expect reply.status() == status and reply.text_at("error") == code
     }
 
-    only_hal = heir("Eve", "1/3", eve, [heir("Hal", "1", hal)])
-    expect ann.put(estate.path, based_on(2, estate_of(9000, [only_hal] + others))).status() == 200
+    only_hal = person("Eve", "1/3", eve, issue: [person("Hal", "1", hal)])
+    expect ann.put(estate.path, correction(2, 9000, [only_hal] + others)).status() == 200
     expect payments(ann, estate) == [1200, 4200, 3600]
 
     // Eve ceases to be a parent, and is now one of Finn's issue.
-    swapped = heir("Finn", "1", finn, [heir("Eve", "1/2", eve), heir("Gus", "1/2", gus)])
-    expect ann.put(estate.path, based_on(3, estate_of(9000, [swapped]))).status() == 200
+    swapped =
+      person("Finn", "1", finn, issue: [person("Eve", "1/2", eve), person("Gus", "1/2", gus)])
+    expect ann.put(estate.path, correction(3, 9000, [swapped])).status() == 200
     expect payments(ann, estate) == [3300, 5700]
   })
 }
@@ -267,8 +259,8 @@ test "an heir keeps their gifts wherever a correction lists them" {
 test "the largest estate and the largest gift to a parent are divided exactly" {
   with_server(() => {
     ann = sign_up("ann")
-    pat = heir("Pat", "1", issue: [heir("Jo", "1/3"), heir("Kit", "2/3")])
-    estate = record(ann, with_spouse(estate_of(10.pow(15), [pat]), `{"name":"Sam","share":"1/3"}`))
+    pat = person("Pat", "1", issue: [person("Jo", "1/3"), person("Kit", "2/3")])
+    estate = record(ann, with_spouse(estate_of(10.pow(15), [pat]), spouse_of("Sam", "1/3")))
     _ = give(ann, estate, 0, 10.pow(15))
     expect ann.get("{estate.path}/distribution").int_at("spouse.distribution_cents")
       == 333_333_333_333_333
@@ -336,12 +328,12 @@ test "the method explains just the rules that apply" {
   with_server(() => {
     ann = sign_up("ann")
     var body = if has_issue {
-      sole_parent([heir("Jo", "1")])
+      sole_parent([person("Jo", "1")])
     } else {
-      estate_of(100, [heir("Jo", "1")])
+      estate_of(100, [person("Jo", "1")])
     }
 
-    if has_spouse { body = with_spouse(body, `{"name":"Sam","share":"1/2"}`) }
+    if has_spouse { body = with_spouse(body, spouse_of("Sam", "1/2")) }
     rows = rows_in(ann.get("{record(ann, body).path}/statement.csv").body)
     expect rows.any(row => row.starts_with("The spouse's distribution is")) == has_spouse
     expect rows.any(row => row.starts_with("A parent's gifts are added")) == has_issue
@@ -351,8 +343,8 @@ test "the method explains just the rules that apply" {
 test "no name in a family begins a cell, where it could run as a formula" {
   with_server(() => {
     ann = sign_up("ann")
-    body = estate_of(100, [heir("=1+1", "1", issue: [heir("=1+1", "1")])])
-    estate = record(ann, with_spouse(body, `{"name":"=1+1","share":"1/2"}`))
+    body = estate_of(100, [person("=1+1", "1", issue: [person("=1+1", "1")])])
+    estate = record(ann, with_spouse(body, spouse_of("=1+1", "1/2")))
     for at in [0, 1] { _ = give(ann, estate, at, 10) }
     rows = rows_in(ann.get("{estate.path}/statement.csv").body)
     expect rows.has("|0.10|Parent of 1: =1+1")

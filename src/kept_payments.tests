@@ -1,34 +1,13 @@
 // A correction never loses an interim payment.
 import server/scenarios { Reply, kill, start }
-import ./clients { based_on, give, payments, record, sign_up, with_server, with_spouse }
+import ./bodies { based_on, correction, estate_of, halves, person, spouse_of, with_spouse }
+import ./clients { give, payments, record, sign_up, with_server }
 import ./model { rows_in }
 
 with scenarios
 
-// An heir's JSON, which leaves out whatever is empty.
-fn person(name: Str, share: Str, id: Str = "", paid: Str = "", issue: [Text] = []) -> Text {
-  var fields = "\"name\":\"{name}\",\"share\":\"{share}\""
-  if id != "" { fields += ",\"id\":\"{id}\"" }
-  if paid != "" { fields += ",\"interim_cents\":{paid}" }
-  if not issue.is_empty() { fields += ",\"issue\":[{issue.join(",")}]" }
-  "\{{fields}}"
-}
-
-fn estate_of(net_cents: Int, heirs: [Text]) -> Text {
-  "\{\"decedent\":\"Dora Hale\",\"net_cents\":{net_cents},\"heirs\":[{heirs.join(",")}]}"
-}
-
-fn correction(version: Int, net_cents: Int, heirs: [Text]) -> Text {
-  based_on(version, estate_of(net_cents, heirs))
-}
-
-fn eve_and_finn(net_cents: Int, paid_to_eve: Str) -> Text {
-  estate_of(net_cents, [person("Eve", "1/2", paid: paid_to_eve), person("Finn", "1/2")])
-}
-
-// The field comes last, as in `,"interim_cents":0`.
-fn with_sam(body: Str, field: Str = "") -> Text {
-  with_spouse(body, "\{\"name\":\"Sam\",\"share\":\"1/2\",\"first_cents\":2000{field}}")
+fn with_sam(body: Str, interim: Str = "") -> Text {
+  with_spouse(body, spouse_of("Sam", "1/2", "2000", interim))
 }
 
 fn is_refused(reply: Reply, status: Int, code: Str) -> Bool {
@@ -38,11 +17,14 @@ fn is_refused(reply: Reply, status: Int, code: Str) -> Bool {
 test "an heir who has been paid can't be dropped until that payment is corrected to 0" {
   with_server(() => {
     ann = sign_up("ann")
-    estate = record(ann, eve_and_finn(9_000_000, "4000000"))
+    estate = record(ann, halves(9_000_000, eve: "4000000"))
     [eve, finn] = estate.heir_ids else panic("there are two heirs")
     before = ann.get(estate.path).body
     finn_alone: List<Text> = [person("Finn", "1/1", finn)]
-    another_eve: List<Text> = [person("Eve", "1/2", paid: "4000000"), person("Finn", "1/2", finn)]
+    another_eve: List<Text> = [
+      person("Eve", "1/2", interim: "4000000"),
+      person("Finn", "1/2", finn),
+    ]
     for heirs in [finn_alone, another_eve] {
       reply = ann.put(estate.path, correction(1, 9_000_000, heirs))
       expect is_refused(reply, 409, "payee_has_interim")
@@ -60,7 +42,7 @@ test "an heir who has been paid can't be dropped until that payment is corrected
 test "one of the issue who has been paid can't be dropped, alone or with their parent" {
   with_server(() => {
     ann = sign_up("ann")
-    issue = [person("Cy", "1/2", paid: "1"), person("Di", "1/2")]
+    issue = [person("Cy", "1/2", interim: "1"), person("Di", "1/2")]
     estate = record(ann, estate_of(100, [person("Carl", "1/1", issue: issue)]))
     [carl, cy, di] = estate.heir_ids else panic("there are three people")
     for heir in [
@@ -78,13 +60,13 @@ test "one of the issue who has been paid can't be dropped, alone or with their p
 test "a spouse who has been paid can't be left out until that payment is corrected to 0" {
   with_server(() => {
     ann = sign_up("ann")
-    body = eve_and_finn(10_000, "")
-    estate = record(ann, with_sam(body, `,"interim_cents":7000`))
+    body = halves(10_000)
+    estate = record(ann, with_sam(body, interim: "7000"))
     for without in [body, with_spouse(body, "null")] {
       expect is_refused(ann.put(estate.path, based_on(1, without)), 409, "payee_has_interim")
     }
 
-    expect ann.put(estate.path, based_on(1, with_sam(body, `,"interim_cents":0`))).status() == 200
+    expect ann.put(estate.path, based_on(1, with_sam(body, interim: "0"))).status() == 200
     expect ann.put(estate.path, based_on(2, body)).status() == 200
   })
 }
@@ -92,7 +74,7 @@ test "a spouse who has been paid can't be left out until that payment is correct
 test "dropping someone's gifts is refused before dropping someone's payment" {
   with_server(() => {
     ann = sign_up("ann")
-    estate = record(ann, with_sam(eve_and_finn(10_000, "1"), `,"interim_cents":1`))
+    estate = record(ann, with_sam(halves(10_000, eve: "1"), interim: "1"))
     _ = give(ann, estate, each(0, 1), 100)
     reply = ann.put(estate.path, correction(1, 10_000, [person("Gus", "1/1")]))
     expect is_refused(reply, 409, "heir_has_gifts")
@@ -102,7 +84,7 @@ test "dropping someone's gifts is refused before dropping someone's payment" {
 test "an heir who is sent without an amount keeps their payment, wherever they're listed" {
   with_server(() => {
     ann = sign_up("ann")
-    estate = record(ann, eve_and_finn(9_000_000, "4000000"))
+    estate = record(ann, halves(9_000_000, eve: "4000000"))
     [eve, finn] = estate.heir_ids else panic("there are two heirs")
     (path, same_finn) = ("{estate.path}/distribution", person("Finn", "1/2", finn))
     kept = ann.put(estate.path, correction(1, 10_000_000, [person("Eve", "1/2", eve), same_finn]))
@@ -131,7 +113,7 @@ test "an heir who is sent without an amount keeps their payment, wherever they'r
 test "an heir can't keep a payment as a parent, but the same correction may clear it" {
   with_server(() => {
     ann = sign_up("ann")
-    estate = record(ann, eve_and_finn(9_000_000, "4000000"))
+    estate = record(ann, halves(9_000_000, eve: "4000000"))
     [eve, finn] = estate.heir_ids else panic("there are two heirs")
     (issue, same_finn) = ([person("Ida", "1/1")], person("Finn", "1/2", finn))
     keeping = correction(1, 9_000_000, [person("Eve", "1/2", eve, issue: issue), same_finn])
@@ -145,14 +127,14 @@ test "an heir can't keep a payment as a parent, but the same correction may clea
 test "a spouse who is sent without an amount keeps their payment, even under another name" {
   with_server(() => {
     ann = sign_up("ann")
-    estate = record(ann, with_sam(eve_and_finn(10_000, "2500"), `,"interim_cents":7000`))
-    body = estate.with_ids(eve_and_finn(10_000, ""), ["Eve", "Finn"])
+    estate = record(ann, with_sam(halves(10_000, eve: "2500"), interim: "7000"))
+    body = halves(10_000, estate.heir_ids)
     renamed = ann.put(estate.path, based_on(1, with_sam(body).replace("Sam", "Samuel")))
     expect renamed.text_at("spouse.name") == "Samuel"
     expect renamed.int_at("spouse.interim_cents") == 7000
     expect renamed.int_at("heirs.0.interim_cents") == 2500
 
-    expect ann.put(estate.path, based_on(2, with_sam(body, `,"interim_cents":0`))).status() == 200
+    expect ann.put(estate.path, based_on(2, with_sam(body, interim: "0"))).status() == 200
     expect ann.put(estate.path, based_on(3, body)).status() == 200
     divided = ann.get("{estate.path}/distribution")
     expect divided.int_at("heirs.0.due_cents") == 2500
@@ -176,7 +158,7 @@ test "a correction may send null for an id or for issue, though not for a paymen
 test "a payment stays on the statement when a gift comes to light, until it's cleared" {
   with_server(() => {
     ann = sign_up("ann")
-    estate = record(ann, eve_and_finn(9_000_000, "4000000"))
+    estate = record(ann, halves(9_000_000, eve: "4000000"))
     (path, sheet) = ("{estate.path}/distribution", "{estate.path}/statement.csv")
     expect ann.get(path).int_at("heirs.0.due_cents") == 500_000
     expect ann.get(path).int_at("heirs.1.due_cents") == 4_500_000
@@ -217,7 +199,7 @@ test "a payment stays on the statement when a gift comes to light, until it's cl
 test "an overpaid spouse and heir are marked, until the spouse is cleared and left out" {
   with_server(() => {
     ann = sign_up("ann")
-    estate = record(ann, with_sam(eve_and_finn(10_000, "2500"), `,"interim_cents":7000`))
+    estate = record(ann, with_sam(halves(10_000, eve: "2500"), interim: "7000"))
     path = "{estate.path}/distribution"
     expect ann.get(path).int_at("overpaid_cents") == 1500
 
@@ -232,8 +214,8 @@ test "an overpaid spouse and heir are marked, until the spouse is cleared and le
       Total|100.00|95.00|20.00|15.00
       """)
 
-    body = estate.with_ids(eve_and_finn(10_000, ""), ["Eve", "Finn"])
-    _ = ann.put(estate.path, based_on(1, with_sam(body, `,"interim_cents":0`)))
+    body = halves(10_000, estate.heir_ids)
+    _ = ann.put(estate.path, based_on(1, with_sam(body, interim: "0")))
     expect ann.put(estate.path, based_on(2, body)).status() == 200
     expect ann.get(path).int_at("overpaid_cents") == 0
   })

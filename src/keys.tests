@@ -1,5 +1,6 @@
 import server/scenarios { served_routes, stored_rows }
-import ./clients { based_on, dora, give, make_key, record, sign_up, with_server }
+import ./bodies { based_on, dora }
+import ./clients { give, make_key, record, sign_up, with_server }
 
 with scenarios
 

@@ -3,7 +3,8 @@
 // passing them to the proved functions, and writing the replies.
 import json
 import server/scenarios { Reply, TestClient, power_loss, start }
-import ./clients { based_on, make_key, sign_up, with_server }
+import ./bodies { based_on, estate_of, spouse_of, with_spouse }
+import ./clients { give, make_key, sign_up, with_server }
 import ./model { Estate, Gift, Heir, Spouse }
 
 with scenarios
@@ -87,41 +88,33 @@ fn filled_in(take sent: Estate, was: Estate?) -> Estate {
   sent
 }
 
+// The builders leave out an amount that's empty.
 fn interim_json(cents: Int) -> Text {
-  if cents == left_out { "" } else { ",\"interim_cents\":{cents}" }
+  if cents == left_out { "" } else { "{cents}" }
 }
 
-fn heirs_json(heirs: [Heir]) -> Text {
-  heirs
-    .map(heir => {
-      id = if heir.id == "" { "" } else { "\"id\":\"{heir.id}\"," }
-      issue = if heir.issue.is_empty() { "" } else { ",\"issue\":[{heirs_json(heir.issue)}]" }
-      interim = interim_json(heir.interim)
-      "\{{id}\"name\":\"{heir.name}\",\"share\":\"{heir.share_among(heirs)}\"{interim}{issue}}"
-    })
-    .join(",")
-}
-
-fn family_json(estate: Estate) -> Text {
-  spouse = estate.spouse.map(it => {
-    "\"spouse\":\{\"name\":\"{it.name}\",\"share\":\"{it.share()}\",\"first_cents\":{it.first_cents}"
-      + "{interim_json(it.interim)}},"
+fn heirs_json(heirs: [Heir]) -> List<Text> {
+  heirs.map(heir => {
+    issue: List<Text>? = if heir.issue.is_empty() { none } else { heirs_json(heir.issue) }
+    bodies.person(heir.name, heir.share_among(heirs), heir.id, interim_json(heir.interim), issue)
   })
-
-  "{spouse else ""}\"heirs\":[{heirs_json(estate.heirs)}]"
 }
 
-fn head_json(estate: Estate) -> Text {
-  "\"decedent\":\"{estate.decedent}\",\"net_cents\":{estate.net_cents}"
+fn request_json(estate: Estate) -> Text {
+  body = estate_of(estate.net_cents, heirs_json(estate.heirs), estate.decedent)
+  it = estate.spouse else return body
+  with_spouse(body, spouse_of(it.name, it.share(), "{it.first_cents}", interim_json(it.interim)))
 }
-
-fn request_json(estate: Estate) -> Text { "\{{head_json(estate)},{family_json(estate)}}" }
 
 fn Entry.json(self) -> Text {
   // A reply doesn't show a payment of 0.
-  family = family_json(@estate).replace(interim_json(0), "")
-  "\{\"id\":\"{@id}\",\"version\":{@version},{head_json(@estate)},"
-    + "{family},\"gifts\":{json.encode(@estate.gifts)}}"
+  sent = request_json(@estate).replace(`,"interim_cents":0`, "")
+  "\{\"id\":\"{@id}\",\"version\":{@version},{sent[1..sent.size - 1]},"
+    + "\"gifts\":{json.encode(@estate.gifts)}}"
+}
+
+fn Entry.summary_json(self) -> Text {
+  "\{\"id\":\"{@id}\",\"decedent\":\"{@estate.decedent}\",\"net_cents\":{@estate.net_cents}}"
 }
 
 // Takes the ids that the server chose from its reply, and expects the rest to be what was sent.
@@ -185,7 +178,7 @@ fn Entry.expect_stale(self, client: TestClient, pick: Pick, sent: Estate) {
 }
 
 fn expect_shown(client: TestClient, ledger: [Entry]) {
-  summaries = ledger.map(entry => "\{\"id\":\"{entry.id}\",{head_json(entry.estate)}}")
+  summaries = ledger.map(entry => entry.summary_json())
   expect client.get("/estates").json_at("estates") == "[{summaries.join(",")}]"
   for entry in ledger {
     expect client.get(entry.path()).body == entry.json()

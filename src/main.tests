@@ -1,13 +1,11 @@
 // Scenes about the whole server: who may reach what, and what survives a failure.
-import json
 import tasks
 import server/access_test { Customer }
 import server/request_search
 import server/scenarios { Reply, TestClient, anonymous, day, stored_rows, wait }
 import server/two_worlds
-import ./clients {
-  based_on, dora, give, log_in, make_key, record, sign_up, with_server, with_spouse,
-}
+import ./bodies { based_on, correction, dora, estate_of, person, spouse_of, with_spouse }
+import ./clients { give, log_in, make_key, record, sign_up, with_server }
 import ./hotchpot { max_cents }
 
 fn add_estate(client: TestClient, i: Int) -> Reply {
@@ -37,10 +35,13 @@ fn set_up_customer(name: Str) -> Customer {
   passwords = "password={name}+password&new_password={name}+password"
   expect sign_up(name).post("/me/password", passwords, :form).status() == 200
   (owner, spare) = (log_in(name), log_in(name))
-  sam = `{"name":"Sam","share":"1/2","first_cents":5,"interim_cents":3}`
-  body = with_spouse(dora.replace("Dora", name), sam)
-    .replace(`"Finn"`, `"Finn", "interim_cents": 2`)
-    .replace(`"Gus"`, `"Gus", "issue": [{"name": "Hal", "share": "1", "interim_cents": 1}]`)
+  heirs = [
+    person("Eve", "1/2"),
+    person("Finn", "1/3", interim: "2"),
+    person("Gus", "1/6", issue: [person("Hal", "1", interim: "1")]),
+  ]
+
+  body = with_spouse(estate_of(9000, heirs, name), spouse_of("Sam", "1/2", "5", "3"))
   estate = record(owner, body)
   _ = give(owner, estate, 0, 100, name)
   names = ["Eve", "Finn", "Gus", "Hal"]
@@ -88,20 +89,18 @@ test "nobody else can tell what Ann has done to an estate" with scenarios {
     (ann, others) = (sign_up("ann"), set_up_customer("bo").people + [anonymous()])
     estate = record(ann)
     gift = "{estate.path}/gifts/{give(ann, estate, 0, 100).text_at("id")}"
-    only_eve = json.object().put("id", estate.heir_ids[0]).put("name", "Eva").put("share", "1")
-    correction =
-      based_on(1, "\{\"decedent\":\"Zoe\",\"net_cents\":1,\"heirs\":[{only_eve.finish()}]}")
+    only_eva = correction(1, 1, [person("Eva", "1", estate.heir_ids[0])], "Zoe")
     _ = worlds.secretly(owner: ann, outsiders: others, () => match secret {
       :gift => give(ann, estate, 1, max_cents - 100)  // This leaves no room for another.
       :removed_gift => ann.delete(gift)
-      :correction => ann.put(estate.path, correction)
+      :correction => ann.put(estate.path, only_eva)
       :deletion => ann.delete(estate.path)
     })
 
     // Ann herself would get a different answer to one of these in each world. They need several ids
     // that agree, which the requests that are made up for the outsiders may not have.
     for other in others {
-      _ = (give(other, estate, 2, 1), other.put(estate.path, correction), other.delete(gift))
+      _ = (give(other, estate, 2, 1), other.put(estate.path, only_eva), other.delete(gift))
     }
   })
 }

@@ -5,7 +5,7 @@ import json
 import system { FakeDisk, FakeEnv }
 import tasks
 import server/fakes { FakeSignal }
-import ./clients { dora }
+import ./bodies { dora }
 import ./main
 
 with Fs, Disk, FileInfo, FileControl = FakeDisk.new(), Env = FakeEnv.new()

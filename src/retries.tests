@@ -2,7 +2,8 @@
 import json
 import tasks
 import server/scenarios { TestClient, served_routes, stored_rows, wait }
-import ./clients { Recorded, based_on, dora, give, record, sign_up, with_server }
+import ./bodies { based_on, dora }
+import ./clients { Recorded, give, record, sign_up, with_server }
 
 with scenarios
 
@@ -18,11 +19,6 @@ fn record_with_gifts(client: TestClient) -> Recorded {
   estate
 }
 
-fn all_to_eve(estate: Recorded, net_cents: Int, version: Int = 1) -> Text {
-  eve = json.object().put("id", estate.heir_ids[0]).put("name", "Eve").put("share", "1").finish()
-  based_on(version, "\{\"decedent\":\"Dora\",\"net_cents\":{net_cents},\"heirs\":[{eve}]}")
-}
-
 test "short corrections don't each leave a copy of the estate's gifts" {
   with_server(() => {
     ann = sign_up("ann")
@@ -30,7 +26,7 @@ test "short corrections don't each leave a copy of the estate's gifts" {
     before = kept_bytes()
     for i in 0..5 {
       retrying = ann.with_header("idempotency-key", "key-{i}")
-      expect retrying.put(estate.path, all_to_eve(estate, 1, version: i + 1)).status() == 200
+      expect retrying.put(estate.path, estate.all_to_eve(i + 1, 1)).status() == 200
     }
 
     expect kept_bytes() - before < 5 * 1000
@@ -48,7 +44,7 @@ test "no short write keeps much for its retry, however large the estate is" {
       gift_id = ann.get(estate.path).text_at("gifts.0.id")
       path = pattern.replace("/estates/:id", estate.path).replace(":gift_id", gift_id)
       gift = json.object().put("heir_id", estate.heir_ids[0]).put("cents", 1).finish()
-      bodies: List<Text> = ["", dora, gift, all_to_eve(estate, 1)]
+      bodies: List<Text> = ["", dora, gift, estate.all_to_eve(1, 1)]
 
       before = kept_bytes()
       retrying = ann.with_header("idempotency-key", gift_id)
@@ -63,17 +59,17 @@ test "a retried correction isn't made again, and shows the estate as it is now" 
     ann = sign_up("ann")
     estate = record(ann)
     retrying = ann.with_header("idempotency-key", "first")
-    first = retrying.put(estate.path, all_to_eve(estate, 1))
+    first = retrying.put(estate.path, estate.all_to_eve(1, 1))
     expect first.status() == 200
-    expect retrying.put(estate.path, all_to_eve(estate, 1)).body == first.body
-    expect retrying.put(estate.path, all_to_eve(estate, 2)).text_at("error") == "key_reused"
+    expect retrying.put(estate.path, estate.all_to_eve(1, 1)).body == first.body
+    expect retrying.put(estate.path, estate.all_to_eve(1, 2)).text_at("error") == "key_reused"
 
-    later = ann.put(estate.path, all_to_eve(estate, 3, version: 2))
-    retry = retrying.put(estate.path, all_to_eve(estate, 1))
+    later = ann.put(estate.path, estate.all_to_eve(2, 3))
+    retry = retrying.put(estate.path, estate.all_to_eve(1, 1))
     expect retry.status() == 200 and retry.body == later.body
 
     expect ann.delete(estate.path).status() == 204
-    expect retrying.put(estate.path, all_to_eve(estate, 1)).status() == 404
+    expect retrying.put(estate.path, estate.all_to_eve(1, 1)).status() == 404
   })
 }
 

@@ -1,7 +1,7 @@
 // A spouse, who is paid before the heirs and outside hotchpot.
-import json
 import server/scenarios { kill, start }
-import ./clients { based_on, dora, give, payments, record, sign_up, with_server, with_spouse }
+import ./bodies { based_on, dora, halves, spouse_of, with_spouse }
+import ./clients { give, payments, record, sign_up, with_server }
 import ./model { rows_in }
 
 with scenarios
@@ -9,12 +9,12 @@ with scenarios
 test "a spouse is shown as they were sent, until a correction replaces or leaves them out" {
   with_server(() => {
     ann = sign_up("ann")
-    estate = record(ann, with_spouse(dora, `{"name":"Sam","share":"50/100"}`))
+    estate = record(ann, with_spouse(dora, spouse_of("Sam", "50/100")))
     kill()
     start([])
     expect ann.get(estate.path).json_at("spouse") == `{"name":"Sam","share":"1/2","first_cents":0}`
 
-    zoe = `{"name":"Zoe","share":"1/1","first_cents":1000000000000000}`
+    zoe = spouse_of("Zoe", "1/1", "1000000000000000")
     expect ann.put(estate.path, based_on(1, with_spouse(dora, zoe))).json_at("spouse") == zoe
     expect ann.put(estate.path, based_on(2, dora)).status() == 200
     expect not ann.get(estate.path).contains("spouse")
@@ -46,17 +46,7 @@ test "a spouse is checked like an heir's name, a share and a net estate" {
   })
 }
 
-fn halves(net_cents: Int, ids: [Text] = []) -> Text {
-  heirs = List.filled_by(2, i => {
-    var heir = json.object().put("name", ["Eve", "Finn"][i]).put("share", "1/2")
-    if ids.get(i) is some(id) { heir = heir.put("id", id) }
-    heir.finish()
-  })
-
-  "\{\"decedent\":\"Dora\",\"net_cents\":{net_cents},\"heirs\":[{heirs.join(",")}]}"
-}
-
-const sam: Str = `{"name":"Sam","share":"1/2","first_cents":4000000}`
+const sam: Text = spouse_of("Sam", "1/2", "4000000")
 
 test "a spouse is paid a first sum and a share of the balance, and the heirs divide the rest" {
   with_server(() => {
@@ -120,7 +110,7 @@ test "the statement works out the spouse's payment, and takes it off before it a
 test "the statement doesn't say that a spouse who has had nothing was paid" {
   with_server(() => {
     ann = sign_up("ann")
-    estate = record(ann, with_spouse(halves(10_000), `{"name":"Sam","share":"1/2"}`))
+    estate = record(ann, with_spouse(halves(10_000), spouse_of("Sam", "1/2")))
     rows = rows_in(ann.get("{estate.path}/statement.csv").body)
     expect rows.has("Spouse's distribution|50.00")
     expect rows.has("Less the spouse's distribution|50.00") and rows.has("First sum payable|0.00")

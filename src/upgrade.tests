@@ -6,9 +6,9 @@
 //   before_interim_replies/ is what that build showed.
 // - before_kept_payments/ is from before a correction kept interim payments. Its first estate has a
 //   spouse, and is in before_kept_payments_replies/. In its second, Eve has been paid.
-import json
 import server/scenarios { TestClient, as_user, kill, start }
-import ./clients { Recorded, based_on, give, payments, recorded_in, with_spouse }
+import ./bodies { based_on, correction, halves, person, spouse_of, with_spouse }
+import ./clients { Recorded, give, payments, recorded_in }
 import ./main
 import ./model { rows_in }
 
@@ -42,14 +42,6 @@ fn old_estate(client: TestClient, at: Int) -> Recorded {
   recorded_in(client.get("/estates/{client.get("/estates").text_at("estates.{at}.id")}"))
 }
 
-fn correction(estate: Recorded, names: [Str]) -> Text {
-  heirs = List.filled_by(2, i => {
-    json.object().put("id", estate.heir_ids[i]).put("name", names[i]).put("share", "1/2").finish()
-  })
-
-  based_on(1, "\{\"decedent\":\"Dora\",\"net_cents\":100,\"heirs\":[{heirs.join(",")}]}")
-}
-
 test "an old estate opens at version 1 with its text, and a correction has to clean its names" {
   with_old_data(tool => {
     estate = old_estate(tool, 0)
@@ -62,10 +54,14 @@ test "an old estate opens at version 1 with its text, and a correction has to cl
     kill()
     start([])
     before = tool.get(estate.path)
-    refused = tool.put(estate.path, correction(estate, ["Eve\0", "Finn"]))
+    unclean = [
+      person("Eve\0", "1/2", estate.heir_ids[0]),
+      person("Finn", "1/2", estate.heir_ids[1]),
+    ]
+    refused = tool.put(estate.path, correction(1, 100, unclean))
     expect refused.status() == 400 and refused.text_at("field") == "heirs[0].name"
 
-    renamed = tool.put(estate.path, correction(estate, ["Eve", "Finn"]))
+    renamed = tool.put(estate.path, based_on(1, halves(100, estate.heir_ids)))
     expect renamed.status() == 200 and renamed.int_at("version") == 2
     expect renamed.json_at("gifts") == before.json_at("gifts")
     expect payments(tool, estate) == [50, 50]
@@ -110,8 +106,8 @@ test "an estate from before spouses and issue is shown as it was, byte for byte"
 test "a correction can add a spouse to an estate from before there were any" {
   with_data_before_families(tool => {
     estate = old_estate(tool, 0)
-    sam = `{"name":"Sam","share":"1/4","first_cents":20}`
-    body = with_spouse(correction(estate, ["Eve", "Finn"]), sam)
+    sam = spouse_of("Sam", "1/4", "20")
+    body = with_spouse(based_on(1, halves(100, estate.heir_ids)), sam)
     expect tool.put(estate.path, body).status() == 200
     expect tool.get("{estate.path}/distribution").int_at("spouse.distribution_cents") == 40
     expect payments(tool, estate) == [25, 35]
@@ -159,7 +155,7 @@ test "estates from before interim payments are shown as they were, but for the s
 test "a correction can add an interim payment to an estate from before there were any" {
   with_data_before_interim(tool => {
     estate = old_estate(tool, 0)
-    body = correction(estate, ["Eve", "Finn"]).replace(`"Finn"`, `"Finn","interim_cents":20`)
+    body = based_on(1, halves(100, estate.heir_ids, finn: "20"))
     expect tool.put(estate.path, body).status() == 200
     divided = tool.get("{estate.path}/distribution")
     expect divided.int_at("heirs.0.due_cents") == 45 and divided.int_at("heirs.1.due_cents") == 35
@@ -175,9 +171,7 @@ test "an estate with a spouse and no interim payment is shown as it was, but for
 test "an heir who was paid under an older build can't be dropped" {
   with_data_before_kept_payments(tool => {
     estate = old_estate(tool, 1)
-    finn = json.object().put("id", estate.heir_ids[1]).put("name", "Finn").put("share", "1/1")
-    body = "\{\"decedent\":\"Otto\",\"net_cents\":100,\"heirs\":[{finn.finish()}]}"
-    reply = tool.put(estate.path, based_on(1, body))
+    reply = tool.put(estate.path, correction(1, 100, [person("Finn", "1/1", estate.heir_ids[1])]))
     expect reply.status() == 409 and reply.text_at("error") == "payee_has_interim"
   })
 }
@@ -185,7 +179,7 @@ test "an heir who was paid under an older build can't be dropped" {
 test "a correction keeps a payment that an older build recorded" {
   with_data_before_kept_payments(tool => {
     estate = old_estate(tool, 1)
-    expect tool.put(estate.path, correction(estate, ["Eve", "Finn"])).status() == 200
+    expect tool.put(estate.path, based_on(1, halves(100, estate.heir_ids))).status() == 200
     expect tool.get("{estate.path}/distribution").int_at("heirs.0.due_cents") == 30
   })
 }

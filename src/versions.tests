@@ -2,16 +2,12 @@
 import json
 import tasks
 import server/scenarios { Reply, kill, start }
-import ./clients { based_on, dora, give, make_key, payments, record, sign_up, with_server }
+import ./bodies { based_on, dora, halves }
+import ./clients { give, make_key, payments, record, sign_up, with_server }
 
 with scenarios
 
-const hail: Str = """
-  \{"decedent": "Dora Hail", "net_cents": 9000000, "heirs": [
-    \{"name": "Eve", "share": "1/2"},
-    \{"name": "Finn", "share": "1/2"}
-  ]}
-  """
+const hail: Text = halves(9_000_000).replace("Hale", "Hail")
 
 // What a tool sends back as a correction: all that it read, but for the id and the gifts.
 fn particulars_in(reply: Reply) -> Text {
