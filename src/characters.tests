@@ -2,7 +2,7 @@
 import json
 import server/scenarios { Reply, TestClient }
 import ./bodies { based_on, dora, estate_of, person, spouse_of, with_spouse }
-import ./clients { Recorded, give, record, sign_up, with_server }
+import ./clients { Recorded, give, is_bad_field, record, sign_up, with_server }
 
 with scenarios
 
@@ -10,7 +10,7 @@ test "an heir whose name nobody can read is refused" {
   with_server(() => {
     ann = sign_up("ann")
     reply = ann.post("/estates", dora.replace("Finn", `\u0000`))
-    expect reply.status() == 400 and reply.text_at("field") == "heirs[1].name"
+    expect is_bad_field(reply, "heirs[1].name")
     expect ann.get("/estates").int_at("estates.size") == 0
   })
 }
@@ -19,7 +19,7 @@ test "a name may be in any script, and a description may have several lines" {
   with_server(() => {
     ann = sign_up("ann")
     estate = record(ann, dora.replace("Finn", "Zoë O'Neil-李"))
-    expect give(ann, estate, 1, 10, "Car\x1b").text_at("field") == "description"
+    expect is_bad_field(give(ann, estate, 1, 10, "Car\x1b"), "description")
     expect give(ann, estate, 1, 10, "Car\r\n\tpaid in May").status() == 201
 
     saved = ann.get(estate.path)
@@ -60,7 +60,7 @@ fn send_in(place: Place, text: Str, client: TestClient, estate: Recorded) -> Rep
 }
 
 // This goes by numbers, and shares nothing with the code that the store's rule calls.
-fn is_refused(code: u32, place: Place) -> Bool {
+fn is_forbidden(code: u32, place: Place) -> Bool {
   if place is :description and [9, 10, 13].has(code) { return false }
   code < 32 or 127 <= code < 160
 }
@@ -79,8 +79,8 @@ test "just the control characters are refused, wherever text comes in" {
       text = ["{char}Zoë", "Zo{char}ë", "Zoë{char}"][code % 3]
       before = scenarios.stored_rows("estates")
       reply = send_in(place, text, ann, estate)
-      if is_refused(code, place) {
-        expect reply.status() == 400 and reply.text_at("field") == place.field
+      if is_forbidden(code, place) {
+        expect is_bad_field(reply, place.field)
         expect scenarios.stored_rows("estates") == before
       } else {
         expect reply.status() is 200 | 201

@@ -1,7 +1,7 @@
 // What the scenes share. A scene runs the real server on a simulated network, disk and clock.
 import json
 import server/scenarios { Reply, TestClient, anonymous, as_user }
-import ./bodies { correction, dora, estate_of, person }
+import ./bodies { based_on, correction, dora, estate_of, person }
 import ./main
 
 pub fn with_server(scene: fn()) { scenarios.run(main.main, scene) }
@@ -20,6 +20,14 @@ pub fn make_key(administrator: TestClient) -> (TestClient, Text) {
   name = administrator.name
   reply = administrator.post("/keys", "label={name}&password={name}+password", :form)
   (as_user(name).with_header("authorization", "Bearer {reply.text_at("key")}"), reply.text_at("id"))
+}
+
+pub fn is_refused(reply: Reply, status: Int, code: Str) -> Bool {
+  reply.status() == status and reply.text_at("error") == code
+}
+
+pub fn is_bad_field(reply: Reply, field: Str) -> Bool {
+  reply.status() == 400 and reply.text_at("field") == field
 }
 
 // An estate that a client has recorded. A parent's id is followed by those of their issue.
@@ -55,6 +63,11 @@ pub fn recorded_in(reply: Reply) -> Recorded {
   }
 
   Recorded { path: "/estates/{reply.text_at("id")}", heir_ids }
+}
+
+// Sends the body as a new estate, and as the first correction of this one.
+pub fn post_and_put(client: TestClient, estate: Recorded, body: Str) -> List<Reply> {
+  [client.post("/estates", body), client.put(estate.path, based_on(1, body))]
 }
 
 pub fn give(

@@ -1,7 +1,7 @@
 import tasks
 import server/scenarios { anonymous, kill, start }
 import ./bodies { based_on, correction, dora, estate_of, person }
-import ./clients { Recorded, give, record, sign_up, with_server }
+import ./clients { Recorded, give, is_bad_field, is_refused, record, sign_up, with_server }
 
 with scenarios
 
@@ -23,7 +23,7 @@ test "a net value is a whole number of cents, from zero up to the limit" {
 
     for cents in ["-1", "90.5", "1000000000000001", "null"] {
       reply = ann.post("/estates", dora.replace("9000", cents))
-      expect reply.status() == 400 and reply.text_at("field") == "net_cents"
+      expect is_bad_field(reply, "net_cents")
     }
   })
 }
@@ -81,11 +81,11 @@ test "an estate is refused unless it has heirs whose shares add up to 1" {
       (estate_of(1, []), "heir_count"),
     ] {
       reply = ann.post("/estates", body)
-      expect reply.status() == 400 and reply.text_at("error") == code
+      expect is_refused(reply, 400, code)
     }
 
-    expect ann.post("/estates", dora.replace("1/6", "1/0")).text_at("field") == "heirs[2].share"
-    expect ann.post("/estates", dora.replace("Eve", " ")).text_at("field") == "heirs[0].name"
+    expect is_bad_field(ann.post("/estates", dora.replace("1/6", "1/0")), "heirs[2].share")
+    expect is_bad_field(ann.post("/estates", dora.replace("Eve", " ")), "heirs[0].name")
     expect ann.get("/estates").int_at("estates.size") == 0
   })
 }
@@ -130,16 +130,21 @@ test "a correction can't lose a gift, count it twice or make up an heir's id" {
     estate = record(ann)
     _ = give(ann, estate, 0, 100)
     (eve, before) = (estate.heir_ids[0], ann.get(estate.path).body)
-    for (body, code) in [
-      (correction(1, 1, [person("Eve", "1")]), "heir_has_gifts"),
-      (correction(1, 1, [person("Eve", "1/2", eve), person("Eva", "1/2", eve)]), "repeated_heir"),
+    for (body, status, code) in [
+      (correction(1, 1, [person("Eve", "1")]), 409, "heir_has_gifts"),
+      (
+        correction(1, 1, [person("Eve", "1/2", eve), person("Eva", "1/2", eve)]),
+        400,
+        "repeated_heir",
+      ),
       (
         correction(1, 1, [person("Eve", "1/2", eve), person("Hal", "1/2", "made-up")]),
+        400,
         "unknown_heir",
       ),
-      (correction(1, 1, [person("Eve", "1/2", eve)]), "shares_not_one"),
+      (correction(1, 1, [person("Eve", "1/2", eve)]), 400, "shares_not_one"),
     ] {
-      expect ann.put(estate.path, body).text_at("error") == code
+      expect is_refused(ann.put(estate.path, body), status, code)
     }
 
     expect ann.get(estate.path).body == before

@@ -1,6 +1,6 @@
 import tasks
 import server/scenarios { Reply, TestClient }
-import ./clients { Recorded, give, record, sign_up, with_server }
+import ./clients { Recorded, give, is_refused, record, sign_up, with_server }
 import ./hotchpot { max_cents }
 
 with scenarios
@@ -38,11 +38,11 @@ test "a gift needs an heir of that estate, and an amount within the limits" {
     ann = sign_up("ann")
     (estate, other) = (record(ann), record(ann))
     mixed = Recorded { path: estate.path, heir_ids: other.heir_ids }
-    expect give(ann, mixed, 0, 500).text_at("error") == "unknown_heir"
+    expect is_refused(give(ann, mixed, 0, 500), 400, "unknown_heir")
     for cents in [0, -1, max_cents + 1] { expect give(ann, estate, 0, cents).status() == 400 }
 
     expect give(ann, estate, 0, max_cents).status() == 201
-    expect give(ann, estate, 1, 1).text_at("error") == "gifts_too_large"
+    expect is_refused(give(ann, estate, 1, 1), 409, "gifts_too_large")
     expect ann.get(estate.path).int_at("gifts.size") == 1
   })
 }

@@ -2,7 +2,9 @@
 import json
 import server/scenarios { Reply, TestClient, kill, start }
 import ./bodies { based_on, estate_of, family, halves, person, spouse_of, with_spouse }
-import ./clients { Recorded, give, payments, record, recorded_in, sign_up, with_server }
+import ./clients {
+  Recorded, give, is_bad_field, is_refused, payments, record, recorded_in, sign_up, with_server,
+}
 import ./model { rows_in }
 
 with scenarios
@@ -45,7 +47,7 @@ test "interim payments outlast gifts and a crash, until a correction sends other
       expect corrected.int_at("{place}.interim_cents") == at + 1
     }
 
-    expect correct_family(ann, estate, 1, family()).text_at("error") == "stale_version"
+    expect is_refused(correct_family(ann, estate, 1, family()), 409, "stale_version")
     expect ann.get(estate.path).body == corrected.body
     kept = correct_family(ann, estate, 2, family(sam: "", cy: ""))
     expect kept.body == corrected.body.replace(`"version":2`, `"version":3`)
@@ -59,16 +61,20 @@ test "an interim payment is checked like a first sum, and a parent can't have on
     ann = sign_up("ann")
     estate = record(ann, family())
     before = scenarios.stored_rows("estates")
-    var refusals: List<(Text, Text, Text)> = [(family(carl: "1"), "error", "parent_has_interim")]
-    for cents in ["-1", "1.5", `"100"`, "null", "1000000000000001"] {
-      refusals.push((family(al: cents), "field", "heirs[0].interim_cents"))
-      refusals.push((family(sam: cents), "field", "spouse.interim_cents"))
-      refusals.push((family(di: cents), "field", "heirs[1].issue[1].interim_cents"))
+    paid_parent = family(carl: "1")
+    for reply in [ann.post("/estates", paid_parent), correct_family(ann, estate, 1, paid_parent)] {
+      expect is_refused(reply, 400, "parent_has_interim")
     }
 
-    for (body, field, expected) in refusals {
-      for reply in [ann.post("/estates", body), correct_family(ann, estate, 1, body)] {
-        expect reply.status() == 400 and reply.text_at(field) == expected
+    for cents in ["-1", "1.5", `"100"`, "null", "1000000000000001"] {
+      for (body, field) in [
+        (family(al: cents), "heirs[0].interim_cents"),
+        (family(sam: cents), "spouse.interim_cents"),
+        (family(di: cents), "heirs[1].issue[1].interim_cents"),
+      ] {
+        for reply in [ann.post("/estates", body), correct_family(ann, estate, 1, body)] {
+          expect is_bad_field(reply, field)
+        }
       }
     }
 

@@ -2,7 +2,10 @@
 import json
 import server/scenarios { TestClient, kill, start }
 import ./bodies { based_on, correction, estate_of, halves, person, spouse_of, with_spouse }
-import ./clients { Recorded, give, payments, record, recorded_in, sign_up, with_server }
+import ./clients {
+  Recorded, give, is_bad_field, is_refused, payments, post_and_put, record, recorded_in, sign_up,
+  with_server,
+}
 import ./model { rows_in }
 
 with scenarios
@@ -43,19 +46,22 @@ test "issue are refused unless there are some, with no issue, whose shares add u
 
     // Here the multiplied shares add up to 1, though neither parent's issue do.
     uneven = [person("Pat", "1/2", issue: [jo]), person("Ray", "1/2", issue: [jo, jo, jo])]
-    for (body, field, expected) in [
-      (sole_parent([jo, person("Kit", "1/3")]), "error", "shares_not_one"),
-      (sole_parent([jo, person("Kit", "2/3")]), "error", "shares_not_one"),
-      (estate_of(100, uneven), "error", "shares_not_one"),
-      (estate_of(100, [person("Pat", "1/3", issue: [jo, jo]), max]), "error", "shares_not_one"),
-      (sole_parent([]), "error", "heir_count"),
-      (sole_parent([person("Jo", "1", issue: [jo, jo])]), "field", "heirs[0].issue[0].issue"),
-      (sole_parent([jo, person("\0", "1/2")]), "field", "heirs[0].issue[1].name"),
-      (sole_parent([jo, person("Kit", "0/2")]), "field", "heirs[0].issue[1].share"),
+    for (body, code) in [
+      (sole_parent([jo, person("Kit", "1/3")]), "shares_not_one"),
+      (sole_parent([jo, person("Kit", "2/3")]), "shares_not_one"),
+      (estate_of(100, uneven), "shares_not_one"),
+      (estate_of(100, [person("Pat", "1/3", issue: [jo, jo]), max]), "shares_not_one"),
+      (sole_parent([]), "heir_count"),
     ] {
-      for reply in [ann.post("/estates", body), ann.put(estate.path, based_on(1, body))] {
-        expect reply.status() == 400 and reply.text_at(field) == expected
-      }
+      for reply in post_and_put(ann, estate, body) { expect is_refused(reply, 400, code) }
+    }
+
+    for (body, field) in [
+      (sole_parent([person("Jo", "1", issue: [jo, jo])]), "heirs[0].issue[0].issue"),
+      (sole_parent([jo, person("\0", "1/2")]), "heirs[0].issue[1].name"),
+      (sole_parent([jo, person("Kit", "0/2")]), "heirs[0].issue[1].share"),
+    ] {
+      for reply in post_and_put(ann, estate, body) { expect is_bad_field(reply, field) }
     }
 
     expect scenarios.stored_rows("estates") == before
@@ -66,7 +72,7 @@ test "the limit of 1,000 heirs counts parents and issue" {
   with_server(() => {
     ann = sign_up("ann")
     refused = ann.post("/estates", sole_parent(List.filled(1000, person("Jo", "1/1000"))))
-    expect refused.status() == 400 and refused.text_at("error") == "heir_count"
+    expect is_refused(refused, 400, "heir_count")
     expect ann.post("/estates", sole_parent(List.filled(999, person("Jo", "1/999")))).status()
       == 201
 
@@ -87,7 +93,7 @@ test "the limit on the common denominator applies to the multiplied shares" {
   with_server(() => {
     ann = sign_up("ann")
     refused = ann.post("/estates", finely_shared(10_000_000_000, 1_000_000_000))
-    expect refused.status() == 400 and refused.text_at("error") == "shares_too_fine"
+    expect is_refused(refused, 400, "shares_too_fine")
     expect ann.post("/estates", finely_shared(10_000_000_000, 100_000_000)).status() == 201
 
     // The denominators multiply to nearly 10^36, but the parent's numerator cancels one.
@@ -121,7 +127,7 @@ test "a correction can't lose, repeat or make up a parent or one of the issue" {
       (person("Pat", "1", "made-up", issue: [all]), 400, "unknown_heir"),
     ] {
       reply = ann.put(estate.path, correction(1, 100, [heirs]))
-      expect reply.status() == status and reply.text_at("error") == code
+      expect is_refused(reply, status, code)
     }
 
     expect ann.get(estate.path).body == before
@@ -241,7 +247,7 @@ test "an heir keeps their gifts wherever a correction lists them" {
 
     for (heirs, status, code) in refusals {
       reply = ann.put(estate.path, correction(2, 9000, heirs))
-      expect reply.status() == status and reply.text_at("error") == code
+      expect is_refused(reply, status, code)
     }
 
     only_hal = person("Eve", "1/3", eve, issue: [person("Hal", "1", hal)])

@@ -1,17 +1,13 @@
 // A correction never loses an interim payment.
 import server/scenarios { Reply, kill, start }
 import ./bodies { based_on, correction, estate_of, halves, person, spouse_of, with_spouse }
-import ./clients { give, payments, record, sign_up, with_server }
+import ./clients { give, is_bad_field, is_refused, payments, record, sign_up, with_server }
 import ./model { rows_in }
 
 with scenarios
 
 fn with_sam(body: Str, interim: Str = "") -> Text {
   with_spouse(body, spouse_of("Sam", "1/2", "2000", interim))
-}
-
-fn is_refused(reply: Reply, status: Int, code: Str) -> Bool {
-  reply.status() == status and reply.text_at("error") == code
 }
 
 test "an heir who has been paid can't be dropped until that payment is corrected to 0" {
@@ -93,7 +89,7 @@ test "an heir who is sent without an amount keeps their payment, wherever they'r
 
     null = correction(2, 10_000_000, [person("Eve", "1/2", eve, "null"), same_finn])
     reply = ann.put(estate.path, null)
-    expect reply.status() == 400 and reply.text_at("field") == "heirs[0].interim_cents"
+    expect is_bad_field(reply, "heirs[0].interim_cents")
 
     carl = person("Carl", "1/2", issue: [person("Eve", "1/1", eve)])
     expect ann.put(estate.path, correction(2, 10_000_000, [carl, same_finn])).int_at("version") == 3

@@ -4,7 +4,7 @@
 import json
 import server/scenarios { Reply, TestClient, power_loss, start }
 import ./bodies { based_on, estate_of, spouse_of, with_spouse }
-import ./clients { give, make_key, sign_up, with_server }
+import ./clients { give, is_refused, make_key, sign_up, with_server }
 import ./model { Estate, Gift, Heir, Spouse }
 
 with scenarios
@@ -161,7 +161,7 @@ fn Entry.correct(edit self, client: TestClient, label: Str, net_cents: Int, fami
   reply = client.put(@path(), based_on(@version, request_json(sent)))
   meant = filled_in(sent, @estate)
   if @estate.refusal_of(meant) is some((status, code)) {
-    expect reply.status() == status and reply.text_at("error") == code
+    expect is_refused(reply, status, code)
     return
   }
 
@@ -174,7 +174,7 @@ fn Entry.correct(edit self, client: TestClient, label: Str, net_cents: Int, fami
 fn Entry.expect_stale(self, client: TestClient, pick: Pick, sent: Estate) {
   version = if pick + 1 < @version { pick + 1 } else { pick + 2 }
   reply = client.put(@path(), based_on(version, request_json(sent)))
-  expect reply.status() == 409 and reply.text_at("error") == "stale_version"
+  expect is_refused(reply, 409, "stale_version")
 }
 
 fn expect_shown(client: TestClient, ledger: [Entry]) {

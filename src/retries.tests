@@ -3,7 +3,7 @@ import json
 import tasks
 import server/scenarios { TestClient, served_routes, stored_rows, wait }
 import ./bodies { based_on, dora }
-import ./clients { Recorded, give, record, sign_up, with_server }
+import ./clients { Recorded, give, is_refused, record, sign_up, with_server }
 
 with scenarios
 
@@ -62,7 +62,7 @@ test "a retried correction isn't made again, and shows the estate as it is now" 
     first = retrying.put(estate.path, estate.all_to_eve(1, 1))
     expect first.status() == 200
     expect retrying.put(estate.path, estate.all_to_eve(1, 1)).body == first.body
-    expect retrying.put(estate.path, estate.all_to_eve(1, 2)).text_at("error") == "key_reused"
+    expect is_refused(retrying.put(estate.path, estate.all_to_eve(1, 2)), 409, "key_reused")
 
     later = ann.put(estate.path, estate.all_to_eve(2, 3))
     retry = retrying.put(estate.path, estate.all_to_eve(1, 1))

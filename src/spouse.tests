@@ -1,7 +1,7 @@
 // A spouse, who is paid before the heirs and outside hotchpot.
 import server/scenarios { kill, start }
 import ./bodies { based_on, dora, halves, spouse_of, with_spouse }
-import ./clients { give, payments, record, sign_up, with_server }
+import ./clients { give, is_bad_field, payments, post_and_put, record, sign_up, with_server }
 import ./model { rows_in }
 
 with scenarios
@@ -37,9 +37,7 @@ test "a spouse is checked like an heir's name, a share and a net estate" {
       (`{"name":"Sam","share":"1/2","id":"1"}`, "spouse.id"),
     ] {
       body = with_spouse(dora, spouse)
-      for reply in [ann.post("/estates", body), ann.put(estate.path, based_on(1, body))] {
-        expect reply.status() == 400 and reply.text_at("field") == field
-      }
+      for reply in post_and_put(ann, estate, body) { expect is_bad_field(reply, field) }
     }
 
     expect scenarios.stored_rows("estates") == before

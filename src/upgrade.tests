@@ -8,7 +8,7 @@
 //   spouse, and is in before_kept_payments_replies/. In its second, Eve has been paid.
 import server/scenarios { TestClient, as_user, kill, start }
 import ./bodies { based_on, correction, halves, person, spouse_of, with_spouse }
-import ./clients { Recorded, give, payments, recorded_in }
+import ./clients { Recorded, give, is_bad_field, is_refused, payments, recorded_in }
 import ./main
 import ./model { rows_in }
 
@@ -59,7 +59,7 @@ test "an old estate opens at version 1 with its text, and a correction has to cl
       person("Finn", "1/2", estate.heir_ids[1]),
     ]
     refused = tool.put(estate.path, correction(1, 100, unclean))
-    expect refused.status() == 400 and refused.text_at("field") == "heirs[0].name"
+    expect is_bad_field(refused, "heirs[0].name")
 
     renamed = tool.put(estate.path, based_on(1, halves(100, estate.heir_ids)))
     expect renamed.status() == 200 and renamed.int_at("version") == 2
@@ -172,7 +172,7 @@ test "an heir who was paid under an older build can't be dropped" {
   with_data_before_kept_payments(tool => {
     estate = old_estate(tool, 1)
     reply = tool.put(estate.path, correction(1, 100, [person("Finn", "1/1", estate.heir_ids[1])]))
-    expect reply.status() == 409 and reply.text_at("error") == "payee_has_interim"
+    expect is_refused(reply, 409, "payee_has_interim")
   })
 }
 

@@ -2,8 +2,10 @@
 import json
 import tasks
 import server/scenarios { Reply, kill, start }
-import ./bodies { based_on, dora, halves }
-import ./clients { give, make_key, payments, record, sign_up, with_server }
+import ./bodies { based_on, dora, halves, person }
+import ./clients {
+  give, is_bad_field, is_refused, make_key, payments, record, sign_up, with_server,
+}
 
 with scenarios
 
@@ -17,15 +19,11 @@ fn particulars_in(reply: Reply) -> Text {
 }
 
 fn with_gus(particulars: Str) -> Text {
-  particulars.replace("1/2", "1/3").replace("}]", `},{"name":"Gus","share":"1/3"}]`)
+  particulars.replace("1/2", "1/3").replace("}]", "},{person("Gus", "1/3")}]")
 }
 
 fn with_net(particulars: Str, was: Int, now: Int) -> Text {
   particulars.replace("\"net_cents\":{was}", "\"net_cents\":{now}")
-}
-
-fn is_stale(reply: Reply) -> Bool {
-  reply.status() == 409 and reply.text_at("error") == "stale_version"
 }
 
 test "a tool that fixes a name from old figures doesn't undo a correction" {
@@ -39,7 +37,7 @@ test "a tool that fixes a name from old figures doesn't undo a correction" {
 
     late = tool.put(estate.path, first.replace("Hail", "Hale"))
     expect payments(ann, estate) == [4_000_000, 4_000_000, 4_000_000]
-    expect is_stale(late)
+    expect is_refused(late, 409, "stale_version")
     expect late.text_at("message").contains("Read the estate again")
     expect ann.get(estate.path).body == corrected.body
   })
@@ -71,7 +69,7 @@ test "a correction has to send a version, which is a whole number from 1 up" {
     wrong = ["0", "-1", "1.5", `"1"`, "null", "true"].map(it => "\{\"version\":{it},{dora[1..]}")
     for body in wrong + [dora] {
       reply = ann.put(estate.path, body)
-      expect reply.status() == 400 and reply.text_at("field") == "version"
+      expect is_bad_field(reply, "version")
     }
 
     expect ann.get(estate.path).body == before
@@ -100,7 +98,7 @@ test "a correction keeps a gift that came after its figures, and its retry isn't
 
     retry = k1.put(estate.path, raised)
     expect retry.status() == 200 and retry.body == fifth.body
-    expect is_stale(k2.put(estate.path, raised))
+    expect is_refused(k2.put(estate.path, raised), 409, "stale_version")
     expect ann.get(estate.path).body == fifth.body
   })
 }
@@ -114,12 +112,12 @@ test "another version is refused before the heirs are looked at, and others stil
 
     // The heirs in `dora` have no ids, so it drops Eve.
     made_up = dora.replace(`"Eve"`, `"Eve", "id": "made-up"`)
-    for (body, code) in [(dora, "heir_has_gifts"), (made_up, "unknown_heir")] {
+    for (body, status, code) in [(dora, 409, "heir_has_gifts"), (made_up, 400, "unknown_heir")] {
       for version in [1, 3, Int.max_value()] {
-        expect is_stale(ann.put(estate.path, based_on(version, body)))
+        expect is_refused(ann.put(estate.path, based_on(version, body)), 409, "stale_version")
       }
 
-      expect ann.put(estate.path, based_on(2, body)).text_at("error") == code
+      expect is_refused(ann.put(estate.path, based_on(2, body)), status, code)
       for version in 1..=3 {
         expect bo.put(estate.path, based_on(version, body)).status() == 404
       }
@@ -140,7 +138,7 @@ test "of ten corrections that are sent together, just one is saved" {
     }))
 
     winner = replies.find_where(reply => reply.status() == 200) else panic("none was saved")
-    expect replies.count(is_stale) == 9
+    expect replies.count(reply => is_refused(reply, 409, "stale_version")) == 9
     saved = ann.get(estate.path)
     expect saved.int_at("version") == 2 and saved.int_at("net_cents") == 9001 + winner
   })
