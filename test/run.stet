@@ -1,16 +1,12 @@
-// Tries the built server, for what a simulation can't show: real sockets, files and speed. It runs
-// in an empty folder, with the program's path in PROGRAM, a free port in PORT and its address in
-// URL.
+// Tries the built server, for what a simulation can't show: real sockets, files and speed.
 import csv
 import exec
 import json { Json }
-import settings
 import unix
 import web
+import ./running { join, password, session_from, start }
 
-data Login is Json { name: Text, password: Text }
 data NewPassword is Json { password: Text, new_password: Text }
-data Joined is Json { token: Text }
 data NewIssue { id: Text?, name: Text, share: Text, interim_cents: Int? }
 
 data NewHeir {
@@ -43,15 +39,6 @@ const most_gifts = 2_000
 const net_cents = 100_000_000_000_001
 const most_cents = 1_000_000_000_000_000
 const longest_text: Text = "𠮷".repeat(200)
-
-// Starts the server, and waits until it says that it's ready.
-fn start() -> exec.Child {
-  program = settings.program("PROGRAM") else panic("PROGRAM isn't set")
-  options = exec.Start { output: :pipe, error: :inherit, overrides: exec.any_environment() }
-  :started(server) = exec.start(program, options) else panic("the server didn't start")
-  if Exec.stream(server, :output)?.next() is none { panic("the server didn't start") }
-  server
-}
 
 fn equal_heirs(count: Size) -> List<NewHeir> {
   List.filled(count, NewHeir { id: none, name: longest_text, share: "1/{count}" })
@@ -146,11 +133,7 @@ fn check_dues(divided: Distribution, interim_cents: Int) {
 }
 
 fn main() {
-  url = settings.url("URL") else panic("URL isn't set")
-  var api = web.Client { site: web.site(url) }, server = start()
-  login = Login { name: "ann", password: "a long password" }
-  token = api.post_json<Joined>("/join", json.encode(login)).token
-  api.auth = web.bearer_from_secret(copy token, url)
+  var server = start(), api = join("ann")
   path = record_largest(api)
   var divided = check_division(api, path)
   people = api.get_json<Estate>(path).heirs
@@ -166,10 +149,10 @@ fn main() {
   }
 
   // The scenes don't use real password hashes.
-  change = NewPassword { password: login.password, new_password: "another long password" }
-  renewed = api.post_json<Joined>("/me/password", json.encode(change)).token
+  change = NewPassword { password, new_password: "another long password" }
+  renewed = session_from(api, "/me/password", json.encode(change))
   if api.send(path, web.Request {}).status() != 401 { panic("the old session still works") }
-  api.auth = web.bearer_from_secret(copy renewed, url)
+  api = renewed
 
   // The estate is really on the disk.
   _ = exec.stop(server, :kill, 0s)

@@ -2,34 +2,18 @@
 // size. It compares two times, so that a slow machine passes too.
 import exec
 import json { Json }
-import settings
-import web
+import ./running { join, start }
 
-data Login is Json { name: Text, password: Text }
-data Joined is Json { token: Text }
 data NewHeir { name: Text, share: Text }
 data NewEstate is Json { decedent: Text, net_cents: Int, heirs: List<NewHeir> }
 data Saved is Json { id: Text }
 
 const heirs_in_all = 200_000
 
-// Starts the server, and waits until it says that it's ready.
-fn start() -> exec.Child {
-  program = settings.program("PROGRAM") else panic("PROGRAM isn't set")
-  options = exec.Start { output: :pipe, error: :inherit, overrides: exec.any_environment() }
-  :started(server) = exec.start(program, options) else panic("the server didn't start")
-  if Exec.stream(server, :output)?.next() is none { panic("the server didn't start") }
-  server
-}
-
 // Opens an account, and records `heirs_in_all` heirs in estates of this size.
 fn record_estates(heir_count: Size) {
-  url = settings.url("URL") else panic("URL isn't set")
-  var api = web.Client { site: web.site(url) }, server = start()
-  login = Login { name: "ann{heir_count}", password: "a long password" }
-  token = api.post_json<Joined>("/join", json.encode(login)).token
-  api.auth = web.bearer_from_secret(copy token, url)
-
+  var server = start()
+  api = join("ann{heir_count}")
   heirs = List.filled(heir_count, NewHeir { name: "Eve", share: "1/{heir_count}" })
   body = json.encode(NewEstate { decedent: "Dora", net_cents: 1, heirs })
   for _ in 0..heirs_in_all / heir_count { _ = api.post_json<Saved>("/estates", body) }
