@@ -3,6 +3,7 @@ import json
 import server/scenarios { Reply, TestClient, anonymous, as_user }
 import ./bodies { based_on, correction, dora, estate_of, person }
 import ./main
+import ./model { rows_in }
 
 pub fn with_server(scene: fn()) { scenarios.run(main.main, scene) }
 
@@ -91,10 +92,35 @@ pub fn payments(client: TestClient, estate: Recorded) -> List<Int> {
   List.filled_by(reply.int_at("heirs.size"), i => reply.int_at("heirs.{i}.distribution_cents"))
 }
 
+// The statement's rows, each with bars between its cells.
+pub fn statement_of(client: TestClient, estate: Recorded) -> Text {
+  rows_in(client.get("{estate.path}/statement.csv").body).join("\n")
+}
+
 // Eve is excluded in the first round. That lowers Finn's share, so he's excluded in the second.
 pub fn record_three_rounds(client: TestClient) -> Recorded {
   heirs = [person("Finn", "1/4"), person("Gus", "1/3"), person("Eve", "1/4"), person("Hal", "1/6")]
   estate = record(client, estate_of(10_002, heirs))
   for (heir, cents) in [(2, 20_000), (0, 6000), (3, 100)] { _ = give(client, estate, heir, cents) }
+  estate
+}
+
+// Pat is the parent of Jo, and Ray of Kit and Lu. Max has been overpaid. The ids are in the order
+// Pat, Jo, Max, Ray, Kit and Lu.
+pub fn record_two_parents(client: TestClient) -> Recorded {
+  estate = record(client, estate_of(10_000, [
+    person("Pat", "1/4", issue: [person("Jo", "1/1")]),
+    person("Max", "1/4", interim: "4000"),
+    person("Ray", "1/2", issue: [person("Kit", "1/3"), person("Lu", "2/3", interim: "100")]),
+  ]))
+
+  for (heir, cents, description) in [
+    (3, 1001, "$5,000"),
+    (2, 600, "3-4"),
+    (0, 400, "Loans:\n- car"),
+  ] {
+    expect give(client, estate, heir, cents, description).status() == 201
+  }
+
   estate
 }

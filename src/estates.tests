@@ -1,7 +1,10 @@
 import tasks
 import server/scenarios { anonymous, kill, start }
 import ./bodies { based_on, correction, dora, estate_of, person }
-import ./clients { Recorded, give, is_bad_field, is_refused, record, sign_up, with_server }
+import ./clients {
+  Recorded, give, is_bad_field, is_refused, post_and_put, record, record_two_parents, sign_up,
+  with_server,
+}
 
 with scenarios
 
@@ -49,6 +52,19 @@ test "estates are listed in pages, oldest first" {
     expect first.text_at("estates.0.decedent") == "C" and first.text_at("estates.1.decedent") == "A"
     second = ann.get("/estates?limit=2&from={first.text_at("next")}")
     expect second.text_at("estates.0.decedent") == "B" and second.json_at("next") == "null"
+  })
+}
+
+test "a page has 50 estates, unless its limit says from 1 to 200" {
+  with_server(() => {
+    ann = sign_up("ann")
+    for _ in 0..51 { _ = record(ann) }
+    (usual, longest) = (ann.get("/estates"), ann.get("/estates?limit=200"))
+    expect usual.int_at("estates.size") == 50 and usual.json_at("next") != "null"
+    expect longest.int_at("estates.size") == 51 and longest.json_at("next") == "null"
+    for limit in [0, 201] {
+      expect is_bad_field(ann.get("/estates?limit={limit}"), "limit")
+    }
   })
 }
 
@@ -173,6 +189,59 @@ test "an estate can have 1,000 heirs, and no more" {
     for (count, status) in [(1000, 201), (1001, 400)] {
       body = estate_of(1, List.filled(count, person("Eve", "1/{count}")))
       expect ann.post("/estates", body).status() == status
+    }
+  })
+}
+
+test "a new estate can't be sent with ids or a version" {
+  with_server(() => {
+    ann = sign_up("ann")
+    for (body, field) in [
+      (estate_of(1, [person("Eve", "1", "x")]), "heirs[0].id"),
+      (estate_of(1, [`{"id":null,"name":"Eve","share":"1"}`]), "heirs[0].id"),
+      (estate_of(1, [person("Pat", "1", issue: [person("Jo", "1", "x")])]), "heirs[0].issue[0].id"),
+      (based_on(1, dora), "version"),
+    ] {
+      reply = ann.post("/estates", body)
+      expect is_refused(reply, 400, "unknown_name") and is_bad_field(reply, field)
+    }
+
+    expect ann.get("/estates").int_at("estates.size") == 0
+  })
+}
+
+test "a new estate is refused for its first bad field, and a correction looks at a payment last" {
+  with_server(() => {
+    ann = sign_up("ann")
+    body = estate_of(1, [`{"interim_cents":-1,"name":"","share":"1"}`])
+    replies = post_and_put(ann, record(ann), body)
+    expect is_bad_field(replies[0], "heirs[0].interim_cents")
+    expect is_bad_field(replies[1], "heirs[0].name")
+  })
+}
+
+test "a correction with several faults is refused for them in a fixed order" {
+  with_server(() => {
+    ann = sign_up("ann")
+    estate = record_two_parents(ann)
+    before = ann.get(estate.path).body
+    [pat, _, max, ray, _, _] = estate.heir_ids else panic("there are six people")
+    (ida, fine) = ([person("Ida", "1/1")], "1/999999999999999989")
+    (parent, again) = (person("Max", "1/2", max, issue: ida), person("Max", "1/3", max))
+    refusals: List<(List<Text>, Int, Text)> = [
+      ([parent, again, person("Zed", fine, "made-up", issue: [])], 400, "unknown_heir"),
+      ([parent, again, person("Zed", fine, issue: [])], 400, "heir_count"),
+      ([parent, again, person("Zed", fine)], 400, "shares_too_fine"),
+      ([parent, again], 400, "shares_not_one"),
+      ([parent, person("Max", "1/2", max)], 400, "repeated_heir"),
+      ([person("Max", "1/1", max, issue: ida)], 400, "parent_has_interim"),
+      ([person("Max", "1/1", max)], 409, "heir_has_gifts"),
+      ([again, person("Pat", "1/3", pat), person("Ray", "1/3", ray)], 409, "payee_has_interim"),
+    ]
+
+    for (heirs, status, code) in refusals {
+      expect is_refused(ann.put(estate.path, correction(1, 10_000, heirs)), status, code)
+      expect ann.get(estate.path).body == before
     }
   })
 }

@@ -3,9 +3,9 @@ import json
 import server/scenarios { Reply, TestClient, kill, start }
 import ./bodies { based_on, estate_of, family, halves, person, spouse_of, with_spouse }
 import ./clients {
-  Recorded, give, is_bad_field, is_refused, payments, record, recorded_in, sign_up, with_server,
+  Recorded, give, is_bad_field, is_refused, payments, record, recorded_in, sign_up, statement_of,
+  with_server,
 }
-import ./model { rows_in }
 
 with scenarios
 
@@ -168,10 +168,6 @@ test "the distribution adds up what was overpaid, to heirs, issue and the spouse
       expect ann.get("{record(ann, body).path}/distribution").int_at("overpaid_cents") == cents
     }
   })
-}
-
-fn statement_of(client: TestClient, estate: Recorded) -> Text {
-  rows_in(client.get("{estate.path}/statement.csv").body).join("\n")
 }
 
 const explained: Str = "\nStill to pay is a payee's distribution less"

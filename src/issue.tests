@@ -3,8 +3,8 @@ import json
 import server/scenarios { TestClient, kill, start }
 import ./bodies { based_on, correction, estate_of, halves, person, spouse_of, with_spouse }
 import ./clients {
-  Recorded, give, is_bad_field, is_refused, payments, post_and_put, record, recorded_in, sign_up,
-  with_server,
+  Recorded, give, is_bad_field, is_refused, payments, post_and_put, record, record_two_parents,
+  recorded_in, sign_up, statement_of, with_server,
 }
 import ./model { rows_in }
 
@@ -326,6 +326,27 @@ test "the statement lets the court check the payments to a whole family" {
     kill()
     start([])
     expect ann.get(path).body == sheet
+  })
+}
+
+test "the issue of two parents are numbered around the heir who's listed between them" {
+  with_server(() => {
+    ann = sign_up("ann")
+    estate = record_two_parents(ann)
+    divided = ann.get("{estate.path}/distribution")
+    expect divided.int_at("total_cents") == 12_001 and divided.int_at("overpaid_cents") == 1600
+    expect payments(ann, estate) == [2601, 2400, 1666, 3333]
+    expect column(ann, estate, "due_cents") == "2601 0 1666 3233"
+    expect statement_of(ann, estate).contains("""
+      Parents and their issue|Share|Fraction of parent's share|Parent's gifts|Own gifts|Gifts in all
+      Parent of 1: Pat|1/4 share||4.00
+      1. Jo|1/4 share|1/1 share|4.00|0.00|4.00
+      Parent of 3 to 4: Ray|1/2 share||10.01
+      3. Kit|1/6 share|1/3 share|3.34|0.00|3.34
+      4. Lu|1/3 share|2/3 share|6.67|0.00|6.67
+
+      Heir|Share|
+      """)
   })
 }
 

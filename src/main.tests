@@ -113,3 +113,14 @@ test "an old session needs the password to delete the account" with scenarios {
     expect ann.call("DELETE", "/me", `{"password":"ann password"}`).status() == 204
   })
 }
+
+test "deleting the account needs no password for just the first ten minutes" with scenarios {
+  with_server(() => {
+    (bob, cy) = (sign_up("bob"), sign_up("cy"))
+    wait(9m)
+    expect bob.delete("/me").status() == 204
+    wait(2m)
+    expect cy.delete("/me").status() == 403
+    expect cy.call("DELETE", "/me", `{"password":"cy password"}`).status() == 204
+  })
+}

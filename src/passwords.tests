@@ -116,6 +116,19 @@ test "sending the present password as the new one still ends the sessions and ke
   })
 }
 
+test "an earlier password may be chosen again, and it then opens the account" {
+  with_server(() => {
+    ann = sign_up("ann")
+    away = change(ann, first, second)
+    between = with_token(away.text_at("token"))
+    back = change(between, second, first)
+    expect away.status() == 200 and back.status() == 200
+    expect [ann, between, with_token(back.text_at("token"))].map(status_for) == [401, 401, 200]
+    expect anonymous().post("/login", login(first)).status() == 200
+    expect anonymous().post("/login", login(second)).status() == 401
+  })
+}
+
 test "a retry of an earlier join or login doesn't open the account" {
   with_server(() => {
     routes =

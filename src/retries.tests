@@ -3,7 +3,7 @@ import json
 import tasks
 import server/scenarios { TestClient, served_routes, stored_rows, wait }
 import ./bodies { based_on, dora }
-import ./clients { Recorded, give, is_refused, record, sign_up, with_server }
+import ./clients { Recorded, give, is_refused, record, recorded_in, sign_up, with_server }
 
 with scenarios
 
@@ -104,5 +104,20 @@ test "a gift that's retried within a day counts once, and after that it's a new 
     wait(2h)
     expect give(retrying, estate, 0, 100).status() == 201
     expect ann.get(estate.path).int_at("gifts.size") == 2
+  })
+}
+
+test "a retry gets the first reply for an estate that has been deleted, and doesn't bring it back" {
+  with_server(() => {
+    ann = sign_up("ann")
+    _ = record(ann)
+    retrying = ann.with_header("idempotency-key", "k1")
+    first = retrying.post("/estates", dora)
+    path = recorded_in(first).path
+    expect ann.delete(path).status() == 204
+
+    retry = retrying.post("/estates", dora)
+    expect retry.status() == 201 and retry.body == first.body
+    expect ann.get(path).status() == 404 and ann.get("/estates").int_at("estates.size") == 1
   })
 }

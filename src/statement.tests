@@ -1,6 +1,8 @@
 import server/scenarios
 import ./bodies { dora }
-import ./clients { give, record, record_three_rounds, sign_up, with_server }
+import ./clients {
+  give, record, record_three_rounds, record_two_parents, sign_up, statement_of, with_server,
+}
 import ./model { rows_in }
 
 with scenarios
@@ -76,5 +78,25 @@ test "what a user wrote stays in its cell, and can't run as a formula" {
     _ = give(ann, estate, 0, 100, "=1+1\nTotal")
     expect rows_in(ann.get("{estate.path}/statement.csv").body)
       .has("'=1+1\nTotal|1.00|1. Zoë \"Z\", Jr.")
+  })
+}
+
+test "text that a spreadsheet would run or convert gets an apostrophe, on the statement alone" {
+  with_server(() => {
+    ann = sign_up("ann")
+    estate = record_two_parents(ann)
+    expect statement_of(ann, estate).contains("""
+      Gift|Amount|Heir
+      Loans:
+      '- car|4.00|Parent of 1: Pat
+      '3-4|6.00|2. Max
+      '$5,000|10.01|Parent of 3 to 4: Ray
+
+      Method
+      """)
+
+    for at, description in ["$5,000", "3-4", "Loans:\n- car"] {
+      expect ann.get(estate.path).text_at("gifts.{at}.description") == description
+    }
   })
 }
