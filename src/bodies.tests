@@ -62,6 +62,11 @@ pub fn halves(net_cents: Int, ids: [Text] = [], eve: Str = "", finn: Str = "") -
   ])
 }
 
+// Adds Sam as the spouse, with a first sum of 2000 and half of the balance.
+pub fn with_sam(body: Str, interim: Str = "") -> Text {
+  with_spouse(body, spouse_of("Sam", "1/2", "2000", interim))
+}
+
 // Sam is the spouse, and Carl is the parent of Cy and Di. Each argument is an interim payment.
 pub fn family(
   sam: Str = "4000000",

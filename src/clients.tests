@@ -92,6 +92,21 @@ pub fn payments(client: TestClient, estate: Recorded) -> List<Int> {
   List.filled_by(reply.int_at("heirs.size"), i => reply.int_at("heirs.{i}.distribution_cents"))
 }
 
+// Each heir's distribution, interim payment and amount due, and then the spouse's.
+pub fn balances(client: TestClient, estate: Recorded) -> List<(Int, Int, Int)> {
+  divided = json.parse(client.get("{estate.path}/distribution").body)
+  var lines = divided.at("heirs").items().map(line => balance_in(line))
+  if divided.at("spouse").at("name").opt_text() is not none {
+    lines.push(balance_in(divided.at("spouse")))
+  }
+
+  lines
+}
+
+fn balance_in(line: json.Node) -> (Int, Int, Int) {
+  (line.at("distribution_cents").int(), line.at("interim_cents").int(), line.at("due_cents").int())
+}
+
 // The statement's rows, each with bars between its cells.
 pub fn statement_of(client: TestClient, estate: Recorded) -> Text {
   rows_in(client.get("{estate.path}/statement.csv").body).join("\n")

@@ -1,10 +1,9 @@
 // Interim payments, which an administrator makes before an estate is settled.
-import json
 import server/scenarios { Reply, TestClient, kill, start }
-import ./bodies { based_on, estate_of, family, halves, person, spouse_of, with_spouse }
+import ./bodies { based_on, family, halves }
 import ./clients {
-  Recorded, give, is_bad_field, is_refused, payments, record, recorded_in, sign_up, statement_of,
-  with_server,
+  Recorded, balances, give, is_bad_field, is_refused, payments, record, recorded_in, sign_up,
+  statement_of, with_server,
 }
 
 with scenarios
@@ -84,21 +83,6 @@ test "an interim payment is checked like a first sum, and a parent can't have on
   })
 }
 
-// Each heir's distribution, interim payment and amount due, and then the spouse's.
-fn balances(client: TestClient, estate: Recorded) -> List<(Int, Int, Int)> {
-  divided = json.parse(client.get("{estate.path}/distribution").body)
-  var lines = divided.at("heirs").items().map(line => balance_in(line))
-  if divided.at("spouse").at("name").opt_text() is not none {
-    lines.push(balance_in(divided.at("spouse")))
-  }
-
-  lines
-}
-
-fn balance_in(line: json.Node) -> (Int, Int, Int) {
-  (line.at("distribution_cents").int(), line.at("interim_cents").int(), line.at("due_cents").int())
-}
-
 test "what's due is the distribution less the interim payment, as gifts and corrections come" {
   with_server(() => {
     ann = sign_up("ann")
@@ -138,34 +122,6 @@ test "the spouse and the issue are shown what's due to them" {
     // One payment, to anyone, puts the fields on every line.
     for body in [family("1", cy: ""), family("", al: "1", cy: ""), family("", cy: "", di: "1")] {
       expect balances(ann, record(ann, body)).sum(((_, _, due)) => due) == 10_000_000
-    }
-  })
-}
-
-test "someone who has been overpaid is due nothing, and isn't asked to pay it back" {
-  with_server(() => {
-    ann = sign_up("ann")
-    estate = record(ann, halves(9_000_000, eve: "4000000"))
-    expect give(ann, estate, 0, 3_000_000).status() == 201
-    expect balances(ann, estate) == [(3_000_000, 4_000_000, 0), (6_000_000, 0, 6_000_000)]
-
-    // This one excludes Eve.
-    expect give(ann, estate, 0, 7_000_000).status() == 201
-    expect balances(ann, estate) == [(0, 4_000_000, 0), (9_000_000, 0, 9_000_000)]
-    expect balances(ann, record(ann, family(sam: "7000001")))[3] == (7_000_000, 7_000_001, 0)
-  })
-}
-
-test "the distribution adds up what was overpaid, to heirs, issue and the spouse" {
-  with_server(() => {
-    ann = sign_up("ann")
-    for (body, cents) in [
-      (halves(9_000_000, eve: "4000000"), 0),
-      (halves(9_000_000, eve: "4500000", finn: "4500000"), 0),
-      (halves(9_000_000, eve: "4500001", finn: "1"), 1),
-      (family(sam: "7000001", al: "1500021", cy: "750300"), 321),
-    ] {
-      expect ann.get("{record(ann, body).path}/distribution").int_at("overpaid_cents") == cents
     }
   })
 }
@@ -222,33 +178,5 @@ test "the statement's payees are the heirs who have a line, and then the spouse"
 
       Round|Total|
       """)
-  })
-}
-
-test "the statement says how far an overpayment leaves the estate short" {
-  with_server(() => {
-    ann = sign_up("ann")
-    sheet = statement_of(ann, record(ann, family(sam: "7000001", cy: "1000000")))
-    expect sheet.contains("come to 2500.01 more than the net estate, since that much was overpaid")
-    expect sheet.contains("""
-      Payee|Distribution|Paid so far|Still to pay|Overpaid
-      1. Al|15000.01|0.00|15000.01|0.00
-      2. Cy|7500.00|10000.00|0.00|2500.00
-      3. Di|7500.00|0.00|7500.00|0.00
-      Spouse: Sam|70000.00|70000.01|0.00|0.01
-      Total|100000.01|80000.01|22500.01|2500.01
-      """)
-  })
-}
-
-test "the statement adds up the largest interim payments to the most people" {
-  with_server(() => {
-    ann = sign_up("ann")
-    most = "1000000000000000"
-    body = estate_of(100, List.filled(1000, person("Eve", "1/1000", interim: most)))
-    estate = record(ann, with_spouse(body, spouse_of("Sam", "1/2", interim: most)))
-    expect ann.get("{estate.path}/distribution").int_at("overpaid_cents") == 1001 * 10.pow(15) - 100
-    expect statement_of(ann, estate)
-      .contains("\nTotal|1.00|10010000000000000.00|0.00|10009999999999999.00\n")
   })
 }

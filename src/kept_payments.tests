@@ -1,14 +1,9 @@
 // A correction never loses an interim payment.
 import server/scenarios { Reply, kill, start }
-import ./bodies { based_on, correction, estate_of, halves, person, spouse_of, with_spouse }
+import ./bodies { based_on, correction, estate_of, halves, person, with_sam, with_spouse }
 import ./clients { give, is_bad_field, is_refused, payments, record, sign_up, with_server }
-import ./model { rows_in }
 
 with scenarios
-
-fn with_sam(body: Str, interim: Str = "") -> Text {
-  with_spouse(body, spouse_of("Sam", "1/2", "2000", interim))
-}
 
 test "an heir who has been paid can't be dropped until that payment is corrected to 0" {
   with_server(() => {
@@ -148,71 +143,5 @@ test "a correction may send null for an id or for issue, though not for a paymen
     ann = sign_up("ann")
     heir = `{"id":null,"name":"Gus","share":"1/1","issue":null}`
     expect ann.put(record(ann).path, correction(1, 100, [heir])).status() == 200
-  })
-}
-
-test "a payment stays on the statement when a gift comes to light, until it's cleared" {
-  with_server(() => {
-    ann = sign_up("ann")
-    estate = record(ann, halves(9_000_000, eve: "4000000"))
-    (path, sheet) = ("{estate.path}/distribution", "{estate.path}/statement.csv")
-    expect ann.get(path).int_at("heirs.0.due_cents") == 500_000
-    expect ann.get(path).int_at("heirs.1.due_cents") == 4_500_000
-    expect ann.get(path).int_at("overpaid_cents") == 0 and not ann.get(sheet).contains("Overpaid")
-
-    [eve, finn] = estate.heir_ids else panic("there are two heirs")
-    carl = person("Carl", "1/2", issue: [person("Eve", "1/1", eve)])
-    _ = ann.put(estate.path, correction(1, 10_000_000, [carl, person("Finn", "1/2", finn)]))
-    gift = give(ann, estate, 0, 5_000_000).text_at("id")
-    divided = ann.get(path)
-    expect payments(ann, estate) == [2_500_000, 7_500_000]
-    expect divided.int_at("heirs.0.due_cents") == 0
-      and divided.int_at("heirs.1.due_cents") == 7_500_000
-    expect divided.int_at("overpaid_cents") == 1_500_000
-
-    rows = rows_in(ann.get(sheet).body)
-    expect rows[rows.size - 1].contains("come to 15000.00 more than the net estate")
-    expect rows.join("\n").contains("""
-      Payee|Distribution|Paid so far|Still to pay|Overpaid
-      1. Eve|25000.00|40000.00|0.00|15000.00
-      2. Finn|75000.00|0.00|75000.00|0.00
-      Total|100000.00|40000.00|75000.00|15000.00
-      """)
-
-    finn_alone = estate_of(10_000_000, [person("Finn", "1/1", finn)])
-    expect is_refused(ann.put(estate.path, based_on(2, finn_alone)), 409, "heir_has_gifts")
-    _ = ann.delete("{estate.path}/gifts/{gift}")
-    expect is_refused(ann.put(estate.path, based_on(2, finn_alone)), 409, "payee_has_interim")
-
-    cleared = person("Carl", "1/2", issue: [person("Eve", "1/1", eve, "0")])
-    _ = ann.put(estate.path, correction(2, 10_000_000, [cleared, person("Finn", "1/2", finn)]))
-    expect not ann.get(path).contains("overpaid_cents")
-    expect ann.put(estate.path, based_on(3, finn_alone)).int_at("version") == 4
-    expect payments(ann, estate) == [10_000_000]
-  })
-}
-
-test "an overpaid spouse and heir are marked, until the spouse is cleared and left out" {
-  with_server(() => {
-    ann = sign_up("ann")
-    estate = record(ann, with_sam(halves(10_000, eve: "2500"), interim: "7000"))
-    path = "{estate.path}/distribution"
-    expect ann.get(path).int_at("overpaid_cents") == 1500
-
-    rows = rows_in(ann.get("{estate.path}/statement.csv").body)
-    expect rows.has("Less the spouse's distribution|60.00")
-      and rows.has("Spouse's distribution|60.00")
-    expect rows.has("First sum payable|20.00")
-    expect rows.join("\n").contains("""
-      1. Eve|20.00|25.00|0.00|5.00
-      2. Finn|20.00|0.00|20.00|0.00
-      Spouse: Sam|60.00|70.00|0.00|10.00
-      Total|100.00|95.00|20.00|15.00
-      """)
-
-    body = halves(10_000, estate.heir_ids)
-    _ = ann.put(estate.path, based_on(1, with_sam(body, interim: "0")))
-    expect ann.put(estate.path, based_on(2, body)).status() == 200
-    expect ann.get(path).int_at("overpaid_cents") == 0
   })
 }
