@@ -86,8 +86,8 @@ pub fn give(
   client.post("{estate.path}/gifts", body)
 }
 
-// What each heir is paid, in the order in which they're listed.
-pub fn payments(client: TestClient, estate: Recorded) -> List<Int> {
+// Each heir's distribution, in the order in which they're listed.
+pub fn distributions(client: TestClient, estate: Recorded) -> List<Int> {
   reply = client.get("{estate.path}/distribution")
   List.filled_by(reply.int_at("heirs.size"), i => reply.int_at("heirs.{i}.distribution_cents"))
 }

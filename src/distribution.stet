@@ -1,4 +1,8 @@
 // An estate's distribution, as it's shown to the administrator. It's worked out afresh each time.
+//
+// Here and elsewhere, someone's "distribution" is all that they should get from the estate, and
+// their "interim" payment is all that they've been paid so far. What's left of the distribution is
+// "due", and anything that they've had above it is "overpaid".
 part specs/distribution, proofs/distribution
 
 import json { Json }
@@ -30,7 +34,8 @@ pub data Line {
 
 Line is Json { writes_null = true }
 
-// `distribution_cents` is the whole payment, so it includes the first sum.
+// `first_paid_cents` is the part of the first sum that's payable, whether or not it has been paid.
+// `distribution_cents` includes it.
 pub data SpouseLine {
   name: Text,
   first_paid_cents: Int,
@@ -40,7 +45,7 @@ pub data SpouseLine {
 }
 
 pub data Distribution {
-  net_cents: Int,  // including what the spouse is paid
+  net_cents: Int,  // including the spouse's distribution
   spouse: SpouseLine?,
   total_cents: Int,  // the recomputed total, which is the last round's
   rounds: List<Round>,
@@ -51,7 +56,7 @@ pub data Distribution {
 pub Distribution is Json
 
 // Nobody is asked to pay anything back, even if they've had more than their distribution.
-fn still_to_pay(distribution_cents: Int, interim_cents: Cents) -> Int {
+fn due(distribution_cents: Int, interim_cents: Cents) -> Int {
   if distribution_cents > interim_cents { distribution_cents - interim_cents } else { 0 }
 }
 
@@ -61,19 +66,26 @@ pub fn overpaid(distribution_cents: Int, interim_cents: Int) -> Int {
 
 fn overpaid_to(heirs: [Line]) -> Int {
   proved require heirs.size <= max_heirs
-  proved require every line in heirs { line.distribution_cents >= 0 and line.paid() <= max_cents }
+  proved require every line in heirs {
+    line.distribution_cents >= 0 and line.interim() <= max_cents
+  }
+
   claim never panics
   claim terminates
-  claim result == heirs.sum(line => max(line.paid() - line.distribution_cents, 0))
+  claim result == heirs.sum(line => max(line.interim() - line.distribution_cents, 0))
   claim 0 <= result <= max_heirs * max_cents
 
   heirs.sum(line => {
-    if line.interim_cents is some(some(paid)) { overpaid(line.distribution_cents, paid) } else { 0 }
+    if line.interim_cents is some(some(interim)) {
+      overpaid(line.distribution_cents, interim)
+    } else {
+      0
+    }
   })
 }
 
 fn spouse_line(spouse: Spouse, net: Cents, shows_interim: Bool) -> SpouseLine {
-  claim result.distribution_cents == due_to(spouse, net)
+  claim result.distribution_cents == distribution_for(spouse, net)
   claim result.first_paid_cents <= result.distribution_cents <= net
 
   first = min(spouse.first_cents, net)
@@ -84,11 +96,11 @@ fn spouse_line(spouse: Spouse, net: Cents, shows_interim: Bool) -> SpouseLine {
     first_paid_cents: first,
     distribution_cents: cents,
     interim_cents: if shows_interim { spouse.interim_cents } else { none },
-    due_cents: if shows_interim { still_to_pay(cents, spouse.interim_cents) } else { none },
+    due_cents: if shows_interim { due(cents, spouse.interim_cents) } else { none },
   }
 }
 
-pub fn Distribution.paid_to_spouse(self) -> Int { @spouse?.distribution_cents else 0 }
+pub fn Distribution.spouse_distribution(self) -> Int { @spouse?.distribution_cents else 0 }
 
 fn stakes_of(takers: [Taker]) -> List<Stake> {
   takers.map(taker => Stake { weight: taker.weight, gifts: taker.gifts })
@@ -101,9 +113,9 @@ fn line_for(
   at: Size,
   shows_interim: Bool,
 ) -> Line {
-  (heir, standing, payment) = (takers[at], division.heirs[at], division.payments[at])
+  (heir, standing, distribution) = (takers[at], division.heirs[at], division.distributions[at])
   last_pot = if standing.excluded_in is some(round) { division.rounds[round] } else { division.pot }
-  due = still_to_pay(payment.cents, heir.interim_cents)
+  due_cents = due(distribution.cents, heir.interim_cents)
   Line {
     heir_id: heir.id,
     parent_id: heir.parent_id.map(id => some(id)),
@@ -118,10 +130,10 @@ fn line_for(
       none
     },
     share_cents: last_pot.share_for(heir.weight),
-    has_leftover_cent: payment.has_leftover_cent,
-    distribution_cents: payment.cents,
+    has_leftover_cent: distribution.has_leftover_cent,
+    distribution_cents: distribution.cents,
     interim_cents: if shows_interim { some(some(heir.interim_cents)) } else { none },
-    due_cents: if shows_interim { some(some(due)) } else { none },
+    due_cents: if shows_interim { some(some(due_cents)) } else { none },
   }
 }
 
@@ -132,7 +144,9 @@ fn rounds_for(pots: [Pot], whole: Weight) -> List<Round> {
   pots.map(pot => Round { total_cents: pot.cents, shares: shares.reduced(pot.weight, whole) })
 }
 
-// These claims are rules 1 to 6, 8, 12 and 13 of NOTES.md, stated of the figures that are sent.
+// These claims state NOTES.md's rules about distributions, gifts, interim payments and the working,
+// of the figures that are sent. specs/distribution.stet has their terms, and the claims that no
+// gift changes the spouse's distribution and no interim payment changes anyone's.
 pub fn for_estate(estate: Estate) -> Distribution {
   spec takers = family.takers_of(estate)
   claim never panics
@@ -150,9 +164,9 @@ pub fn for_estate(estate: Estate) -> Distribution {
   }
 
   claim result.shows_spouse_of(estate)
-  claim result.paid_to_spouse() + result.heirs.sum(line => line.distribution_cents)
+  claim result.spouse_distribution() + result.heirs.sum(line => line.distribution_cents)
     == estate.net_cents
-  claim result.paid_to_spouse() >= 0
+  claim result.spouse_distribution() >= 0
   claim every line in result.heirs { line.distribution_cents >= 0 }
   claim result.total_cents
     == left_for_heirs(estate)
@@ -189,25 +203,25 @@ pub fn for_estate(estate: Estate) -> Distribution {
     }
   }
 
-  // The payments depend on nothing but the stakes, which have no interim payments.
+  // The distributions depend on nothing but the stakes, which have no interim payments.
   claim result.heirs.map(line => line.distribution_cents)
-    == hotchpot.divide(left_for_heirs(estate), stakes_of(takers)).payments
-      .map(payment => payment.cents)
+    == hotchpot.divide(left_for_heirs(estate), stakes_of(takers)).distributions
+      .map(distribution => distribution.cents)
 
   claim result.shows_balances_of(estate, takers)
 
   // Nobody is asked to pay back, and nobody is due what would take them past their distribution.
   claim every line in result.heirs {
-    line.due() == 0 or 0 < line.due() <= line.distribution_cents - line.paid()
+    line.due() == 0 or 0 < line.due() <= line.distribution_cents - line.interim()
   }
 
   claim result.spouse_due() == 0
-    or 0 < result.spouse_due() <= result.paid_to_spouse() - result.spouse_paid()
+    or 0 < result.spouse_due() <= result.spouse_distribution() - result.spouse_interim()
 
   // No interim payment is overlooked, and what's due is just what's left plus what was overpaid.
-  claim result.spouse_paid() + result.heirs.sum(line => line.paid()) == estate.paid_so_far()
+  claim result.spouse_interim() + result.heirs.sum(line => line.interim()) == estate.total_interim()
   claim result.shows_overpaid(estate)
-  claim estate.paid_so_far() + result.spouse_due() + result.heirs.sum(line => line.due())
+  claim estate.total_interim() + result.spouse_due() + result.heirs.sum(line => line.due())
     == estate.net_cents + (result.overpaid_cents else 0)
 
   // The working is true as well.
@@ -220,10 +234,10 @@ pub fn for_estate(estate: Estate) -> Distribution {
   shows_interim = estate.has_interim_payments()
   spouse = estate.spouse.map(each => spouse_line(each, estate.net_cents, shows_interim))
   left = estate.net_cents - (spouse?.distribution_cents else 0)
-  paid = family.takers_of(estate)
+  people = family.takers_of(estate)
   whole = estate.heirs.sum(heir => heir.weight)
-  division = hotchpot.divide(left, stakes_of(paid))
-  heirs = List.filled_by(paid.size, at => line_for(paid, whole, division, at, shows_interim))
+  division = hotchpot.divide(left, stakes_of(people))
+  heirs = List.filled_by(people.size, at => line_for(people, whole, division, at, shows_interim))
   to_spouse = spouse.map(line => overpaid(line.distribution_cents, line.interim_cents else 0))
   overpaid_cents = (to_spouse else 0) + overpaid_to(heirs)
   shown = Distribution {
@@ -247,7 +261,7 @@ pub fn for_estate(estate: Estate) -> Distribution {
     family.parts_add_up_for(heir, takers, estate.heirs, estate.gifts)
   }
 
-  proof payments_are_right(left, takers, division, shown)
+  proof distributions_are_right(left, takers, division, shown)
   proof balances_add_up(estate, takers, shown)
   proof working_is_right(estate, takers, division, shown)
   shown

@@ -153,8 +153,8 @@ fn check_count(listed: [Listed]) {
   }
 }
 
-// The shares of the whole estate that are paid in this heir's place.
-fn Listed.paid_shares(self) -> List<Share> {
+// The shares of the whole estate that those who take this heir's place have.
+fn Listed.taker_shares(self) -> List<Share> {
   issue = @issue else return [@share]
   issue.map(one => one.share.times(@share))
 }
@@ -176,7 +176,7 @@ fn Listed.with_weight(self, weight: Weight) -> Heir {
   Heir { id: @id, name: @name, weight, issue, interim_cents: @interim_cents }
 }
 
-// If a parent's issue add up to 1, the paid shares' denominator suits the parent's share too.
+// If a parent's issue add up to 1, the takers' denominator suits the parent's share too.
 fn weighed(listed: [Listed]) -> List<Heir> {
   claim if succeeds {
     are_as_listed(result, listed) and 1 <= result.sum(heir => heir.weight) <= max_weight
@@ -186,7 +186,7 @@ fn weighed(listed: [Listed]) -> List<Heir> {
     every heir in result { heir.is_shared_out() }
   }
 
-  whole = shares.common_denominator(listed.flat_map(heir => heir.paid_shares()))
+  whole = shares.common_denominator(listed.flat_map(heir => heir.taker_shares()))
   weights = shares.weights_for(listed.map(heir => heir.share), whole)
   var heirs = List<Heir>()
   for at, heir in listed {
@@ -303,12 +303,12 @@ pub proof fn names_stay_clean(heirs: [Heir], listed: [Listed]) {
   claim every heir in heirs { heir.has_clean_names() }
 }
 
-pub spec fn Heir.paid_to_family(self) -> Int {
+pub spec fn Heir.family_interim(self) -> Int {
   @interim_cents + @issue.sum(one => one.interim_cents)
 }
 
 // What has been paid so far to whoever has this id. It's 0 if nobody has.
-pub spec fn paid_to(id: Str, heirs: [Heir]) -> Int {
+pub spec fn interim_of(id: Str, heirs: [Heir]) -> Int {
   heirs.sum(heir => {
     (if heir.id == id { heir.interim_cents } else { 0 })
       + heir.issue.sum(one => if one.id == id { one.interim_cents } else { 0 })
@@ -317,12 +317,12 @@ pub spec fn paid_to(id: Str, heirs: [Heir]) -> Int {
 
 // The interim payment of each heir and each of the issue, by their id.
 pub fn Estate.interim_payments(self) -> Map<Text, Cents> {
-  claim every id: Text { (result.get(id) else 0) == paid_to(id, @heirs) }
+  claim every id: Text { (result.get(id) else 0) == interim_of(id, @heirs) }
 
   var payments = List<(Text, Cents)>()
   for at, heir in @heirs {
     invariant payments.map(payment => payment.0) == everyone(@heirs[..at])
-    invariant every id: Text { sum_for(id, payments) == paid_to(id, @heirs[..at]) }
+    invariant every id: Text { sum_for(id, payments) == interim_of(id, @heirs[..at]) }
 
     payments.push((heir.id, heir.interim_cents))
     payments.append(heir.issue.map(one => (one.id, one.interim_cents)))
@@ -342,12 +342,12 @@ proof fn each_id_has_one(payments: [(Text, Cents)]) {
 }
 
 // The sum of all the interim payments.
-pub spec fn Estate.paid_so_far(self) -> Int {
-  (@spouse?.interim_cents else 0) + @heirs.sum(heir => heir.paid_to_family())
+pub spec fn Estate.total_interim(self) -> Int {
+  (@spouse?.interim_cents else 0) + @heirs.sum(heir => heir.family_interim())
 }
 
 pub fn Estate.has_interim_payments(self) -> Bool {
-  claim result == (@paid_so_far() > 0)
+  claim result == (@total_interim() > 0)
 
   (@spouse is some(spouse) and spouse.interim_cents > 0)
     or @heirs.any(heir => heir.interim_cents > 0 or heir.issue.any(one => one.interim_cents > 0))

@@ -10,7 +10,7 @@ import server/verbs { Verbs }
 import ./access { Viewer }
 import ./distribution { Distribution }
 import ./estate {
-  CleanName, Estate, Heir, Listed, ListedIssue, Spouse, Version, names_stay_clean, paid_to,
+  CleanName, Estate, Heir, Listed, ListedIssue, Spouse, Version, names_stay_clean, interim_of,
 }
 import ./gifts { GiftResponse }
 import ./hotchpot { Cents }
@@ -356,11 +356,11 @@ pub fn save_correction(
       and result.has_payees_of(was)
       and every at, heir in sent.heirs {
         result.heirs[at].interim_cents
-            == (heir.payment.value.interim_cents else paid_to(result.heirs[at].id, was.heirs))
+            == (heir.payment.value.interim_cents else interim_of(result.heirs[at].id, was.heirs))
           and every i, one in (heir.issue else []) {
             result.heirs[at].issue[i].interim_cents
               == (one.payment.value.interim_cents
-                else paid_to(result.heirs[at].issue[i].id, was.heirs))
+                else interim_of(result.heirs[at].issue[i].id, was.heirs))
           }
       }
   }

@@ -110,7 +110,7 @@ pub fn takers_of(estate: Estate) -> List<Taker> {
   claim result.sum(taker => taker.weight) == estate.heirs.sum(heir => heir.weight)
   claim result.sum(taker => taker.gifts) == estate.gifts.sum(gift => gift.cents)
   claim every taker in result { taker.gifts <= max_cents }
-  claim result.sum(taker => taker.interim_cents) == estate.heirs.sum(heir => heir.paid_to_family())
+  claim result.sum(taker => taker.interim_cents) == estate.heirs.sum(heir => heir.family_interim())
 
   var takers = List<Taker>()
   for at, heir in estate.heirs {
@@ -120,7 +120,7 @@ pub fn takers_of(estate: Estate) -> List<Taker> {
     invariant takers.sum(taker => taker.gifts)
       == estate.heirs[..at].sum(each => given_to_family(each, estate.gifts))
     invariant takers.sum(taker => taker.interim_cents)
-      == estate.heirs[..at].sum(each => each.paid_to_family())
+      == estate.heirs[..at].sum(each => each.family_interim())
 
     next = takers_for(estate, heir)
     proof family_adds_up(next, heir, estate.gifts)

@@ -1,5 +1,5 @@
 // The arithmetic of hotchpot: gifts are added back to the estate, heirs who have already had
-// more than their share drop out, and the others are paid. It's exact, and knows nothing of names
+// more than their share drop out, and the others share it. It's exact, and knows nothing of names
 // or storage.
 part specs/hotchpot, proofs/hotchpot
 
@@ -72,7 +72,8 @@ fn exclude_once(edit heirs: List<Standing>, net: Cents, pot: Pot, round: Size) -
   Pot { cents, weight }
 }
 
-// `rounds` has each round's pot. Nobody is excluded in the last, which is the one that's paid out.
+// `rounds` has each round's pot. Nobody is excluded in the last, which is the one that's shared
+// out.
 data Exclusions { heirs: List<Standing>, rounds: List<Pot> }
 
 // An exclusion lowers everyone else's share, which may exclude another heir, so this repeats until
@@ -155,11 +156,12 @@ pub fn Pot.share_for(self, weight: Weight) -> Int {
 
 fn Pot.has_fraction_for(self, weight: Weight) -> Bool { i128(@cents) * weight % @weight != 0 }
 
-// What an heir is paid from the net estate. `cents` includes their leftover cent, if they get one.
-pub data Payment { cents: Int, has_leftover_cent: Bool = false }
+// All that an heir should get from the net estate, whatever they've been paid so far. `cents`
+// includes their leftover cent, if they get one.
+pub data HeirDistribution { cents: Int, has_leftover_cent: Bool = false }
 
 // The heir's share, rounded down, less their gifts.
-fn Standing.due_from(self, pot: Pot) -> Int {
+fn Standing.before_leftover_cent(self, pot: Pot) -> Int {
   proved require if @remains() {
     @stake.weight <= pot.weight and not is_over_share(@stake, pot)
   }
@@ -171,11 +173,11 @@ fn Standing.due_from(self, pot: Pot) -> Int {
 }
 
 // Rounds everyone down, and gives the cents that are left to the first heirs who lost by it.
-fn pay(net: Cents, heirs: [Standing], pot: Pot) -> List<Payment> {
+fn distribute(net: Cents, heirs: [Standing], pot: Pot) -> List<HeirDistribution> {
   proved require heirs.size <= max_heirs and is_pot_of(pot, net, heirs)
   proved require every heir in heirs { heir.remains() != is_over_share(heir.stake, pot) }
   claim result.size == heirs.size
-  claim result.sum(payment => payment.cents) == net
+  claim result.sum(distribution => distribution.cents) == net
   claim every i in 0..heirs.size { is_fair(heirs[i], result[i], pot) }
   claim every j in 0..heirs.size {
     every i in 0..j {
@@ -192,41 +194,49 @@ fn pay(net: Cents, heirs: [Standing], pot: Pot) -> List<Payment> {
     invariant leftover == net - heirs[..at].sum(each => rounded_down(each, pot))
     invariant net - at * 2 * max_cents <= leftover <= net
 
-    leftover -= heir.due_from(pot)
+    leftover -= heir.before_leftover_cent(pot)
   }
 
   proof fractions_add_up(heirs, pot)
-  var payments = List<Payment>()
+  var distributions = List<HeirDistribution>()
   for at, heir in heirs {
     // There are always enough fractions of a cent to come to use up what's left.
     invariant 0 <= leftover * pot.weight <= heirs[at..].sum(each => fraction(each, pot))
-    invariant payments.size == at
-    invariant payments.sum(payment => payment.cents)
+    invariant distributions.size == at
+    invariant distributions.sum(distribution => distribution.cents)
         + leftover
         + heirs[at..].sum(each => rounded_down(each, pot))
       == net
-    invariant every i in 0..at { is_fair(heirs[i], payments[i], pot) }
-    invariant every i in 0..at { leftover == 0 or not is_short(heirs[i], payments[i], pot) }
+    invariant every i in 0..at { is_fair(heirs[i], distributions[i], pot) }
+    invariant every i in 0..at {
+      leftover == 0 or not is_short(heirs[i], distributions[i], pot)
+    }
+
     invariant every j in 0..at {
       every i in 0..j {
-        not (payments[j].has_leftover_cent and is_short(heirs[i], payments[i], pot))
+        not (distributions[j].has_leftover_cent and is_short(heirs[i], distributions[i], pot))
       }
     }
 
-    due = heir.due_from(pot)
+    cents = heir.before_leftover_cent(pot)
     if leftover > 0 and heir.remains() and pot.has_fraction_for(heir.stake.weight) {
-      payments.push(Payment { cents: due + 1, has_leftover_cent: true })
+      distributions.push(HeirDistribution { cents: cents + 1, has_leftover_cent: true })
       leftover -= 1
     } else {
-      payments.push(Payment { cents: due })
+      distributions.push(HeirDistribution { cents })
     }
   }
 
-  payments
+  distributions
 }
 
-// `heirs` and `payments` are in the order of the stakes, and `pot` is the last of the rounds.
-pub data Division { rounds: List<Pot>, pot: Pot, heirs: List<Standing>, payments: List<Payment> }
+// `heirs` and `distributions` are in the order of the stakes, and `pot` is the last of the rounds.
+pub data Division {
+  rounds: List<Pot>,
+  pot: Pot,
+  heirs: List<Standing>,
+  distributions: List<HeirDistribution>,
+}
 
 pub fn divide(net: Cents, stakes: [Stake]) -> Division {
   proved require can_divide(stakes)
@@ -245,14 +255,15 @@ pub fn divide(net: Cents, stakes: [Stake]) -> Division {
 
   Exclusions { heirs, rounds } = exclude(net, stakes)
   pot = rounds[rounds.size - 1]
-  Division { rounds, pot, heirs, payments: pay(net, heirs, pot) }
+  Division { rounds, pot, heirs, distributions: distribute(net, heirs, pot) }
 }
 
-// Splits an amount as an estate is paid out to heirs who have had no gifts.
+// Splits an amount as an estate is distributed to heirs who have had no gifts.
 pub fn split(cents: Cents, weights: [Weight]) -> List<Int> {
   proved require weights.size <= max_heirs and 1 <= weights.sum() <= max_weight
   claim is_split(result, cents, weights)
 
   heirs = weights.map(weight => Standing { stake: Stake { weight, gifts: 0 } })
-  pay(cents, heirs, Pot { cents, weight: weights.sum() }).map(payment => payment.cents)
+  distribute(cents, heirs, Pot { cents, weight: weights.sum() })
+    .map(distribution => distribution.cents)
 }

@@ -28,36 +28,36 @@ test "someone remains even when the estate is empty" {
   expect rounds_excluded(0, [(1, 500), (2, 500)]) == [some(0), none]
 }
 
-fn paid(net: Cents, heirs: [(Weight, Cents)]) -> List<Int> {
-  divide(net, stakes_of(heirs)).payments.map(payment => payment.cents)
+fn distributed(net: Cents, heirs: [(Weight, Cents)]) -> List<Int> {
+  divide(net, stakes_of(heirs)).distributions.map(distribution => distribution.cents)
 }
 
 test "gifts are added back, and each heir's are taken from their part" {
-  expect paid(9000, [(1, 3000), (1, 0), (1, 0)]) == [1000, 4000, 4000]
+  expect distributed(9000, [(1, 3000), (1, 0), (1, 0)]) == [1000, 4000, 4000]
 }
 
 test "those who remain keep their proportions" {
-  expect paid(900, [(3, 5000), (2, 0), (1, 0)]) == [0, 600, 300]
+  expect distributed(900, [(3, 5000), (2, 0), (1, 0)]) == [0, 600, 300]
 }
 
 test "leftover cents go to the first heirs, and not to the largest fractions" {
-  expect paid(101, [(1, 0), (1, 0), (1, 0)]) == [34, 34, 33]
-  expect paid(100, [(1, 0), (2, 0)]) == [34, 66]
+  expect distributed(101, [(1, 0), (1, 0), (1, 0)]) == [34, 34, 33]
+  expect distributed(100, [(1, 0), (2, 0)]) == [34, 66]
 }
 
 test "a leftover cent passes over an excluded heir, and one whose share is exact" {
-  expect paid(101, [(1, 999), (1, 0), (1, 0)]) == [0, 51, 50]
-  expect paid(102, [(2, 0), (1, 0), (1, 0)]) == [51, 26, 25]
+  expect distributed(101, [(1, 999), (1, 0), (1, 0)]) == [0, 51, 50]
+  expect distributed(102, [(2, 0), (1, 0), (1, 0)]) == [51, 26, 25]
 }
 
 test "a gift that's over the share by a fraction of a cent excludes" {
   expect rounds_excluded(66, [(1, 34), (1, 0), (1, 0)]) == [some(0), none, none]
-  expect paid(66, [(1, 34), (1, 0), (1, 0)]) == [0, 33, 33]
+  expect distributed(66, [(1, 34), (1, 0), (1, 0)]) == [0, 33, 33]
 }
 
 test "the largest amounts and weights are exact" {
-  expect paid(max_cents, [(max_weight - 1, max_cents), (1, 0)]) == [max_cents, 0]
-  expect paid(max_cents, [(1, 0), (max_weight - 1, max_cents)]) == [1, max_cents - 1]
+  expect distributed(max_cents, [(max_weight - 1, max_cents), (1, 0)]) == [max_cents, 0]
+  expect distributed(max_cents, [(1, 0), (max_weight - 1, max_cents)]) == [1, max_cents - 1]
 }
 
 test "a split's leftover cents go to the first parts that weren't exact" {
@@ -68,7 +68,7 @@ test "a split's leftover cents go to the first parts that weren't exact" {
 }
 
 // The spec's words, followed slowly: one heir drops out at a time, the last that can.
-fn paid_by_model(net: Int, heirs: [(Weight, Cents)]) -> List<Int> {
+fn distributed_by_model(net: Int, heirs: [(Weight, Cents)]) -> List<Int> {
   var staying = List.filled_by(heirs.size, i => i)
   loop {
     total = net + staying.sum(i => heirs[i].1)
@@ -91,5 +91,5 @@ fn paid_by_model(net: Int, heirs: [(Weight, Cents)]) -> List<Int> {
 test "it pays what the model does" (net: u16, first: (u8, u16), others: List<(u8, u16)>) {
   var heirs = List<(Weight, Cents)>()
   for (weight, gifts) in [first] + others { heirs.push((Int(weight) + 1, gifts)) }
-  expect paid(net, heirs) == paid_by_model(net, heirs)
+  expect distributed(net, heirs) == distributed_by_model(net, heirs)
 }

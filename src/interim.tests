@@ -2,7 +2,7 @@
 import server/scenarios { Reply, TestClient, kill, start }
 import ./bodies { based_on, family, halves }
 import ./clients {
-  Recorded, balances, give, is_bad_field, is_refused, payments, record, recorded_in, sign_up,
+  Recorded, balances, distributions, give, is_bad_field, is_refused, record, recorded_in, sign_up,
   statement_of, with_server,
 }
 
@@ -102,7 +102,7 @@ test "what's due is the distribution less the interim payment, as gifts and corr
 
     cleared =
       ann.put(estate.path, based_on(2, halves(9_000_000, estate.heir_ids, eve: "0", finn: "0")))
-    expect cleared.status() == 200 and payments(ann, estate) == [3_000_000, 6_000_000]
+    expect cleared.status() == 200 and distributions(ann, estate) == [3_000_000, 6_000_000]
     for reply in [cleared, ann.get(estate.path), ann.get(path)] {
       expect not ["interim_cents", "due_cents", "overpaid_cents"].any(name => reply.contains(name))
     }

@@ -3,7 +3,7 @@ import json
 import server/scenarios { TestClient, kill, start }
 import ./bodies { based_on, correction, estate_of, halves, person, spouse_of, with_spouse }
 import ./clients {
-  Recorded, give, is_bad_field, is_refused, payments, post_and_put, record, record_two_parents,
+  Recorded, distributions, give, is_bad_field, is_refused, post_and_put, record, record_two_parents,
   recorded_in, sign_up, statement_of, with_server,
 }
 import ./model { rows_in }
@@ -165,7 +165,7 @@ test "the issue take their parent's place, with multiplied shares" {
     expect column(ann, estate, "share") == `"1/3" "1/3" "1/6" "1/6"`
     expect column(ann, estate, "excluded_in_round") == "1 null null null"
     expect column(ann, estate, "recomputed_share") == `null "1/2" "1/4" "1/4"`
-    expect payments(ann, estate) == [0, 9_250_000, 375_000, 5_375_000]
+    expect distributions(ann, estate) == [0, 9_250_000, 375_000, 5_375_000]
 
     for at in [0, 1] { expect not reply.json_at("heirs.{at}").contains("parent") }
     for at in [2, 3] {
@@ -193,7 +193,7 @@ test "a parent's gift is charged to the issue, and leaves the total with one who
     expect column(ann, estate, "excluded_in_round") == "1 null 1 null"
     expect column(ann, estate, "recomputed_share") == `null "2/3" null "1/3"`
     expect column(ann, estate, "has_leftover_cent") == "false true false false"
-    expect payments(ann, estate) == [0, 10_166_667, 0, 4_833_333]
+    expect distributions(ann, estate) == [0, 10_166_667, 0, 4_833_333]
     expect reply.int_at("spouse.distribution_cents") == 15_000_000
 
     kill()
@@ -217,7 +217,7 @@ test "a parent's gifts are added together before they're split" {
     expect ann.get("{estate.path}/distribution").int_at("total_cents") == 1009
     expect column(ann, estate, "gifts_cents") == "4 3 1 0"
     expect column(ann, estate, "has_leftover_cent") == "true false false false"
-    expect payments(ann, estate) == [249, 165, 83, 504]
+    expect distributions(ann, estate) == [249, 165, 83, 504]
   })
 }
 
@@ -226,15 +226,15 @@ test "an heir keeps their gifts wherever a correction lists them" {
     ann = sign_up("ann")
     first = record(ann, halves(9000))
     _ = give(ann, first, 0, 3000)
-    expect payments(ann, first) == [3000, 6000]
+    expect distributions(ann, first) == [3000, 6000]
 
     (eve, finn) = (first.heir_ids[0], first.heir_ids[1])
     parent = person("Eve", "1/2", eve, issue: [person("Gus", "1/2"), person("Hal", "1/2")])
     estate =
       recorded_in(ann.put(first.path, correction(1, 9000, [parent, person("Finn", "1/2", finn)])))
-    expect payments(ann, estate) == [1500, 1500, 6000]
+    expect distributions(ann, estate) == [1500, 1500, 6000]
     _ = give(ann, estate, 1, 600)
-    expect payments(ann, estate) == [1050, 1650, 6300]
+    expect distributions(ann, estate) == [1050, 1650, 6300]
 
     (gus, hal) = (estate.heir_ids[1], estate.heir_ids[2])
     others = [person("Finn", "1/3", finn), person("Gus", "1/3", gus)]
@@ -252,13 +252,13 @@ test "an heir keeps their gifts wherever a correction lists them" {
 
     only_hal = person("Eve", "1/3", eve, issue: [person("Hal", "1", hal)])
     expect ann.put(estate.path, correction(2, 9000, [only_hal] + others)).status() == 200
-    expect payments(ann, estate) == [1200, 4200, 3600]
+    expect distributions(ann, estate) == [1200, 4200, 3600]
 
     // Eve ceases to be a parent, and is now one of Finn's issue.
     swapped =
       person("Finn", "1", finn, issue: [person("Eve", "1/2", eve), person("Gus", "1/2", gus)])
     expect ann.put(estate.path, correction(3, 9000, [swapped])).status() == 200
-    expect payments(ann, estate) == [3300, 5700]
+    expect distributions(ann, estate) == [3300, 5700]
   })
 }
 
@@ -271,7 +271,7 @@ test "the largest estate and the largest gift to a parent are divided exactly" {
     expect ann.get("{estate.path}/distribution").int_at("spouse.distribution_cents")
       == 333_333_333_333_333
     expect column(ann, estate, "parent_gifts_cents") == "333333333333334 666666666666666"
-    expect payments(ann, estate) == [222_222_222_222_222, 444_444_444_444_445]
+    expect distributions(ann, estate) == [222_222_222_222_222, 444_444_444_444_445]
   })
 }
 
@@ -335,7 +335,7 @@ test "the issue of two parents are numbered around the heir who's listed between
     estate = record_two_parents(ann)
     divided = ann.get("{estate.path}/distribution")
     expect divided.int_at("total_cents") == 12_001 and divided.int_at("overpaid_cents") == 1600
-    expect payments(ann, estate) == [2601, 2400, 1666, 3333]
+    expect distributions(ann, estate) == [2601, 2400, 1666, 3333]
     expect column(ann, estate, "due_cents") == "2601 0 1666 3233"
     expect statement_of(ann, estate).contains("""
       Parents and their issue|Share|Fraction of parent's share|Parent's gifts|Own gifts|Gifts in all

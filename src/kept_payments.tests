@@ -1,7 +1,7 @@
 // A correction never loses an interim payment.
 import server/scenarios { Reply, kill, start }
 import ./bodies { based_on, correction, estate_of, halves, person, with_sam, with_spouse }
-import ./clients { give, is_bad_field, is_refused, payments, record, sign_up, with_server }
+import ./clients { distributions, give, is_bad_field, is_refused, record, sign_up, with_server }
 
 with scenarios
 
@@ -26,7 +26,7 @@ test "an heir who has been paid can't be dropped until that payment is corrected
     cleared = [person("Eve", "1/2", eve, "0"), person("Finn", "1/2", finn)]
     expect ann.put(estate.path, correction(1, 9_000_000, cleared)).status() == 200
     expect ann.put(estate.path, correction(2, 9_000_000, finn_alone)).status() == 200
-    expect payments(ann, estate) == [9_000_000]
+    expect distributions(ann, estate) == [9_000_000]
   })
 }
 

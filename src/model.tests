@@ -23,8 +23,11 @@ fn Spouse.balance(self, net: Int) -> Int {
 }
 
 fn Spouse.value(self, net: Int) -> Int { Int(i128(@balance(net)) * @parts / @out_of) }
-fn Spouse.paid(self, net: Int) -> Int { net - @balance(net) + @value(net) }
-fn Estate.left(self) -> Int { @net_cents - (@spouse.map(it => it.paid(@net_cents)) else 0) }
+fn Spouse.distribution(self, net: Int) -> Int { net - @balance(net) + @value(net) }
+
+fn Estate.left(self) -> Int {
+  @net_cents - (@spouse.map(it => it.distribution(@net_cents)) else 0)
+}
 
 pub fn Heir.share_among(self, heirs: [Heir]) -> Text { fraction(@parts, parts_of(heirs)) }
 
@@ -65,7 +68,7 @@ fn Estate.charges(self, parent: Heir) -> List<Int> {
   charges
 }
 
-// Someone who may be paid. Their parts are out of all of the others', whatever their family.
+// Someone who has a line. Their parts are out of all of the others', whatever their family.
 data Payee {
   id: Text,
   name: Text,
@@ -137,7 +140,7 @@ data Line {
   excluded_in: Int? = none,
   new_share: Text? = none,
   has_cent: Bool = false,
-  paid: Int = 0,
+  distribution: Int = 0,
 }
 
 fn Estate.lines(self) -> List<Line> {
@@ -151,12 +154,12 @@ fn Estate.lines(self) -> List<Line> {
     if count < rounds.size { return Line { ..line, excluded_in: count } }
 
     has_cent = lucky[..leftover].has(heir)
-    paid = line.value - line.gifts + if has_cent { 1 } else { 0 }
-    Line { ..line, new_share: fraction(heir.parts, last.parts), has_cent, paid }
+    distribution = line.value - line.gifts + if has_cent { 1 } else { 0 }
+    Line { ..line, new_share: fraction(heir.parts, last.parts), has_cent, distribution }
   })
 }
 
-fn Estate.paid_so_far(self) -> Int {
+fn Estate.total_interim(self) -> Int {
   @everyone().sum(heir => heir.interim) + (@spouse?.interim else 0)
 }
 
@@ -164,7 +167,7 @@ fn Estate.paid_so_far(self) -> Int {
 fn due(distribution: Int, interim: Int) -> Int { distribution - min(interim, distribution) }
 
 fn Estate.balance_json(self, distribution: Int, interim: Int) -> Text {
-  if @paid_so_far() == 0 { return "" }
+  if @total_interim() == 0 { return "" }
   ",\"interim_cents\":{interim},\"due_cents\":{due(distribution, interim)}"
 }
 
@@ -172,11 +175,11 @@ fn Estate.balance_json(self, distribution: Int, interim: Int) -> Text {
 fn Estate.balances(self) -> List<(Text, Int, Int)> {
   var rows = List<(Text, Int, Int)>()
   for at, line in @lines() {
-    rows.push(("{at + 1}. {line.heir.name}", line.paid, line.heir.interim))
+    rows.push(("{at + 1}. {line.heir.name}", line.distribution, line.heir.interim))
   }
 
   if @spouse is some(it) {
-    rows.push(("Spouse: {it.name}", it.paid(@net_cents), it.interim))
+    rows.push(("Spouse: {it.name}", it.distribution(@net_cents), it.interim))
   }
 
   rows
@@ -196,7 +199,7 @@ fn Estate.if_overpaid(self, cell: Str) -> Text {
 }
 
 fn Estate.balance_rows(self) -> List<Text> {
-  if @paid_so_far() == 0 { return [] }
+  if @total_interim() == 0 { return [] }
   var rows: List<Text> = ["\nPayee|Distribution|Paid so far|Still to pay{@if_overpaid("Overpaid")}"]
   for (label, distribution, interim) in @balances() {
     rows.push(
@@ -205,9 +208,9 @@ fn Estate.balance_rows(self) -> List<Text> {
     )
   }
 
-  left = @net_cents - @paid_so_far() + @overpaid()
+  left = @net_cents - @total_interim() + @overpaid()
   rows.push(
-    "Total|{money(@net_cents)}|{money(@paid_so_far())}|{money(left)}"
+    "Total|{money(@net_cents)}|{money(@total_interim())}|{money(left)}"
       + @if_overpaid(money(@overpaid()))
   )
   rows
@@ -227,16 +230,16 @@ pub fn Estate.distribution_json(self) -> Text {
       + "\"share\":\"{@share_of(line.heir)}\",\"gifts_cents\":{line.gifts},{part}"
       + "\"excluded_in_round\":{excluded_in},\"recomputed_share\":{new_share},"
       + "\"share_cents\":{line.value},\"has_leftover_cent\":{line.has_cent},"
-      + "\"distribution_cents\":{line.paid}{@balance_json(line.paid, line.heir.interim)}}"
+      + "\"distribution_cents\":{line.distribution}{@balance_json(line.distribution, line.heir.interim)}}"
   })
 
   spouse = @spouse.map(it => {
     "\"spouse\":\{\"name\":\"{it.name}\",\"first_paid_cents\":{@net_cents - it.balance(@net_cents)},"
-      + "\"distribution_cents\":{it.paid(@net_cents)}"
-      + "{@balance_json(it.paid(@net_cents), it.interim)}},"
+      + "\"distribution_cents\":{it.distribution(@net_cents)}"
+      + "{@balance_json(it.distribution(@net_cents), it.interim)}},"
   })
 
-  overpaid = if @paid_so_far() > 0 { ",\"overpaid_cents\":{@overpaid()}" } else { "" }
+  overpaid = if @total_interim() > 0 { ",\"overpaid_cents\":{@overpaid()}" } else { "" }
   total = @rounds().last()?.total else panic("there's always a round")
   "\{\"net_cents\":{@net_cents},{spouse else ""}\"total_cents\":{total},"
     + "\"rounds\":[{rounds.join(",")}],\"heirs\":[{lines.join(",")}]{overpaid}}"
@@ -250,7 +253,7 @@ fn Spouse.rows(self, net: Int) -> List<Text> {
     "Balance of the net estate|{money(@balance(net))}",
     "Share of the balance|{@share()} share",
     "Value of that share|{money(@value(net))}",
-    "Spouse's distribution|{money(@paid(net))}",
+    "Spouse's distribution|{money(@distribution(net))}",
   ]
 }
 
@@ -291,7 +294,7 @@ pub fn Estate.statement(self) -> Text {
   ]
 
   if @spouse is some(it) {
-    rows.push("Less the spouse's distribution|{money(it.paid(@net_cents))}")
+    rows.push("Less the spouse's distribution|{money(it.distribution(@net_cents))}")
   }
 
   rows.push("Plus all gifts|{money(gifts)}")
@@ -312,12 +315,12 @@ pub fn Estate.statement(self) -> Text {
     cent = if line.has_cent { "0.01" } else { "" }
     rows.push(
       "{at + 1}. {line.heir.name}|{@share_of(line.heir)} share|{money(line.gifts)}|{status}|"
-        + "{new_share}|{money(line.value)}|{cent}|{money(line.paid)}"
+        + "{new_share}|{money(line.value)}|{cent}|{money(line.distribution)}"
     )
   }
 
   if @spouse is some(it) {
-    rows.push("Spouse: {it.name}|||||||{money(it.paid(@net_cents))}")
+    rows.push("Spouse: {it.name}|||||||{money(it.distribution(@net_cents))}")
   }
 
   rows.push("Total distributed|||||||{money(@net_cents)}")
@@ -356,7 +359,7 @@ pub fn excess_in(sheet: Str) -> Text? {
 pub fn Estate.false_payments_in(self, sheet: Str) -> List<Text> {
   rows_in(sheet).filter(row => {
     words = row.lower_ascii().replace("paid nothing", "")
-    is_about_interim = @paid_so_far() > 0 and words.contains("so far")
+    is_about_interim = @total_interim() > 0 and words.contains("so far")
     (words.contains("paid") or words.contains("payment")) and not is_about_interim
   })
 }

@@ -4,7 +4,7 @@ import ./bodies {
   based_on, correction, estate_of, family, halves, person, spouse_of, with_sam, with_spouse,
 }
 import ./clients {
-  balances, give, is_refused, payments, record, sign_up, statement_of, with_server,
+  balances, distributions, give, is_refused, record, sign_up, statement_of, with_server,
 }
 import ./model { rows_in }
 
@@ -80,7 +80,7 @@ test "a payment stays on the statement when a gift comes to light, until it's cl
     _ = ann.put(estate.path, correction(1, 10_000_000, [carl, person("Finn", "1/2", finn)]))
     gift = give(ann, estate, 0, 5_000_000).text_at("id")
     divided = ann.get(path)
-    expect payments(ann, estate) == [2_500_000, 7_500_000]
+    expect distributions(ann, estate) == [2_500_000, 7_500_000]
     expect divided.int_at("heirs.0.due_cents") == 0
       and divided.int_at("heirs.1.due_cents") == 7_500_000
     expect divided.int_at("overpaid_cents") == 1_500_000
@@ -103,7 +103,7 @@ test "a payment stays on the statement when a gift comes to light, until it's cl
     _ = ann.put(estate.path, correction(2, 10_000_000, [cleared, person("Finn", "1/2", finn)]))
     expect not ann.get(path).contains("overpaid_cents")
     expect ann.put(estate.path, based_on(3, finn_alone)).int_at("version") == 4
-    expect payments(ann, estate) == [10_000_000]
+    expect distributions(ann, estate) == [10_000_000]
   })
 }
 

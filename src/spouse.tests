@@ -1,7 +1,7 @@
 // A spouse, who is paid before the heirs and outside hotchpot.
 import server/scenarios { kill, start }
 import ./bodies { based_on, dora, halves, spouse_of, with_spouse }
-import ./clients { give, is_bad_field, payments, post_and_put, record, sign_up, with_server }
+import ./clients { distributions, give, is_bad_field, post_and_put, record, sign_up, with_server }
 import ./model { rows_in }
 
 with scenarios
@@ -54,7 +54,7 @@ test "a spouse is paid a first sum and a share of the balance, and the heirs div
     expect ann.get(path).int_at("net_cents") == 10_000_001
     expect ann.get(path).json_at("spouse")
       == `{"name":"Sam","first_paid_cents":4000000,"distribution_cents":7000000}`
-    expect payments(ann, estate) == [1_500_001, 1_500_000]
+    expect distributions(ann, estate) == [1_500_001, 1_500_000]
 
     // The first sum is now more than the estate.
     _ = give(ann, estate, 1, 100)
@@ -62,7 +62,7 @@ test "a spouse is paid a first sum and a share of the balance, and the heirs div
     _ = ann.put(estate.path, based_on(1, with_spouse(smaller, sam)))
     expect ann.get(path).json_at("spouse")
       == `{"name":"Sam","first_paid_cents":3000000,"distribution_cents":3000000}`
-    expect payments(ann, estate) == [0, 0]
+    expect distributions(ann, estate) == [0, 0]
     expect ann.get(path).int_at("heirs.1.excluded_in_round") == 1
 
     corrected = ann.put(estate.path, based_on(2, smaller))
@@ -70,7 +70,7 @@ test "a spouse is paid a first sum and a share of the balance, and the heirs div
       expect not reply.body.lower_ascii().contains("spouse")
     }
 
-    expect payments(ann, estate) == [1_500_050, 1_499_950]
+    expect distributions(ann, estate) == [1_500_050, 1_499_950]
   })
 }
 

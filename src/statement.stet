@@ -1,4 +1,4 @@
-// The statement for the court, as a CSV sheet. It shows enough to check each payment by hand.
+// The statement for the court, as a CSV sheet. It shows enough to check each figure by hand.
 import csv
 import ./distribution { Distribution, Line, SpouseLine }
 import ./estate { Estate, Heir, Spouse }
@@ -147,43 +147,43 @@ fn add_heirs(edit sheet: csv.Writer, divided: Distribution) {
   }
 
   if divided.spouse is some(line) {
-    add_payment(edit sheet, spouse_label(line.name), line.distribution_cents)
+    add_distribution(edit sheet, spouse_label(line.name), line.distribution_cents)
   }
 
-  paid = divided.paid_to_spouse() + divided.heirs.sum(line => line.distribution_cents)
-  add_payment(edit sheet, "Total distributed", paid)
+  total = divided.spouse_distribution() + divided.heirs.sum(line => line.distribution_cents)
+  add_distribution(edit sheet, "Total distributed", total)
 }
 
-fn add_payment(edit sheet: csv.Writer, label: Str, cents: Int) {
+fn add_distribution(edit sheet: csv.Writer, label: Str, cents: Int) {
   add_row(edit sheet, [label, "", "", "", "", "", "", amount(cents)])
 }
 
 // A row of the section on what's still to be paid.
-data Balance { label: Text, distribution: Int, paid: Int, due: Int, overpaid: Int }
+data Balance { label: Text, distribution: Int, interim: Int, due: Int, overpaid: Int }
 
 fn balances_in(divided: Distribution) -> List<Balance> {
   var balances = List<Balance>()
   for at, line in divided.heirs {
-    (some(some(paid)), some(some(due))) =
+    (some(some(interim)), some(some(due))) =
       (line.interim_cents, line.due_cents) else panic("that line doesn't say what's due")
     balances.push(Balance {
       label: heir_label(at, line.name),
       distribution: line.distribution_cents,
-      paid,
+      interim,
       due,
-      overpaid: distribution.overpaid(line.distribution_cents, paid),
+      overpaid: distribution.overpaid(line.distribution_cents, interim),
     })
   }
 
   if divided.spouse is some(line) {
-    (some(paid), some(due)) =
+    (some(interim), some(due)) =
       (line.interim_cents, line.due_cents) else panic("that line doesn't say what's due")
     balances.push(Balance {
       label: spouse_label(line.name),
       distribution: line.distribution_cents,
-      paid,
+      interim,
       due,
-      overpaid: distribution.overpaid(line.distribution_cents, paid),
+      overpaid: distribution.overpaid(line.distribution_cents, interim),
     })
   }
 
@@ -194,7 +194,7 @@ fn total_of(balances: [Balance]) -> Balance {
   Balance {
     label: "Total",
     distribution: balances.sum(each => each.distribution),
-    paid: balances.sum(each => each.paid),
+    interim: balances.sum(each => each.interim),
     due: balances.sum(each => each.due),
     overpaid: balances.sum(each => each.overpaid),
   }
@@ -209,7 +209,7 @@ fn add_balances(edit sheet: csv.Writer, balances: [Balance]) {
     cells = [
       row.label,
       amount(row.distribution),
-      amount(row.paid),
+      amount(row.interim),
       amount(row.due),
       amount(row.overpaid),
     ]

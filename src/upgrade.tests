@@ -9,7 +9,7 @@
 //   spouse. In its second, Eve has been paid.
 import server/scenarios { TestClient, as_user, kill, start }
 import ./bodies { based_on, correction, halves, person, spouse_of, with_spouse }
-import ./clients { Recorded, give, is_bad_field, is_refused, payments, recorded_in }
+import ./clients { Recorded, distributions, give, is_bad_field, is_refused, recorded_in }
 import ./main
 import ./model { rows_in }
 
@@ -73,7 +73,7 @@ test "an old estate opens at version 1 with its text, and a correction has to cl
     opened = tool.get(estate.path)
     expect opened.int_at("version") == 1 and opened.text_at("heirs.0.name") == "Eve\0"
     expect opened.text_at("gifts.0.description") == "Car\x1b"
-    expect payments(tool, estate) == [45, 55]
+    expect distributions(tool, estate) == [45, 55]
 
     expect give(tool, estate, 1, 10).status() == 201
     kill()
@@ -89,7 +89,7 @@ test "an old estate opens at version 1 with its text, and a correction has to cl
     renamed = tool.put(estate.path, based_on(1, halves(100, estate.heir_ids)))
     expect renamed.status() == 200 and renamed.int_at("version") == 2
     expect renamed.json_at("gifts") == before.json_at("gifts")
-    expect payments(tool, estate) == [50, 50]
+    expect distributions(tool, estate) == [50, 50]
   })
 }
 
@@ -101,7 +101,7 @@ test "a gift can be removed from an old estate, whatever its text" {
       expect tool.delete("{estate.path}/gifts/{gift}").status() == 204
     }
 
-    expect tool.get(estate.path).int_at("version") == 1 and payments(tool, estate) == [50, 50]
+    expect tool.get(estate.path).int_at("version") == 1 and distributions(tool, estate) == [50, 50]
   })
 }
 
@@ -126,7 +126,7 @@ test "a correction can add a spouse to an estate from before there were any" {
     body = with_spouse(based_on(1, halves(100, estate.heir_ids)), sam)
     expect tool.put(estate.path, body).status() == 200
     expect tool.get("{estate.path}/distribution").int_at("spouse.distribution_cents") == 40
-    expect payments(tool, estate) == [25, 35]
+    expect distributions(tool, estate) == [25, 35]
   })
 }
 

@@ -4,7 +4,7 @@ import tasks
 import server/scenarios { Reply, kill, start }
 import ./bodies { based_on, dora, halves, person }
 import ./clients {
-  give, is_bad_field, is_refused, make_key, payments, record, sign_up, with_server,
+  distributions, give, is_bad_field, is_refused, make_key, record, sign_up, with_server,
 }
 
 with scenarios
@@ -36,7 +36,7 @@ test "a tool that fixes a name from old figures doesn't undo a correction" {
     expect corrected.status() == 200
 
     late = tool.put(estate.path, first.replace("Hail", "Hale"))
-    expect payments(ann, estate) == [4_000_000, 4_000_000, 4_000_000]
+    expect distributions(ann, estate) == [4_000_000, 4_000_000, 4_000_000]
     expect is_refused(late, 409, "stale_version")
     expect late.text_at("message").contains("Read the estate again")
     expect ann.get(estate.path).body == corrected.body
@@ -89,7 +89,7 @@ test "a correction keeps a gift that came after its figures, and its retry isn't
     raised = with_net(third, 12_000_000, 15_000_000)
     fourth = k1.put(estate.path, raised)
     expect fourth.int_at("version") == 4 and fourth.json_at("gifts") == "[{gift.body}]"
-    expect payments(ann, estate) == [3_000_000, 6_000_000, 6_000_000]
+    expect distributions(ann, estate) == [3_000_000, 6_000_000, 6_000_000]
 
     fifth = ann.put(estate.path, particulars_in(fourth))
     expect fifth.int_at("version") == 5 and fifth.text_at("decedent") == "Dora Hale"

@@ -3,18 +3,19 @@ part of distribution
 
 // The line has the figures that the division gives its heir.
 spec fn Line.shows(self, takers: [Taker], division: Division, at: Int) -> Bool {
-  if not (0 <= at < min(takers.size, min(division.heirs.size, division.payments.size))) {
+  if not (0 <= at < min(takers.size, min(division.heirs.size, division.distributions.size))) {
     return false
   }
 
-  (weight, standing, payment) = (takers[at].weight, division.heirs[at], division.payments[at])
+  (weight, standing, distribution) =
+    (takers[at].weight, division.heirs[at], division.distributions[at])
   pot = division.rounds.get(standing.excluded_in else division.rounds.size - 1) else return false
   standing.stake.weight == weight
     and @gifts_cents == standing.stake.gifts
     and @share.equals(weight, takers.sum(heir => heir.weight))
     and @share_cents * pot.weight <= pot.cents * weight < (@share_cents + 1) * pot.weight
-    and @has_leftover_cent == payment.has_leftover_cent
-    and @distribution_cents == payment.cents
+    and @has_leftover_cent == distribution.has_leftover_cent
+    and @distribution_cents == distribution.cents
     and match standing.excluded_in {
       some(round) => @excluded_in_round is some(shown)
         and shown == round + 1
@@ -54,8 +55,13 @@ proof fn working_is_right(
   }
 }
 
-// The lines add up, and are rounded, as the division's payments are.
-proof fn payments_are_right(left: Int, takers: [Taker], division: Division, shown: Distribution) {
+// The lines add up, and are rounded, as the division's distributions are.
+proof fn distributions_are_right(
+  left: Int,
+  takers: [Taker],
+  division: Division,
+  shown: Distribution,
+) {
   require shown.heirs.size == division.heirs.size == takers.size
   require division.is_right_for(left, division.heirs.map(heir => heir.stake))
   require every i, line in shown.heirs { line.shows(takers, division, i) }
@@ -127,11 +133,11 @@ proof fn parts_are_shown(takers: [Taker], lines: [Line], parent_id: Text) {
 proof fn balances_add_up(estate: Estate, takers: [Taker], shown: Distribution) {
   require shown.shows_balances_of(estate, takers)
   require takers.sum(taker => taker.interim_cents)
-    == estate.heirs.sum(heir => heir.paid_to_family())
-  claim shown.heirs.sum(line => line.paid()) == takers.sum(taker => taker.interim_cents)
+    == estate.heirs.sum(heir => heir.family_interim())
+  claim shown.heirs.sum(line => line.interim()) == takers.sum(taker => taker.interim_cents)
   claim if shown.heirs.all(line => line.distribution_cents >= 0) {
-    shown.heirs.sum(line => line.due()) + shown.heirs.sum(line => line.paid())
+    shown.heirs.sum(line => line.due()) + shown.heirs.sum(line => line.interim())
       == shown.heirs.sum(line => line.distribution_cents)
-        + shown.heirs.sum(line => max(line.paid() - line.distribution_cents, 0))
+        + shown.heirs.sum(line => max(line.interim() - line.distribution_cents, 0))
   }
 }

@@ -12,7 +12,7 @@ proof fn family_adds_up(takers: [Taker], heir: Heir, gifts: [Gift]) {
   require heir.is_shared_out(), heir.issue.is_empty() or heir.interim_cents == 0
   claim takers.sum(taker => taker.weight) == heir.weight
   claim takers.sum(taker => taker.gifts) == given_to_family(heir, gifts)
-  claim takers.sum(taker => taker.interim_cents) == heir.paid_to_family()
+  claim takers.sum(taker => taker.interim_cents) == heir.family_interim()
   claim every taker in takers { taker.gifts >= 0 }
 }
 

@@ -3,7 +3,7 @@
 part of distribution
 
 // The first sum, as far as the estate goes, and a share of the balance, rounded down.
-spec fn due_to(spouse: Spouse, net: Int) -> Int {
+spec fn distribution_for(spouse: Spouse, net: Int) -> Int {
   first = min(spouse.first_cents, net)
   first + (net - first) * spouse.share.numerator / spouse.share.denominator
 }
@@ -11,7 +11,7 @@ spec fn due_to(spouse: Spouse, net: Int) -> Int {
 // What the heirs divide, as if it were the net estate.
 spec fn left_for_heirs(estate: Estate) -> Int {
   estate.net_cents
-    - if estate.spouse is some(spouse) { due_to(spouse, estate.net_cents) } else { 0 }
+    - if estate.spouse is some(spouse) { distribution_for(spouse, estate.net_cents) } else { 0 }
 }
 
 spec fn Distribution.shows_spouse_of(self, estate: Estate) -> Bool {
@@ -19,7 +19,7 @@ spec fn Distribution.shows_spouse_of(self, estate: Estate) -> Bool {
   @spouse is some(line)
     and line.name == spouse.name
     and line.first_paid_cents == min(spouse.first_cents, estate.net_cents)
-    and line.distribution_cents == due_to(spouse, estate.net_cents)
+    and line.distribution_cents == distribution_for(spouse, estate.net_cents)
 }
 
 // The line is this taker's, and has the gifts that they're charged with.
@@ -79,7 +79,7 @@ spec fn total_in(estate: Estate, lines: [Line], round: Int) -> Int {
   left_for_heirs(estate) + lines.sum(line => if line.is_in(round) { line.gifts_cents } else { 0 })
 }
 
-// Each round shows the total and the shares of the heirs who are in it, and the last one is paid.
+// Each round shows the total and the shares of the heirs who are in it, and the last is shared out.
 spec fn Distribution.shows_rounds_of(self, estate: Estate, takers: [Taker]) -> Bool {
   @rounds.last()?.total_cents == @total_cents and every at, round in @rounds {
     round.total_cents == total_in(estate, @heirs, at + 1)
@@ -109,7 +109,7 @@ spec fn Distribution.shows_exclusions_of(self, takers: [Taker]) -> Bool {
 }
 
 // An heir's shares are exact. The value is of the last round that they're in, rounded down, and the
-// payment is that value less their gifts, plus the cent if it's marked.
+// distribution is that value less their gifts, plus the cent if it's marked.
 spec fn Distribution.shows_working_for(
   self,
   estate: Estate,
@@ -135,21 +135,21 @@ spec fn Distribution.shows_working_for(
 spec fn Distribution.shows_balances_of(self, estate: Estate, takers: [Taker]) -> Bool {
   @heirs.size == takers.size
     and (every i, line in @heirs {
-      if estate.paid_so_far() > 0 {
-        line.interim_cents is some(some(paid))
+      if estate.total_interim() > 0 {
+        line.interim_cents is some(some(interim))
           and line.due_cents is some(some(due))
-          and paid == takers[i].interim_cents
-          and due == max(line.distribution_cents - paid, 0)
+          and interim == takers[i].interim_cents
+          and due == max(line.distribution_cents - interim, 0)
       } else {
         line.interim_cents is none and line.due_cents is none
       }
     })
     and if @spouse is some(line) {
-      if estate.paid_so_far() > 0 {
-        line.interim_cents is some(paid)
+      if estate.total_interim() > 0 {
+        line.interim_cents is some(interim)
           and line.due_cents is some(due)
-          and paid == estate.spouse?.interim_cents
-          and due == max(line.distribution_cents - paid, 0)
+          and interim == estate.spouse?.interim_cents
+          and due == max(line.distribution_cents - interim, 0)
       } else {
         line.interim_cents is none and line.due_cents is none
       }
@@ -159,7 +159,7 @@ spec fn Distribution.shows_balances_of(self, estate: Estate, takers: [Taker]) ->
 }
 
 // What a reader takes from a line. One that shows no interim payment is due in full.
-spec fn Line.paid(self) -> Int {
+spec fn Line.interim(self) -> Int {
   if @interim_cents is some(some(cents)) { cents } else { 0 }
 }
 
@@ -167,18 +167,18 @@ spec fn Line.due(self) -> Int {
   if @due_cents is some(some(cents)) { cents } else { @distribution_cents }
 }
 
-spec fn Distribution.spouse_paid(self) -> Int { @spouse?.interim_cents else 0 }
+spec fn Distribution.spouse_interim(self) -> Int { @spouse?.interim_cents else 0 }
 
-spec fn Distribution.spouse_due(self) -> Int { @spouse?.due_cents else @paid_to_spouse() }
+spec fn Distribution.spouse_due(self) -> Int { @spouse?.due_cents else @spouse_distribution() }
 
 // If anyone has had an interim payment, it shows all that people have had above their
 // distributions.
 spec fn Distribution.shows_overpaid(self, estate: Estate) -> Bool {
-  cents = @overpaid_cents else return estate.paid_so_far() == 0
-  estate.paid_so_far() > 0
+  cents = @overpaid_cents else return estate.total_interim() == 0
+  estate.total_interim() > 0
     and cents
-      == max(@spouse_paid() - @paid_to_spouse(), 0)
-        + @heirs.sum(line => max(line.paid() - line.distribution_cents, 0))
+      == max(@spouse_interim() - @spouse_distribution(), 0)
+        + @heirs.sum(line => max(line.interim() - line.distribution_cents, 0))
 }
 
 // The spouse's line, without the two fields about interim payments.
@@ -186,12 +186,12 @@ spec fn Distribution.spouse_figures(self) -> SpouseLine? {
   @spouse.map(line => SpouseLine { ..line, interim_cents: none, due_cents: none })
 }
 
-// Whatever the gifts and the heirs are, the spouse is paid the same. The heirs' interim payments
-// only decide whether those two fields are shown.
+// Whatever the gifts and the heirs are, the spouse's distribution is the same. The heirs' interim
+// payments only decide whether those two fields are shown.
 pub proof fn no_gift_changes_the_spouse(one: Estate, other: Estate) {
   require one.net_cents == other.net_cents and one.spouse == other.spouse
   claim for_estate(one).spouse_figures() == for_estate(other).spouse_figures()
-  claim if (one.paid_so_far() > 0) == (other.paid_so_far() > 0) {
+  claim if (one.total_interim() > 0) == (other.total_interim() > 0) {
     for_estate(one).spouse == for_estate(other).spouse
   }
 }

@@ -59,24 +59,26 @@ pub spec fn can_divide(stakes: [Stake]) -> Bool {
     and stakes.sum(stake => stake.gifts) <= max_cents
 }
 
-// How far a payment and the gifts are above the exact share, in units of 1 / pot.weight of a cent.
-spec fn excess(stake: Stake, paid: Int, pot: Pot) -> Int {
-  (paid + stake.gifts) * pot.weight - pot.cents * stake.weight
+// How far a distribution and the gifts are above the exact share, in units of 1 / pot.weight of a
+// cent.
+spec fn excess(stake: Stake, cents: Int, pot: Pot) -> Int {
+  (cents + stake.gifts) * pot.weight - pot.cents * stake.weight
 }
 
-spec fn is_fair(heir: Standing, payment: Payment, pot: Pot) -> Bool {
+spec fn is_fair(heir: Standing, distribution: HeirDistribution, pot: Pot) -> Bool {
   if heir.excluded_in is none {
-    payment.cents >= 0
-      and payment.cents == rounded_down(heir, pot) + if payment.has_leftover_cent { 1 } else { 0 }
-      and -pot.weight < excess(heir.stake, payment.cents, pot) < pot.weight
-      and payment.has_leftover_cent == (excess(heir.stake, payment.cents, pot) > 0)
+    distribution.cents >= 0
+      and distribution.cents
+        == rounded_down(heir, pot) + if distribution.has_leftover_cent { 1 } else { 0 }
+      and -pot.weight < excess(heir.stake, distribution.cents, pot) < pot.weight
+      and distribution.has_leftover_cent == (excess(heir.stake, distribution.cents, pot) > 0)
   } else {
-    payment.cents == 0 and not payment.has_leftover_cent
+    distribution.cents == 0 and not distribution.has_leftover_cent
   }
 }
 
-spec fn is_short(heir: Standing, payment: Payment, pot: Pot) -> Bool {
-  heir.excluded_in is none and excess(heir.stake, payment.cents, pot) < 0
+spec fn is_short(heir: Standing, distribution: HeirDistribution, pot: Pot) -> Bool {
+  heir.excluded_in is none and excess(heir.stake, distribution.cents, pot) < 0
 }
 
 // The part of a cent that an heir loses by rounding down, in the same units as `excess`.
@@ -94,20 +96,20 @@ spec fn rounded_down(heir: Standing, pot: Pot) -> Int {
 
 pub spec fn Division.is_right_for(self, net: Int, stakes: [Stake]) -> Bool {
   @heirs.size == stakes.size
-    and @payments.size == stakes.size
+    and @distributions.size == stakes.size
     and (every i in 0..stakes.size { @heirs[i].stake == stakes[i] })
-    // The payments add up to the net estate, and none is negative.
-    and @payments.sum(payment => payment.cents) == net
-    and (every payment in @payments { payment.cents >= 0 })
+    // The distributions add up to the net estate, and none is negative.
+    and @distributions.sum(distribution => distribution.cents) == net
+    and (every distribution in @distributions { distribution.cents >= 0 })
     // Just those heirs are excluded whose gifts exceed their share, and the pot has none of those.
     and (every heir in @heirs { heir.remains() != is_over_share(heir.stake, @pot) })
     and is_pot_of(@pot, net, @heirs)
     // An excluded heir gets nothing, and each of the others is less than a cent from their share.
-    and (every i in 0..stakes.size { is_fair(@heirs[i], @payments[i], @pot) })
+    and (every i in 0..stakes.size { is_fair(@heirs[i], @distributions[i], @pot) })
     // Nobody gets a leftover cent while an earlier heir is short of their share.
     and every j in 0..stakes.size {
       every i in 0..j {
-        not (@payments[j].has_leftover_cent and is_short(@heirs[i], @payments[i], @pot))
+        not (@distributions[j].has_leftover_cent and is_short(@heirs[i], @distributions[i], @pot))
       }
     }
 }
