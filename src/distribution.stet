@@ -5,6 +5,7 @@
 // "due", and anything that they've had above it is "overpaid".
 part specs/distribution, proofs/distribution
 
+import format { Flat }
 import json { Json }
 import ./estate { Estate, Spouse }
 import ./family { Taker }
@@ -14,8 +15,12 @@ import ./shares { Share }
 // `shares` is the sum of the original shares of the heirs who are still in.
 pub data Round { total_cents: Int, shares: Share }
 
-// Only a line for one of the issue has the two fields about a parent, and they're never null. Nor
-// are the last two, which every line has if anyone has had an interim payment.
+// What someone has been paid so far, and what's left of their distribution. If anyone has had an
+// interim payment, every line shows both, and otherwise no line shows either.
+pub data Balance { interim_cents: Int? = none, due_cents: Int? = none }
+  where (interim_cents is none) == (due_cents is none)
+
+// Only a line for one of the issue has the two fields about a parent, and they're never null.
 pub data Line {
   heir_id: Text,
   parent_id: Text??,
@@ -28,8 +33,7 @@ pub data Line {
   share_cents: Int,           // of the last total that they had a share in, rounded down
   has_leftover_cent: Bool,
   distribution_cents: Int,
-  interim_cents: Int??,
-  due_cents: Int??,
+  balance: Flat<Balance> = Flat(Balance {}),
 }
 
 Line is Json { writes_null = true }
@@ -40,8 +44,7 @@ pub data SpouseLine {
   name: Text,
   first_paid_cents: Int,
   distribution_cents: Int,
-  interim_cents: Int?,
-  due_cents: Int?,
+  balance: Flat<Balance> = Flat(Balance {}),
 }
 
 pub data Distribution {
@@ -50,14 +53,20 @@ pub data Distribution {
   total_cents: Int,  // the recomputed total, which is the last round's
   rounds: List<Round>,
   heirs: List<Line>,
-  overpaid_cents: Int?,  // to everyone together, if anyone has had an interim payment
+  overpaid_cents: Int? = none,  // to everyone together, if anyone has had an interim payment
 }
 
 pub Distribution is Json
 
 // Nobody is asked to pay anything back, even if they've had more than their distribution.
-fn due(distribution_cents: Int, interim_cents: Cents) -> Int {
-  if distribution_cents > interim_cents { distribution_cents - interim_cents } else { 0 }
+fn balance_for(distribution_cents: Int, interim_cents: Cents) -> Flat<Balance> {
+  due_cents = if distribution_cents > interim_cents {
+    distribution_cents - interim_cents
+  } else {
+    0
+  }
+
+  Flat(Balance { interim_cents, due_cents })
 }
 
 pub fn overpaid(distribution_cents: Int, interim_cents: Int) -> Int {
@@ -75,29 +84,39 @@ fn overpaid_to(heirs: [Line]) -> Int {
   claim result == heirs.sum(line => max(line.interim() - line.distribution_cents, 0))
   claim 0 <= result <= max_heirs * max_cents
 
-  heirs.sum(line => {
-    if line.interim_cents is some(some(interim)) {
-      overpaid(line.distribution_cents, interim)
-    } else {
-      0
-    }
-  })
+  heirs.sum(line => overpaid(line.distribution_cents, line.balance.value.interim_cents else 0))
 }
 
-fn spouse_line(spouse: Spouse, net: Cents, shows_interim: Bool) -> SpouseLine {
+// Shows what each person has had and is due, and what was overpaid to all of them together.
+fn Distribution.add_balances(edit self, spouse: Spouse?, takers: [Taker]) {
+  proved require @heirs.size == takers.size <= max_heirs
+  proved require every line in @heirs { line.distribution_cents >= 0 }
+  proved require @spouse_distribution() >= 0
+  claim @rounds == old @rounds and @heirs.size == (old @heirs).size
+  claim every i, line in @heirs {
+    line == Line { ..(old @heirs)[i], balance: line.balance }
+      and line.balance.value.shows(line.distribution_cents, takers[i].interim_cents)
+  }
+
+  for at, edit line in @heirs {
+    line.balance = balance_for(line.distribution_cents, takers[at].interim_cents)
+  }
+
+  to_spouse = spouse?.interim_cents else 0
+  if edit @spouse is some(line) {
+    line.balance = balance_for(line.distribution_cents, to_spouse)
+  }
+
+  @overpaid_cents = overpaid(@spouse_distribution(), to_spouse) + overpaid_to(@heirs)
+}
+
+fn spouse_line(spouse: Spouse, net: Cents) -> SpouseLine {
   claim result.distribution_cents == distribution_for(spouse, net)
   claim result.first_paid_cents <= result.distribution_cents <= net
 
   first = min(spouse.first_cents, net)
   of_balance = Int(i128(net - first) * spouse.share.numerator / spouse.share.denominator)
-  cents = first + of_balance
-  SpouseLine {
-    name: spouse.name,
-    first_paid_cents: first,
-    distribution_cents: cents,
-    interim_cents: if shows_interim { spouse.interim_cents } else { none },
-    due_cents: if shows_interim { due(cents, spouse.interim_cents) } else { none },
-  }
+  SpouseLine { name: spouse.name, first_paid_cents: first, distribution_cents: first + of_balance }
 }
 
 pub fn Distribution.spouse_distribution(self) -> Int { @spouse?.distribution_cents else 0 }
@@ -106,16 +125,9 @@ fn stakes_of(takers: [Taker]) -> List<Stake> {
   takers.map(taker => Stake { weight: taker.weight, gifts: taker.gifts })
 }
 
-fn line_for(
-  takers: [Taker],
-  whole: Weight,
-  division: Division,
-  at: Size,
-  shows_interim: Bool,
-) -> Line {
+fn line_for(takers: [Taker], whole: Weight, division: Division, at: Size) -> Line {
   (heir, standing, distribution) = (takers[at], division.heirs[at], division.distributions[at])
   last_pot = if standing.excluded_in is some(round) { division.rounds[round] } else { division.pot }
-  due_cents = due(distribution.cents, heir.interim_cents)
   Line {
     heir_id: heir.id,
     parent_id: heir.parent_id.map(id => some(id)),
@@ -132,8 +144,6 @@ fn line_for(
     share_cents: last_pot.share_for(heir.weight),
     has_leftover_cent: distribution.has_leftover_cent,
     distribution_cents: distribution.cents,
-    interim_cents: if shows_interim { some(some(heir.interim_cents)) } else { none },
-    due_cents: if shows_interim { some(some(due_cents)) } else { none },
   }
 }
 
@@ -203,10 +213,16 @@ pub fn for_estate(estate: Estate) -> Distribution {
     }
   }
 
-  // The distributions depend on nothing but the stakes, which have no interim payments.
+  // The distributions and the rounds depend on nothing but the stakes, which have no interim
+  // payments.
   claim result.heirs.map(line => line.distribution_cents)
     == hotchpot.divide(left_for_heirs(estate), stakes_of(takers)).distributions
       .map(distribution => distribution.cents)
+
+  claim result.rounds == rounds_for(
+    hotchpot.divide(left_for_heirs(estate), stakes_of(takers)).rounds,
+    estate.heirs.sum(heir => heir.weight),
+  )
 
   claim result.shows_balances_of(estate, takers)
 
@@ -231,23 +247,20 @@ pub fn for_estate(estate: Estate) -> Distribution {
     result.shows_working_for(estate, takers, heir, result.heirs[i])
   }
 
-  shows_interim = estate.has_interim_payments()
-  spouse = estate.spouse.map(each => spouse_line(each, estate.net_cents, shows_interim))
+  spouse = estate.spouse.map(each => spouse_line(each, estate.net_cents))
   left = estate.net_cents - (spouse?.distribution_cents else 0)
   people = family.takers_of(estate)
   whole = estate.heirs.sum(heir => heir.weight)
   division = hotchpot.divide(left, stakes_of(people))
-  heirs = List.filled_by(people.size, at => line_for(people, whole, division, at, shows_interim))
-  to_spouse = spouse.map(line => overpaid(line.distribution_cents, line.interim_cents else 0))
-  overpaid_cents = (to_spouse else 0) + overpaid_to(heirs)
-  shown = Distribution {
+  var shown = Distribution {
     net_cents: estate.net_cents,
     spouse,
     total_cents: division.pot.cents,
     rounds: rounds_for(division.rounds, whole),
-    heirs,
-    overpaid_cents: if shows_interim { overpaid_cents } else { none },
+    heirs: List.filled_by(people.size, at => line_for(people, whole, division, at)),
   }
+
+  if estate.has_interim_payments() { shown.add_balances(estate.spouse, people) }
 
   prove every i, line in shown.heirs { line.shows(takers, division, i) }
   prove parts(takers, shown.heirs) == division.pot.weight by {

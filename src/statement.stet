@@ -1,6 +1,6 @@
 // The statement for the court, as a CSV sheet. It shows enough to check each figure by hand.
 import csv
-import ./distribution { Distribution, Line, SpouseLine }
+import ./distribution { Balance, Distribution, Line, SpouseLine }
 import ./estate { Estate, Heir, Spouse }
 import ./family
 import ./shares { Share }
@@ -21,9 +21,7 @@ const issue_columns: List<Text> = [
   "Gifts in all",
 ]
 
-const balance_columns: List<Text> = [
-  "Payee", "Distribution", "Paid so far", "Still to pay", "Overpaid",
-]
+const balance_columns: List<Text> = ["Payee", "Distribution", "Paid so far", "Still to pay"]
 
 const spouse_method: List<Text> = [
   "The spouse's distribution is the first sum, or the whole net estate if that is less, plus their share of the balance, rounded down to a cent.",
@@ -159,39 +157,35 @@ fn add_distribution(edit sheet: csv.Writer, label: Str, cents: Int) {
 }
 
 // A row of the section on what's still to be paid.
-data Balance { label: Text, distribution: Int, interim: Int, due: Int, overpaid: Int }
+data BalanceRow { label: Text, distribution: Int, interim: Int, due: Int, overpaid: Int }
 
-fn balances_in(divided: Distribution) -> List<Balance> {
-  var balances = List<Balance>()
+fn balance_row(take label: Text, cents: Int, balance: Balance) -> BalanceRow {
+  (some(interim), some(due)) =
+    (balance.interim_cents, balance.due_cents) else panic("that line doesn't say what's due")
+  BalanceRow {
+    label,
+    distribution: cents,
+    interim,
+    due,
+    overpaid: distribution.overpaid(cents, interim),
+  }
+}
+
+fn balances_in(divided: Distribution) -> List<BalanceRow> {
+  var rows = List<BalanceRow>()
   for at, line in divided.heirs {
-    (some(some(interim)), some(some(due))) =
-      (line.interim_cents, line.due_cents) else panic("that line doesn't say what's due")
-    balances.push(Balance {
-      label: heir_label(at, line.name),
-      distribution: line.distribution_cents,
-      interim,
-      due,
-      overpaid: distribution.overpaid(line.distribution_cents, interim),
-    })
+    rows.push(balance_row(heir_label(at, line.name), line.distribution_cents, line.balance.value))
   }
 
   if divided.spouse is some(line) {
-    (some(interim), some(due)) =
-      (line.interim_cents, line.due_cents) else panic("that line doesn't say what's due")
-    balances.push(Balance {
-      label: spouse_label(line.name),
-      distribution: line.distribution_cents,
-      interim,
-      due,
-      overpaid: distribution.overpaid(line.distribution_cents, interim),
-    })
+    rows.push(balance_row(spouse_label(line.name), line.distribution_cents, line.balance.value))
   }
 
-  balances
+  rows
 }
 
-fn total_of(balances: [Balance]) -> Balance {
-  Balance {
+fn total_of(balances: [BalanceRow]) -> BalanceRow {
+  BalanceRow {
     label: "Total",
     distribution: balances.sum(each => each.distribution),
     interim: balances.sum(each => each.interim),
@@ -200,26 +194,25 @@ fn total_of(balances: [Balance]) -> Balance {
   }
 }
 
-// The last column is only there if someone has been overpaid.
-fn add_balances(edit sheet: csv.Writer, balances: [Balance]) {
+// The last column is left blank unless someone has been overpaid.
+fn add_balances(edit sheet: csv.Writer, balances: [BalanceRow]) {
   total = total_of(balances)
-  width = if total.overpaid > 0 { 5 } else { 4 }
-  begin_section(edit sheet, balance_columns[..width])
+  has_overpaid = total.overpaid > 0
+  begin_section(edit sheet, balance_columns + [if has_overpaid { "Overpaid" } else { "" }])
   for row in balances + [total] {
-    cells = [
+    add_row(edit sheet, [
       row.label,
       amount(row.distribution),
       amount(row.interim),
       amount(row.due),
-      amount(row.overpaid),
-    ]
-    add_row(edit sheet, cells[..width])
+      if has_overpaid { amount(row.overpaid) } else { "" },
+    ])
   }
 }
 
 // After an overpayment the estate can't cover what's still to pay, and whoever pays has to know
 // that.
-fn explain_balances(edit sheet: csv.Writer, balances: [Balance]) {
+fn explain_balances(edit sheet: csv.Writer, balances: [BalanceRow]) {
   add_row(edit sheet, [interim_method])
   excess = total_of(balances).overpaid
   if excess > 0 {

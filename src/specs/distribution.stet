@@ -131,45 +131,45 @@ spec fn Distribution.shows_working_for(
     }
 }
 
-// If anyone has had an interim payment, every line has its own and what's due. Otherwise none does.
+spec fn Balance.shows(self, distribution: Int, interim: Int) -> Bool {
+  @interim_cents is some(shown)
+    and @due_cents is some(due)
+    and shown == interim
+    and due == max(distribution - interim, 0)
+}
+
+// If anyone has had an interim payment, a balance has this person's own and what's due. Otherwise
+// it has neither.
+spec fn Balance.is_for(self, estate: Estate, distribution: Int, interim: Int) -> Bool {
+  if estate.total_interim() > 0 {
+    @shows(distribution, interim)
+  } else {
+    @interim_cents is none and @due_cents is none
+  }
+}
+
 spec fn Distribution.shows_balances_of(self, estate: Estate, takers: [Taker]) -> Bool {
   @heirs.size == takers.size
     and (every i, line in @heirs {
-      if estate.total_interim() > 0 {
-        line.interim_cents is some(some(interim))
-          and line.due_cents is some(some(due))
-          and interim == takers[i].interim_cents
-          and due == max(line.distribution_cents - interim, 0)
-      } else {
-        line.interim_cents is none and line.due_cents is none
-      }
+      line.balance.value.is_for(estate, line.distribution_cents, takers[i].interim_cents)
     })
     and if @spouse is some(line) {
-      if estate.total_interim() > 0 {
-        line.interim_cents is some(interim)
-          and line.due_cents is some(due)
-          and interim == estate.spouse?.interim_cents
-          and due == max(line.distribution_cents - interim, 0)
-      } else {
-        line.interim_cents is none and line.due_cents is none
-      }
+      estate.spouse is some(spouse)
+        and line.balance.value.is_for(estate, line.distribution_cents, spouse.interim_cents)
     } else {
       true
     }
 }
 
 // What a reader takes from a line. One that shows no interim payment is due in full.
-spec fn Line.interim(self) -> Int {
-  if @interim_cents is some(some(cents)) { cents } else { 0 }
+spec fn Line.interim(self) -> Int { @balance.value.interim_cents else 0 }
+spec fn Line.due(self) -> Int { @balance.value.due_cents else @distribution_cents }
+
+spec fn Distribution.spouse_interim(self) -> Int { @spouse?.balance.value.interim_cents else 0 }
+
+spec fn Distribution.spouse_due(self) -> Int {
+  @spouse?.balance.value.due_cents else @spouse_distribution()
 }
-
-spec fn Line.due(self) -> Int {
-  if @due_cents is some(some(cents)) { cents } else { @distribution_cents }
-}
-
-spec fn Distribution.spouse_interim(self) -> Int { @spouse?.interim_cents else 0 }
-
-spec fn Distribution.spouse_due(self) -> Int { @spouse?.due_cents else @spouse_distribution() }
 
 // If anyone has had an interim payment, it shows all that people have had above their
 // distributions.
@@ -181,13 +181,13 @@ spec fn Distribution.shows_overpaid(self, estate: Estate) -> Bool {
         + @heirs.sum(line => max(line.interim() - line.distribution_cents, 0))
 }
 
-// The spouse's line, without the two fields about interim payments.
+// The spouse's line, without its balance.
 spec fn Distribution.spouse_figures(self) -> SpouseLine? {
-  @spouse.map(line => SpouseLine { ..line, interim_cents: none, due_cents: none })
+  @spouse.map(line => SpouseLine { ..line, balance: Flat(Balance {}) })
 }
 
 // Whatever the gifts and the heirs are, the spouse's distribution is the same. The heirs' interim
-// payments only decide whether those two fields are shown.
+// payments only decide whether their balance is shown.
 pub proof fn no_gift_changes_the_spouse(one: Estate, other: Estate) {
   require one.net_cents == other.net_cents and one.spouse == other.spouse
   claim for_estate(one).spouse_figures() == for_estate(other).spouse_figures()
