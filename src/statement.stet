@@ -44,8 +44,20 @@ const method: List<Text> = [
 
 const interim_method: Text = "Still to pay is a payee's distribution less all that they have been paid from the estate so far, or nothing if they have already been paid more."
 
+// Where each heir's line is in the distribution, by their id. Every section numbers heirs by that.
+type Places { by_id: Map<Str, Size> }
+
+fn Places.new(lines: [Line]) -> Places {
+  var by_id = Map<Str, Size>()
+  for at, line in lines { by_id[line.heir_id] = at }
+  Places { by_id }
+}
+
+fn Places.of(self, id: Str) -> Size { @by_id.get(id) else panic("that heir has no line") }
+
 pub fn for_estate(estate: Estate) -> csv.Writer {
   divided = distribution.for_estate(estate)
+  places = Places(divided.heirs)
 
   // Only the first column has cells that begin with what a user wrote.
   var sheet = csv.Writer.for_people(',', [:words])
@@ -55,12 +67,12 @@ pub fn for_estate(estate: Estate) -> csv.Writer {
     add_spouse(edit sheet, spouse, line, divided.net_cents)
   }
 
-  if has_parents(estate) { add_parents(edit sheet, estate, divided.heirs) }
+  if has_parents(estate) { add_parents(edit sheet, estate, divided.heirs, places) }
   add_heirs(edit sheet, divided)
   balances = if estate.has_interim_payments() { balances_in(divided) } else { [] }
   if not balances.is_empty() { add_balances(edit sheet, balances) }
   add_rounds(edit sheet, divided)
-  add_gifts(edit sheet, estate)
+  add_gifts(edit sheet, estate, places)
   add_method(edit sheet, estate)
   if not balances.is_empty() { explain_balances(edit sheet, balances) }
   sheet
@@ -97,29 +109,27 @@ fn add_spouse(edit sheet: csv.Writer, spouse: Spouse, line: SpouseLine, net_cent
 
 fn has_parents(estate: Estate) -> Bool { estate.heirs.any(heir => not heir.issue.is_empty()) }
 
-fn add_parents(edit sheet: csv.Writer, estate: Estate, lines: [Line]) {
+fn add_parents(edit sheet: csv.Writer, estate: Estate, lines: [Line], places: Places) {
   begin_section(edit sheet, issue_columns)
-  var place: Size = 0
   for heir in estate.heirs {
-    if not heir.issue.is_empty() { add_parent(edit sheet, estate, heir, lines, place) }
-    place += max(heir.issue.size, 1)
+    if not heir.issue.is_empty() { add_parent(edit sheet, estate, heir, lines, places) }
   }
 }
 
-// The lines for the parent's issue begin at `place`.
-fn add_parent(edit sheet: csv.Writer, estate: Estate, parent: Heir, lines: [Line], place: Size) {
+fn add_parent(edit sheet: csv.Writer, estate: Estate, parent: Heir, lines: [Line], places: Places) {
   gifts = family.gifts_of(estate, parent.id)
   add_row(edit sheet, [
-    parent_label(place, parent),
+    parent_label(parent, places),
     share_label(estate.share_of(parent)),
     "",
     amount(gifts),
   ])
-  for at, one in parent.issue {
-    line = lines[place + at]
+  for one in parent.issue {
+    place = places.of(one.id)
+    line = lines[place]
     some(some(part)) = line.parent_gifts_cents else panic("that isn't a line for one of the issue")
     add_row(edit sheet, [
-      heir_label(place + at, line.name),
+      heir_label(place, line.name),
       share_label(line.share),
       share_label(parent.fraction_for(one)),
       amount(part),
@@ -229,29 +239,26 @@ fn add_rounds(edit sheet: csv.Writer, divided: Distribution) {
   }
 }
 
-fn add_gifts(edit sheet: csv.Writer, estate: Estate) {
+fn add_gifts(edit sheet: csv.Writer, estate: Estate, places: Places) {
   begin_section(edit sheet, ["Gift", "Amount", "Heir"])
-  var place: Size = 0
   for heir in estate.heirs {
-    label = if heir.issue.is_empty() {
-      heir_label(place, heir.name)
+    add_gifts_to(edit sheet, estate, heir.id, () => if heir.issue.is_empty() {
+      heir_label(places.of(heir.id), heir.name)
     } else {
-      parent_label(place, heir)
-    }
+      parent_label(heir, places)
+    })
 
-    add_gifts_to(edit sheet, estate, heir.id, label)
-    for at, one in heir.issue {
-      add_gifts_to(edit sheet, estate, one.id, heir_label(place + at, one.name))
+    for one in heir.issue {
+      add_gifts_to(edit sheet, estate, one.id, () => heir_label(places.of(one.id), one.name))
     }
-
-    place += max(heir.issue.size, 1)
   }
 }
 
-fn add_gifts_to(edit sheet: csv.Writer, estate: Estate, id: Str, label: Str) {
+// Most people have no gifts, so a label is only made where it's needed.
+fn add_gifts_to(edit sheet: csv.Writer, estate: Estate, id: Str, label: fn() -> Text) {
   for gift in estate.gifts {
     if gift.heir_id == id {
-      add_row(edit sheet, [gift.description, amount(gift.cents), label])
+      add_row(edit sheet, [gift.description, amount(gift.cents), label()])
     }
   }
 }
@@ -273,9 +280,10 @@ fn amount(cents: Int) -> Text { Amount.units(cents).text() }
 fn heir_label(at: Size, name: Str) -> Text { "{at + 1}. {name}" }
 
 // A parent has no place in that line, so they're told apart by their issue's.
-fn parent_label(place: Size, parent: Heir) -> Text {
-  last = if parent.issue.size > 1 { " to {place + parent.issue.size}" } else { "" }
-  "Parent of {place + 1}{last}: {parent.name}"
+fn parent_label(parent: Heir, places: Places) -> Text {
+  first = places.of(parent.issue[0].id)
+  last = if parent.issue.size > 1 { " to {first + parent.issue.size}" } else { "" }
+  "Parent of {first + 1}{last}: {parent.name}"
 }
 
 fn spouse_label(name: Str) -> Text { "Spouse: {name}" }
