@@ -9,15 +9,14 @@ import server/sheets
 import server/verbs { Verbs }
 import ./access { Viewer }
 import ./distribution { Distribution }
-import ./estate {
-  CleanName, Estate, Heir, Listed, ListedIssue, Spouse, Version, names_stay_clean, interim_of,
-}
+import ./estate { Estate, Heir, Listed, ListedIssue, Spouse, Version, names_stay_clean, interim_of }
 import ./gifts { GiftResponse }
 import ./hotchpot { Cents }
 import ./keys
 import ./shares { Share }
 import ./state { database, State }
 import ./statement
+import ./text { CleanName }
 
 pub fn add_routes(edit router: http.Router<Text>) {
   router.with(keys.accepted, group => {

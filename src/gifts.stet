@@ -3,9 +3,10 @@ import json { Json }
 import server/http { Created, Request, Response, SignedIn }
 import server/verbs { Verbs }
 import ./access { Viewer }
-import ./estate { CleanDescription, Gift, GiftCents }
+import ./estate { Gift, GiftCents }
 import ./keys
 import ./state { database, State }
+import ./text { CleanDescription }
 
 pub fn add_routes(edit router: http.Router<Text>) {
   router.with(keys.accepted, group => {
@@ -15,6 +16,7 @@ pub fn add_routes(edit router: http.Router<Text>) {
 }
 
 pub data NewGift is Json { heir_id: Text, cents: GiftCents, description: CleanDescription = "" }
+
 pub data GiftResponse is Json { id: Text, heir_id: Text, cents: Int, description: Text }
 
 pub fn response_for(gift: Gift) -> GiftResponse {

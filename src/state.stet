@@ -3,7 +3,8 @@ import server/private_rows { Private }
 import server/saved_state { Tx }
 import server/store
 import ./access
-import ./estate { Estate, is_clean_description }
+import ./estate { Estate }
+import ./text { is_clean_description }
 
 const max_estates = 10_000
 
