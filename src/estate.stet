@@ -64,7 +64,9 @@ pub spec fn everyone(heirs: [Heir]) -> [Text] {
   heirs.flat_map(heir => [heir.id] + heir.issue.map(one => one.id))
 }
 
-// Returns none if there are too many.
+// Returns none if there are too many. The store calls this on data that nothing has checked yet, so
+// it mustn't panic on any list. That's why it's a loop that stops at the limit, and not a
+// `flat_map`. Stet compares it with the copy in saved/, and can't see through a different loop.
 fn ids_of(heirs: [Heir]) -> List<Text>? {
   claim never panics
   claim (result is none) == (everyone(heirs).size > max_heirs)
@@ -82,6 +84,17 @@ fn ids_of(heirs: [Heir]) -> List<Text>? {
   ids
 }
 
+// Returns none if there are too many, or if someone is listed twice.
+fn id_set_of(heirs: [Heir]) -> Set<Text>? {
+  ids = try ids_of(heirs)
+  distinct_ids = Set.of(ids)
+  if distinct_ids.size == ids.size { distinct_ids } else { none }
+}
+
+fn Estate.ids(self) -> Set<Text> {
+  id_set_of(@heirs) else panic("an estate lists its heirs once, and within the limit")
+}
+
 // The store tests an estate's claims at every write and every start, so these three use a Set and
 // don't compare pairs. Sizes are tested and not required, since the store's proofs need them to
 // return for any list.
@@ -89,17 +102,17 @@ fn are_listed_once(heirs: [Heir]) -> Bool {
   claim never panics
   claim result == (everyone(heirs).size <= max_heirs and everyone(heirs).all_distinct(id => id))
 
-  ids = ids_of(heirs) else return false
-  Set.of(ids).size == ids.size
+  id_set_of(heirs) is not none
 }
 
 fn all_went_to(gifts: [Gift], heirs: [Heir]) -> Bool {
   claim never panics
   claim result
     == (everyone(heirs).size <= max_heirs
+      and everyone(heirs).all_distinct(id => id)
       and every gift in gifts { everyone(heirs).has(gift.heir_id) })
 
-  ids = Set.of(ids_of(heirs) else return false)
+  ids = id_set_of(heirs) else return false
   gifts.all(gift => ids.has(gift.heir_id))
 }
 
@@ -180,7 +193,7 @@ pub fn Heir.has_clean_names(self) -> Bool {
 
 // Fails unless each of these ids is an heir's, which includes parents and issue.
 pub fn Estate.check_heirs(self, ids: [Text]) {
-  known = Set.of(ids_of(@heirs) else panic("an estate is within its limits"))
+  known = @ids()
   if not ids.all(id => known.has(id)) {
     fail error.bad_request("The estate has no such heir.", code: "unknown_heir")
   }

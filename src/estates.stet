@@ -252,7 +252,7 @@ fn CorrectedSpouse.replacing(self, was: Spouse?) -> Spouse {
 }
 
 // `paid` has the payments that are stored, so it has nothing for someone new.
-fn CorrectedHeir.listed(self, ids: NewIds, paid: Map<Text, Cents>) -> Listed {
+fn CorrectedHeir.listed(self, ids: NewIds, paid: Map<Str, Cents>) -> Listed {
   claim result.has_clean_names()
   claim (result.issue else []).size == (@issue else []).size
     and every i, one in (result.issue else []) {

@@ -1,28 +1,40 @@
 // The interim payments that an estate records.
 part of estate
 
-// The interim payment of each heir and each of the issue, by their id.
-pub fn Estate.interim_payments(self) -> Map<Text, Cents> {
-  claim every id: Text { (result.get(id) else 0) == interim_of(id, @heirs) }
+// What has been paid so far to an heir or one of the issue, which may be 0.
+data Interim { id: Str, cents: Cents }
 
-  var payments = List<(Text, Cents)>()
+// There's one for each id in the estate, and none for the spouse.
+fn Estate.interims(self) -> List<Interim> {
+  claim result == interims_of(@heirs)
+
+  var interims = List<Interim>()
   for at, heir in @heirs {
-    invariant payments.map(payment => payment.0) == everyone(@heirs[..at])
-    invariant every id: Text { sum_for(id, payments) == interim_of(id, @heirs[..at]) }
+    invariant interims == interims_of(@heirs[..at])
 
-    payments.push((heir.id, heir.interim_cents))
-    payments.append(heir.issue.map(one => (one.id, one.interim_cents)))
+    interims.push(Interim { id: heir.id, cents: heir.interim_cents })
+    interims.append(heir.issue.map(one => Interim { id: one.id, cents: one.interim_cents }))
   }
 
-  proof each_id_has_one(payments)
-  Map.of_pairs(payments)
+  interims
+}
+
+// The interim payment of each heir and each of the issue, by their id.
+pub fn Estate.interim_payments(self) -> Map<Str, Cents> {
+  claim every id: Text { (result.get(id) else 0) == interim_of(id, @heirs) }
+
+  interims = @interims()
+  proof interims_have_the_ids(@heirs)
+  proof interims_add_up(@heirs)
+  proof each_id_has_one(interims)
+  Map.of(interims, interim => (interim.id, interim.cents))
 }
 
 pub fn Estate.has_interim_payments(self) -> Bool {
   claim result == (@total_interim() > 0)
 
-  (@spouse is some(spouse) and spouse.interim_cents > 0)
-    or @heirs.any(heir => heir.interim_cents > 0 or heir.issue.any(one => one.interim_cents > 0))
+  proof interims_add_up(@heirs)
+  (@spouse?.interim_cents else 0) > 0 or @interims().any(interim => interim.cents > 0)
 }
 
 // Everyone who had been paid from the earlier estate is listed in this one.
@@ -38,11 +50,9 @@ pub fn Estate.has_payees_of(self, earlier: Estate) -> Bool {
     return false
   }
 
-  ids = Set.of(ids_of(@heirs) else panic("an estate is within its limits"))
-  earlier.heirs.all(heir => {
-    (heir.interim_cents == 0 or ids.has(heir.id))
-      and heir.issue.all(one => one.interim_cents == 0 or ids.has(one.id))
-  })
+  ids = @ids()
+  proof payees_are_among(everyone(@heirs), earlier.heirs)
+  earlier.interims().all(interim => interim.cents == 0 or ids.has(interim.id))
 }
 
 pub spec fn Heir.family_interim(self) -> Int {
