@@ -1,5 +1,6 @@
 // The routes that record and show estates. A claim can't see through `database.write`, so each
 // change is made by a function whose claims say what it saves.
+import bytes
 import error
 import format { Flat }
 import json { Json }
@@ -36,33 +37,125 @@ pub fn add_routes(edit router: http.Router<Text>) {
   router.write("DELETE /estates/:id", delete)
 }
 
-// An empty list of issue is refused, so it has to be told from one that's left out.
-pub data NewHeir {
-  name: CleanName,
-  share: Share,
-  issue: List<NewIssue>? = none,
-  interim_cents: Cents = 0,
-}
-
-pub data NewIssue { name: CleanName, share: Share, interim_cents: Cents = 0 }
-
-pub data NewSpouse {
-  name: CleanName,
-  share: Share,
-  first_cents: Cents = 0,
-  interim_cents: Cents = 0,
-}
-
 pub data NewEstate is Json {
   decedent: CleanName,
   net_cents: Cents,
-  spouse: NewSpouse? = none,
-  heirs: List<NewHeir>,
+  spouse: SentSpouse<Recording>? = none,
+  heirs: List<SentHeir<Recording>>,
 }
 
-fn spouse_for(sent: NewSpouse) -> Spouse {
-  NewSpouse { name, share, first_cents, interim_cents } = sent
-  Spouse { name, share, first_cents, interim_cents }
+pub data Correction is Json {
+  version: Version,  // The one that it's based on.
+  decedent: CleanName,
+  net_cents: Cents,
+  spouse: SentSpouse<Correcting>? = none,
+  heirs: List<SentHeir<Correcting>>,
+}
+
+pub data SentSpouse<P: Purpose> {
+  name: CleanName,
+  share: Share,
+  first_cents: Cents = 0,
+  interim_cents: P.Interim = P.left_out(),
+}
+
+// An heir who is sent with their id keeps their gifts, and one without an id is new. An empty list
+// of issue is refused, so it has to be told from one that's left out.
+pub data SentHeir<P: Purpose> {
+  id: P.Id,
+  name: CleanName,
+  share: Share,
+  issue: List<SentIssue<P>>? = none,
+  interim_cents: P.Interim = P.left_out(),
+}
+
+pub data SentIssue<P: Purpose> {
+  id: P.Id,
+  name: CleanName,
+  share: Share,
+  interim_cents: P.Interim = P.left_out(),
+}
+
+// Recording and correcting read a family alike, apart from a person's `id` and `interim_cents`. A
+// purpose gives the types of those two fields, and says what was sent in them.
+pub trait Purpose {
+  type Id
+  type Interim
+  left_out() -> Self.Interim uses nothing
+  sent_id(field: Self.Id) -> Text? uses nothing
+  sent_cents(field: Self.Interim) -> Cents? uses nothing
+}
+
+pub data Recording {}
+
+// Nobody has an id yet. A `bytes.Unknown` is no part of a record's JSON, so `id` is refused like
+// any other unknown field.
+pub Recording is Purpose {
+  Id = bytes.Unknown
+  Interim = Cents
+  fn left_out() -> Cents { 0 }
+  fn sent_id(_field: bytes.Unknown) -> Text? { none }
+  fn sent_cents(field: Cents) -> Cents? { field }
+}
+
+pub data Correcting {}
+
+pub Correcting is Purpose {
+  Id = Text?
+  Interim = Flat<SentInterim>
+  fn left_out() -> Flat<SentInterim> { Flat(SentInterim {}) }
+  fn sent_id(field: Text?) -> Text? { field }
+  fn sent_cents(field: Flat<SentInterim>) -> Cents? { field.value.cents }
+}
+
+// A payment that a correction leaves out has to be told from 0. It's a record of its own since it
+// can't be null, and the fields around it can.
+pub data SentInterim { cents: Cents? = none }
+
+pub SentInterim is Json {
+  cents as "interim_cents"
+  null_is_none = false
+}
+
+// The ids that the store has made for one heir in a request, and for each of their issue.
+pub data NewIds { heir: Text, issue: List<Text> }
+
+fn make_ids<P: Purpose>(edit tx: Tx, heirs: [SentHeir<P>]) -> List<NewIds> {
+  heirs.map(heir => NewIds {
+    heir: tx.new_id(),
+    issue: List.filled_by(heir.issue?.size else 0, _ => tx.new_id()),
+  })
+}
+
+fn ids_sent_in(heirs: [SentHeir<Correcting>]) -> List<Text> {
+  heirs.filter_map(heir => heir.id)
+    + heirs.flat_map(heir => (heir.issue else []).filter_map(one => one.id))
+}
+
+// An interim payment stays as it's stored unless another amount is sent. Someone new has had none.
+fn interim_for(sent: Cents?, stored: Cents?) -> Cents { sent else stored else 0 }
+
+// A spouse has no id, so whoever is sent as the spouse keeps the stored spouse's payment.
+fn SentSpouse.replacing(self, stored: Spouse?) -> Spouse {
+  interim_cents = interim_for(P.sent_cents(@interim_cents), stored?.interim_cents)
+  Spouse { name: @name, share: @share, first_cents: @first_cents, interim_cents }
+}
+
+// `stored` has the estate's interim payments by id.
+fn SentHeir.listed(self, new_ids: NewIds, stored: Map<Str, Cents>) -> Listed {
+  claim result.has_clean_names()
+
+  id = P.sent_id(@id) else new_ids.heir
+  interim_cents = interim_for(P.sent_cents(@interim_cents), stored.get(id))
+  issue =
+    @issue.map(sent => List.filled_by(sent.size, at => sent[at].listed(new_ids.issue[at], stored)))
+  Listed { id, name: @name, share: @share, issue, interim_cents }
+}
+
+fn SentIssue.listed(self, new_id: Str, stored: Map<Str, Cents>) -> ListedIssue {
+  id = P.sent_id(@id) else new_id
+  interim_cents = interim_for(P.sent_cents(@interim_cents), stored.get(id))
+  ListedIssue { id, name: @name, share: @share, interim_cents }
 }
 
 // Responses have their own types, so that a field added to a stored row isn't sent by accident.
@@ -126,32 +219,10 @@ fn response_for(id: Str, estate: Estate) -> EstateResponse {
   }
 }
 
-// The ids that the store has made for one heir in a request, and for each of their issue.
-pub data NewIds { heir: Text, issue: List<Text> }
-
-fn make_ids(edit tx: Tx, issue_count: Size) -> NewIds {
-  NewIds { heir: tx.new_id(), issue: List.filled_by(issue_count, _ => tx.new_id()) }
-}
-
-fn NewHeir.listed(self, ids: NewIds) -> Listed {
-  claim result.has_clean_names()
-
-  issue = @issue.map(sent => List.filled_by(sent.size, at => {
-    ListedIssue {
-      id: ids.issue[at],
-      name: sent[at].name,
-      share: sent[at].share,
-      interim_cents: sent[at].interim_cents,
-    }
-  }))
-
-  Listed { id: ids.heir, name: @name, share: @share, issue, interim_cents: @interim_cents }
-}
-
 fn create(caller: SignedIn<Text>, request: Request, sent: NewEstate) -> Response {
   database.write(request, caller, (state, tx) => {
     id = tx.new_id()
-    new_ids = sent.heirs.map(heir => make_ids(edit tx, heir.issue?.size else 0))
+    new_ids = make_ids(edit tx, sent.heirs)
     estate = save_new(edit state, access.writer_for(tx), id, new_ids, sent)
     Created(response_for(id, estate)).respond()
   })
@@ -170,8 +241,8 @@ spec fn has_issue_at(parent: Heir, at: Int, name: Str, share: Share) -> Bool {
 }
 
 // The estate has the spouse who was sent, or else has none.
-spec fn has_spouse(estate: Estate, sent: NewSpouse?) -> Bool {
-  NewSpouse { name, share, first_cents, interim_cents } = sent else return estate.spouse is none
+spec fn has_spouse(estate: Estate, sent: SentSpouse<Recording>?) -> Bool {
+  SentSpouse { name, share, first_cents, interim_cents } = sent else return estate.spouse is none
   estate.spouse == Spouse { name, share, first_cents, interim_cents }
 }
 
@@ -211,77 +282,12 @@ pub fn save_new(
     }
   }
 
-  listed = List.filled_by(sent.heirs.size, at => sent.heirs[at].listed(new_ids[at]))
-  estate = Estate(sent.decedent, sent.net_cents, listed, sent.spouse.map(spouse_for))
+  stored = Map<Str, Cents>()
+  listed = List.filled_by(sent.heirs.size, at => sent.heirs[at].listed(new_ids[at], stored))
+  estate = Estate(sent.decedent, sent.net_cents, listed, sent.spouse.map(it => it.replacing(none)))
   proof names_stay_clean(estate.heirs, listed)
   access.add_estate(edit state, viewer, id, estate)
   estate
-}
-
-// A payment that a correction leaves out has to be told from 0. It's a record of its own since it
-// can't be null, and the fields around it can.
-pub data SentPayment { interim_cents: Cents? = none }
-pub SentPayment is Json { null_is_none = false }
-
-// An heir who is sent with their id keeps their gifts, and their payment unless another is sent.
-// One without an id is new.
-pub data CorrectedHeir {
-  id: Text?,
-  name: CleanName,
-  share: Share,
-  issue: List<CorrectedIssue>? = none,
-  payment: Flat<SentPayment>,
-}
-
-pub data CorrectedIssue { id: Text?, name: CleanName, share: Share, payment: Flat<SentPayment> }
-
-pub data CorrectedSpouse {
-  name: CleanName,
-  share: Share,
-  first_cents: Cents = 0,
-  payment: Flat<SentPayment>,
-}
-
-fn CorrectedSpouse.replacing(self, was: Spouse?) -> Spouse {
-  Spouse {
-    name: @name,
-    share: @share,
-    first_cents: @first_cents,
-    interim_cents: @payment.value.interim_cents else was?.interim_cents else 0,
-  }
-}
-
-// `paid` has the payments that are stored, so it has nothing for someone new.
-fn CorrectedHeir.listed(self, ids: NewIds, paid: Map<Str, Cents>) -> Listed {
-  claim result.has_clean_names()
-  claim (result.issue else []).size == (@issue else []).size
-    and every i, one in (result.issue else []) {
-      one.interim_cents
-        == ((@issue else [])[i].payment.value.interim_cents else paid.get(one.id) else 0)
-    }
-
-  issue = @issue.map(sent => List.filled_by(sent.size, at => {
-    id = sent[at].id else ids.issue[at]
-    interim_cents = sent[at].payment.value.interim_cents else paid.get(id) else 0
-    ListedIssue { id, name: sent[at].name, share: sent[at].share, interim_cents }
-  }))
-
-  id = @id else ids.heir
-  interim_cents = @payment.value.interim_cents else paid.get(id) else 0
-  Listed { id, name: @name, share: @share, issue, interim_cents }
-}
-
-fn ids_sent_in(heirs: [CorrectedHeir]) -> List<Text> {
-  heirs.filter_map(heir => heir.id)
-    + heirs.flat_map(heir => (heir.issue else []).filter_map(one => one.id))
-}
-
-pub data Correction is Json {
-  version: Version,  // The one that it's based on.
-  decedent: CleanName,
-  net_cents: Cents,
-  spouse: CorrectedSpouse? = none,
-  heirs: List<CorrectedHeir>,
 }
 
 // The reply lists every gift, so keeping it for retries would let short requests fill memory. A
@@ -289,7 +295,7 @@ pub data Correction is Json {
 fn correct(caller: SignedIn<Text>, request: Request, id: Str, sent: Correction) -> Response {
   database.write(request, caller, (state, tx) => {
     tx.mark_response_secret()
-    new_ids = sent.heirs.map(heir => make_ids(edit tx, heir.issue?.size else 0))
+    new_ids = make_ids(edit tx, sent.heirs)
     estate = save_correction(edit state, access.writer_for(tx), id, new_ids, sent)
     http.json_of(200, response_for(id, estate))
   }) catch error.Error { code: "already_done", .. } {
@@ -299,10 +305,10 @@ fn correct(caller: SignedIn<Text>, request: Request, id: Str, sent: Correction) 
 
 // The estate has the spouse who was sent, or else has none. Their payment is the one that was sent,
 // or else the one that the estate had.
-spec fn has_corrected_spouse(estate: Estate, was: Estate, sent: CorrectedSpouse?) -> Bool {
-  CorrectedSpouse { name, share, first_cents, payment } = sent else return estate.spouse is none
-  interim_cents = payment.value.interim_cents else was.spouse?.interim_cents else 0
-  estate.spouse == Spouse { name, share, first_cents, interim_cents }
+spec fn has_corrected_spouse(estate: Estate, was: Estate, sent: SentSpouse<Correcting>?) -> Bool {
+  SentSpouse { name, share, first_cents, interim_cents } = sent else return estate.spouse is none
+  kept = interim_cents.value.cents else was.spouse?.interim_cents else 0
+  estate.spouse == Spouse { name, share, first_cents, interim_cents: kept }
 }
 
 // `new_ids` has an entry for each heir. Its ids are used for those who weren't sent with one.
@@ -355,10 +361,10 @@ pub fn save_correction(
       and result.has_payees_of(was)
       and every at, heir in sent.heirs {
         result.heirs[at].interim_cents
-            == (heir.payment.value.interim_cents else interim_of(result.heirs[at].id, was.heirs))
+            == (heir.interim_cents.value.cents else interim_of(result.heirs[at].id, was.heirs))
           and every i, one in (heir.issue else []) {
             result.heirs[at].issue[i].interim_cents
-              == (one.payment.value.interim_cents
+              == (one.interim_cents.value.cents
                 else interim_of(result.heirs[at].issue[i].id, was.heirs))
           }
       }
@@ -373,8 +379,8 @@ pub fn save_correction(
   }
 
   current.check_heirs(ids_sent_in(sent.heirs))
-  paid = current.interim_payments()
-  listed = List.filled_by(sent.heirs.size, at => sent.heirs[at].listed(new_ids[at], paid))
+  stored = current.interim_payments()
+  listed = List.filled_by(sent.heirs.size, at => sent.heirs[at].listed(new_ids[at], stored))
   spouse = sent.spouse.map(it => it.replacing(current.spouse))
   estate = current.corrected(sent.decedent, sent.net_cents, listed, spouse)
   proof names_stay_clean(estate.heirs, listed)
