@@ -17,6 +17,7 @@ import ./estates
 import ./gifts
 import ./keys
 import ./privacy
+import ./saving
 import ./state { database }
 
 // A saved estate can only be read for its administrator. That takes this claim and those in
@@ -28,10 +29,10 @@ claim never uses estate.Estate.remove_gift except [gifts.delete]
 
 // Only a correction makes an estate's next version, and `State.rules` keeps the particulars as they
 // are until one does. So no route can change them from old figures.
-claim never uses estate.Estate.corrected except [estates.save_correction]
+claim never uses estate.Estate.corrected except [saving.save_correction]
 
 // A route could still remove the row itself, so keys.tests tries each one with a key.
-claim never uses estates.remove except [estates.delete]
+claim never uses saving.remove except [estates.delete]
 
 fn add_routes(edit router: http.Router<Text>) {
   accounts.add_routes(edit router)

@@ -7,8 +7,11 @@ import server/private_rows { Private }
 import ./access { Viewer }
 import ./distribution { Distribution }
 import ./estate { Estate, Gift }
-import ./estates { Correction, EstateResponse, NewEstate, NewIds }
+import ./estates
 import ./gifts { NewGift }
+import ./replies { EstateResponse }
+import ./requests { Correction, NewEstate, NewIds }
+import ./saving
 import ./state { State }
 
 // Every route that's about one estate, with its inputs. Add a case for each new one.
@@ -37,11 +40,10 @@ fn carry_out(edit state: State, viewer: Viewer, id: Str, ask: Ask) -> Answer {
     :show => :shown(estates.estate_reply(state, viewer, id))
     :distribution => :divided(estates.distribution_reply(state, viewer, id))
     :statement => :sheet(estates.statement_reply(state, viewer, id))
-    :record(new_ids, sent) => :saved(estates.save_new(edit state, viewer, id, new_ids, sent))
-    :correct(new_ids, sent) =>
-      :saved(estates.save_correction(edit state, viewer, id, new_ids, sent))
+    :record(new_ids, sent) => :saved(saving.save_new(edit state, viewer, id, new_ids, sent))
+    :correct(new_ids, sent) => :saved(saving.save_correction(edit state, viewer, id, new_ids, sent))
     :delete => {
-      estates.remove(edit state, viewer, id)
+      saving.remove(edit state, viewer, id)
       :removed
     }
     :give(gift_id, sent) => :given(gifts.save_new(edit state, viewer, id, gift_id, sent))
