@@ -7,8 +7,8 @@ import ./hotchpot { Cents, Weight, max_cents, max_heirs }
 
 // An heir who isn't a parent, or one of the issue. `gifts` includes `parent_gifts`.
 pub data Taker {
-  id: Text,
-  name: Text,
+  id: Str,
+  name: Str,
   weight: Weight,
   gifts: Int,
   interim_cents: Cents,
