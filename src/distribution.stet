@@ -102,12 +102,14 @@ fn Distribution.add_balances(edit self, spouse: Spouse?, takers: [Taker]) {
     line.balance = balance_for(line.distribution_cents, takers[at].interim_cents)
   }
 
-  to_spouse = spouse?.interim_cents else 0
+  var overpaid_cents = overpaid_to(@heirs)
   if edit @spouse is some(line) {
-    line.balance = balance_for(line.distribution_cents, to_spouse)
+    interim_cents = spouse?.interim_cents else 0
+    line.balance = balance_for(line.distribution_cents, interim_cents)
+    overpaid_cents += overpaid(line.distribution_cents, interim_cents)
   }
 
-  @overpaid_cents = overpaid(@spouse_distribution(), to_spouse) + overpaid_to(@heirs)
+  @overpaid_cents = overpaid_cents
 }
 
 fn spouse_line(spouse: Spouse, net: Cents) -> SpouseLine {
@@ -115,8 +117,8 @@ fn spouse_line(spouse: Spouse, net: Cents) -> SpouseLine {
   claim result.first_paid_cents <= result.distribution_cents <= net
 
   first = min(spouse.first_cents, net)
-  of_balance = Int(i128(net - first) * spouse.share.numerator / spouse.share.denominator)
-  SpouseLine { name: spouse.name, first_paid_cents: first, distribution_cents: first + of_balance }
+  of_rest = Int(i128(net - first) * spouse.share.numerator / spouse.share.denominator)
+  SpouseLine { name: spouse.name, first_paid_cents: first, distribution_cents: first + of_rest }
 }
 
 pub fn Distribution.spouse_distribution(self) -> Int { @spouse?.distribution_cents else 0 }
@@ -261,6 +263,11 @@ pub fn for_estate(estate: Estate) -> Distribution {
   }
 
   if estate.has_interim_payments() { shown.add_balances(estate.spouse, people) }
+
+  // Taking the heirs and the spouse one at a time keeps the proof of their balances quick.
+  prove every i, line in shown.heirs {
+    line.balance.value.is_for(estate, line.distribution_cents, takers[i].interim_cents)
+  }
 
   prove every i, line in shown.heirs { line.shows(takers, division, i) }
   prove parts(takers, shown.heirs) == division.pot.weight by {

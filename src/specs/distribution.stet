@@ -209,6 +209,5 @@ pub proof fn no_interim_payment_changes_a_distribution(one: Estate, other: Estat
   if family.takers_of(one) returns takers and family.takers_of(other) returns others {
     family.same_heirs_have_same_takers(takers, one.heirs, others, other.heirs, one.gifts)
     prove stakes_of(takers) == stakes_of(others)
-    prove one.heirs.sum(heir => heir.weight) == other.heirs.sum(heir => heir.weight)
   }
 }
