@@ -1,16 +1,20 @@
 # Advancement Hotchpot Ledger
 
-An HTTP service for dividing an estate when gifts made in life count as advances on an inheritance. An administrator records the net estate, each heir's share and the gifts. The service adds the gifts back, excludes any heir whose gifts exceed their share, recomputes the other shares until nobody else drops out, and gives a CSV statement for the court. A spouse can be paid first, and the issue of a child who died first can take that child's place. If some have been paid already, it shows what's still to pay.
+This is an HTTP service that helps an administrator divide the estate of someone who died without a will. Gifts that the person made to heirs in life can count as advances on their inheritance. **Hotchpot** is the legal name for evening those out: the gifts are added back to the estate, the total is divided by the heirs' shares, and each heir's gifts are taken off their part. An heir whose gifts exceed their share keeps them and gets nothing more, and the others' shares are worked out again without that heir, until nobody else drops out.
+
+The administrator records the net estate, each heir's share and the gifts. The service works out each person's **distribution,** which is all that they should get from the estate, and gives a CSV statement for the court. It also handles a spouse who takes first, the children of an heir who died first, and payments that have already been made.
 
 **It's for one office's private network,** since anyone who can reach it can join and fill it.
 
 ## Running it
+Build the server and start it:
+
     stet build
     tmp/main
 
 It listens on 127.0.0.1:8080 and keeps its data in data/. Set `HOST`, `PORT` or `DATA` to change those, and `HOSTS` to the names that it's reached by.
 
-This example needs curl 7.82 or later, and python3 to pick fields out of replies.
+Then run this example in another terminal. It opens an account, makes an API key, records an estate and a gift, and prints the statement. It needs a server on which nobody has joined as ann, curl 7.82 or later, and python3 to pick fields out of replies.
 
 ```sh
 field() { python3 -c "import json, sys; print(json.load(sys.stdin)$1)"; }
@@ -25,7 +29,7 @@ estate=$(curl -s $url/estates --oauth2-bearer $key --json '{
 id=$(echo "$estate" | field '["id"]')
 eve=$(echo "$estate" | field '["heirs"][0]["id"]')
 
-curl -s $url/estates/$id/gifts --oauth2-bearer $key \
+curl -s -o /dev/null $url/estates/$id/gifts --oauth2-bearer $key \
   --json '{"heir_id": "'$eve'", "cents": 6000000, "description": "House deposit"}'
 curl -s $url/estates/$id/statement.csv --oauth2-bearer $key
 ```
@@ -33,7 +37,7 @@ curl -s $url/estates/$id/statement.csv --oauth2-bearer $key
 With Eve's 60,000.00 the total is 150,000.01, and her gift is more than a third of that. So she's excluded, Finn gets 45,000.01 and Gus gets 45,000.00. **Leftover cents go to heirs in the order in which they're listed,** passing over any whose share was exact.
 
 ## A whole family
-Each share is a fraction above 0. The heirs' shares have to add up to exactly 1, and so do those of each parent's issue.
+Each share is a fraction above 0. The heirs' shares have to add up to exactly 1, and so do those of each parent's issue, who are that parent's children. This is a body for `POST /estates`:
 
 ```json
 {"decedent": "Dora Hale", "net_cents": 30000000,
@@ -91,7 +95,7 @@ A name can't have control characters, and a gift's description can have only tab
 | `POST /keys` | Makes a key, given `label` and `password`. It's shown only once | no |
 | `GET /keys`, `DELETE /keys/:id` | Lists or revokes keys | no |
 | `POST /estates` | Records `decedent`, `net_cents` and `heirs`, each with a `name`, a `share` and any `issue`, and an optional `spouse`. Anyone but a parent may have `interim_cents` | yes |
-| `GET /estates` | Lists estates, `limit` at a time. Pass a page's `next` as `from` | yes |
+| `GET /estates` | Lists estates, 50 at a time, or `limit` from 1 to 200. Pass a page's `next` as `from` | yes |
 | `GET /estates/:id` | Shows an estate with its `version`, heirs and gifts | yes |
 | `PUT /estates/:id` | Replaces what `POST` recorded. Send the `version` that you read. Send each existing heir's `id`, and they keep their gifts and interim payment wherever they're listed | yes |
 | `DELETE /estates/:id` | Deletes an estate | no |
@@ -102,7 +106,17 @@ A name can't have control characters, and a gift's description can have only tab
 | `GET /healthz` | Says that the server is up | |
 
 ## What's proved
-Someone's distribution is all that they should get from the estate, including any interim payment. For every estate that can be stored, the distributions are worked out without overflow, and (`for_estate` in src/distribution.stet):
+A proof holds for every input, and a test tries only some. These are the proved rules that an administrator relies on:
+- **No cent is lost or made up.** The distributions add up to exactly the net estate, and nobody is asked to pay anything back.
+- **The division follows the shares.** An heir is excluded only if their gifts exceed their share. Each remaining heir's distribution and gifts come to within a cent of their share, and every gift counts once.
+- **Nobody is shown as due what they've already had.** What's due is the distribution less the interim payment, or 0 if that payment is larger.
+- **A correction can't lose a gift or a payment.** It keeps every gift, keeps each interim payment unless it sends another amount, and is refused if it's based on an old version.
+- **An estate is private.** No route can open or change it for anyone but its own administrator.
+
+Reading requests, writing the figures as JSON and CSV, passwords and keys, and surviving a crash are [only tested](#whats-only-tested). The rest of this section says exactly what's proved.
+
+### The figures
+For every estate that can be stored, the distributions are worked out without overflow, and these hold (`for_estate` in src/distribution.stet):
 - The distributions to the spouse and the heirs add up to exactly the net estate, and none is negative.
 - The spouse's distribution is the first sum, or the whole net estate if that's less, plus their share of the balance, rounded down. No gift changes that.
 - The issue take their parent's place in the order, and a parent has no line. Below, "heir" means anyone who has one.
@@ -128,7 +142,8 @@ So are the figures about interim payments:
 
 All of these proofs stop at the figures, before they're written as JSON or CSV.
 
-Of what's saved (src/estates.stet, src/gifts.stet and src/state.stet):
+### What's saved
+These are proved in src/saving.stet, src/gifts.stet and src/state.stet:
 - Recording or correcting an estate saves the decedent's name, the net estate, the spouse, the names, order and exact shares of the heirs and their issue, and each interim payment that's sent, as they were sent. It saves nobody who wasn't sent, and no parent with an interim payment. A correction keeps every gift.
 - If a correction sends no amount for someone, their payment is the one that was stored under their id, or for the spouse, or else 0.
 - A correction is saved only if it sends the estate's present version, and it adds 1 to that. It's refused as stale exactly when it sends another. A refused correction changes nothing.
@@ -138,31 +153,35 @@ Of what's saved (src/estates.stet, src/gifts.stet and src/state.stet):
 
 Those proofs start from a request that has been read, and end at the store. They don't rule out a write's failing for another reason, such as a full disk or a panic.
 
-Of every route, even one that's added later:
+### Every route
+These hold even for a route that's added later:
 - While an estate exists, its gifts are never altered. A change that removes a gift does nothing else to the estate, and only the route for removing a gift calls the function that does so.
 - While an estate exists, no change drops an heir, one of the issue or the spouse while they have an interim payment.
 - While an estate exists, any change to it other than to its gifts adds 1 to its version, and the version moves in no other way. Only a correction calls the function that makes the next version.
 - The names in a new or corrected estate, and a new gift's description, pass the test for control characters. That this test picks out the right characters is only tested.
 - Only the route for deleting an estate calls the function that deletes one. Deleting an account removes its estates another way, and so could a new route.
 
-Of who may see what (src/access.stet, src/state.stet and src/privacy.stet):
+### Who may see what
+These are proved in src/access.stet, src/state.stet and src/privacy.stet:
 - No route can open or change a stored estate for anyone but its own administrator. The proof doesn't follow what's done with an estate once it's open.
 - Another administrator's estates make no difference to the answer or the refusal that today's routes give about one estate. That leaves out the list of estates, the ids that the store makes, the quota, and how long a reply takes.
 
 All of this trusts the library's sign-in and store.
 
 ## What's checked as it runs
-- The limits in NOTES.md, on every write.
-- That the id which the store makes for a new estate or gift isn't in use. If it were, the request would fail and save nothing.
+- Every write is checked against the limits in NOTES.md.
+- The id that the store makes for a new estate or gift is checked not to be in use. If it were, the request would fail and save nothing.
 
 ## What's only tested
-- Reading requests, passing them and their caller to the proved functions, and accepting every valid estate and correction. Generated requests are run on the server and on a plain model (src/ledger.tests).
-- Writing the figures as JSON and CSV, showing shares in lowest terms, and the statement's own sums, its working for the spouse and the parents, its `Overpaid` column and warning, and its list of gifts. Every figure is compared with the model's, for generated estates and for a range of small and extreme ones (src/working.tests).
-- That the statement speaks of money as paid only where it's an interim payment.
-- What keys may do. Every route is tried, to see that none lets a key delete an estate.
-- That changing a password ends the old one and all earlier sessions and keys, even with a crash or a login at the same moment, and that it refuses what joining does (src/passwords.tests).
-- That no reply, including the list of estates, tells an outsider that an estate was recorded, corrected or deleted, or that a gift was added or removed.
-- That acknowledged writes survive restarts, crashes and disk faults, and that simultaneous ones, and those retried within a day, count once each.
-- That only one of several corrections of a version is saved when they're sent together or across a restart, since the proofs take one change at a time.
-- That estates which were stored before versions open at version 1, with their text as it was, and that those from before spouses and issue, or that have no interim payment, are shown byte for byte as they were, apart from the statement's words about the spouse (src/upgrade.tests).
-- That a short write keeps little for its retry, and that large estates don't slow a start out of proportion.
+- Requests are read correctly and passed with their caller to the proved functions, and every valid estate and correction is accepted. Generated requests are run on the server and on a plain model (src/ledger.tests).
+- The figures are written correctly as JSON and CSV, with shares in lowest terms. That includes the statement's own sums, its working for the spouse and the parents, its `Overpaid` column and warning, and its list of gifts. Every figure is compared with the model's, for generated estates and for a range of small and extreme ones (src/working.tests).
+- The statement speaks of money as paid only where it's an interim payment, and keeps a spreadsheet from running what a user wrote.
+- A key works on its administrator's estates, and can't manage keys or the account. Every route is tried, to see that none lets a key delete an estate.
+- Changing a password ends the old one and all earlier sessions and keys, even with a crash or a login at the same moment, and it refuses what joining does (src/passwords.tests). Deleting an account needs the password after ten minutes.
+- No reply, including the list of estates, tells an outsider that an estate was recorded, corrected or deleted, or that a gift was added or removed.
+- Acknowledged writes survive restarts, crashes and disk faults. Simultaneous ones, and those retried within a day, count once each.
+- Only one of several corrections of a version is saved when they're sent together or across a restart. The proofs take one change at a time.
+- Estates that were stored before versions open at version 1, with their text as it was. Those from before spouses and issue, or that have no interim payment, are shown byte for byte as they were, apart from the statement's words about the spouse (src/upgrade.tests).
+- A short write keeps little for its retry, and large estates don't slow a start out of proportion.
+
+`stet prove` checks the proofs, and `stet test --scripts` runs the tests.
