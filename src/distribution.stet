@@ -98,6 +98,19 @@ fn Distribution.add_balances(edit self, spouse: Spouse?, takers: [Taker]) {
       and line.balance.value.shows(line.distribution_cents, takers[i].interim_cents)
   }
 
+  claim if old @spouse is some(was) {
+    @spouse is some(line)
+      and line == SpouseLine { ..was, balance: line.balance }
+      and line.balance.value.shows(line.distribution_cents, spouse?.interim_cents else 0)
+  } else {
+    @spouse is none
+  }
+
+  claim @overpaid_cents is some(cents)
+    and cents
+      == max(@spouse_interim() - @spouse_distribution(), 0)
+        + @heirs.sum(line => max(line.interim() - line.distribution_cents, 0))
+
   for at, edit line in @heirs {
     line.balance = balance_for(line.distribution_cents, takers[at].interim_cents)
   }
@@ -263,11 +276,6 @@ pub fn for_estate(estate: Estate) -> Distribution {
   }
 
   if estate.has_interim_payments() { shown.add_balances(estate.spouse, people) }
-
-  // Taking the heirs and the spouse one at a time keeps the proof of their balances quick.
-  prove every i, line in shown.heirs {
-    line.balance.value.is_for(estate, line.distribution_cents, takers[i].interim_cents)
-  }
 
   prove every i, line in shown.heirs { line.shows(takers, division, i) }
   prove parts(takers, shown.heirs) == division.pot.weight by {
